@@ -1,0 +1,41 @@
+# Notes
+
+## Open questions
+
+- **Does a recap clear the flag on an idea that nobody has explained?** The brief says "explains or recaps" for what a listener knows, but only "explained" for the flag. So a recap teaches those who hear it, and the idea stays flagged until an earlier talk explains it in full.
+- **Did a newcomer hear the talks from before they joined?** The app assumes not, since a needless recap costs less than a lost listener. They can tick the earlier weeks that they did attend.
+- **Does the organizer listen too?** The app counts them as a member like any other.
+
+## Rules that always hold
+
+Who may see and do what:
+
+- A visitor, or someone who has joined and is waiting to be let in, sees nothing of the seminar and changes nothing in it.
+- A member sees the whole plan: every talk, and who is away in each week.
+- Only its speaker writes, changes or deletes a talk, recaps included. The organizer can't.
+- Only a member says whether they themselves are away. The organizer can't.
+- Only an organizer sets the weeks, orders the talks, names the seminar and lets people in.
+
+What the plan says:
+
+- A listener knows an idea only after attending an earlier talk that explains or recaps it.
+- A talk's listeners are the members who are there that week, apart from its speaker.
+- A speaker's assumed ideas are ranked by how many of their listeners won't have heard them, most first.
+- An assumed idea that no earlier talk explains is flagged, and listed apart from the ranking.
+- A recap helps only later talks, and only those of their listeners who were there for it. It never leaves anyone worse off.
+- A week has at most one talk, and a talk has at most one week.
+- No change to the order or the weeks loses a talk, or changes what a member said about a date.
+
+## Other rules that a user would notice
+
+- A week is known by its date, and becomes past at midnight in Buenos Aires.
+- An absence belongs to a date, so it stays put when the talks are reordered, and comes back if a removed week is added again.
+- Reordering never moves a past talk. The organizer corrects a past week by itself, as when a talk didn't take place.
+- Members can still correct their past absences, and speakers what their past talks covered.
+- A talk with no week teaches nobody, and has no ranking yet.
+- A talk that has a week can't be deleted, since later talks may rest on it. The organizer takes it off the calendar first.
+- Removing a week sends its talk back to wait for another.
+- A speaker who is away in their own week is flagged, and their talk still counts.
+- Two names are the same idea if they differ only in capitals, accents or spacing.
+- A talk can't both explain and assume an idea, or both explain and recap it. It may recap one that it doesn't assume.
+- Someone who is invited counts as a listener at once. Someone who is disabled stops counting, and their talks stay.
