@@ -1,0 +1,20 @@
+// Gathers the saved rows into the one plan that the screens draw from.
+import server/backend { User }
+import ../share/plan { Member, Plan, Talk }
+import ./account
+import ./state { State }
+
+export query plan(_user: User, db: State) -> Plan {
+  Plan { unscheduled: db.talks.all().map(row => shown(db, row.key(), row.value())) }
+}
+
+fn shown(db: State, id: Str, saved: state.Talk) -> Talk {
+  Talk {
+    id,
+    speaker: Member { id: saved.speaker_id, name: account.name_of(db, saved.speaker_id) },
+    title: saved.title,
+    summary: saved.summary,
+    explains: saved.explains,
+    assumes: saved.assumes,
+  }
+}
