@@ -1,11 +1,13 @@
 // Gathers the saved rows into the one plan that the screens draw from.
 import server/backend { User }
 import ../share/plan { Member, Plan, Talk }
+import ./access
 import ./account
 import ./state { State }
 
-export query plan(_user: User, db: State) -> Plan {
-  Plan { unscheduled: db.talks.all().map(row => shown(db, row.key(), row.value())) }
+export query plan(user: User, db: State) -> Plan {
+  reader = access.insider(user)
+  Plan { unscheduled: access.talks(db, reader).map((id, saved) => shown(db, id, saved)) }
 }
 
 fn shown(db: State, id: Str, saved: state.Talk) -> Talk {

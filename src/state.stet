@@ -1,5 +1,6 @@
 // What the server saves, and the rules that it follows. Rows are held in memory, and each change is
 // synced to a log on disk before the reply is sent.
+import time { Date }
 import server/members
 import server/saved_state
 import server/store
@@ -10,6 +11,9 @@ import ./roles { Role }
 pub type UserName = Text
   where not it.is_blank() and it.char_count() <= 100, "Enter a name of up to 100 characters."
 
+// `joined` is the day that their account was made.
+pub data Person { name: UserName, joined: Date }
+
 pub data Talk {
   speaker_id: Text,
   title: Title,
@@ -19,9 +23,8 @@ pub data Talk {
 }
 
 pub type State {
-  // By user id. Show these to others, and not email addresses.
-  pub names: store.Table<Text, UserName> = store.Table(),
-  pub talks: store.Table<Text, Talk> = store.Table(),  // by id
+  pub people: store.Table<Text, Person> = store.Table(),  // by user id
+  pub talks: store.Table<Text, Talk> = store.Table(),     // by id
 }
 
 pub State is store.Tables
@@ -33,27 +36,31 @@ pub const store_options: saved_state.Options = saved_state.Options {
   members: members.Options {
     token_transport: :cookie,
     names: :confirmed_emails,
-    // So that an admin who leaves can be removed by another. Any admin can then demote or disable
-    // the rest, so say that in your README.
-    top_role: Role.admin.rank(),
+    // This lets one organizer remove another who has left.
+    top_role: Role.organizer.rank(),
   },
 }
 
 pub State is saved_state.Stored {
   keeps_members = true
   keeps_jobs = true
-  staff_role = Role.staff.rank()  // The lowest rank for an export that takes `Staff`.
+  staff_role = Role.organizer.rank()  // The lowest rank for an export that takes `Staff`.
 
   // This runs after every change, whichever mutation, job or sign-up made it. If a rule is broken,
   // nothing is saved. state.tests breaks each one on purpose.
   fn rules(before: State, after: State, edit tx: saved_state.Tx) {
-    State { names, talks } = after
+    State { people, talks } = after
 
-    only_own_name = names.all_changes(before.names, (member_id, _, _) => member_id == tx.user_id)
-    tx.guard_rule(
-      "only staff can set someone else's name",
-      only_own_name or tx.role >= Role.staff.rank(),
-    )
+    is_member = tx.role >= Role.member.rank()
+    is_organizer = tx.role >= Role.organizer.rank()
+
+    only_own_name =
+      people.all_changes(before.people, (id, _, _) => id == tx.user_id or is_organizer)
+    tx.guard_rule("only an organizer can name someone else", only_own_name)
+
+    only_members = is_member or talks.all_changes(before.talks, (_, _, _) => false)
+    kept_members = tx.keeps_rule("someone who is waiting changes nothing", only_members)
+    proved require kept_members
 
     only_own_talks = talks.all_old_rows(before.talks, talk => talk.speaker_id == tx.user_id)
       and talks.all_new_values(before.talks, talk => talk.speaker_id, id => id == tx.user_id)

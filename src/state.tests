@@ -3,19 +3,27 @@
 
 // Returns whether the rules let `user_id` make this edit, starting from a State in which Ann has
 // one talk.
-fn is_allowed(user_id: Str, role: Int = 0, make_edit: fn(edit State)) -> Bool {
+fn is_allowed(user_id: Str, role: Role = :member, make_edit: fn(edit State)) -> Bool {
   var before = State {}
   before.talks.insert("rings", talk_by("ann"))
-  var after = copy before, tx = saved_state.fake_tx(user_id, Moment.epoch(), role)
+  var after = copy before, tx = saved_state.fake_tx(user_id, Moment.epoch(), role.rank())
   make_edit(edit after)
   saved_state.run_rules(before, after, edit tx)
   tx.broken_rule is none  // It's an Error, whose text() is the rule's message, or else its name.
 }
 
-test "only staff can set someone else's name" {
-  expect is_allowed("ann", current => current.names.put("ann", "Ann"))
-  expect not is_allowed("bo", current => current.names.put("ann", "Ann"))
-  expect is_allowed("bo", Role.staff.rank(), current => current.names.put("ann", "Ann"))
+const day = Date { year: 2027, month: 3, day: 4 }
+
+test "only an organizer can name someone else" {
+  ann = Person { name: "Ann", joined: day }
+  expect is_allowed("ann", db => db.people.put("ann", ann))
+  expect not is_allowed("bo", db => db.people.put("ann", ann))
+  expect is_allowed("bo", :organizer, db => db.people.put("ann", ann))
+}
+
+test "someone who is waiting changes nothing" {
+  expect not is_allowed("ann", :waiting, db => db.talks.put("new", talk_by("ann")))
+  expect not is_allowed("ann", :waiting, db => db.talks.remove("rings"))
 }
 
 fn talk_by(speaker_id: Str, title: Title = "Rings") -> Talk { Talk { speaker_id, title } }
@@ -32,5 +40,5 @@ test "only its speaker writes, changes or deletes a talk" {
     "bo",
     db => db.talks.put("rings", talk_by(each("ann", "bo"), title: "Mine")),
   )
-  expect not is_allowed("bo", db => db.talks.remove("rings"))
+  expect not is_allowed("bo", each(Role.member, Role.organizer), db => db.talks.remove("rings"))
 }

@@ -1,6 +1,7 @@
-// The page. Each screen is a view with an address. To add one, write it in a file of its own and
-// import that file here.
+// The page. Each screen is a view with an address. Each has a file of its own, which is imported
+// here.
 import calls { CallError }
+import messages
 import site
 import ./layout { Layout }
 import ./account_screen
@@ -9,7 +10,6 @@ import ./people_screen
 import ./reset_screens
 import ./sign_in { SignInForm }
 
-// The page's settings, which an ordinary app leaves as they are.
 const config = site.Config {}
 
 // This takes a screen's place if there's no such address, or if a query that the screen awaits is
@@ -17,9 +17,23 @@ const config = site.Config {}
 view ErrorPage(error: CallError) at else in Layout {
   // If a session has just ended, the layout is already offering a sign-in.
   if error.kind is :signed_out and not Server.session_ended {
-    <SignInForm/>
+    <main class="flow narrow"><SignInForm/></main>
   } else {
-    <h1>{error.message}</h1>
-    <a href="/">"Go to the plan"</a>
+    <main class="flow narrow refusal">
+      <h1>{error.message}</h1>
+      <div class="row">
+        <a class="button primary" href="/">{say(:go_to_plan)}</a>
+        if error.kind is :forbidden {
+          <button on.click={Server.sign_out("/")}>{say(:sign_out)}</button>
+        }
+      </div>
+    </main>
   }
 }
+
+table Say    | text: Literal? {
+  go_to_plan | `Go to the plan`
+  sign_out   | `Sign out`
+}
+
+Say is translated

@@ -1,0 +1,21 @@
+// Who may see and do what. Queries and mutations get their rows from these functions, and don't
+// test the user themselves.
+import calls
+import server/backend { User }
+import ./roles { Role }
+import ./state { State, Talk }
+
+// A user who has been let in. Only this module can make one, so an export can't skip the check.
+pub check Insider { pub readonly id: Text, pub readonly is_organizer: Bool }
+
+pub fn insider(user: User) -> Insider {
+  claim succeeds == (user.role >= Role.member.rank())
+  claim if succeeds { result.id == user.id }
+
+  if user.role < Role.member.rank() { fail calls.forbidden("The organizer hasn't let you in yet.") }
+
+  Insider { id: user.id, is_organizer: user.role >= Role.organizer.rank() }
+}
+
+// Every member may read every talk.
+pub fn talks(db: State, _reader: Insider) -> Map<Text, Talk> { db.talks.all().to_map() }
