@@ -9,6 +9,7 @@ pub data Talk {
   summary: Text = "",
   explains: List<Text> = [],
   assumes: List<Text> = [],
+  recaps: List<Text> = [],
 }
 
 pub data Plan { unscheduled: List<Talk> }

@@ -19,3 +19,14 @@ pub fn insider(user: User) -> Insider {
 
 // Every member may read every talk.
 pub fn talks(db: State, _reader: Insider) -> Map<Text, Talk> { db.talks.all().to_map() }
+
+// Only its speaker may change a talk. The rules would all hold if everyone were refused, so this
+// claims exactly who gets it.
+pub fn own_talk(db: State, user: User, id: Str) -> Talk {
+  claim succeeds == (user.role >= Role.member.rank() and db.talks.row(id)?.speaker_id == user.id)
+
+  speaker = insider(user)
+  talk = db.talks.get(id) else fail calls.not_found("That talk has been deleted.")
+  if talk.speaker_id != speaker.id { fail calls.forbidden("Only its speaker can change a talk.") }
+  talk
+}

@@ -18,5 +18,6 @@ fn shown(db: State, id: Str, saved: state.Talk) -> Talk {
     summary: saved.summary,
     explains: saved.explains,
     assumes: saved.assumes,
+    recaps: saved.recaps,
   }
 }

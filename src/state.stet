@@ -20,6 +20,7 @@ pub data Talk {
   summary: Summary = "",
   explains: IdeaList = [],
   assumes: IdeaList = [],
+  recaps: IdeaList = [],
 }
 
 pub type State {

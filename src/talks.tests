@@ -1,7 +1,10 @@
 import test_tabs { css }
-import server/scenarios { kill, start }
+import server/scenarios { TestClient, kill, start }
+import ../share/plan
+import ./account { signed_in }
 import ./main { play }
 import ./people { invited }
+import ./overview
 
 with scenarios
 
@@ -14,5 +17,86 @@ test "a talk is proposed once, even if it's sent again after a restart" with tes
     start([])
     expect same_call.send(Server.talks.propose(Outline { title: "Rings" })) == id
     expect ann.open_tab("/").texts(css("li")) == ["Rings (ann)"]
+  })
+}
+
+fn only_talk(member: TestClient) -> plan.Talk {
+  copy member.send(Server.overview.plan()).unscheduled[0]
+}
+
+test "nobody but its speaker can change a talk, not even the organizer" {
+  play(() => {
+    ((ann, _), (bo, _)) = (invited("ann"), invited("bo"))
+    rings = Outline { title: "Rings", assumes: ["group"] }
+    id = ann.send(Server.talks.propose(rings))
+    before = only_talk(ann)
+    refusal = "Only its speaker can change a talk."
+    for other in [bo, signed_in("admin")] {
+      change = Edit.of(rings, Outline { title: "Mine now" })
+      expect other.send(Server.talks.revise(id, change)) fails e and e.message == refusal
+      expect other.send(Server.talks.set_recap(id, "group", true)) fails e and e.message == refusal
+      expect other.send(Server.talks.delete(id, Seen.of(rings))) fails e and e.message == refusal
+    }
+
+    expect only_talk(ann) == before
+  })
+}
+
+test "an idea is listed once however it's spelled, and isn't both explained and assumed" {
+  play(() => {
+    (ann, _) = invited("ann")
+    both = Outline { title: "Modules", explains: ["Módulo"], assumes: ["ring", "modulo"] }
+    expect ann.send(Server.talks.propose(both)) fails e and e.message.contains("explain and assume")
+    _ = ann.send(Server.talks.propose(Outline { ..both, assumes: [" free  ring", "Free ring"] }))
+    expect only_talk(ann).assumes == ["free ring"]
+  })
+}
+
+test "a recap is added once, outlasts an edit, and goes once the idea is explained" {
+  play(() => {
+    (ann, _) = invited("ann")
+    first = Outline { title: "Modules", assumes: ["ring", "ideal", "field"] }
+    id = ann.send(Server.talks.propose(first))
+    for idea in ["Ring", "ring", "ideal", "field"] {
+      ann.send(Server.talks.set_recap(id, idea, true))
+    }
+
+    ann.send(Server.talks.set_recap(id, "FIELD", false))
+    expect only_talk(ann).recaps == ["ring", "ideal"]
+
+    _ = ann.send(Server.talks.revise(id, Edit.of(first, Outline {
+      title: "Rings",
+      explains: ["Ring"],
+    })))
+
+    expect only_talk(ann).recaps == ["ideal"]
+    expect ann.send(Server.talks.set_recap(id, "ring", true)) fails e
+      and e.message == "Your talk already explains that idea."
+  })
+}
+
+test "a talk has room for 40 recaps" {
+  play(() => {
+    (ann, _) = invited("ann")
+    id = ann.send(Server.talks.propose(Outline { title: "Review" }))
+    for n in 1..=40 { ann.send(Server.talks.set_recap(id, "lemma {n}", true)) }
+    expect ann.send(Server.talks.set_recap(id, "one more", true)) fails e
+      and e.message == "List at most 40 ideas."
+  })
+}
+
+test "a talk that has changed on another device isn't overwritten or deleted" {
+  play(() => {
+    (ann, _) = invited("ann")
+    (first, second) = (Outline { title: "Rings" }, Outline { title: "Local rings" })
+    id = ann.send(Server.talks.propose(first))
+    _ = ann.send(Server.talks.revise(id, Edit.of(first, second)))
+    late = Edit.of(first, Outline { title: "Fields" })
+    expect ann.send(Server.talks.revise(id, late)) fails e and e.code == "changed_elsewhere"
+    expect ann.send(Server.talks.delete(id, Seen.of(first))) fails e
+      and e.code == "changed_elsewhere"
+    ann.send(Server.talks.delete(id, Seen.of(second)))
+    expect ann.send(Server.talks.outline_of(id)) fails e
+      and e.message == "That talk has been deleted."
   })
 }
