@@ -1,4 +1,5 @@
 // The seminar as every member sees it.
+import time { Date }
 
 pub data Member { key id: Text, name: Text }
 
@@ -12,4 +13,15 @@ pub data Talk {
   recaps: List<Text> = [],
 }
 
-pub data Plan { unscheduled: List<Talk> }
+pub data Week { key date: Date, talk: Talk? }
+
+// What the organizer decides about a week.
+pub data Slot { date: Date, talk_id: Text? }
+
+pub fn Week.slot(self) -> Slot { Slot { date: @date, talk_id: @talk?.id } }
+
+// `weeks` are in the order of their dates, and `unscheduled` has the talks that have none yet.
+pub data Plan { today: Date, weeks: List<Week>, unscheduled: List<Talk> }
+
+pub fn Plan.past_weeks(self) -> List<Week> { @weeks.filter(week => week.date < @today) }
+pub fn Plan.coming_weeks(self) -> List<Week> { @weeks.filter(week => week.date >= @today) }

@@ -1,9 +1,10 @@
 // Who may see and do what. Queries and mutations get their rows from these functions, and don't
 // test the user themselves.
 import calls
+import time { Date }
 import server/backend { User }
 import ./roles { Role }
-import ./state { State, Talk }
+import ./state { State, Talk, Week }
 
 // A user who has been let in. Only this module can make one, so an export can't skip the check.
 pub check Insider { pub readonly id: Text, pub readonly is_organizer: Bool }
@@ -17,8 +18,15 @@ pub fn insider(user: User) -> Insider {
   Insider { id: user.id, is_organizer: user.role >= Role.organizer.rank() }
 }
 
-// Every member may read every talk.
+pub fn check_organizer(user: User) {
+  claim succeeds == (user.role >= Role.organizer.rank())
+
+  if user.role < Role.organizer.rank() { fail calls.forbidden("Only an organizer can do that.") }
+}
+
+// Every member may read every talk and every week.
 pub fn talks(db: State, _reader: Insider) -> Map<Text, Talk> { db.talks.all().to_map() }
+pub fn weeks(db: State, _reader: Insider) -> Map<Date, Week> { db.weeks.all().to_map() }
 
 // Only its speaker may change a talk. The rules would all hold if everyone were refused, so this
 // claims exactly who gets it.

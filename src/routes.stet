@@ -6,6 +6,7 @@ import ./account_mail
 import ./overview
 import ./people
 import ./reset
+import ./schedule
 import ./state { database }
 import ./talks
 
@@ -22,6 +23,7 @@ pub fn add(edit router: backend.Router) {
   overview.add_routes(edit router)
   people.add_routes(edit router)
   reset.add_routes(edit router)
+  schedule.add_routes(edit router)
   talks.add_routes(edit router)
   backend.add_sign_out(edit router, database)
   router.background(() => account_mail.send_codes(database))

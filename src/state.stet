@@ -23,12 +23,24 @@ pub data Talk {
   recaps: IdeaList = [],
 }
 
+pub data Week { talk_id: Text? = none }
+pub data WeekIndexes { talk: store.Index<Text> }
+
+pub WeekIndexes is store.Indexes<Date, Week> {
+  fn add_keys(edit self, _date: Date, week: Week) {
+    if week.talk_id is some(id) { @talk.add_unique(id) }  // A talk has at most one week.
+  }
+}
+
 pub type State {
   pub people: store.Table<Text, Person> = store.Table(),  // by user id
   pub talks: store.Table<Text, Talk> = store.Table(),     // by id
+  pub weeks: store.Table<Date, Week, store.InMemory, WeekIndexes> = store.Table(),
 }
 
 pub State is store.Tables
+
+pub fn State.has_week(self, talk_id: Str) -> Bool { @weeks.count_by(it => it.talk, talk_id) > 0 }
 
 pub const database = saved_state.Database<State>.new()
 
@@ -50,7 +62,7 @@ pub State is saved_state.Stored {
   // This runs after every change, whichever mutation, job or sign-up made it. If a rule is broken,
   // nothing is saved. state.tests breaks each one on purpose.
   fn rules(before: State, after: State, edit tx: saved_state.Tx) {
-    State { people, talks } = after
+    State { people, talks, weeks } = after
 
     is_member = tx.role >= Role.member.rank()
     is_organizer = tx.role >= Role.organizer.rank()
@@ -67,5 +79,25 @@ pub State is saved_state.Stored {
       and talks.all_new_values(before.talks, talk => talk.speaker_id, id => id == tx.user_id)
     kept_talks = tx.keeps_rule("only its speaker writes, changes or deletes a talk", only_own_talks)
     proved require kept_talks
+
+    only_organizers = is_organizer or weeks.all_changes(before.weeks, (_, _, _) => false)
+    kept_weeks = tx.keeps_rule("only an organizer sets the weeks and the order", only_organizers)
+    proved require kept_weeks
+  }
+
+  // A release also tests these on the rows that it starts with.
+  fn invariants(before: State, after: State, edit checks: saved_state.Checks) {
+    State { talks, weeks, .. } = after
+
+    talk_exists = weeks.all_new_values(
+      before.weeks,
+      week => week.talk_id,
+      talk_id => { talks.has(talk_id else return true) },
+    )
+    checks.guard_rule("a week's talk exists", talk_exists)
+
+    no_week_left =
+      talks.all_changes(before.talks, (id, _, _) => talks.has(id) or not after.has_week(id))
+    checks.guard_rule("a talk that has a week isn't deleted", no_week_left)
   }
 }

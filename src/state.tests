@@ -2,10 +2,11 @@
 // would notice if a rule were weakened or removed.
 
 // Returns whether the rules let `user_id` make this edit, starting from a State in which Ann has
-// one talk.
+// one talk, and there's one open week.
 fn is_allowed(user_id: Str, role: Role = :member, make_edit: fn(edit State)) -> Bool {
   var before = State {}
   before.talks.insert("rings", talk_by("ann"))
+  before.weeks.insert(day, Week {})
   var after = copy before, tx = saved_state.fake_tx(user_id, Moment.epoch(), role.rank())
   make_edit(edit after)
   saved_state.run_rules(before, after, edit tx)
@@ -41,4 +42,24 @@ test "only its speaker writes, changes or deletes a talk" {
     db => db.talks.put("rings", talk_by(each("ann", "bo"), title: "Mine")),
   )
   expect not is_allowed("bo", each(Role.member, Role.organizer), db => db.talks.remove("rings"))
+}
+
+test "only an organizer sets the weeks and the order" {
+  expect is_allowed("bo", :organizer, db => db.weeks.put(day, Week { talk_id: "rings" }))
+  expect not is_allowed("ann", db => db.weeks.put(day, Week { talk_id: "rings" }))
+  expect not is_allowed("ann", db => db.weeks.remove(day))
+}
+
+test "a week's talk exists" {
+  expect not is_allowed("ann", :organizer, db => db.weeks.put(day, Week { talk_id: "gone" }))
+}
+
+test "a talk that has a week isn't deleted" {
+  var before = State {}
+  before.talks.insert("rings", talk_by("ann"))
+  before.weeks.insert(day, Week { talk_id: "rings" })
+  var after = copy before, tx = saved_state.fake_tx("ann", Moment.epoch(), Role.member.rank())
+  after.talks.remove("rings")
+  saved_state.run_rules(before, after, edit tx)
+  expect tx.broken_rule?.text() == "a talk that has a week isn't deleted"
 }

@@ -48,6 +48,10 @@ export mutation set_recap(user: User, edit db: State, id: Text, idea: IdeaName, 
 
 export mutation delete(user: User, edit db: State, id: Text, seen: Seen<Outline>) {
   seen.check_unchanged(as_outline(access.own_talk(db, user, id)))
+  if db.has_week(id) {
+    fail calls.invalid("This talk has a week. Ask the organizer to take it off the calendar first.")
+  }
+
   db.talks.remove(id)
 }
 

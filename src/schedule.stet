@@ -1,0 +1,94 @@
+// The organizer's calendar: which weeks the seminar meets, and which talk each of them has.
+import calls { Seen }
+import time { Date }
+import server/backend { Now, User }
+import ../share/plan { Slot }
+import ./access
+import ./calendar
+import ./state { State, Week }
+
+pub type WeekCount = Int where 1 <= it <= 52, "Add from 1 to 52 weeks at a time."
+
+// This catches a mistyped year.
+const max_days_away = 2 * 366
+
+// Adds `count` weeks, seven days apart. One that's there already keeps its talk.
+export mutation add_weeks(user: User, edit db: State, now: Now, first: Date, count: WeekCount) {
+  access.check_organizer(user)
+  if (first.day_number() - calendar.today(now).day_number()).abs() > max_days_away {
+    fail calls.invalid("Choose a date within two years of today.", field: "first")
+  }
+
+  for number in 0..count {
+    date = first.plus_days(7 * number) else panic("that's within three years of today")
+    if not db.weeks.has(date) { db.weeks.insert(date, Week {}) }
+  }
+}
+
+// The week's talk goes back to wait for another, and what members said about that date is kept.
+export mutation remove_week(user: User, edit db: State, seen: Seen<Slot>) {
+  access.check_organizer(user)
+  seen.check_unchanged(slot_on(db, seen.value.date))
+  db.weeks.remove(seen.value.date)
+}
+
+// Gives each coming week its talk. `seen` is those weeks as they were when the organizer began, so
+// this is refused if another organizer has changed them, or if one has passed meanwhile.
+export mutation arrange(
+  user: User,
+  edit db: State,
+  now: Now,
+  seen: Seen<List<Slot>>,
+  slots: List<Slot>,
+) {
+  access.check_organizer(user)
+  today = calendar.today(now)
+  coming = db.weeks.all().from(today).keys().map(date => slot_on(db, date))
+  seen.check_unchanged(
+    coming,
+    message: "The weeks have changed since you began. Look at them again.",
+  )
+  if slots.map(slot => slot.date) != coming.map(slot => slot.date) {
+    fail calls.invalid("The order has to cover just the coming weeks.")
+  }
+
+  fill_coming_weeks(edit db, today, slots)
+}
+
+fn fill_coming_weeks(edit db: State, today: Date, slots: [Slot]) {
+  // What has been heard can't be unheard by a drag.
+  claim every date: Date {
+    if date < today { db.weeks.row(date) == (old db).weeks.row(date) }
+  }
+
+  if slots.any(slot => slot.date < today) { fail calls.invalid("That week has already passed.") }
+
+  // The weeks are emptied first, so that two talks can trade places.
+  for slot in slots { db.weeks.put(slot.date, Week {}) }
+  for slot in slots {
+    check_free(db, slot.talk_id)
+    db.weeks.put(slot.date, Week { talk_id: slot.talk_id })
+  }
+}
+
+// Records which talk a past week really had, if any.
+export mutation correct(user: User, edit db: State, now: Now, seen: Seen<Slot>, talk_id: Text?) {
+  access.check_organizer(user)
+  date = seen.value.date
+  seen.check_unchanged(slot_on(db, date))
+  if date >= calendar.today(now) { fail calls.invalid("That week hasn't passed yet.") }
+  if talk_id == seen.value.talk_id { return }
+  check_free(db, talk_id)
+  db.weeks.put(date, Week { talk_id })
+}
+
+fn slot_on(db: State, date: Date) -> Slot {
+  week = db.weeks.get(date) else fail calls.not_found("That week has been removed.")
+  Slot { date, talk_id: week.talk_id }
+}
+
+fn check_free(db: State, talk_id: Text?) {
+  id = talk_id else return
+  if not db.talks.has(id) { fail calls.invalid("One of those talks has been deleted.") }
+  if db.has_week(id) { fail calls.invalid("A talk can only have one week.") }
+}

@@ -1,0 +1,140 @@
+// A scene starts on Monday, March 1, 2027, at 6 in the morning in Buenos Aires.
+import tasks
+import server/scenarios { TestClient, wait }
+import ../share/outline { Outline }
+import ./account { signed_in }
+import ./main { play }
+import ./overview
+import ./people { invited }
+import ./talks
+
+with scenarios
+
+pub fn march(day: Int) -> Date { Date.of(2027, 3, day) else panic("March has that day") }
+
+pub fn slots_of(member: TestClient) -> List<Slot> {
+  member.send(Server.overview.plan()).weeks.map(week => week.slot())
+}
+
+// Puts these talks in the coming weeks, in order.
+pub fn arrange_as(organizer: TestClient, talk_ids: [Text?]) {
+  seen = organizer.send(Server.overview.plan()).coming_weeks().map(week => week.slot())
+  organizer.send(Server.schedule.arrange(Seen.of(seen), filled(seen, talk_ids)))
+}
+
+fn filled(slots: [Slot], talk_ids: [Text?]) -> List<Slot> {
+  List.filled_by(slots.size, i => Slot { date: slots[i].date, talk_id: talk_ids[i] })
+}
+
+fn titles(member: TestClient) -> List<Text> {
+  member.send(Server.overview.plan()).weeks
+    .map(week => "{week.date.day} {week.talk?.title else "-"}")
+}
+
+data Term { admin: TestClient, ann: TestClient, rings: Text, fields: Text }
+
+// Ann gives Rings on March 4 and Fields on the 11th, and the 18th is open.
+fn start_term() -> Term {
+  (admin, (ann, _)) = (signed_in("admin"), invited("ann"))
+  rings = ann.send(Server.talks.propose(Outline { title: "Rings" }))
+  fields = ann.send(Server.talks.propose(Outline { title: "Fields" }))
+  admin.send(Server.schedule.add_weeks(march(4), 3))
+  arrange_as(admin, [rings, fields, none])
+  Term { admin, ann, rings, fields }
+}
+
+test "the organizer adds weeks, swaps two talks, and removes a week without losing its talk" {
+  play(() => {
+    Term { admin, ann, rings, fields } = start_term()
+    arrange_as(admin, [fields, rings, none])
+    admin.send(Server.schedule.add_weeks(march(11), 3))
+    expect titles(ann) == ["4 Fields", "11 Rings", "18 -", "25 -"]
+    expect ann.send(Server.overview.plan()).unscheduled.is_empty()
+
+    admin.send(Server.schedule.remove_week(Seen.of(slots_of(admin)[1])))
+    expect titles(ann) == ["4 Fields", "18 -", "25 -"]
+    expect ann.send(Server.overview.plan()).unscheduled.map(talk => talk.title) == ["Rings"]
+  })
+}
+
+test "a member can't touch the calendar, even by deleting a talk that's on it" {
+  play(() => {
+    Term { ann, rings, fields, .. } = start_term()
+    first = Seen.of(slots_of(ann)[0])
+    expect arrange_as(ann, [fields, rings, none]) fails e and e.kind is :forbidden
+    expect ann.send(Server.schedule.add_weeks(march(25), 1)) fails e and e.kind is :forbidden
+    expect ann.send(Server.schedule.remove_week(first)) fails e and e.kind is :forbidden
+    expect ann.send(Server.schedule.correct(first, none)) fails e and e.kind is :forbidden
+    expect ann.send(Server.talks.delete(rings, Seen.of(Outline { title: "Rings" }))) fails e
+      and e.message.contains("Ask the organizer")
+  })
+}
+
+test "a bad order or date is refused whole" {
+  play(() => {
+    Term { admin, rings, fields, .. } = start_term()
+    expect arrange_as(admin, [fields, rings, rings]) fails e
+      and e.message == "A talk can only have one week."
+    expect arrange_as(admin, [fields, none, "gone"]) fails e and e.message.contains("deleted")
+    seen = slots_of(admin)
+    expect admin.send(Server.schedule.arrange(Seen.of(seen), seen[1..])) fails e
+      and e.message.contains("just the coming weeks")
+    expect admin.send(
+      Server.schedule.add_weeks(Date { year: each(27, 9999), month: 3, day: 4 }, 2)
+    ) fails e and e.message.contains("within two years")
+    expect titles(admin) == ["4 Rings", "11 Fields", "18 -"]
+  })
+}
+
+test "once its week has passed, a talk only moves by a correction" {
+  play(() => {
+    Term { admin, rings, fields, .. } = start_term()
+    seen = slots_of(admin)
+    wait(89h)  // It's 11 at night on the 4th, though the 5th has begun in UTC.
+    arrange_as(admin, [rings, fields, none])
+    expect admin.send(Server.schedule.correct(Seen.of(seen[0]), none)) fails e
+      and e.message == "That week hasn't passed yet."
+
+    wait(1h)
+    swap = Server.schedule.arrange(Seen.of(seen), filled(seen, [fields, rings, none]))
+    expect admin.send(swap) fails e and e.code == "changed_elsewhere"
+    expect arrange_as(admin, [fields, rings]) fails e and e.message.contains("only have one week")
+    expect admin.send(Server.schedule.correct(Seen.of(seen[0]), fields)) fails e
+      and e.message.contains("only have one week")
+
+    admin.send(Server.schedule.correct(Seen.of(seen[0]), none))
+    arrange_as(admin, [rings, fields])
+    expect titles(admin) == ["4 -", "11 Rings", "18 Fields"]
+  })
+}
+
+test "of two organizers who save an order at once, one wins whole and the other is told" {
+  play(() => {
+    Term { admin, rings, fields, .. } = start_term()
+    (organizers, seen) = ([admin, invited("bo", :organizer).0], slots_of(admin))
+    orders = [filled(seen, [fields, rings, none]), filled(seen, [none, fields, rings])]
+    replies = simulate(only: [], () => tasks.map_index(2, i => {
+      organizers[i].post_call(Server.schedule.arrange(Seen.of(seen), orders[i]))
+    }))
+
+    winner = replies.find_where(reply => reply.status() == 200) else panic("one is saved")
+    expect replies[1 - winner].contains("The weeks have changed")
+    expect slots_of(admin) == orders[winner]
+  })
+}
+
+test "a talk is either scheduled or deleted, if both are tried at once" {
+  play(() => {
+    Term { admin, ann, rings, fields } = start_term()
+    arrange_as(admin, [rings, none, none])
+    seen = slots_of(admin)
+    replies = simulate(only: [], () => tasks.map_index(2, i => if i == 0 {
+      admin.post_call(Server.schedule.arrange(Seen.of(seen), filled(seen, [rings, fields, none])))
+    } else {
+      ann.post_call(Server.talks.delete(fields, Seen.of(Outline { title: "Fields" })))
+    }))
+
+    expect replies.count(reply => reply.status() == 200) == 1
+    expect titles(ann)[1] == if replies[0].status() == 200 { "11 Fields" } else { "11 -" }
+  })
+}
