@@ -13,7 +13,8 @@ pub data Talk {
   recaps: List<Text> = [],
 }
 
-pub data Week { key date: Date, talk: Talk? }
+// `away` has the ids of the members who miss it.
+pub data Week { key date: Date, talk: Talk?, away: List<Text> = [] }
 
 // What the organizer decides about a week.
 pub data Slot { date: Date, talk_id: Text? }
@@ -21,7 +22,14 @@ pub data Slot { date: Date, talk_id: Text? }
 pub fn Week.slot(self) -> Slot { Slot { date: @date, talk_id: @talk?.id } }
 
 // `weeks` are in the order of their dates, and `unscheduled` has the talks that have none yet.
-pub data Plan { today: Date, weeks: List<Week>, unscheduled: List<Talk> }
+pub data Plan {
+  today: Date,
+  my_id: Text,
+  is_organizer: Bool,
+  members: List<Member>,
+  weeks: List<Week>,
+  unscheduled: List<Talk>,
+}
 
 pub fn Plan.past_weeks(self) -> List<Week> { @weeks.filter(week => week.date < @today) }
 pub fn Plan.coming_weeks(self) -> List<Week> { @weeks.filter(week => week.date >= @today) }

@@ -3,8 +3,9 @@
 import calls
 import time { Date }
 import server/backend { User }
+import server/private_rows
 import ./roles { Role }
-import ./state { State, Talk, Week }
+import ./state { Attendance, Person, State, Talk, Week, database }
 
 // A user who has been let in. Only this module can make one, so an export can't skip the check.
 pub check Insider { pub readonly id: Text, pub readonly is_organizer: Bool }
@@ -27,6 +28,22 @@ pub fn check_organizer(user: User) {
 // Every member may read every talk and every week.
 pub fn talks(db: State, _reader: Insider) -> Map<Text, Talk> { db.talks.all().to_map() }
 pub fn weeks(db: State, _reader: Insider) -> Map<Date, Week> { db.weeks.all().to_map() }
+
+// The ids of those who have been let in and haven't left. Their email addresses stay behind.
+pub fn member_ids(_reader: Insider) -> List<Text> {
+  database.members()
+    .list().items
+    .filter(account => account.role >= Role.member.rank() and not account.disabled)
+    .map(account => account.id)
+}
+
+pub fn person(db: State, _reader: Insider, id: Str) -> Person? { db.people.get(id) }
+
+// Every member may see who is away, and nobody else may.
+pub fn attendance(db: State, _reader: Insider, member_id: Str) -> Attendance {
+  stored = db.attendance.get(member_id) else return Attendance {}
+  stored.read(private_rows.read_as(member_id)) else panic("a row is saved under its owner's id")
+}
 
 // Only its speaker may change a talk. The rules would all hold if everyone were refused, so this
 // claims exactly who gets it.

@@ -1,11 +1,14 @@
+import calls { Seen }
 import server/access_test { Customer }
-import server/scenarios { anonymous }
+import server/scenarios { TestClient, anonymous }
 import server/two_worlds
 import ../share/outline { Outline }
 import ./account { joined, signed_in }
 import ./main { play }
 import ./people { invited }
+import ./schedule { march }
 import ./talks
+import ./absences
 
 // This fails if a member can change what's another's or use what's only for organizers, or if
 // someone who is waiting can use anything but their own account. It finds each export by itself.
@@ -23,14 +26,37 @@ test "each route keeps users apart" with scenarios {
 test "only organizers can tell what a member's email address is" with scenarios {
   set_time_limit(5m)
   two_worlds.run(play, worlds => {
-    (admin, (bo, _)) = (signed_in("admin"), invited("bo"))
+    (admin, (bo, bo_id)) = (signed_in("admin"), invited("bo"))
     _ = worlds.secretly_either(
       owner: admin,
       outsiders: [bo, anonymous()],
       () => admin.post_call(Server.people.invite("Ann", "ann@example.com")),
       () => admin.post_call(Server.people.invite("Ann", "amy@example.com")),
     )
+    try_what_needs_arguments([bo, anonymous()], bo_id)
   })
+}
+
+test "nobody outside the seminar can tell who is away, or what the talks are" with scenarios {
+  set_time_limit(5m)
+  two_worlds.run(play, worlds => {
+    (admin, (ann, ann_id), stranger) = (signed_in("admin"), invited("ann"), joined("mal"))
+    admin.send(Server.schedule.add_weeks(march(4), 1))
+    _ = worlds.secretly(owner: ann, outsiders: [stranger, anonymous()], () => {
+      _ = ann.send(Server.talks.propose(Outline { title: "Rings" }))
+      ann.post_call(Server.absences.set_away(march(4), true))
+    })
+
+    try_what_needs_arguments([stranger, anonymous()], ann_id)
+  })
+}
+
+// two_worlds can't make up arguments for these calls.
+fn try_what_needs_arguments(outsiders: [TestClient], member_id: Str) {
+  for outsider in outsiders {
+    _ = outsider.post_call(Server.people.withdraw(member_id))
+    _ = outsider.post_call(Server.schedule.arrange(Seen.of([]), []))
+  }
 }
 
 // What's allowed comes after `except`, so that a route that's added later is refused too.
@@ -45,6 +71,8 @@ fn set_up_users(name: Str) -> Customer {
   expect signed_out.post("/_calls/sign_out", "").status() == 204
   (leaver, leaver_id) = invited("left-{name}", :organizer)
   _ = leaver.send(Server.talks.propose(Outline { title: "Left behind" }))
+  admin.send(Server.schedule.add_weeks(march(4), 1))
+  member.send(Server.absences.set_away(march(4), true))
   Customer {
     people: [member],
     staff: [copy admin],

@@ -1,19 +1,41 @@
 // Gathers the saved rows into the one plan that the screens draw from.
+import text_search
+import time { Date }
 import server/backend { Now, User }
+import server/http
 import ../share/plan { Member, Plan, Talk, Week }
-import ./access
+import ./absences
+import ./access { Insider }
 import ./account
 import ./calendar
-import ./state { State }
+import ./state { State, database }
 
-export query plan(user: User, db: State, now: Now) -> Plan {
+export query plan(user: User, request: http.Request, now: Now) -> Plan {
   reader = access.insider(user)
+  member_ids = access.member_ids(reader)
+  database.read(request, db => gather(db, reader, member_ids, calendar.today(now)))
+}
+
+fn gather(db: State, reader: Insider, member_ids: [Text], today: Date) -> Plan {
   talks = access.talks(db, reader).map((id, saved) => shown(db, id, saved))
-  weeks = access.weeks(db, reader)
+  var members = List<Member>()
+  var weeks = access.weeks(db, reader)
     .map((date, week) => Week { date, talk: talks.first_where(talk => talk.id == week.talk_id) })
 
+  for id in member_ids {
+    person = access.person(db, reader, id) else continue  // Their invitation was just withdrawn.
+    members.push(Member { id, name: person.name })
+    attendance = access.attendance(db, reader, id)
+    for edit week in weeks {
+      if absences.is_absent(attendance, person.joined, week.date) { week.away.push(id) }
+    }
+  }
+
   Plan {
-    today: calendar.today(now),
+    today,
+    my_id: reader.id,
+    is_organizer: reader.is_organizer,
+    members: members.sorted_by(member => text_search.fold(member.name)),
     weeks,
     unscheduled: talks.filter(talk => not db.has_week(talk.id)),
   }

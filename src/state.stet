@@ -2,6 +2,7 @@
 // synced to a log on disk before the reply is sent.
 import time { Date }
 import server/members
+import server/private_rows { Private }
 import server/saved_state
 import server/store
 import ../share/outline { IdeaList, Summary, Title }
@@ -32,10 +33,16 @@ pub WeekIndexes is store.Indexes<Date, Week> {
   }
 }
 
+// What a member has said about each date. A date that they've said nothing about isn't here.
+pub data Attendance { is_away: Map<Date, Bool> = Map() }
+
 pub type State {
   pub people: store.Table<Text, Person> = store.Table(),  // by user id
   pub talks: store.Table<Text, Talk> = store.Table(),     // by id
   pub weeks: store.Table<Date, Week, store.InMemory, WeekIndexes> = store.Table(),
+
+  // By user id. These say when someone is out of town, so only access.stet can look inside them.
+  pub attendance: store.Table<Text, Private<Attendance>> = store.Table(),
 }
 
 pub State is store.Tables
@@ -62,7 +69,7 @@ pub State is saved_state.Stored {
   // This runs after every change, whichever mutation, job or sign-up made it. If a rule is broken,
   // nothing is saved. state.tests breaks each one on purpose.
   fn rules(before: State, after: State, edit tx: saved_state.Tx) {
-    State { people, talks, weeks } = after
+    State { people, talks, weeks, attendance } = after
 
     is_member = tx.role >= Role.member.rank()
     is_organizer = tx.role >= Role.organizer.rank()
@@ -71,7 +78,9 @@ pub State is saved_state.Stored {
       people.all_changes(before.people, (id, _, _) => id == tx.user_id or is_organizer)
     tx.guard_rule("only an organizer can name someone else", only_own_name)
 
-    only_members = is_member or talks.all_changes(before.talks, (_, _, _) => false)
+    only_members = is_member
+      or (talks.all_changes(before.talks, (_, _, _) => false)
+        and attendance.all_changes(before.attendance, (_, _, _) => false))
     kept_members = tx.keeps_rule("someone who is waiting changes nothing", only_members)
     proved require kept_members
 
@@ -79,6 +88,18 @@ pub State is saved_state.Stored {
       and talks.all_new_values(before.talks, talk => talk.speaker_id, id => id == tx.user_id)
     kept_talks = tx.keeps_rule("only its speaker writes, changes or deletes a talk", only_own_talks)
     proved require kept_talks
+
+    only_own_absences = attendance.all_changes(before.attendance, (id, _, _) => id == tx.user_id)
+    kept_absences = tx.keeps_rule("only a member says whether they're away", only_own_absences)
+    proved require kept_absences
+
+    // That day decides which weeks they missed, so moving it would set their absences for them.
+    same_first_day = people.all_changes(before.people, (_, was, now) => {
+      was is none or now is none or was?.joined == now?.joined
+    })
+
+    kept_first_day = tx.keeps_rule("the day that someone joined never changes", same_first_day)
+    proved require kept_first_day
 
     only_organizers = is_organizer or weeks.all_changes(before.weeks, (_, _, _) => false)
     kept_weeks = tx.keeps_rule("only an organizer sets the weeks and the order", only_organizers)

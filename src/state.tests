@@ -2,11 +2,13 @@
 // would notice if a rule were weakened or removed.
 
 // Returns whether the rules let `user_id` make this edit, starting from a State in which Ann has
-// one talk, and there's one open week.
+// one talk and a row of absences, and there's one open week.
 fn is_allowed(user_id: Str, role: Role = :member, make_edit: fn(edit State)) -> Bool {
   var before = State {}
   before.talks.insert("rings", talk_by("ann"))
   before.weeks.insert(day, Week {})
+  before.people.insert("ann", Person { name: "A", joined: day })
+  before.attendance.insert("ann", Private("ann", Attendance {}))
   var after = copy before, tx = saved_state.fake_tx(user_id, Moment.epoch(), role.rank())
   make_edit(edit after)
   saved_state.run_rules(before, after, edit tx)
@@ -25,6 +27,7 @@ test "only an organizer can name someone else" {
 test "someone who is waiting changes nothing" {
   expect not is_allowed("ann", :waiting, db => db.talks.put("new", talk_by("ann")))
   expect not is_allowed("ann", :waiting, db => db.talks.remove("rings"))
+  expect not is_allowed("ann", :waiting, db => mark_away(edit db, "ann"))
 }
 
 fn talk_by(speaker_id: Str, title: Title = "Rings") -> Talk { Talk { speaker_id, title } }
@@ -62,4 +65,20 @@ test "a talk that has a week isn't deleted" {
   after.talks.remove("rings")
   saved_state.run_rules(before, after, edit tx)
   expect tx.broken_rule?.text() == "a talk that has a week isn't deleted"
+}
+
+fn mark_away(edit db: State, id: Str) {
+  db.attendance.put(id, Private(id, Attendance { is_away: Map.of([day], date => (date, true)) }))
+}
+
+test "only a member says whether they're away" {
+  role = each(Role.member, Role.organizer)
+  expect is_allowed("ann", role, db => mark_away(edit db, "ann"))
+  expect not is_allowed("bo", role, db => mark_away(edit db, each("ann", "cy")))
+  expect not is_allowed("bo", role, db => db.attendance.remove("ann"))
+}
+
+test "the day that someone joined never changes" {
+  later = Person { name: "Ann", joined: Date { ..day, month: 4 } }
+  expect not is_allowed(each("ann", "bo"), :organizer, db => db.people.put("ann", later))
 }

@@ -1,0 +1,26 @@
+// Who is away when. Each member answers only for themselves.
+import calls
+import time { Date }
+import server/backend { User }
+import server/private_rows { Private }
+import ./access
+import ./state { Attendance, State }
+
+// A past week can be corrected too, since people miss weeks that they meant to attend.
+export mutation set_away(user: User, edit db: State, date: Date, is_away: Bool) {
+  member = access.insider(user)
+  if not db.weeks.has(date) { fail calls.not_found("That week has been removed.") }
+  var attendance = access.attendance(db, member, member.id)
+  attendance.is_away[date] = is_away
+  db.attendance.put(member.id, Private(member.id, attendance))
+}
+
+pub fn is_absent(attendance: Attendance, joined: Date, date: Date) -> Bool {
+  // A member's own word always stands.
+  claim if attendance.is_away.get(date) is some(answer) { result == answer }
+
+  // Without it, they're taken to have missed just the weeks before they joined.
+  claim if not attendance.is_away.has(date) { result == (date < joined) }
+
+  attendance.is_away.get(date) else (date < joined)
+}
