@@ -16,6 +16,10 @@ pub data Talk {
 // `away` has the ids of the members who miss it.
 pub data Week { key date: Date, talk: Talk?, away: List<Text> = [] }
 
+pub fn Week.explains(self, idea: Str) -> Bool { @talk is some(talk) and talk.explains.has(idea) }
+pub fn Week.assumes(self, idea: Str) -> Bool { @talk is some(talk) and talk.assumes.has(idea) }
+pub fn Week.recaps(self, idea: Str) -> Bool { @talk is some(talk) and talk.recaps.has(idea) }
+
 // What the organizer decides about a week.
 pub data Slot { date: Date, talk_id: Text? }
 

@@ -6,7 +6,7 @@ import ../share/outline { Outline }
 import ./account { joined, signed_in }
 import ./main { play }
 import ./people { invited }
-import ./schedule { march }
+import ./schedule { march, slots_of }
 import ./talks
 import ./absences
 
@@ -71,7 +71,9 @@ fn set_up_users(name: Str) -> Customer {
   expect signed_out.post("/_calls/sign_out", "").status() == 204
   (leaver, leaver_id) = invited("left-{name}", :organizer)
   _ = leaver.send(Server.talks.propose(Outline { title: "Left behind" }))
-  admin.send(Server.schedule.add_weeks(march(4), 1))
+  admin.send(Server.schedule.add_weeks(march(4), 2))
+  slots = slots_of(admin)
+  admin.send(Server.schedule.arrange(Seen.of(slots), slots))
   member.send(Server.absences.set_away(march(4), true))
   Customer {
     people: [member],

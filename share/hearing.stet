@@ -1,0 +1,51 @@
+// Who will have heard what. Every figure in the app rests on this file.
+import time { Date }
+import ./plan { Member, Plan, Week }
+
+// The seminar's rule: a listener knows an idea only after attending an earlier talk that explains
+// or recaps it.
+pub spec fn has_heard(weeks: [Week], listener: Member, idea: Str, date: Date) -> Bool {
+  any week in weeks {
+    week.date < date
+      and not week.away.has(listener.id)
+      and week.talk is some(talk)
+      and (talk.explains.has(idea) or talk.recaps.has(idea))
+  }
+}
+
+// Those who are there that week, apart from its speaker.
+pub fn listeners(plan: Plan, week: Week) -> List<Member> {
+  claim every member: Member {
+    result.has(member)
+      == (plan.members.has(member)
+        and not week.away.has(member.id)
+        and week.talk?.speaker.id != member.id)
+  }
+
+  plan.members.filter(member => not week.away.has(member.id) and week.talk?.speaker.id != member.id)
+}
+
+// The weeks before `date` whose talks explain or recap the idea.
+pub fn lessons(weeks: [Week], idea: Str, date: Date) -> List<Week> {
+  weeks.filter(week => week.date < date and (week.explains(idea) or week.recaps(idea)))
+}
+
+// Those of the week's listeners who won't have heard the idea when its talk begins.
+pub fn unheard(plan: Plan, week: Week, idea: Str) -> List<Member> {
+  claim result == listeners(plan, week).filter(it => not has_heard(plan.weeks, it, idea, week.date))
+
+  // A speaker is never told that someone knows an idea if they missed every week so far.
+  claim every listener in listeners(plan, week) {
+    if every other in plan.weeks { other.date >= week.date or other.away.has(listener.id) } {
+      result.has(listener)
+    }
+  }
+
+  chances = lessons(plan.weeks, idea, week.date)
+  prove every it: Member { missed_all(it, chances) == not has_heard(plan.weeks, it, idea, week.date) }
+  listeners(plan, week).filter(it => missed_all(it, chances))
+}
+
+pub fn missed_all(member: Member, weeks: [Week]) -> Bool {
+  weeks.all(week => week.away.has(member.id))
+}
