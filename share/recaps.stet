@@ -1,0 +1,61 @@
+// What a recap would do for the speakers who come later.
+import ./hearing
+import ./plan { Member, Plan, Week }
+
+// What a recap means for a later week whose talk assumes the idea. Both lists have that week's
+// listeners who won't have heard it.
+pub data Effect { later: Week, without_recap: List<Member>, with_recap: List<Member> }
+
+pub fn Effect.helped(self) -> List<Member> { @without_recap.filter(it => not @with_recap.has(it)) }
+
+// One for each later talk that assumes the idea. They're the same whether or not the week's talk
+// recaps it yet, so they also say what taking a recap out would cost.
+pub fn effects(plan: Plan, week: Week, idea: Str) -> List<Effect> {
+  claim result.map(it => it.later)
+    == plan.weeks.filter(it => week.date < it.date and it.assumes(idea))
+
+  plan.weeks
+    .filter(later => week.date < later.date and later.assumes(idea))
+    .map(later => effect(plan, week, idea, later))
+}
+
+fn effect(plan: Plan, week: Week, idea: Str, later: Week) -> Effect {
+  claim result.later == later
+
+  // Without the recap, a listener is lost unless another week taught them the idea.
+  claim every member: Member {
+    result.without_recap.has(member)
+      == (hearing.listeners(plan, later).has(member)
+        and not hearing.has_heard(other_weeks(plan, week), member, idea, later.date))
+  }
+
+  // The recap reaches just those who are there for it, and leaves nobody worse off.
+  claim every member: Member {
+    result.with_recap.has(member) == (result.without_recap.has(member) and week.away.has(member.id))
+  }
+
+  chances = hearing.lessons(other_weeks(plan, week), idea, later.date)
+  without_recap = hearing.listeners(plan, later).filter(it => hearing.missed_all(it, chances))
+  Effect { later, without_recap, with_recap: without_recap.filter(it => week.away.has(it.id)) }
+}
+
+fn other_weeks(plan: Plan, week: Week) -> List<Week> {
+  plan.weeks.filter(it => it.date != week.date)
+}
+
+// How many listeners a recap would help, counted once for each later talk that needs it.
+pub fn total_helped(found: [Effect]) -> Int { found.sum(it => it.helped().size) }
+
+// Ideas that the week's talk doesn't assume, and could recap for the sake of later talks. Each has
+// been explained earlier, and those that would help most come first.
+pub fn favors(plan: Plan, week: Week) -> List<Text> {
+  var worth = Map<Text, Int>()
+  for earlier in plan.weeks.filter(it => it.date < week.date) {
+    talk = earlier.talk else continue
+    for idea in talk.explains.filter(it => not week.assumes(it) and not week.explains(it)) {
+      worth[idea] = total_helped(effects(plan, week, idea))
+    }
+  }
+
+  worth.keys().filter(idea => worth.get(idea) != 0).sorted_by(idea => -(worth.get(idea) else 0))
+}
