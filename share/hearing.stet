@@ -42,7 +42,10 @@ pub fn unheard(plan: Plan, week: Week, idea: Str) -> List<Member> {
   }
 
   chances = lessons(plan.weeks, idea, week.date)
-  prove every it: Member { missed_all(it, chances) == not has_heard(plan.weeks, it, idea, week.date) }
+  prove every it: Member {
+    missed_all(it, chances) == not has_heard(plan.weeks, it, idea, week.date)
+  }
+
   listeners(plan, week).filter(it => missed_all(it, chances))
 }
 

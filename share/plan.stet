@@ -20,6 +20,8 @@ pub fn Week.explains(self, idea: Str) -> Bool { @talk is some(talk) and talk.exp
 pub fn Week.assumes(self, idea: Str) -> Bool { @talk is some(talk) and talk.assumes.has(idea) }
 pub fn Week.recaps(self, idea: Str) -> Bool { @talk is some(talk) and talk.recaps.has(idea) }
 
+pub fn Week.is_speaker_away(self) -> Bool { @talk is some(talk) and @away.has(talk.speaker.id) }
+
 // What the organizer decides about a week.
 pub data Slot { date: Date, talk_id: Text? }
 
@@ -37,3 +39,9 @@ pub data Plan {
 
 pub fn Plan.past_weeks(self) -> List<Week> { @weeks.filter(week => week.date < @today) }
 pub fn Plan.coming_weeks(self) -> List<Week> { @weeks.filter(week => week.date >= @today) }
+
+pub fn Plan.talks(self) -> List<Talk> { @weeks.filter_map(week => week.talk) + @unscheduled }
+
+pub fn Plan.week_of(self, talk_id: Str) -> Week? {
+  @weeks.first_where(week => week.talk?.id == talk_id)
+}

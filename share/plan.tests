@@ -5,7 +5,14 @@ const names: [Str] = ["ana", "beto", "caro", "dani"]
 pub fn member(name: Str) -> Member { Member { id: name, name } }
 
 // A week in March 2027. Each list is written as words with spaces between them.
-pub fn week(day: Int, speaker: Str, explains: Str = "", assumes: Str = "", recaps: Str = "", away: Str = "") -> Week {
+pub fn week(
+  day: Int,
+  speaker: Str,
+  explains: Str = "",
+  assumes: Str = "",
+  recaps: Str = "",
+  away: Str = "",
+) -> Week {
   talk = Talk {
     id: "{day}",
     speaker: member(speaker),
@@ -23,7 +30,14 @@ fn words(text: Str) -> List<Text> { text.words().list().map(word => Text(word)) 
 // It's March 1, and the members are Ana, Beto, Caro and Dani.
 pub fn plan_of(weeks: [Week]) -> Plan {
   today = Date { year: 2027, month: 3, day: 1 }
-  Plan { today, my_id: "ana", is_organizer: false, members: names.map(member), weeks, unscheduled: [] }
+  Plan {
+    today,
+    my_id: "ana",
+    is_organizer: false,
+    members: names.map(member),
+    weeks,
+    unscheduled: [],
+  }
 }
 
 pub fn names_of(members: [Member]) -> Text { members.map(it => copy it.name).join(" ") }

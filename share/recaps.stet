@@ -46,16 +46,20 @@ fn other_weeks(plan: Plan, week: Week) -> List<Week> {
 // How many listeners a recap would help, counted once for each later talk that needs it.
 pub fn total_helped(found: [Effect]) -> Int { found.sum(it => it.helped().size) }
 
-// Ideas that the week's talk doesn't assume, and could recap for the sake of later talks. Each has
-// been explained earlier, and those that would help most come first.
-pub fn favors(plan: Plan, week: Week) -> List<Text> {
+// The ideas to offer a speaker besides those that they assume: any that they recap already, and
+// those explained earlier that later talks would gain from. The most helpful come first.
+pub fn extras(plan: Plan, week: Week) -> List<Text> {
+  talk = week.talk else return []
+  explained = plan.weeks
+    .filter(it => it.date < week.date)
+    .filter_map(it => it.talk)
+    .flat_map(it => it.explains)
   var worth = Map<Text, Int>()
-  for earlier in plan.weeks.filter(it => it.date < week.date) {
-    talk = earlier.talk else continue
-    for idea in talk.explains.filter(it => not week.assumes(it) and not week.explains(it)) {
-      worth[idea] = total_helped(effects(plan, week, idea))
-    }
+  for idea in explained + talk.recaps {
+    if week.assumes(idea) or week.explains(idea) { continue }
+    helped = total_helped(effects(plan, week, idea))
+    if helped > 0 or week.recaps(idea) { worth[idea] = helped }
   }
 
-  worth.keys().filter(idea => worth.get(idea) != 0).sorted_by(idea => -(worth.get(idea) else 0))
+  worth.map((idea, helped) => (idea, helped)).sorted_by(it => -it.1).map(it => it.0)
 }

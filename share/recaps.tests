@@ -19,15 +19,15 @@ test "a recap helps later talks that assume the idea, until another recap takes 
   expect found.map(it => names_of(it.helped())) == ["beto", "caro"] and total_helped(found) == 2
 }
 
-test "a favor is an explained idea that only later talks need" {
+test "the extras are what only later talks need, and what's recapped already" {
   plan = plan_of([
     week(4, "ana", explains: "group ring field module", away: "caro"),
-    week(11, "ana", assumes: "field"),
+    week(11, "ana", assumes: "field", recaps: "field set"),
     week(18, "ana", assumes: "group ring field sheaf"),
     week(25, "ana", assumes: "ring"),
   ])
 
-  expect favors(plan, plan.weeks[1]) == ["ring", "group"]
+  expect extras(plan, plan.weeks[1]) == ["ring", "group", "set"]
 }
 
 // The plan as it would be if the talk in one week did or didn't recap an idea.

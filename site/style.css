@@ -5,7 +5,38 @@
 
 :root {
   --font-heading: "Iowan Old Style", "Palatino Linotype", Palatino, Charter, Georgia, serif;
+  --lost: light-dark(#d9730d, #f0a04b);  /* a listener who hasn't heard an idea */
+  --flag: light-dark(#b42318, #ff9b8f);  /* an idea that nobody has explained */
 }
+
+/* The navigation is written on a blackboard. */
+.board { --muted-foreground: #bfd3ca; --accent: #2c5446; background: #1b3a2f; color: #f4f1e8 }
+
+h2, h3 { font-family: var(--font-heading); letter-spacing: 0 }
+main.flow h1 { font-size: 2rem; overflow-wrap: anywhere }
+
+.with-aside { display: grid; grid-template-columns: minmax(0, 1fr) 18rem; gap: 2.5rem; align-items: start }
+.sections { --gap: 2rem }
+.sections > section { display: grid; grid-template-columns: minmax(0, 1fr); gap: .65rem; padding: 0; border: 0 }
+.sections > section > * { margin: 0 }
+.sections h2 { font-size: 1.4rem }
+aside.sections h2 { font-size: 1.2rem }
+
+@media (max-width: 68rem) {
+  .with-aside { grid-template-columns: minmax(0, 1fr) }
+}
+
+.date-tile { display: grid; flex: none; justify-items: center; width: 2.75rem; line-height: 1.1 }
+.date-tile small { color: var(--muted-foreground); font-size: .7rem; letter-spacing: .06em; text-transform: uppercase }
+.date-tile b { font: 600 1.5rem/1.1 var(--font-heading) }
+
+.seats { display: flex; flex-wrap: wrap; gap: 4px; padding-block: .3rem }
+.seats i { width: .9rem; height: .9rem; border: 1.5px solid var(--input); border-radius: 50% }
+.seats .lost { border-color: var(--lost); background: var(--lost) }
+
+.byline { display: inline-flex; align-items: center; gap: .5rem; color: var(--foreground) }
+.chips { display: flex; flex-wrap: wrap; gap: .35rem; margin: 0; padding: 0; list-style: none }
+.chips .badge { white-space: normal; overflow-wrap: anywhere }
 
 .account-links { flex-wrap: nowrap }
 .account-links a { display: flex; align-items: center; gap: .5rem; min-width: 0; color: inherit; text-decoration: none }

@@ -8,6 +8,7 @@ import ./absences
 import ./access { Insider }
 import ./account
 import ./calendar
+import ./spellings
 import ./state { State, database }
 
 export query plan(user: User, request: http.Request, now: Now) -> Plan {
@@ -17,7 +18,7 @@ export query plan(user: User, request: http.Request, now: Now) -> Plan {
 }
 
 fn gather(db: State, reader: Insider, member_ids: [Text], today: Date) -> Plan {
-  talks = access.talks(db, reader).map((id, saved) => shown(db, id, saved))
+  talks = spellings.unify(access.talks(db, reader).map((id, saved) => shown(db, id, saved)))
   var members = List<Member>()
   var weeks = access.weeks(db, reader)
     .map((date, week) => Week { date, talk: talks.first_where(talk => talk.id == week.talk_id) })

@@ -31,7 +31,7 @@ pub view Shell(children: view()) in Layout {
   task live { await Server.follow_changes() }
 
   <div class="shell side">
-    <header>
+    <header class="dark board">
       <a class="brand" href="/"><Icon name={icons.rotate_ccw}/>{say(:app_name)}</a>
       <nav>
         <NavLink section="" href="/"><Icon name={icons.presentation}/>{say(:plan)}</NavLink>

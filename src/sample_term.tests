@@ -1,0 +1,86 @@
+// A term of commutative algebra, for the page's tests and for screenshots. Today is Monday,
+// March 15, so two talks have been given.
+//
+//   Mar 4   Ana    Rings and ideals       away: Caro, Dani, Eze
+//   Mar 11  Beto   Modules                away: Dani
+//   Mar 18  Caro   Localization           away: Eze
+//   Mar 25  Dani   Noetherian rings       away: Beto
+//   Apr 1          (open)
+//   Apr 8   Ana    The Nullstellensatz
+//
+// Eze's "Primary decomposition" has no week. Olga is the organizer, and is never away.
+import calls { Edit }
+import server/scenarios { TestClient, anonymous, checkpoint, wait }
+import ../share/outline { IdeaList, IdeaName, Outline, Title }
+import ./absences
+import ./account { UserName, mailed_code, signed_in }
+import ./people
+import ./reset
+import ./schedule { arrange_as, march }
+import ./talks
+
+pub data Term {
+  olga: TestClient,
+  ana: TestClient,
+  beto: TestClient,
+  caro: TestClient,
+  dani: TestClient,
+  eze: TestClient,
+  talk_ids: List<Text>,  // in the order above
+}
+
+pub fn sample_term() -> Term {
+  olga = signed_in("admin")
+  _ = olga.send(Server.account.rename(Edit.of("Organizer", "Olga Villamayor")))
+  (ana, beto) = (enroll(olga, "ana", "Ana Ferreyra"), enroll(olga, "beto", "Beto Quiroga"))
+  (caro, dani) = (enroll(olga, "caro", "Caro Ibáñez"), enroll(olga, "dani", "Dani Rossi"))
+  eze = enroll(olga, "eze", "Eze Medina")
+  ids: List<Text> = [
+    propose(ana, "Rings and ideals", "Ideal, Prime ideal, Quotient ring", ""),
+    propose(beto, "Modules", "Module, Exact sequence", "ideal"),
+    propose(
+      caro,
+      "Localization",
+      "Local ring",
+      "Module, Prime ideal, Exact sequence, Universal property",
+    ),
+    propose(dani, "Noetherian rings", "Noetherian ring", "Module, Prime ideal, Local ring, Ideal"),
+    propose(
+      ana,
+      "The Nullstellensatz",
+      "Affine variety",
+      "Noetherian ring, prime ideal, Quotient ring, Radical",
+    ),
+    propose(eze, "Primary decomposition", "Radical", "Prime ideal"),
+  ]
+
+  olga.send(Server.schedule.add_weeks(march(4), 6))
+  arrange_as(olga, [ids[0], ids[1], ids[2], ids[3], none, ids[4]])
+  away(caro, [4])
+  away(dani, [4, 11])
+  away(eze, [4, 18])
+  away(beto, [25])
+  wait(336h)
+  Term { olga, ana, beto, caro, dani, eze, talk_ids: ids }
+}
+
+fn enroll(organizer: TestClient, login: Str, name: UserName) -> TestClient {
+  since = checkpoint()
+  organizer.send(Server.people.invite(name, "{login}@example.com"))
+  anonymous().send(Server.reset.set_password(mailed_code(login, since), "a-password"))
+  signed_in(login)
+}
+
+fn propose(speaker: TestClient, title: Title, explains: Str, assumes: Str) -> Text {
+  summary = "We follow Atiyah and Macdonald, with examples from number theory."
+  outline = Outline { title, summary, explains: ideas(explains), assumes: ideas(assumes) }
+  speaker.send(Server.talks.propose(outline))
+}
+
+fn ideas(text: Str) -> IdeaList {
+  IdeaList.of(text.split(',').list().filter_map(name => IdeaName.of(Text(name)))) else never
+}
+
+fn away(member: TestClient, days: [Int]) {
+  for day in days { member.send(Server.absences.set_away(march(day), true)) }
+}

@@ -1,0 +1,123 @@
+// Every figure here was worked out by hand from the term in sample_term.tests.
+import test_tabs { BrowserTab, css }
+import server/scenarios { becomes_true, wait }
+import ./absences
+import ./main { play }
+import ./sample_term { sample_term }
+import ./schedule { arrange_as, march }
+import ./talks
+
+with scenarios, test_tabs
+
+fn counts(tab: BrowserTab, section: Str) -> List<Text> {
+  (ideas, found) = (tab.texts(css("#{section} h3")), tab.texts(css("#{section} .count")))
+  List.filled_by(ideas.size, i => "{ideas[i]}: {found[i]}")
+}
+
+test "a speaker sees their assumed ideas ranked, with who missed each" {
+  play(() => {
+    term = sample_term()
+    tab = term.dani.open_tab("/talks/{term.talk_ids[3]}")
+    expect counts(tab, "ranked") == [
+      "Prime ideal: 2 of 4 won’t have heard it",
+      "Ideal: 2 of 4 won’t have heard it",
+      "Local ring: 1 of 4 won’t have heard it",
+      "Module: Nobody has missed it",
+    ]
+    both = "Caro Ibáñez and Eze Medina"
+    expect tab.texts(css("#ranked .who")) == [both, both, "Eze Medina"]
+    expect tab.texts(css("#ranked .origin"))[1..]
+      == ["Explained on Mar 4", "Explained on Mar 18", "Explained on Mar 11"]
+    expect tab.count(css("#ranked .seats i")) == 16 and tab.count(css("#ranked .seats .lost")) == 5
+    expect tab.texts(css("#room p"))
+      == ["Ana Ferreyra, Caro Ibáñez, Eze Medina, and Olga Villamayor", "Away: Beto Quiroga"]
+    expect counts(tab, "extras") == ["Quotient ring: 2 of 4 won’t have heard it"]
+    expect tab.count(css("#unexplained")) == 0
+  })
+}
+
+test "a recap does for the later speakers what it was shown to, and can be taken back" {
+  play(() => {
+    term = sample_term()
+    caro = term.caro.open_tab("/talks/{term.talk_ids[2]}")
+    ana = term.ana.open_tab("/talks/{term.talk_ids[4]}")
+    expect caro.texts(css("#ranked .later a")) == ["Noetherian rings", "The Nullstellensatz"]
+    foretold: List<Text> = ["2 → 1 won’t have heard it", "3 → 1 won’t have heard it"]
+    expect caro.texts(css("#ranked .change")) == foretold
+    expect caro.is_visible("A recap here would also help 2 later talks")
+    expect counts(ana, "ranked")[0] == "Prime ideal: 3 of 5 won’t have heard it"
+
+    caro.click("Recap Prime ideal")
+    expect caro.is_visible("This recap also helps 2 later talks")
+    expect caro.texts(css("#ranked .change")) == foretold
+    expect becomes_true(
+      5s,
+      () => counts(ana, "ranked") == [
+        "Quotient ring: 3 of 5 won’t have heard it",
+        "Noetherian ring: 1 of 5 won’t have heard it",
+        "Prime ideal: 1 of 5 won’t have heard it",
+      ],
+    )
+    expect ana.is_visible("Explained on Mar 4 · Recapped on Mar 18")
+
+    caro.click("Recap Prime ideal")
+    expect becomes_true(
+      5s,
+      () => counts(ana, "ranked")[0] == "Prime ideal: 3 of 5 won’t have heard it",
+    )
+  })
+}
+
+test "an idea that nobody has explained is flagged apart, with the reason" {
+  play(() => {
+    term = sample_term()
+    ids = term.talk_ids
+    caro = term.caro.open_tab("/talks/{ids[2]}")
+    expect counts(caro, "unexplained") == ["Universal property: 4 of 4 won’t have heard it"]
+    expect caro.texts(css("#unexplained .origin")) == ["No talk explains it"]
+
+    ana = term.ana.open_tab("/talks/{ids[4]}")
+    expect ana.texts(css("#unexplained .origin"))
+      == ["Explained in “Primary decomposition”, which has no week yet"]
+    arrange_as(term.olga, [ids[2], ids[3], ids[4], ids[5]])
+    expect becomes_true(5s, () => ana.is_visible("Not explained until Apr 8"))
+    arrange_as(term.olga, [ids[2], ids[3], ids[5], ids[4]])
+    expect becomes_true(5s, () => counts(ana, "ranked").has("Radical: Nobody has missed it"))
+  })
+}
+
+test "others can read a talk's list, but are offered no recap buttons" {
+  play(() => {
+    term = sample_term()
+    term.caro.send(Server.talks.set_recap(term.talk_ids[2], "module", true))
+    tab = term.olga.open_tab("/talks/{term.talk_ids[2]}")
+    expect tab.count(css(".need")) == 6 and tab.count(css(".need button")) == 0
+    expect tab.texts(css(".recapped h3")) == ["Module"]
+  })
+}
+
+test "a talk says when its speaker is away, it has no week, it's been given, or it's gone" {
+  play(() => {
+    term = sample_term()
+    term.caro.send(Server.absences.set_away(march(18), true))
+    tab = term.olga.open_tab("/talks/{term.talk_ids[2]}")
+    expect tab.has_text(css(".alert"), "Caro Ibáñez is marked as away that week")
+    tab.visit("/talks/{term.talk_ids[5]}")
+    expect tab.is_visible("No week yet") and tab.count(css(".need")) == 0
+    tab.visit("/talks/{term.talk_ids[0]}")
+    expect tab.has_text(css(".alert"), "This talk has been given.")
+    tab.visit("/talks/nothing")
+    expect tab.is_visible("That talk has been deleted.")
+  })
+}
+
+test "a recap is added once if its reply is lost" {
+  play(() => {
+    term = sample_term()
+    tab = term.caro.open_tab("/talks/{term.talk_ids[2]}")
+    tab.set_network(:lost_reply(1))
+    tab.click("Recap Module")
+    wait(45s)
+    expect tab.texts(css(".recapped h3")) == ["Module"]
+  })
+}
