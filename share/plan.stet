@@ -45,3 +45,9 @@ pub fn Plan.talks(self) -> List<Talk> { @weeks.filter_map(week => week.talk) + @
 pub fn Plan.week_of(self, talk_id: Str) -> Week? {
   @weeks.first_where(week => week.talk?.id == talk_id)
 }
+
+// Every idea that a talk mentions, in the order that they first come up.
+pub fn Plan.ideas(self) -> List<Text> {
+  mentions = @talks().flat_map(talk => talk.assumes + talk.recaps + talk.explains)
+  Map.of(mentions, idea => (idea, true)).keys()
+}

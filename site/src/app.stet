@@ -8,6 +8,7 @@ import ./account_screen
 import ./plan_screen
 import ./people_screen
 import ./reset_screens
+import ./talk_editor
 import ./talk_screen
 import ./sign_in { SignInForm }
 

@@ -37,6 +37,11 @@ view TalkPage(plan: Plan, talk: Talk) {
         </span>
       </p>
     </hgroup>
+    if talk.speaker.id == plan.my_id {
+      <a class="button" href="/talks/{talk.id}/edit">
+        <Icon name={icons.pencil}/>{say(:edit_talk)}
+      </a>
+    }
   </header>
   <div class="with-aside">
     <div class="stack sections">
@@ -109,6 +114,7 @@ view Room(plan: Plan, week: Week) {
 
 table Say                  | text: Literal? {
   deleted                  | `That talk has been deleted.`
+  edit_talk                | `Edit`
   no_week                  | `No week yet`
   no_week_hint             | `Once the organizer gives this talk a week, its assumed ideas will be ranked here by who missed them.`
   summary                  | `Summary`

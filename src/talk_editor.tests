@@ -1,0 +1,90 @@
+import calls { Edit }
+import test_tabs { BrowserTab, css }
+import server/scenarios { wait }
+import ../share/outline { Outline }
+import ./main { play }
+import ./overview
+import ./sample_term { sample_term }
+import ./talks
+
+with scenarios, test_tabs
+
+fn add_idea(tab: BrowserTab, field: Str, idea: Str) {
+  tab.type(field, idea)
+  tab.press("enter")
+}
+
+test "a member proposes a talk, with new ideas and one that's in use" {
+  play(() => {
+    term = sample_term()
+    tab = term.beto.open_tab("/propose")
+    tab.type("Title", "Tensor products")
+    add_idea(tab, "Ideas it explains", "Ring")  // Enter doesn't take "Local ring" for it.
+    add_idea(tab, "Ideas it explains", `"Tor(M, N)"`)
+    tab.type("Ideas it assumes", "exa")
+    expect tab.texts(css("[role=option]")) == ["exa new idea", "Exact sequence explained on Mar 11"]
+    tab.click(css("[role=option]:last-child"))
+    tab.set_network(each(:ok, :lost_reply(1)))
+    tab.click("Propose")
+    wait(45s)
+
+    expect tab.texts(css("h1")) == ["Tensor products"]
+    expect tab.texts(css(".chips li")) == ["Exact sequence", "Ring", "Tor(M, N)"]
+    expect term.olga.send(Server.overview.plan()).unscheduled.size == 2
+  })
+}
+
+test "a speaker's mistakes are explained, and what they typed stays" {
+  play(() => {
+    term = sample_term()
+    tab = term.caro.open_tab("/talks/{term.talk_ids[2]}")
+    tab.click("Edit")
+    add_idea(tab, "Ideas it explains", "x".repeat(81))
+    expect tab.has_text(css(".field-error"), "each of up to 80 characters")
+    add_idea(tab, "Ideas it explains", "module")
+    tab.click("Save")
+    expect tab.is_visible("A talk can't both explain and assume “Module”.")
+
+    tab.click(css(".picker + .picker .chip:first-of-type .chip-remove"))
+    tab.click("Save")
+    expect tab.texts(css("#explains li")) == ["Local ring", "Module"]
+    expect tab.texts(css("#ranked h3")) == ["Prime ideal", "Exact sequence"]
+  })
+}
+
+test "an edit from another device is kept beside this one's" {
+  play(() => {
+    term = sample_term()
+    id = term.talk_ids[2]
+    tab = term.caro.open_tab("/talks/{id}/edit")
+    add_idea(tab, "Ideas it explains", "Fraction")
+    seen = term.caro.send(Server.talks.outline_of(id))
+    _ = term.caro.send(Server.talks.revise(id, Edit.of(seen, Outline {
+      ..seen,
+      title: "Fractions",
+    })))
+
+    tab.click("Save")
+    expect tab.address() == "/talks/{id}/edit"
+    tab.click("Save")
+    expect tab.texts(css("h1")) == ["Fractions"]
+    expect tab.texts(css("#explains li")) == ["Local ring", "Fraction"]
+  })
+}
+
+test "only its speaker can open a talk's editor, and delete it while it has no week" {
+  play(() => {
+    term = sample_term()
+    other = term.ana.open_tab("/talks/{term.talk_ids[5]}")
+    expect not other.is_visible("Edit")
+    other.visit("/talks/{term.talk_ids[5]}/edit")
+    expect other.is_visible("Only its speaker can change a talk.")
+    other.visit("/talks/{term.talk_ids[4]}/edit")
+    expect other.is_visible("Save") and not other.is_visible("Delete this talk")
+
+    tab = term.eze.open_tab("/talks/{term.talk_ids[5]}/edit")
+    tab.click("Delete this talk")
+    tab.click("Delete")
+    expect tab.address() == "/" and term.eze.send(Server.overview.plan()).unscheduled.is_empty()
+  })
+}
