@@ -10,12 +10,13 @@
 }
 
 /* The navigation is written on a blackboard. */
-.board { --muted-foreground: #bfd3ca; --accent: #2c5446; background: #1b3a2f; color: #f4f1e8 }
+.board { --muted-foreground: #bfd3ca; --background: #1b3a2f; background: var(--background); color: #f4f1e8 }
+.board nav a:is(:hover, [aria-current]) { background: #ffffff1f }
 
 h2, h3 { font-family: var(--font-heading); letter-spacing: 0 }
 main.flow h1 { font-size: 2rem; overflow-wrap: anywhere }
 
-.with-aside { display: grid; grid-template-columns: minmax(0, 1fr) 18rem; gap: 2.5rem; align-items: start }
+.with-aside { display: grid; grid-template-columns: minmax(0, 1fr) 18rem; gap: 2.5rem; align-items: start; margin-top: 2rem }
 .sections { --gap: 2rem }
 .sections > section { display: grid; grid-template-columns: minmax(0, 1fr); gap: .65rem; padding: 0; border: 0 }
 .sections > section > * { margin: 0 }

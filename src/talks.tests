@@ -16,7 +16,7 @@ test "a talk is proposed once, even if it's sent again after a restart" with tes
     kill()
     start([])
     expect same_call.send(Server.talks.propose(Outline { title: "Rings" })) == id
-    expect ann.open_tab("/").texts(css("li")) == ["Rings (ann)"]
+    expect ann.open_tab("/").texts(css("#unscheduled a")) == ["Rings"]
   })
 }
 

@@ -1,0 +1,101 @@
+// Every figure here was worked out by hand from the term in sample_term.tests.
+import test_tabs { css }
+import server/scenarios { becomes_true, wait }
+import ./account { signed_in }
+import ./main { play }
+import ./sample_term { sample_term }
+import ./talks
+
+with scenarios, test_tabs
+
+test "the plan lists each week with its audience and what needs attention" {
+  play(() => {
+    tab = sample_term().olga.open_tab("/")
+    expect tab.texts(css("#coming time b")) == ["18", "25", "1", "8"]
+    expect tab.texts(css("#coming h3"))
+      == ["Localization", "Noetherian rings", "The Nullstellensatz"]
+    expect tab.texts(css("#coming .what p")) == [
+      "Caro Ibáñez · 4 listeners",
+      "Dani Rossi · 4 listeners",
+      "Open week",
+      "Ana Ferreyra · 5 listeners",
+    ]
+    expect tab.texts(css("#coming .badge")) == [
+      "3 ideas need a recap", "1 idea unexplained",
+      "3 ideas need a recap",
+      "3 ideas need a recap", "1 idea unexplained",
+    ]
+    expect tab.texts(css("#past h3")) == ["Modules", "Rings and ideals"]
+    expect tab.texts(css("#past .what p"))
+      == ["Beto Quiroga · 4 listeners", "Ana Ferreyra · 2 listeners"]
+    expect tab.texts(css("#unscheduled a")) == ["Primary decomposition"]
+    expect tab.count(css(".next-talk")) == 0 and tab.count(css("#catch-up li")) == 0
+  })
+}
+
+test "a speaker's next talk follows the others' absences and their own recaps" {
+  play(() => {
+    term = sample_term()
+    ana = term.ana.open_tab("/")
+    expect ana.texts(css(".next-talk h2")) == ["The Nullstellensatz"]
+    expect ana.texts(css(".next-talk .idea")) == ["Prime ideal", "Quotient ring", "Noetherian ring"]
+    expect ana.texts(css(".next-talk .count")) == ["missed by 3", "missed by 3", "missed by 1"]
+    expect ana.is_visible("Nobody has explained: Radical")
+
+    term.olga.open_tab("/").click("Away on Mar 25")
+    term.dani.open_tab("/").click("Away on Apr 8")
+    term.ana.send(Server.talks.set_recap(term.talk_ids[4], "Prime ideal", true))
+    expect becomes_true(
+      5s,
+      () => ana.texts(css(".next-talk .idea")) == ["Noetherian ring", "Quotient ring"],
+    )
+    expect ana.texts(css(".next-talk .count")) == ["missed by 2", "missed by 2"]
+    expect ana.texts(css("#coming .mine .badge"))
+      == ["2 ideas need a recap", "1 idea unexplained", "1 recap included"]
+  })
+}
+
+test "a listener is told what to read, until a recap or a correction makes it needless" {
+  play(() => {
+    term = sample_term()
+    tab = term.eze.open_tab("/")
+    expect tab.texts(css("#catch-up strong"))
+      == ["Prime ideal", "Local ring", "Ideal", "Quotient ring"]
+    expect tab.texts(css("#catch-up small")) == [
+      "Needed on Mar 25 · Rings and ideals", "Needed on Mar 25 · Localization",
+      "Needed on Mar 25 · Rings and ideals", "Needed on Apr 8 · Rings and ideals",
+    ]
+
+    term.dani.send(Server.talks.set_recap(term.talk_ids[3], "Local ring", true))
+    expect becomes_true(5s, () => tab.count(css("#catch-up li")) == 3)
+    wait(1s)
+    tab.click("Away on Mar 4")
+    expect tab.count(css("#catch-up li")) == 0 and not tab.is_checked("Away on Mar 4")
+  })
+}
+
+test "a speaker who marks their own week is flagged" {
+  play(() => {
+    tab = sample_term().caro.open_tab("/")
+    tab.click("Away on Mar 18")
+    expect tab.texts(css("#coming .mine .badge"))[0] == "Speaker is away"
+  })
+}
+
+test "a tick shows at once, and goes back if it can't be saved" {
+  play(() => {
+    tab = sample_term().ana.open_tab("/")
+    tab.set_network(:offline)
+    tab.click("Away on Mar 25")
+    expect tab.is_checked("Away on Mar 25")
+    wait(1m)
+    expect not tab.is_checked("Away on Mar 25")
+    expect tab.has_text(css("body"), "The server can't be reached")
+  })
+}
+
+test "a new seminar says what happens next" {
+  play(() => {
+    expect signed_in("admin").open_tab("/").has_text(css(".empty"), "No weeks are planned yet.")
+  })
+}
