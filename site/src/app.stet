@@ -6,6 +6,7 @@ import site
 import ./layout { Layout }
 import ./account_screen
 import ./plan_screen
+import ./order_screen
 import ./people_screen
 import ./reset_screens
 import ./talk_editor

@@ -19,9 +19,8 @@ pub view IdeaPicker(label: Str, hint: Str, plan: Plan, chosen: List<Text>, on.ch
 
   fn choose(picked: [Option]) {
     names = idea_names.distinct(picked.map(option => unquoted(option.value)))
-    fitting = names.filter_map(name => IdeaName.of(name))
-    list = IdeaList.of(fitting)
-    @is_too_much = list is none or fitting.size < names.size
+    list = IdeaList.of(names.filter_map(name => IdeaName.of(name)))
+    @is_too_much = list?.size != names.size
     if list is some(ideas) { on.change(ideas) }
   }
 

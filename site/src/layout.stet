@@ -36,6 +36,9 @@ pub view Shell(children: view()) in Layout {
       <nav>
         <NavLink section="" href="/"><Icon name={icons.presentation}/>{say(:plan)}</NavLink>
         if @me.role is :organizer {
+          <NavLink section="order" href="/order">
+            <Icon name={icons.list_ordered}/>{say(:order)}
+          </NavLink>
           <NavLink section="people" href="/people">
             <Icon name={icons.users}/>{say(:people)}
           </NavLink>
@@ -77,6 +80,7 @@ table Say       | text: Literal? {
   app_name      | `What Needs a Recap`
   sign_in_again | `Sign in again`
   plan          | `Plan`
+  order         | `Order`
   people        | `People`
   account       | `Your account`
   sign_out      | `Sign out`
