@@ -1,5 +1,6 @@
 // The seminar as every member sees it.
 import time { Date }
+import ./about { About }
 
 pub data Member { key id: Text, name: Text }
 
@@ -29,6 +30,7 @@ pub fn Week.slot(self) -> Slot { Slot { date: @date, talk_id: @talk?.id } }
 
 // `weeks` are in the order of their dates, and `unscheduled` has the talks that have none yet.
 pub data Plan {
+  about: About = About {},
   today: Date,
   my_id: Text,
   is_organizer: Bool,

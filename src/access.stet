@@ -4,6 +4,7 @@ import calls
 import time { Date }
 import server/backend { User }
 import server/private_rows
+import ../share/about { About }
 import ./roles { Role }
 import ./state { Attendance, Person, State, Talk, Week, database }
 
@@ -25,7 +26,11 @@ pub fn check_organizer(user: User) {
   if user.role < Role.organizer.rank() { fail calls.forbidden("Only an organizer can do that.") }
 }
 
-// Every member may read every talk and every week.
+// Every member may read the whole plan.
+pub fn about(db: State, _reader: Insider) -> About {
+  About { name: db.seminar.name, meets: db.seminar.meets }
+}
+
 pub fn talks(db: State, _reader: Insider) -> Map<Text, Talk> { db.talks.all().to_map() }
 pub fn weeks(db: State, _reader: Insider) -> Map<Date, Week> { db.weeks.all().to_map() }
 

@@ -78,7 +78,7 @@ fn set_up_users(name: Str) -> Customer {
   Customer {
     people: [member],
     staff: [copy admin],
-    staff_only: ["/_calls/people/*", "/_calls/schedule/*"],
+    staff_only: ["/_calls/people/*", "/_calls/schedule/*", "/_calls/seminar/*"],
     refused: [(signed_out, "/_calls/account/me"), (waiting, only_for_members)],
     leavers: [(leaver, admin.new_call(Server.people.set_disabled(leaver_id, true)))],
   }

@@ -33,6 +33,7 @@ fn gather(db: State, reader: Insider, member_ids: [Text], today: Date) -> Plan {
   }
 
   Plan {
+    about: access.about(db, reader),
     today,
     my_id: reader.id,
     is_organizer: reader.is_organizer,

@@ -8,6 +8,7 @@ import ./overview
 import ./people
 import ./reset
 import ./schedule
+import ./seminar
 import ./state { database }
 import ./talks
 
@@ -26,6 +27,7 @@ pub fn add(edit router: backend.Router) {
   people.add_routes(edit router)
   reset.add_routes(edit router)
   schedule.add_routes(edit router)
+  seminar.add_routes(edit router)
   talks.add_routes(edit router)
   backend.add_sign_out(edit router, database)
   router.background(() => account_mail.send_codes(database))

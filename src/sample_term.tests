@@ -11,12 +11,14 @@
 // Eze's "Primary decomposition" has no week. Olga is the organizer, and is never away.
 import calls { Edit }
 import server/scenarios { TestClient, anonymous, checkpoint, wait }
+import ../share/about { About }
 import ../share/outline { IdeaList, IdeaName, Outline, Title }
 import ./absences
 import ./account { UserName, mailed_code, signed_in }
 import ./people
 import ./reset
 import ./schedule { arrange_as, march }
+import ./seminar
 import ./talks
 
 pub data Term {
@@ -54,6 +56,8 @@ pub fn sample_term() -> Term {
     propose(eze, "Primary decomposition", "Radical", "Prime ideal"),
   ]
 
+  about = About { name: "Commutative algebra", meets: "Thursdays at 14:00, Pabellón I" }
+  _ = olga.send(Server.seminar.describe(Edit.of(About {}, about)))
   olga.send(Server.schedule.add_weeks(march(4), 6))
   arrange_as(olga, [ids[0], ids[1], ids[2], ids[3], none, ids[4]])
   away(caro, [4])

@@ -5,12 +5,15 @@ import server/members
 import server/private_rows { Private }
 import server/saved_state
 import server/store
+import ../share/about { Line }
 import ../share/outline { IdeaList, Summary, Title }
 import ./roles { Role }
 
 // A form shows the message that follows each `where`.
 pub type UserName = Text
   where not it.is_blank() and it.char_count() <= 100, "Enter a name of up to 100 characters."
+
+pub data Seminar { name: Line = "", meets: Line = "" }
 
 // `joined` is the day that their account was made.
 pub data Person { name: UserName, joined: Date }
@@ -37,6 +40,7 @@ pub WeekIndexes is store.Indexes<Date, Week> {
 pub data Attendance { is_away: Map<Date, Bool> = Map() }
 
 pub type State {
+  pub seminar: Seminar = Seminar {},
   pub people: store.Table<Text, Person> = store.Table(),  // by user id
   pub talks: store.Table<Text, Talk> = store.Table(),     // by id
   pub weeks: store.Table<Date, Week, store.InMemory, WeekIndexes> = store.Table(),
@@ -69,7 +73,7 @@ pub State is saved_state.Stored {
   // This runs after every change, whichever mutation, job or sign-up made it. If a rule is broken,
   // nothing is saved. state.tests breaks each one on purpose.
   fn rules(before: State, after: State, edit tx: saved_state.Tx) {
-    State { people, talks, weeks, attendance } = after
+    State { seminar, people, talks, weeks, attendance } = after
 
     is_member = tx.role >= Role.member.rank()
     is_organizer = tx.role >= Role.organizer.rank()
@@ -104,6 +108,12 @@ pub State is saved_state.Stored {
     only_organizers = is_organizer or weeks.all_changes(before.weeks, (_, _, _) => false)
     kept_weeks = tx.keeps_rule("only an organizer sets the weeks and the order", only_organizers)
     proved require kept_weeks
+
+    kept_seminar = tx.keeps_rule(
+      "only an organizer names the seminar",
+      is_organizer or seminar == before.seminar,
+    )
+    proved require kept_seminar
   }
 
   // A release also tests these on the rows that it starts with.

@@ -82,3 +82,8 @@ test "the day that someone joined never changes" {
   later = Person { name: "Ann", joined: Date { ..day, month: 4 } }
   expect not is_allowed(each("ann", "bo"), :organizer, db => db.people.put("ann", later))
 }
+
+test "only an organizer names the seminar" {
+  expect is_allowed("ann", :organizer, db => db.seminar.name = "Rings")
+  expect not is_allowed("ann", db => db.seminar.name = "Rings")
+}

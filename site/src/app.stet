@@ -11,6 +11,7 @@ import ./people_screen
 import ./reset_screens
 import ./talk_editor
 import ./talk_screen
+import ./weeks_screen
 import ./sign_in { SignInForm }
 
 const config = site.Config {}

@@ -39,6 +39,9 @@ pub view Shell(children: view()) in Layout {
           <NavLink section="order" href="/order">
             <Icon name={icons.list_ordered}/>{say(:order)}
           </NavLink>
+          <NavLink section="weeks" href="/weeks">
+            <Icon name={icons.calendar_days}/>{say(:weeks)}
+          </NavLink>
           <NavLink section="people" href="/people">
             <Icon name={icons.users}/>{say(:people)}
           </NavLink>
@@ -81,6 +84,7 @@ table Say       | text: Literal? {
   sign_in_again | `Sign in again`
   plan          | `Plan`
   order         | `Order`
+  weeks         | `Weeks`
   people        | `People`
   account       | `Your account`
   sign_out      | `Sign out`

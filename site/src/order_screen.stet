@@ -23,7 +23,9 @@ view OrderScreen() at "/order" in Shell {
     if not @plan.is_organizer {
       <p class="alert">{say(:not_organizer)}</p>
     } else if @plan.coming_weeks().is_empty() {
-      <p class="empty">{say(:no_weeks)}</p>
+      <div class="empty">
+        <p>{say(:no_weeks)}</p><a class="button" href="/weeks">{say(:add_weeks)}</a>
+      </div>
     } else {
       <OrderEditor saved={@plan}/>
     }
@@ -81,6 +83,7 @@ table Say                | text: Literal? {
   gaps(count: Int)       | `{count, plural, =0 {No gaps} one {# gap} other {# gaps}} in this order`
   saved_gaps(count: Int) | `{count} in the saved one`
   gap_hint               | `A gap is one listener meeting one idea that they haven’t heard, with no recap.`
+  add_weeks              | `Add weeks`
   discard                | `Discard`
   save                   | `Save order`
   saved                  | `The order has been saved.`

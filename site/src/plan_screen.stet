@@ -17,7 +17,12 @@ view PlanScreen() at "/" in Shell {
 
   <main class="flow">
     <header>
-      <h1>{say(:title)}</h1>
+      <hgroup>
+        <h1>
+          if @plan.about.name.is_blank() { {say(:title)} } else { {@plan.about.name} }
+        </h1>
+        if not @plan.about.meets.is_blank() { <p>{@plan.about.meets}</p> }
+      </hgroup>
       <a class="button primary" href="/propose"><Icon name={icons.plus}/>{say(:propose)}</a>
     </header>
     <NextTalk plan={@plan}/>
@@ -26,7 +31,10 @@ view PlanScreen() at "/" in Shell {
         <section id="coming">
           <h2>{say(:coming)}</h2>
           if @coming.is_empty() {
-            <p class="empty">{say(:no_weeks)}</p>
+            <div class="empty">
+              <p>{say(:no_weeks)}</p>
+              if @plan.is_organizer { <a class="button" href="/weeks">{say(:add_weeks)}</a> }
+            </div>
           } else {
             <WeekList plan={@plan} weeks={@coming}/>
           }
@@ -97,6 +105,7 @@ table Say               | text: Literal? {
   past                  | `Past weeks`
   no_weeks              | `No weeks are planned yet. The organizer adds them, and meanwhile anyone can propose a talk.`
   listeners(count: Int) | `{count, plural, one {# listener} other {# listeners}}`
+  add_weeks             | `Add weeks`
   today                 | `Today`
   open_week             | `Open week`
   no_talk               | `No talk`

@@ -1,0 +1,70 @@
+import calls { Edit }
+import test_tabs { css }
+import server/scenarios
+import ../share/about { About }
+import ./account { signed_in }
+import ./main { play }
+import ./sample_term { sample_term }
+import ./seminar
+
+with scenarios, test_tabs
+
+test "an organizer sets up a new seminar" {
+  play(() => {
+    tab = signed_in("admin").open_tab("/")
+    expect tab.texts(css("h1")) == ["Algebra seminar"]
+    tab.click("Add weeks")
+    tab.type("First date", "2027-03-18")
+    tab.type("Number of weeks", "0")
+    tab.click("Add")
+    expect tab.is_visible("Add from 1 to 52 weeks at a time.")
+    tab.type("Number of weeks", "3")
+    tab.click("Add")
+    expect tab.texts(css(".calendar time b")) == ["18", "25", "1"]
+    expect tab.value("First date") == "2027-04-08"
+
+    tab.type("Name", "Álgebra conmutativa")
+    tab.type("Time and place", "Jueves 14 h, Pabellón I")
+    tab.click("Save")
+    tab.click("Plan")
+    expect tab.texts(css("main hgroup > *")) == ["Álgebra conmutativa", "Jueves 14 h, Pabellón I"]
+  })
+}
+
+test "a talk that didn't take place teaches nobody once it's corrected" {
+  play(() => {
+    term = sample_term()
+    tab = term.olga.open_tab("/weeks")
+    expect tab.count(css(".calendar button", text: "Correct")) == 2
+    tab.click("Correct Mar 11")
+    tab.type("Which talk was given?", "No talk")
+    tab.click("Save correction")
+    caro = term.caro.open_tab("/talks/{term.talk_ids[2]}")
+    expect caro.texts(css("#unexplained h3")) == ["Module", "Exact sequence", "Universal property"]
+
+    tab.click("Correct Mar 11")
+    tab.type("Which talk was given?", "Primary decomposition")
+    tab.click("Save correction")
+    expect tab.texts(css(".calendar .title"))[..2] == ["Rings and ideals", "Primary decomposition"]
+  })
+}
+
+test "removing a week asks first, and its talk then waits for another" {
+  play(() => {
+    tab = sample_term().olga.open_tab("/weeks")
+    tab.click("Remove Mar 18")
+    expect tab.is_visible("“Localization” will go back to waiting for a week.")
+    tab.click("Remove")
+    tab.click("Plan")
+    expect tab.texts(css("#unscheduled a")) == ["Localization", "Primary decomposition"]
+  })
+}
+
+test "a member can't set the weeks or name the seminar" {
+  play(() => {
+    ana = sample_term().ana
+    expect ana.open_tab("/weeks").is_visible("Only an organizer can set the weeks.")
+    expect ana.send(Server.seminar.describe(Edit.of(About {}, About { name: "Mine" }))) fails e
+      and e.message == "Only an organizer can do that."
+  })
+}
