@@ -39,6 +39,10 @@ aside.sections h2 { font-size: 1.2rem }
 .chips { display: flex; flex-wrap: wrap; gap: .35rem; margin: 0; padding: 0; list-style: none }
 .chips .badge { white-space: normal; overflow-wrap: anywhere }
 
+.week-grid { max-height: 72vh }
+.week-grid :is(th, td):nth-child(n + 3) { padding-inline: .25rem; text-align: center }
+.week-grid .past { background: var(--muted) }
+
 .account-links { flex-wrap: nowrap }
 .account-links a { display: flex; align-items: center; gap: .5rem; min-width: 0; color: inherit; text-decoration: none }
 .account-links a .wide-only { overflow: hidden; text-overflow: ellipsis; white-space: nowrap }

@@ -6,6 +6,8 @@ import site
 import ./layout { Layout }
 import ./account_screen
 import ./plan_screen
+import ./attendance_screen
+import ./ideas_screen
 import ./order_screen
 import ./people_screen
 import ./reset_screens

@@ -35,6 +35,10 @@ pub view Shell(children: view()) in Layout {
       <a class="brand" href="/"><Icon name={icons.rotate_ccw}/>{say(:app_name)}</a>
       <nav>
         <NavLink section="" href="/"><Icon name={icons.presentation}/>{say(:plan)}</NavLink>
+        <NavLink section="ideas" href="/ideas"><Icon name={icons.waypoints}/>{say(:ideas)}</NavLink>
+        <NavLink section="attendance" href="/attendance">
+          <Icon name={icons.calendar_check}/>{say(:attendance)}
+        </NavLink>
         if @me.role is :organizer {
           <NavLink section="order" href="/order">
             <Icon name={icons.list_ordered}/>{say(:order)}
@@ -83,6 +87,8 @@ table Say       | text: Literal? {
   app_name      | `What Needs a Recap`
   sign_in_again | `Sign in again`
   plan          | `Plan`
+  ideas         | `Ideas`
+  attendance    | `Attendance`
   order         | `Order`
   weeks         | `Weeks`
   people        | `People`

@@ -89,6 +89,7 @@ view WeekRow(plan: Plan, week: Week) {
     </button>
     if @is_correcting {
       <dialog.Dialog aria-label={say(:correct_week(@date))} on.close={@is_correcting = false}>
+        // allow(unchecked-edit): `correct` sends the week as it was seen.
         <form on.submit={await correct(form)}>
           <h2>{say(:correct_week(@date))}</h2>
           <TalkChoice given={week.talk} waiting={plan.unscheduled}/>
@@ -115,6 +116,7 @@ view TalkChoice(given: Talk?, waiting: List<Talk>) {
 }
 
 view AddWeeksForm(next: Date) {
+  // allow(unchecked-edit): The date is only a suggestion, and replaces nothing.
   <form
     class="card"
     on.submit={

@@ -1,0 +1,22 @@
+.mark {
+  display: inline-grid;
+  place-items: center;
+  width: 1.65rem;
+  height: 1.65rem;
+  border: 1.5px solid var(--border);
+  border-radius: 50%;
+  color: var(--muted-foreground);
+  font-size: .85rem;
+  font-weight: 600;
+  text-decoration: none;
+  vertical-align: middle;
+}
+
+.mark :global(svg) { width: .9rem; height: .9rem }
+.explained, .recapped { border-color: var(--primary); border-radius: .35rem; color: var(--primary-text) }
+.explained { background: var(--primary); color: var(--primary-foreground) }
+.missed { border-color: var(--lost); background: color-mix(in oklab, var(--lost) 22%, transparent); color: var(--foreground) }
+.flagged { border-color: var(--flag); color: var(--flag) }
+
+.legend { display: flex; flex-wrap: wrap; gap: .4rem 1rem; padding: 0; list-style: none; color: var(--muted-foreground); font-size: .9rem }
+.legend li { display: flex; align-items: center; gap: .4rem }

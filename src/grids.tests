@@ -1,0 +1,71 @@
+// The tables of attendance and of ideas, read back against the term in sample_term.tests.
+import test_tabs { BrowserTab, css }
+import server/scenarios { wait }
+import ./account { signed_in }
+import ./main { play }
+import ./sample_term { sample_term }
+import ./schedule { march }
+import ./talks
+
+with scenarios, test_tabs
+
+// Gives each row of the table, with a bar between its cells.
+fn rows(tab: BrowserTab) -> List<Text> {
+  tab.texts(css("tbody td, tbody th")).chunks(tab.count(css("thead th"))).map(row => row.join("|"))
+}
+
+test "everyone's absences are shown, and only the reader's own can be ticked" {
+  play(() => {
+    tab = sample_term().eze.open_tab("/attendance")
+    expect rows(tab) == [
+      "Eze Medina|2||||||",
+      "Ana Ferreyra|0|Speaks|||||Speaks",
+      "Beto Quiroga|1||Speaks||Away||",
+      "Caro Ibáñez|1|Away||Speaks|||",
+      "Dani Rossi|2|Away|Away||Speaks||",
+      "Olga Villamayor|0||||||",
+    ]
+    expect tab.count(css("tbody input")) == 6
+    expect tab.is_checked("Away on Mar 18") and not tab.is_checked("Away on Mar 25")
+    tab.click("Away on Apr 1")
+    expect rows(tab)[0] == "Eze Medina|3||||||"
+  })
+}
+
+test "the map shows how many have missed each idea in each week that assumes it" {
+  play(() => {
+    term = sample_term()
+    tab = term.ana.open_tab("/ideas")
+    expect rows(tab) == [
+      "Ideal|2||2||2||",
+      "Prime ideal|6|||1|2||3",
+      "Quotient ring|3||||||3",
+      "Module|1|||1|0||",
+      "Exact sequence|1|||1|||",
+      "Universal property|4||||||",
+      "Local ring|1||||1||",
+      "Noetherian ring|1||||||1",
+      "Radical|5||||||",
+      "Affine variety|0||||||",
+    ]
+    expect tab.count(css("tbody .explained")) == 8 and tab.count(css("tbody .flagged")) == 2
+
+    term.caro.send(Server.talks.set_recap(term.talk_ids[2], "Prime ideal", true))
+    tab.type("Find an idea", "prime")
+    wait(5s)
+    expect rows(tab) == ["Prime ideal|2||||1||1"] and tab.count(css("tbody .recapped")) == 1
+  })
+}
+
+test "weeks that are long past are shown on request" {
+  play(() => {
+    admin = signed_in("admin")
+    admin.send(Server.schedule.add_weeks(march(1).plus_days(-42) else never, 7))
+    tab = admin.open_tab("/attendance")
+    expect tab.texts(css("thead th"))[2..] == ["Feb 1", "Feb 8", "Feb 15", "Feb 22", "Mar 1"]
+    tab.click("Show older weeks")
+    expect tab.texts(css("thead th"))[2..4] == ["Jan 18", "Jan 25"]
+    tab.click("Ideas")
+    expect tab.is_visible("Ideas appear here as speakers list them in their talks.")
+  })
+}
