@@ -46,7 +46,8 @@ aside.sections h2 { font-size: 1.2rem }
 .account-links { flex-wrap: nowrap }
 .account-links a { display: flex; align-items: center; gap: .5rem; min-width: 0; color: inherit; text-decoration: none }
 .account-links a .wide-only { overflow: hidden; text-overflow: ellipsis; white-space: nowrap }
-.refusal { padding-top: 20vh }
+.doorway { padding-top: 15vh }
+.language { display: inline-flex; align-items: center; gap: .4rem; color: var(--muted-foreground) }
 
 .sign-in { width: 100%; max-width: 24rem; margin-inline: auto }
 .signed-out { visibility: hidden }

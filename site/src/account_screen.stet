@@ -3,14 +3,14 @@ import editing { Draft }
 import messages
 import widgets/toasts
 import ../../src/account { UserName }
-import ./layout { Field, Shell }
+import ./layout { Field, LanguageLink, Shell }
 
 view AccountScreen() at "/account" in Shell {
   live me = await Server.account.me()
 
   <title>{say(:title)}</title>
   <main class="flow narrow">
-    <h1>{say(:title)}</h1>
+    <header><h1>{say(:title)}</h1><LanguageLink/></header>
     <NameForm name={@me.name}/>
     <PasswordForm/>
   </main>

@@ -14,7 +14,7 @@ import ./reset_screens
 import ./talk_editor
 import ./talk_screen
 import ./weeks_screen
-import ./sign_in { SignInForm }
+import ./welcome { Welcome }
 
 const config = site.Config {}
 
@@ -23,9 +23,9 @@ const config = site.Config {}
 view ErrorPage(error: CallError) at else in Layout {
   // If a session has just ended, the layout is already offering a sign-in.
   if error.kind is :signed_out and not Server.session_ended {
-    <main class="flow narrow"><SignInForm/></main>
+    <Welcome/>
   } else {
-    <main class="flow narrow refusal">
+    <main class="flow narrow doorway">
       <h1>{error.message}</h1>
       <div class="row">
         <a class="button primary" href="/">{say(:go_to_plan)}</a>

@@ -1,6 +1,7 @@
 // What the screens share.
 import avatar { Avatar }
 import icons { Icon }
+import locale
 import messages
 import router
 import widgets/dialog
@@ -23,6 +24,9 @@ pub view Layout(children: view()) {
   // The last title wins, and the screen's may be private.
   if Server.session_ended { <title>{say(:sign_in_again)}</title> }
 }
+
+// Goes around the small screens that come before signing in.
+pub view Doorway(children: view()) in Layout { <main class="flow narrow doorway">children()</main> }
 
 // Goes around the screens that need an account.
 pub view Shell(children: view()) in Layout {
@@ -77,6 +81,18 @@ view NavLink(section: Str, children: view(), ...a) {
   <a aria-current={if @is_current { "page" }} ...>
     children()
   </a>
+}
+
+// Each language is named in its own words, so that someone who needs it can read it.
+pub view LanguageLink() {
+  <span class="language">
+    <Icon name={icons.languages}/>
+    if locale.language().starts_with("es") {
+      <a href="?lang=en" lang="en">"English"</a>
+    } else {
+      <a href="?lang=es" lang="es">"Español"</a>
+    }
+  </span>
 }
 
 // An input and its label. If what's typed is refused, Stet puts the reason after the label, inside
