@@ -10,7 +10,7 @@
 }
 
 /* The navigation is written on a blackboard. */
-.board { --muted-foreground: #bfd3ca; --background: #1b3a2f; background: var(--background); color: #f4f1e8 }
+.board { --muted-foreground: #bfd3ca; --primary-text: #b9e6d2; --background: #1b3a2f; background: var(--background); color: #f4f1e8 }
 .board nav a:is(:hover, [aria-current]) { background: #ffffff1f }
 
 h2, h3 { font-family: var(--font-heading); letter-spacing: 0 }
@@ -41,6 +41,7 @@ aside.sections h2 { font-size: 1.2rem }
 
 .week-grid { max-height: 72vh }
 .week-grid :is(th, td):nth-child(n + 3) { padding-inline: .25rem; text-align: center }
+.week-grid :is(th, td):nth-child(n + 3):last-child { padding-inline-start: 1rem; text-align: start }
 .week-grid .past { background: var(--muted) }
 
 .account-links { flex-wrap: nowrap }

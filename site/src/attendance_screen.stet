@@ -15,8 +15,8 @@ MemberRow is fields.Fields
 view AttendanceScreen(edit older: Bool = false) at "/attendance" in Shell {
   live plan = await Server.overview.plan()
   live columns = [
-    data_table.column("name", say(:member), width: 170, cell_class: "wrap"),
-    data_table.column("weeks_away", say(:weeks_away), width: 112),
+    data_table.column("name", say(:member), width: 144, cell_class: "wrap"),
+    data_table.column("weeks_away", say(:weeks_away), width: 108),
   ] + week_grid.week_columns(@plan, @older)
   live table = data_table.table(member_rows(@plan), row => row.id, @columns, is_paged: false)
 

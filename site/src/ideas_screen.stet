@@ -18,8 +18,8 @@ view IdeasScreen(edit older: Bool = false) at "/ideas" in Shell {
   live plan = await Server.overview.plan()
   live rows = idea_rows(@plan)
   live columns = [
-    data_table.column("idea", say(:idea), width: 170, cell_class: "wrap"),
-    data_table.column("gaps", say(:gaps), width: 112, searchable: false),
+    data_table.column("idea", say(:idea), width: 144, cell_class: "wrap"),
+    data_table.column("gaps", say(:gaps), width: 108, searchable: false),
   ] + week_grid.week_columns(@plan, @older)
   live table = data_table.table(@rows, row => row.idea, @columns, is_paged: false)
 

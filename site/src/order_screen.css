@@ -13,6 +13,7 @@
 }
 
 .tally > div { display: flex; flex: 1 1 20rem; flex-wrap: wrap; align-items: center; gap: .15rem .75rem }
+.tally > button:not(.primary) { border: 1px solid var(--input) }
 .tally strong { font: 600 1.4rem var(--font-heading) }
 .tally small { flex-basis: 100%; color: var(--muted-foreground) }
 

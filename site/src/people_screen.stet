@@ -12,8 +12,8 @@ view PeopleScreen() at "/people" in Shell {
   <title>{say(:title)}</title>
   <main class="flow">
     <header><hgroup><h1>{say(:title)}</h1><p>{say(:lead)}</p></hgroup></header>
-    <div class="columns">
-      <div class="wide stack">
+    <div class="with-aside">
+      <div class="stack sections">
         if not @waiting.is_empty() { <PeopleList title={say(:waiting)} people={@waiting}/> }
         <PeopleList title={say(:members)} people={@everyone.filter(it => not is_waiting(it))}/>
       </div>
@@ -27,15 +27,15 @@ fn is_waiting(person: Person) -> Bool { person.role is :waiting and not person.i
 view PeopleList(title: Str, people: List<Person>) {
   <section>
     <h2>{title}</h2>
-    <ul class="list people">
+    <ul class="list">
       for person in people {
         <li tabindex="-1">
           <Avatar name={person.name}/>
-          <div><span class="name">{person.name}</span><small>{person.email}</small></div>
+          <div>{person.name}<small>{person.email}</small></div>
           if person.role is :organizer { <span class="badge primary">{say(:organizer)}</span> }
           if person.is_invited { <span class="badge">{say(:invited)}</span> }
           if person.is_disabled { <span class="badge warning">{say(:disabled)}</span> }
-          if person.may_change { <PersonButtons person={person}/> }
+          if person.may_change { <span class="row"><PersonButtons person={person}/></span> }
         </li>
       }
     </ul>

@@ -3,6 +3,7 @@
 .entrance { justify-items: center }
 
 .pitch > :global(svg) { width: 2.5rem; height: 2.5rem }
+.pitch h1, .pitch p { margin: 0 }
 .pitch h1 { font-size: clamp(2.2rem, 4vw, 3.2rem); line-height: 1.1 }
 .pitch p { max-width: 28rem; color: var(--muted-foreground); font-size: 1.2rem }
 .pitch ul { max-width: 24rem; padding: 0; list-style: none; font: italic 1.25rem var(--font-heading); --input: #bfd3ca }
