@@ -46,8 +46,11 @@ fn other_weeks(plan: Plan, week: Week) -> List<Week> {
 // How many listeners a recap would help, counted once for each later talk that needs it.
 pub fn total_helped(found: [Effect]) -> Int { found.sum(it => it.helped().size) }
 
+// Late in a term, dozens of ideas would help somebody, and a talk has time for only a few.
+const max_offers = 3
+
 // The ideas to offer a speaker besides those that they assume: any that they recap already, and
-// those explained earlier that later talks would gain from. The most helpful come first.
+// the few explained earlier that later talks would gain most from. The most helpful come first.
 pub fn extras(plan: Plan, week: Week) -> List<Text> {
   talk = week.talk else return []
   explained = plan.weeks
@@ -61,5 +64,7 @@ pub fn extras(plan: Plan, week: Week) -> List<Text> {
     if helped > 0 or week.recaps(idea) { worth[idea] = helped }
   }
 
-  worth.map((idea, helped) => (idea, helped)).sorted_by(it => -it.1).map(it => it.0)
+  ranked = worth.map((idea, helped) => (idea, helped)).sorted_by(it => -it.1).map(it => it.0)
+  offers = ranked.filter(idea => not week.recaps(idea))
+  ranked.filter(idea => week.recaps(idea) or offers[..min(offers.size, max_offers)].has(idea))
 }

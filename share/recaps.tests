@@ -30,6 +30,17 @@ test "the extras are what only later talks need, and what's recapped already" {
   expect extras(plan, plan.weeks[1]) == ["ring", "group", "set"]
 }
 
+test "only three extras are offered, but every recap is listed" {
+  plan = plan_of([
+    week(4, "ana", explains: "a b c d e", away: "caro"),
+    week(11, "ana", recaps: "e"),
+    week(18, "ana", assumes: "a b c d e"),
+    week(25, "ana", assumes: "d"),
+  ])
+
+  expect extras(plan, plan.weeks[1]) == ["d", "a", "b", "e"]
+}
+
 // The plan as it would be if the talk in one week did or didn't recap an idea.
 fn what_if(take plan: Plan, at: Int, idea: Str, is_recapped: Bool) -> Plan {
   if edit plan.weeks[at].talk is some(talk) {

@@ -1,9 +1,13 @@
 // Every figure here was worked out by hand from the term in sample_term.tests.
+import calls { Edit }
 import test_tabs { css }
 import server/scenarios { becomes_true, wait }
+import ../share/outline { IdeaList, Outline }
+import ./absences
 import ./account { signed_in }
 import ./main { play }
 import ./sample_term { sample_term }
+import ./schedule { arrange_as, march }
 import ./talks
 
 with scenarios, test_tabs
@@ -71,6 +75,30 @@ test "a listener is told what to read, until a recap or a correction makes it ne
     wait(1s)
     tab.click("Away on Mar 4")
     expect tab.count(css("#catch-up li")) == 0 and not tab.is_checked("Away on Mar 4")
+  })
+}
+
+test "long lists begin with what's most pressing" {
+  play(() => {
+    term = sample_term()
+    term.olga.send(Server.absences.set_away(march(11), true))
+    for day in [4, 11, 18, 25] { term.eze.send(Server.absences.set_away(march(day), true)) }
+    arrange_as(term.olga, [term.talk_ids[2], term.talk_ids[3], term.talk_ids[5], term.talk_ids[4]])
+    first = term.ana.send(Server.talks.outline_of(term.talk_ids[4]))
+    assumes =
+      IdeaList.of(first.assumes + ["Ideal", "Module", "Local ring", "Exact sequence"]) else never
+    _ = term.ana.send(Server.talks.revise(term.talk_ids[4], Edit.of(first, Outline {
+      ..first,
+      assumes,
+    })))
+
+    ana = term.ana.open_tab("/")
+    expect ana.texts(css(".next-talk .idea")) == ["Prime ideal", "Quotient ring", "Ideal"]
+    expect ana.texts(css(".next-talk .note")) == ["and 4 more"]
+    eze = term.eze.open_tab("/")
+    expect eze.count(css("#catch-up li")) == 6
+    eze.click("and 1 more")
+    expect eze.count(css("#catch-up li")) == 7
   })
 }
 

@@ -9,6 +9,7 @@ import ../../share/plan { Plan, Week }
 import ./parts { Seats, short_date }
 
 const ideas_shown = 3
+const readings_shown = 6
 
 pub view NextTalk(plan: Plan) {
   week = plan.coming_weeks().first_where(it => it.talk?.speaker.id == plan.my_id) else return
@@ -53,6 +54,7 @@ view MostMissed(plan: Plan, week: Week) {
 
 pub view CatchUp(plan: Plan) {
   live readings = catch_up.readings(plan, plan.my_id)
+  var shows_all = false
 
   <section id="catch-up">
     <h2>{say(:catch_up)}</h2>
@@ -61,8 +63,15 @@ pub view CatchUp(plan: Plan) {
     </p>
     if not @readings.is_empty() {
       <ul class="list">
-        for reading in @readings { <ReadingRow reading={reading}/> }
+        for i, reading in @readings if @shows_all or i < readings_shown {
+          <ReadingRow reading={reading}/>
+        }
       </ul>
+    }
+    if not @shows_all and @readings.size > readings_shown {
+      <button class="link" on.click={@shows_all = true}>
+        {say(:more(@readings.size - readings_shown))}
+      </button>
     }
   </section>
 }
