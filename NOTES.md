@@ -3,7 +3,7 @@
 ## Open questions
 
 - **Does a recap clear the flag on an idea that nobody has explained?** The brief says "explains or recaps" for what a listener knows, but only "explained" for the flag. So a recap teaches those who hear it, and the idea stays flagged until an earlier talk explains it in full.
-- **Did a newcomer hear the talks from before they joined?** The app assumes not, since a needless recap costs less than a lost listener. They can tick the earlier weeks that they did attend.
+- **Did a newcomer hear the talks from before they joined?** The app assumes not, since a needless recap costs less than a lost listener. They can untick the earlier weeks that they did attend.
 - **Does the organizer listen too?** The app counts them as a member like any other.
 
 ## Rules that always hold
@@ -37,5 +37,7 @@ What the plan says:
 - Removing a week sends its talk back to wait for another.
 - A speaker who is away in their own week is flagged, and their talk still counts.
 - Two names are the same idea if they differ only in capitals, accents or spacing.
-- A talk can't both explain and assume an idea, or both explain and recap it. It may recap one that it doesn't assume.
-- Someone who is invited counts as a listener at once. Someone who is disabled stops counting, and their talks stay.
+- A talk can't both explain and assume an idea, or both explain and recap it. It may recap one that it doesn't assume, and is offered the three that would help later talks most.
+- Ideas that tie in the ranking stay in the speaker's order. A talk's own recap doesn't change its ranking.
+- A talk lists at most 40 ideas of each kind. Weeks are added from a date within two years of today.
+- Someone who is invited counts as a listener at once. Someone who is disabled stops counting. Their talks stay, and a coming one is flagged as if they were away.

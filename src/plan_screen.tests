@@ -6,6 +6,7 @@ import ../share/outline { IdeaList, Outline }
 import ./absences
 import ./account { signed_in }
 import ./main { play }
+import ./people { id_of }
 import ./sample_term { sample_term }
 import ./schedule { arrange_as, march }
 import ./talks
@@ -107,6 +108,16 @@ test "a speaker who marks their own week is flagged" {
     tab = sample_term().caro.open_tab("/")
     tab.click("Away on Mar 18")
     expect tab.texts(css("#coming .mine .badge"))[0] == "Speaker is away"
+  })
+}
+
+test "a speaker who has left is flagged, and no longer counts as a listener" {
+  play(() => {
+    term = sample_term()
+    term.olga.send(Server.people.set_disabled(id_of(term.olga, "dani"), true))
+    tab = term.olga.open_tab("/")
+    expect tab.texts(css("#coming .what p"))[0] == "Caro Ibáñez · 3 listeners"
+    expect tab.texts(css("#coming .badge"))[..2] == ["1 idea unexplained", "Speaker is away"]
   })
 }
 
