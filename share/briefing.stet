@@ -11,6 +11,7 @@ pub data Briefing { ranked: List<Need>, unexplained: List<Need> }
 
 pub fn need(plan: Plan, week: Week, idea: Str) -> Need {
   claim result.idea == idea and result.unheard == hearing.unheard(plan, week, idea)
+  claim result.is_recapped == (week.talk is some(talk) and talk.recaps.has(idea))
   claim result.is_explained == is_explained_before(plan, idea, week.date)
 
   Need {
@@ -29,6 +30,8 @@ spec fn is_explained_before(plan: Plan, idea: Str, date: Date) -> Bool {
 
 // One for each idea that the week's talk assumes, in the speaker's order.
 pub fn needs(plan: Plan, week: Week) -> List<Need> {
+  claim result.map(it => it.idea) == (week.talk?.assumes else [])
+
   talk = week.talk else return []
   talk.assumes.map(idea => need(plan, week, idea))
 }

@@ -11,8 +11,11 @@ pub fn Effect.helped(self) -> List<Member> { @without_recap.filter(it => not @wi
 // One for each later talk that assumes the idea. They're the same whether or not the week's talk
 // recaps it yet, so they also say what taking a recap out would cost.
 pub fn effects(plan: Plan, week: Week, idea: Str) -> List<Effect> {
-  claim result.map(it => it.later)
-    == plan.weeks.filter(it => week.date < it.date and it.assumes(idea))
+  claim result.map(it => it.later) == plan.weeks.filter(
+    it => week.date < it.date and it.talk is some(talk) and talk.assumes.has(idea)
+  )
+
+  claim every found in result { found == effect(plan, week, idea, found.later) }
 
   plan.weeks
     .filter(later => week.date < later.date and later.assumes(idea))
@@ -26,7 +29,7 @@ fn effect(plan: Plan, week: Week, idea: Str, later: Week) -> Effect {
   claim every member: Member {
     result.without_recap.has(member)
       == (hearing.listeners(plan, later).has(member)
-        and not hearing.has_heard(other_weeks(plan, week), member, idea, later.date))
+        and not has_heard_elsewhere(plan, week, member, idea, later))
   }
 
   // The recap reaches just those who are there for it, and leaves nobody worse off.
@@ -37,6 +40,16 @@ fn effect(plan: Plan, week: Week, idea: Str, later: Week) -> Effect {
   chances = hearing.lessons(other_weeks(plan, week), idea, later.date)
   without_recap = hearing.listeners(plan, later).filter(it => hearing.missed_all(it, chances))
   Effect { later, without_recap, with_recap: without_recap.filter(it => week.away.has(it.id)) }
+}
+
+spec fn has_heard_elsewhere(
+  plan: Plan,
+  week: Week,
+  member: Member,
+  idea: Str,
+  later: Week,
+) -> Bool {
+  hearing.has_heard(plan.weeks.filter(it => it.date != week.date), member, idea, later.date)
 }
 
 fn other_weeks(plan: Plan, week: Week) -> List<Week> {

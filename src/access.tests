@@ -6,7 +6,7 @@ import ../share/outline { Outline }
 import ./account { joined, signed_in }
 import ./main { play }
 import ./people { invited }
-import ./schedule { march, slots_of }
+import ./schedule { arrange_as, march }
 import ./talks
 import ./absences
 
@@ -72,9 +72,9 @@ fn set_up_users(name: Str) -> Customer {
   (leaver, leaver_id) = invited("left-{name}", :organizer)
   _ = leaver.send(Server.talks.propose(Outline { title: "Left behind" }))
   admin.send(Server.schedule.add_weeks(march(4), 2))
-  slots = slots_of(admin)
-  admin.send(Server.schedule.arrange(Seen.of(slots), slots))
+  arrange_as(admin, [member.send(Server.talks.propose(Outline { title: "Rings" })), none])
   member.send(Server.absences.set_away(march(4), true))
+  _ = member.send(Server.talks.propose(Outline { title: "Fields" }))
   Customer {
     people: [member],
     staff: [copy admin],

@@ -20,6 +20,10 @@ export mutation add_weeks(user: User, edit db: State, now: Now, first: Date, cou
   }
 
   for number in 0..count {
+    invariant every day: Date {
+      db.weeks.row(day) == (old db).weeks.row(day) or is_sound(db, day)
+    }
+
     date = first.plus_days(7 * number) else panic("that's within three years of today")
     if not db.weeks.has(date) { db.weeks.insert(date, Week {}) }
   }
@@ -61,6 +65,12 @@ fn fill_coming_weeks(edit db: State, today: Date, slots: [Slot]) {
     if date < today { db.weeks.row(date) == (old db).weeks.row(date) }
   }
 
+  // Each week ends up as it was, open, or with a talk that exists.
+  claim identical(db, State { ..old db, weeks: db.weeks })
+  claim every date: Date {
+    db.weeks.row(date) == (old db).weeks.row(date) or is_sound(db, date)
+  }
+
   if slots.any(slot => slot.date < today) { fail calls.invalid("That week has already passed.") }
 
   // The weeks are emptied first, so that two talks can trade places.
@@ -69,6 +79,10 @@ fn fill_coming_weeks(edit db: State, today: Date, slots: [Slot]) {
     check_free(db, slot.talk_id)
     db.weeks.put(slot.date, Week { talk_id: slot.talk_id })
   }
+}
+
+spec fn is_sound(db: State, date: Date) -> Bool {
+  if db.weeks.row(date)?.talk_id is some(id) { db.talks.row(id) is not none }
 }
 
 // Records which talk a past week really had, if any.

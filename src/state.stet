@@ -94,6 +94,7 @@ pub State is saved_state.Stored {
     proved require kept_talks
 
     only_own_absences = attendance.all_changes(before.attendance, (id, _, _) => id == tx.user_id)
+      and attendance.all_new_values(before.attendance, row => row.owner, id => id == tx.user_id)
     kept_absences = tx.keeps_rule("only a member says whether they're away", only_own_absences)
     proved require kept_absences
 
@@ -125,10 +126,12 @@ pub State is saved_state.Stored {
       week => week.talk_id,
       talk_id => { talks.has(talk_id else return true) },
     )
-    checks.guard_rule("a week's talk exists", talk_exists)
+    kept_talk_exists = checks.keeps_rule("a week's talk exists", talk_exists)
+    proved require kept_talk_exists
 
     no_week_left =
       talks.all_changes(before.talks, (id, _, _) => talks.has(id) or not after.has_week(id))
-    checks.guard_rule("a talk that has a week isn't deleted", no_week_left)
+    kept_no_week_left = checks.keeps_rule("a talk that has a week isn't deleted", no_week_left)
+    proved require kept_no_week_left
   }
 }

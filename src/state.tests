@@ -76,6 +76,7 @@ test "only a member says whether they're away" {
   expect is_allowed("ann", role, db => mark_away(edit db, "ann"))
   expect not is_allowed("bo", role, db => mark_away(edit db, each("ann", "cy")))
   expect not is_allowed("bo", role, db => db.attendance.remove("ann"))
+  expect not is_allowed("bo", role, db => db.attendance.put("bo", Private("ann", Attendance {})))
 }
 
 test "the day that someone joined never changes" {
