@@ -72,9 +72,9 @@ fn set_up_users(name: Str) -> Customer {
   (leaver, leaver_id) = invited("left-{name}", :organizer)
   _ = leaver.send(Server.talks.propose(Outline { title: "Left behind" }))
   admin.send(Server.schedule.add_weeks(march(4), 2))
-  arrange_as(admin, [member.send(Server.talks.propose(Outline { title: "Rings" })), none])
   member.send(Server.absences.set_away(march(4), true))
-  _ = member.send(Server.talks.propose(Outline { title: "Fields" }))
+  arrange_as(admin, [member.send(Server.talks.propose(Outline { title: "Rings" })), none])
+  arrange_as(admin, [none, none])  // The next member's set-up has to begin from the same weeks.
   Customer {
     people: [member],
     staff: [copy admin],
