@@ -54,11 +54,11 @@ test "talks go on and off the calendar by button or by drag, and a trial can be 
     tab.click("Discard")
     expect tab.texts(css("#waiting strong")) == ["Primary decomposition"]
 
-    carry(tab, "Primary decomposition", ["left"])
+    carry(tab, "Primary decomposition", ["left", "down"])
     carry(tab, "The Nullstellensatz", ["right"])
     tab.click("Save order")
     expect saved_titles(term.ana)
-      == ["Primary decomposition", "Localization", "Noetherian rings", "-"]
+      == ["Localization", "Primary decomposition", "Noetherian rings", "-"]
   })
 }
 

@@ -46,6 +46,7 @@ test "a speaker's next talk follows the others' absences and their own recaps" {
     expect ana.texts(css(".next-talk .idea")) == ["Prime ideal", "Quotient ring", "Noetherian ring"]
     expect ana.texts(css(".next-talk .count")) == ["missed by 3", "missed by 3", "missed by 1"]
     expect ana.is_visible("Nobody has explained: Radical")
+    expect ana.count(css(".seats i")) == 15 and ana.count(css(".seats .lost")) == 7
 
     term.olga.open_tab("/").click("Away on Mar 25")
     term.dani.open_tab("/").click("Away on Apr 8")
@@ -130,6 +131,18 @@ test "a tick shows at once, and goes back if it can't be saved" {
     wait(1m)
     expect not tab.is_checked("Away on Mar 25")
     expect tab.has_text(css("body"), "The server can't be reached")
+  })
+}
+
+test "an open screen moves a week into the past at midnight in Buenos Aires" {
+  play(() => {
+    term = sample_term()
+    wait(89h + 59m)  // It's a minute to midnight on the 18th.
+    tab = term.caro.open_tab("/")
+    expect tab.texts(css("#coming .what p"))[0] == "Caro Ibáñez · 4 listeners · Today"
+    expect tab.count(css(".next-talk")) == 1
+    expect becomes_true(2m, () => tab.texts(css("#past h3"))[0] == "Localization")
+    expect tab.count(css(".next-talk")) == 0
   })
 }
 

@@ -45,6 +45,9 @@ test "a recap does for the later speakers what it was shown to, and can be taken
     foretold: List<Text> = ["2 → 1 won’t have heard it", "3 → 1 won’t have heard it"]
     expect caro.texts(css("#ranked .change")) == foretold
     expect caro.is_visible("A recap here would also help 2 later talks")
+    expect caro.attribute(css("#ranked .later li:last-child .change"), "data-tip")
+      == "The recap reaches Caro Ibáñez and Dani Rossi"
+    expect caro.count(css("[data-idea=Module] .no-help")) == 1 and caro.count(css(".no-help")) == 1
     expect counts(ana, "ranked")[0] == "Prime ideal: 3 of 5 won’t have heard it"
 
     caro.click("Recap Prime ideal")
