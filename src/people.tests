@@ -53,8 +53,9 @@ test "someone who joins sees nothing until an organizer lets them in" with scena
 
     tab = ann.open_tab("/")
     expect tab.is_visible("The organizer hasn't let you in yet.")
+      and not tab.is_visible("Go to the plan")
     admin.open_tab("/people").click("Let in: ann@example.com")
-    expect becomes_true(15s, () => tab.is_visible("Plan"))
+    expect becomes_true(15s, () => tab.is_visible("Coming weeks"))
     expect ann.send(Server.overview.plan()).unscheduled.is_empty()
   })
 }

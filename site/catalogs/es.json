@@ -8,14 +8,14 @@
   "site/src/account_screen.Say.save_name: Save name": "Guardar el nombre",
   "site/src/account_screen.Say.title: Your account": "Tu cuenta",
   "site/src/app.Say.go_to_plan: Go to the plan": "Ir al programa",
-  "site/src/app.Say.sign_out: Sign out": "Salir",
+  "site/src/app.Say.waiting: Tell them that you’ve joined. The plan will open here as soon as they do.": "Avisale que te registraste. El programa se va a abrir acá apenas te admita.",
   "site/src/attendance_screen.Say.away: Away": "Falta",
   "site/src/attendance_screen.Say.lead: Tick the weeks that you’re away. If you missed one that you meant to attend, tick that too.": "Marcá las semanas en que faltás. Si te perdiste una a la que pensabas ir, marcala también.",
   "site/src/attendance_screen.Say.member: Member": "Integrante",
   "site/src/attendance_screen.Say.newcomers: The weeks before someone joined count as missed, until they untick them.": "Las semanas anteriores al ingreso de alguien cuentan como faltas, hasta que las desmarque.",
   "site/src/attendance_screen.Say.speaks: Speaks": "Expone",
   "site/src/attendance_screen.Say.title: Attendance": "Asistencia",
-  "site/src/attendance_screen.Say.weeks_away: Weeks away": "Faltas",
+  "site/src/attendance_screen.Say.weeks_away: Absences": "Faltas",
   "site/src/away_box.Say.away_on: Away on {date}": "Ausente el {date}",
   "site/src/for_you.Say.all_set: Your listeners will have heard all that you assume, or will hear your recap.": "Tus oyentes van a haber visto todo lo que suponés, o van a escuchar tu repaso.",
   "site/src/for_you.Say.catch_up: For you to catch up on": "Para ponerte al día",
@@ -33,9 +33,9 @@
   "site/src/ideas_screen.Say.empty: Ideas appear here as speakers list them in their talks.": "Las ideas aparecen acá a medida que se anotan en las charlas.",
   "site/src/ideas_screen.Say.explained: Explained": "Se explica",
   "site/src/ideas_screen.Say.flagged: Assumed, but not explained yet": "Se supone sin explicar",
-  "site/src/ideas_screen.Say.gaps: Gaps ahead": "Lagunas",
+  "site/src/ideas_screen.Say.gaps: Gaps": "Lagunas",
   "site/src/ideas_screen.Say.idea: Idea": "Idea",
-  "site/src/ideas_screen.Say.lead: Where each idea is explained and assumed. A gap is one listener who will meet it unprepared.": "Dónde se explica y se supone cada idea. Una laguna es un oyente que va a llegar sin haberla visto.",
+  "site/src/ideas_screen.Say.lead: Where each idea is explained and assumed. A gap is one listener who will meet it unprepared in a coming talk.": "Dónde se explica y se supone cada idea. Una laguna es un oyente que va a llegar a una próxima charla sin haberla visto.",
   "site/src/ideas_screen.Say.missed_by: Assumed, and missed by {count}": "Se supone, con {count} sin verla",
   "site/src/ideas_screen.Say.recapped: Recapped": "Se repasa",
   "site/src/ideas_screen.Say.search: Find an idea": "Buscar una idea",
@@ -48,6 +48,7 @@
   "site/src/layout.Say.people: People": "Personas",
   "site/src/layout.Say.plan: Plan": "Programa",
   "site/src/layout.Say.sign_in_again: Sign in again": "Volvé a ingresar",
+  "site/src/layout.Say.sign_out: Sign out": "Salir",
   "site/src/layout.Say.weeks: Weeks": "Semanas",
   "site/src/order_board.Say.coming: Coming weeks": "Próximas semanas",
   "site/src/order_board.Say.gaps: {count, plural, =0 {no gaps} one {# gap} other {# gaps}}": "{count, plural, =0 {sin lagunas} one {# laguna} other {# lagunas}}",

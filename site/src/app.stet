@@ -3,6 +3,7 @@
 import calls { CallError }
 import messages
 import site
+import ../../src/account
 import ./layout { Layout }
 import ./account_screen
 import ./plan_screen
@@ -25,21 +26,26 @@ view ErrorPage(error: CallError) at else in Layout {
   if error.kind is :signed_out and not Server.session_ended {
     <Welcome/>
   } else {
-    <main class="flow narrow doorway">
-      <h1>{error.message}</h1>
-      <div class="row">
-        <a class="button primary" href="/">{say(:go_to_plan)}</a>
-        if error.kind is :forbidden {
-          <button on.click={Server.sign_out("/")}>{say(:sign_out)}</button>
-        }
-      </div>
-    </main>
+    <Refusal message={error.message}/>
   }
+}
+
+view Refusal(message: Str) {
+  live me = Server.account.me()
+
+  <main class="flow narrow doorway">
+    <h1>{message}</h1>
+    if @me?.role is some(:waiting) {
+      <p class="muted">{say(:waiting)}</p>
+    } else {
+      <div><a class="button primary" href="/">{say(:go_to_plan)}</a></div>
+    }
+  </main>
 }
 
 table Say    | text: Literal? {
   go_to_plan | `Go to the plan`
-  sign_out   | `Sign out`
+  waiting    | `Tell them that you’ve joined. The plan will open here as soon as they do.`
 }
 
 Say is translated

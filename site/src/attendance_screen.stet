@@ -75,7 +75,7 @@ table Say    | text: Literal? {
   title      | `Attendance`
   lead       | `Tick the weeks that you’re away. If you missed one that you meant to attend, tick that too.`
   member     | `Member`
-  weeks_away | `Weeks away`
+  weeks_away | `Absences`
   away       | `Away`
   speaks     | `Speaks`
   newcomers  | `The weeks before someone joined count as missed, until they untick them.`

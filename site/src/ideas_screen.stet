@@ -19,7 +19,7 @@ view IdeasScreen(edit older: Bool = false) at "/ideas" in Shell {
   live rows = idea_rows(@plan)
   live columns = [
     data_table.column("idea", say(:idea), width: 144, cell_class: "wrap"),
-    data_table.column("gaps", say(:gaps), width: 108, searchable: false),
+    data_table.column("gaps", say(:gaps), width: 96, searchable: false),
   ] + week_grid.week_columns(@plan, @older)
   live table = data_table.table(@rows, row => row.idea, @columns, is_paged: false)
 
@@ -108,10 +108,10 @@ view Legend() {
 
 table Say               | text: Literal? {
   title                 | `Ideas`
-  lead                  | `Where each idea is explained and assumed. A gap is one listener who will meet it unprepared.`
+  lead                  | `Where each idea is explained and assumed. A gap is one listener who will meet it unprepared in a coming talk.`
   search                | `Find an idea`
   idea                  | `Idea`
-  gaps                  | `Gaps ahead`
+  gaps                  | `Gaps`
   empty                 | `Ideas appear here as speakers list them in their talks.`
   explained             | `Explained`
   recapped              | `Recapped`
