@@ -22,7 +22,7 @@ For every change that the server can save:
 For the functions that decide, given a plan:
 - The listeners counted as not having heard an idea are exactly those who attend no earlier talk that explains or recaps it.
 - Each assumed idea is either flagged, exactly when no earlier talk explains it, or else ranked, with the most missed first.
-- A recap is shown against every later talk that assumes the idea. It's shown to reach exactly those of that talk's listeners who are there for it and wouldn't otherwise have heard the idea.
+- A recap's effect is worked out for every later talk that assumes the idea. It reaches exactly those of that talk's listeners who are there for it and wouldn't otherwise have heard the idea.
 - Saving an order changes no week before the day that it's given as today.
 
 ## What's only tested
