@@ -110,6 +110,14 @@ pub State is saved_state.Stored {
     kept_weeks = tx.keeps_rule("only an organizer sets the weeks and the order", only_organizers)
     proved require kept_weeks
 
+    // An organizer is a member too, so the rules above would let them lose a talk of their own.
+    weeks_change_alone = weeks.all_changes(before.weeks, (_, _, _) => false)
+      or (talks.all_changes(before.talks, (_, _, _) => false)
+        and attendance.all_changes(before.attendance, (_, _, _) => false))
+    kept_alone =
+      tx.keeps_rule("a change to the weeks changes no talk and no absence", weeks_change_alone)
+    proved require kept_alone
+
     kept_seminar = tx.keeps_rule(
       "only an organizer names the seminar",
       is_organizer or seminar == before.seminar,

@@ -53,6 +53,24 @@ test "only an organizer sets the weeks and the order" {
   expect not is_allowed("ann", db => db.weeks.remove(day))
 }
 
+test "a change to the weeks changes no talk and no absence, even the organizer's own" {
+  expect is_allowed("ann", :organizer, db => db.weeks.remove(day))
+  expect not is_allowed("ann", :organizer, db => {
+    if each(true, false) {
+      db.weeks.remove(day)
+    } else {
+      db.weeks.put(Date { ..day, month: 4 }, Week {})
+    }
+
+    match each(0..4) {
+      0 => db.talks.remove("rings")
+      1 => db.talks.put("rings", talk_by("ann", title: "Fields"))
+      2 => db.attendance.remove("ann")
+      else => mark_away(edit db, "ann")
+    }
+  })
+}
+
 test "a week's talk exists" {
   expect not is_allowed("ann", :organizer, db => db.weeks.put(day, Week { talk_id: "gone" }))
 }
