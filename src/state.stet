@@ -80,7 +80,12 @@ pub State is saved_state.Stored {
 
     only_own_name =
       people.all_changes(before.people, (id, _, _) => id == tx.user_id or is_organizer)
-    tx.guard_rule("only an organizer can name someone else", only_own_name)
+    kept_names = tx.keeps_rule("only an organizer can name someone else", only_own_name)
+    proved require kept_names
+
+    // This is only checked, since a proof doesn't know that a change begins with no new roles.
+    no_new_roles = tx.members.new_roles().is_empty()
+    tx.guard_rule("only an organizer lets people in", is_organizer or no_new_roles)
 
     only_members = is_member
       or (talks.all_changes(before.talks, (_, _, _) => false)

@@ -24,6 +24,15 @@ test "only an organizer can name someone else" {
   expect is_allowed("bo", :organizer, db => db.people.put("ann", ann))
 }
 
+test "only an organizer lets people in" {
+  role = each(Role.all)
+  var tx = saved_state.fake_tx("ann", Moment.epoch(), role.rank())
+  bo = members.add_account(edit tx, "bo", members.no_password(), database).to_member()
+  members.set_role(edit tx, bo.id, Role.member.rank(), members.allowed_by_app(), database)
+  saved_state.run_rules(State {}, State {}, edit tx)
+  expect (tx.broken_rule is none) == (role is :organizer)
+}
+
 test "someone who is waiting changes nothing" {
   expect not is_allowed("ann", :waiting, db => db.talks.put("new", talk_by("ann")))
   expect not is_allowed("ann", :waiting, db => db.talks.remove("rings"))
