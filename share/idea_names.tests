@@ -1,0 +1,40 @@
+expect key(" Módulo\u{a0}  LIBRE ") == key("modulo libre")
+expect key("mo\u{301}dulo") == key("módulo")
+expect key("GL(n, k)") == key("GL(n,k)")
+expect key("anillo") != key("anillos")
+expect key("p ≠ 2") != key("p = 2")
+expect key("ℤ-módulo") != key("ℚ-módulo")
+
+expect distinct(["Ideal  primo", "GL(n, k)", "ideal primo", "\u{a0}"])
+  == ["Ideal primo", "GL(n, k)"]
+
+// Each column is a way to type one letter.
+table Letter | ways: [Str] {
+  a          | ["a", "A", "á", "Á", "a\u{301}"]
+  n          | ["n", "N", "ñ", "Ñ", "n\u{303}"]
+  sigma      | ["σ", "Σ", "σ", "Σ", "σ"]
+  comma      | [",", ",", ",", ",", ","]
+}
+
+const spaces: [Str] = ["", " ", "  ", "\u{a0}", "\t\n"]
+
+type Way = Int where 0 <= it < 5
+data Keystroke { letter: Letter, way: Way, space: Way }
+
+fn typed(strokes: [Keystroke]) -> Text {
+  strokes.map(it => "{spaces[it.space]}{it.letter.ways[it.way]}").join("")
+}
+
+test "capitals, accents and spacing make no difference, and letters do" (
+  a: List<Keystroke>,
+  b: List<Keystroke>,
+) {
+  plain = a.map(it => Keystroke { ..it, way: 0, space: 0 })
+  expect key(typed(a)) == key(typed(plain))
+  expect (key(typed(a)) == key(typed(b))) == (a.map(it => it.letter) == b.map(it => it.letter))
+}
+
+test "tidying a name leaves it the same idea, and needs doing only once" (name: Text) {
+  expect key(tidy(name)) == key(name) and tidy(tidy(name)) == tidy(name)
+  expect tidy(name).char_count() <= name.char_count()
+}
