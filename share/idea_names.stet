@@ -16,6 +16,8 @@ pub fn tidy(name: Str) -> Text {
 }
 
 pub fn is_among(name: Str, names: [Text]) -> Bool {
+  claim result == any other in names { key(other) == key(name) }
+
   wanted = key(name)
   names.any(other => key(other) == wanted)
 }

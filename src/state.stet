@@ -6,6 +6,7 @@ import server/private_rows { Private }
 import server/saved_state
 import server/store
 import ../share/about { Line }
+import ../share/idea_names
 import ../share/outline { IdeaList, Summary, Title }
 import ./roles { Role }
 
@@ -25,6 +26,12 @@ pub data Talk {
   explains: IdeaList = [],
   assumes: IdeaList = [],
   recaps: IdeaList = [],
+}
+
+// The rules use this and the mutations don't, so that one slip can't fool both.
+fn Talk.explains_none_of(self, ideas: [Text]) -> Bool {
+  explained = @explains.map(idea_names.key)
+  ideas.all(idea => not explained.has(idea_names.key(idea)))
 }
 
 pub data Week { talk_id: Text? = none }
@@ -97,6 +104,26 @@ pub State is saved_state.Stored {
       and talks.all_new_values(before.talks, talk => talk.speaker_id, id => id == tx.user_id)
     kept_talks = tx.keeps_rule("only its speaker writes, changes or deletes a talk", only_own_talks)
     proved require kept_talks
+
+    // These aren't invariants, since a later Stet may fold more letters, and so join two names that
+    // an older talk kept apart. That mustn't stop the server from starting.
+    not_assumed = talks.all_changes(before.talks, (_, was, now) => {
+      talk = now else return true
+      talk.explains_none_of(talk.assumes)
+        or (was is some(earlier) and not earlier.explains_none_of(earlier.assumes))
+    })
+
+    kept_not_assumed = tx.keeps_rule("a talk doesn't both explain and assume an idea", not_assumed)
+    proved require kept_not_assumed
+
+    not_recapped = talks.all_changes(before.talks, (_, was, now) => {
+      talk = now else return true
+      talk.explains_none_of(talk.recaps)
+        or (was is some(earlier) and not earlier.explains_none_of(earlier.recaps))
+    })
+
+    kept_not_recapped = tx.keeps_rule("a talk doesn't both explain and recap an idea", not_recapped)
+    proved require kept_not_recapped
 
     only_own_absences = attendance.all_changes(before.attendance, (id, _, _) => id == tx.user_id)
       and attendance.all_new_values(before.attendance, row => row.owner, id => id == tx.user_id)

@@ -56,6 +56,20 @@ test "only its speaker writes, changes or deletes a talk" {
   expect not is_allowed("bo", each(Role.member, Role.organizer), db => db.talks.remove("rings"))
 }
 
+test "a talk doesn't both explain and assume an idea, or both explain and recap it" {
+  (id, talk) =
+    (each("rings", "new"), Talk { ..talk_by("ann"), explains: ["Ideal", "Módulo libre"] })
+  expect is_allowed("ann", db => db.talks.put(id, Talk {
+    ..talk,
+    assumes: ["Ring"],
+    recaps: ["Ring"],
+  }))
+
+  clash: IdeaList = ["Ring", each("Módulo libre", "modulo  LIBRE")]
+  expect not is_allowed("ann", db => db.talks.put(id, Talk { ..talk, assumes: clash }))
+  expect not is_allowed("ann", db => db.talks.put(id, Talk { ..talk, recaps: clash }))
+}
+
 test "only an organizer sets the weeks and the order" {
   expect is_allowed("bo", :organizer, db => db.weeks.put(day, Week { talk_id: "rings" }))
   expect not is_allowed("ann", db => db.weeks.put(day, Week { talk_id: "rings" }))

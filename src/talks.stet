@@ -25,7 +25,7 @@ export mutation revise(user: User, edit db: State, id: Text, change: Edit<Outlin
   Outline { title, summary, explains, assumes } = checked(change.over(as_outline(saved)))
 
   // An idea that's now explained in full needs no recap.
-  recaps = idea_list(saved.recaps.filter(idea => not idea_names.is_among(idea, explains)))
+  recaps = within_limit(saved.recaps.filter(idea => not idea_names.is_among(idea, explains)))
   revised = Talk { ..saved, title, summary, explains, assumes, recaps }
   db.talks.put(id, revised)
   as_outline(revised)
@@ -36,14 +36,15 @@ export mutation set_recap(user: User, edit db: State, id: Text, idea: IdeaName, 
   saved = access.own_talk(db, user, id)
   var recaps = saved.recaps.filter(other => idea_names.key(other) != idea_names.key(idea))
   if is_recapped {
-    if idea_names.is_among(idea, saved.explains) {
+    name = idea_name(idea)
+    if idea_names.is_among(name, saved.explains) {
       fail calls.invalid("Your talk already explains that idea.")
     }
 
-    recaps.push(idea)
+    recaps.push(name)
   }
 
-  db.talks.put(id, Talk { ..saved, recaps: idea_list(recaps) })
+  db.talks.put(id, Talk { ..saved, recaps: within_limit(recaps) })
 }
 
 export mutation delete(user: User, edit db: State, id: Text, seen: Seen<Outline>) {
@@ -74,6 +75,18 @@ fn checked(typed: Outline) -> Outline {
 }
 
 fn idea_list(names: [Text]) -> IdeaList {
-  IdeaList.of(idea_names.distinct(names).filter_map(name => IdeaName.of(name)))
-    else fail calls.invalid("List at most 40 ideas.")
+  within_limit(idea_names.distinct(names).filter_map(name => IdeaName.of(name)))
+}
+
+fn within_limit(names: [IdeaName]) -> IdeaList {
+  IdeaList.of(names) else fail calls.invalid("List at most 40 ideas.")
+}
+
+// The type lets through a name that's only an accent.
+fn idea_name(typed: Str) -> IdeaName {
+  if IdeaName.of(idea_names.tidy(typed)) is some(name) and not idea_names.key(name).is_empty() {
+    return name
+  }
+
+  fail calls.invalid("Name each idea in up to 80 characters.")
 }

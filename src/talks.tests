@@ -75,6 +75,15 @@ test "a recap is added once, outlasts an edit, and goes once the idea is explain
   })
 }
 
+test "a recap whose name has no letters is refused, and not silently dropped" {
+  play(() => {
+    (ann, _) = invited("ann")
+    id = ann.send(Server.talks.propose(Outline { title: "Review" }))
+    expect ann.send(Server.talks.set_recap(id, "\u{301}", true)) fails e
+      and e.message == "Name each idea in up to 80 characters."
+  })
+}
+
 test "a talk has room for 40 recaps" {
   play(() => {
     (ann, _) = invited("ann")
