@@ -38,3 +38,17 @@ test "tidying a name leaves it the same idea, and needs doing only once" (name: 
   expect key(tidy(name)) == key(name) and tidy(tidy(name)) == tidy(name)
   expect tidy(name).char_count() <= name.char_count()
 }
+
+test "a list keeps each of its ideas once, in the order that they first come" (
+  names: List<List<Keystroke>>,
+) {
+  var firsts = Map<List<Letter>, Text>()
+  for name in names {
+    short = name[..min(name.size, 2)]
+    if not short.is_empty() {
+      _ = firsts.get_or_insert(short.map(it => it.letter), tidy(typed(short)))
+    }
+  }
+
+  expect distinct(names.map(name => typed(name[..min(name.size, 2)]))) == firsts.values()
+}

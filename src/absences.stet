@@ -4,10 +4,24 @@ import time { Date }
 import server/backend { User }
 import server/private_rows { Private }
 import ./access
+import ./roles { Role }
 import ./state { Attendance, State }
 
 // A past week can be corrected too, since people miss weeks that they meant to attend.
 export mutation set_away(user: User, edit db: State, date: Date, is_away: Bool) {
+  claim succeeds == (user.role >= Role.member.rank() and (old db).weeks.row(date) is not none)
+
+  // It saves this one answer, and keeps all the others.
+  claim if succeeds { access.answer(db, user.id, date) == is_away }
+  claim every id: Text {
+    every day: Date {
+      (id == user.id and day == date)
+        or access.answer(db, id, day) == access.answer(old db, id, day)
+    }
+  }
+
+  claim identical(db, State { ..old db, attendance: db.attendance })
+
   member = access.insider(user)
   if not db.weeks.has(date) { fail calls.not_found("That week has been removed.") }
   var attendance = access.attendance(db, member, member.id)

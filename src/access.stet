@@ -44,8 +44,15 @@ pub fn member_ids(_reader: Insider) -> List<Text> {
 
 pub fn person(db: State, _reader: Insider, id: Str) -> Person? { db.people.get(id) }
 
+// Whether a member has said that they're away on a date, if they've said anything.
+pub spec fn answer(db: State, member_id: Str, date: Date) -> Bool? {
+  db.attendance.row(member_id)?.read(private_rows.read_as(member_id))?.is_away.get(date)
+}
+
 // Every member may see who is away, and nobody else may.
 pub fn attendance(db: State, _reader: Insider, member_id: Str) -> Attendance {
+  claim every date: Date { result.is_away.get(date) == answer(db, member_id, date) }
+
   stored = db.attendance.get(member_id) else return Attendance {}
   stored.read(private_rows.read_as(member_id)) else panic("a row is saved under its owner's id")
 }
