@@ -14,6 +14,10 @@ const max_days_away = 2 * 366
 
 // Adds `count` weeks, seven days apart. One that's there already keeps its talk.
 export mutation add_weeks(user: User, edit db: State, now: Now, first: Date, count: WeekCount) {
+  claim every day: Date {
+    (old db).weeks.row(day) is none or db.weeks.row(day) == (old db).weeks.row(day)
+  }
+
   access.check_organizer(user)
   if (first.day_number() - calendar.today(now).day_number()).abs() > max_days_away {
     fail calls.invalid("Choose a date within two years of today.", field: "first")
@@ -21,7 +25,8 @@ export mutation add_weeks(user: User, edit db: State, now: Now, first: Date, cou
 
   for number in 0..count {
     invariant every day: Date {
-      db.weeks.row(day) == (old db).weeks.row(day) or is_sound(db, day)
+      db.weeks.row(day) == (old db).weeks.row(day)
+        or ((old db).weeks.row(day) is none and db.weeks.row(day) == Week {})
     }
 
     date = first.plus_days(7 * number) else panic("that's within three years of today")
@@ -31,6 +36,9 @@ export mutation add_weeks(user: User, edit db: State, now: Now, first: Date, cou
 
 // The week's talk goes back to wait for another, and what members said about that date is kept.
 export mutation remove_week(user: User, edit db: State, seen: Seen<Slot>) {
+  claim db.weeks.differs_only_at((old db).weeks, seen.value.date)
+  claim if succeeds { db.weeks.row(seen.value.date) is none }
+
   access.check_organizer(user)
   seen.check_unchanged(slot_on(db, seen.value.date))
   db.weeks.remove(seen.value.date)
@@ -45,6 +53,21 @@ export mutation arrange(
   seen: Seen<List<Slot>>,
   slots: List<Slot>,
 ) {
+  // It saves just the order that was sent, and adds and removes no week.
+  claim if succeeds {
+    every slot in slots { is_saved(db, slot) }
+  }
+
+  claim if succeeds {
+    every date: Date {
+      (db.weeks.row(date) is none) == ((old db).weeks.row(date) is none)
+    }
+  }
+
+  claim every date: Date {
+    if date < calendar.today(now) { db.weeks.row(date) == (old db).weeks.row(date) }
+  }
+
   access.check_organizer(user)
   today = calendar.today(now)
   coming = db.weeks.all().from(today).keys().map(date => slot_on(db, date))
@@ -60,6 +83,18 @@ export mutation arrange(
 }
 
 fn fill_coming_weeks(edit db: State, today: Date, slots: [Slot]) {
+  proved require every j in 0..slots.size {
+    every i in 0..j { slots[i].date != slots[j].date }
+  }
+
+  claim if succeeds {
+    every slot in slots { is_saved(db, slot) }
+  }
+
+  claim every date: Date {
+    db.weeks.row(date) == (old db).weeks.row(date) or any slot in slots { slot.date == date }
+  }
+
   // What has been heard can't be unheard by a drag.
   claim every date: Date {
     if date < today { db.weeks.row(date) == (old db).weeks.row(date) }
@@ -81,12 +116,21 @@ fn fill_coming_weeks(edit db: State, today: Date, slots: [Slot]) {
   }
 }
 
+spec fn is_saved(db: State, slot: Slot) -> Bool {
+  db.weeks.row(slot.date) == Week { talk_id: slot.talk_id }
+}
+
 spec fn is_sound(db: State, date: Date) -> Bool {
   if db.weeks.row(date)?.talk_id is some(id) { db.talks.row(id) is not none }
 }
 
 // Records which talk a past week really had, if any.
 export mutation correct(user: User, edit db: State, now: Now, seen: Seen<Slot>, talk_id: Text?) {
+  claim db.weeks.differs_only_at((old db).weeks, seen.value.date)
+  claim if succeeds {
+    seen.value.date < calendar.today(now) and is_saved(db, Slot { ..seen.value, talk_id })
+  }
+
   access.check_organizer(user)
   date = seen.value.date
   seen.check_unchanged(slot_on(db, date))
