@@ -22,7 +22,7 @@ pub fn need(plan: Plan, week: Week, idea: Str) -> Need {
   }
 }
 
-spec fn is_explained_before(plan: Plan, idea: Str, date: Date) -> Bool {
+pub spec fn is_explained_before(plan: Plan, idea: Str, date: Date) -> Bool {
   any week in plan.weeks {
     week.date < date and week.talk is some(talk) and talk.explains.has(idea)
   }
@@ -31,12 +31,12 @@ spec fn is_explained_before(plan: Plan, idea: Str, date: Date) -> Bool {
 // One for each idea that the week's talk assumes, in the speaker's order.
 pub fn needs(plan: Plan, week: Week) -> List<Need> {
   claim result.map(it => it.idea) == (week.talk?.assumes else [])
+  claim every found in result { found == need(plan, week, found.idea) }
 
   talk = week.talk else return []
   talk.assumes.map(idea => need(plan, week, idea))
 }
 
-// Ideas that tie stay in the speaker's order.
 pub fn brief(plan: Plan, week: Week) -> Briefing {
   // Each assumed idea is in just one of the two lists.
   claim is_permutation(result.ranked, needs(plan, week).filter(it => it.is_explained))
@@ -45,6 +45,13 @@ pub fn brief(plan: Plan, week: Week) -> Briefing {
   claim every i in 1..result.ranked.size {
     result.ranked[i - 1].unheard.size >= result.ranked[i].unheard.size
   }
+
+  // Ideas that tie stay in the speaker's order.
+  claim keeps_ties(
+    result.ranked,
+    needs(plan, week).filter(it => it.is_explained),
+    (a, b) => a.unheard.size > b.unheard.size,
+  )
 
   // The speaker is warned of every idea that would lose a listener.
   claim if week.talk is some(talk) {

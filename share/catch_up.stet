@@ -1,23 +1,109 @@
 // The plan from a listener's side: what they'd do well to read before the coming talks.
 import ./briefing
-import ./plan { Plan, Week }
+import ./hearing
+import ./plan { Member, Plan, Week }
 
 // An idea that the listener misses in one week, and that another week's talk assumes.
 pub data Reading { key idea: Text, missed: Week, needed: Week }
 
+// The member will sit through that week's talk without an idea that it rests on, and that an
+// earlier talk explained.
+spec fn will_lack(plan: Plan, member_id: Str, week: Week, idea: Str) -> Bool {
+  week.date >= plan.today
+    and week.talk is some(talk)
+    and talk.assumes.has(idea)
+    and not talk.recaps.has(idea)
+    and briefing.is_explained_before(plan, idea, week.date)
+    and any member in hearing.listeners(plan, week) {
+      member.id == member_id and not hearing.has_heard(plan.weeks, member, idea, week.date)
+    }
+}
+
+// The reading is needed, and points to an earlier talk that explains it and that they miss.
+spec fn is_useful(plan: Plan, member_id: Str, reading: Reading) -> Bool {
+  Reading { idea, missed, needed } = reading
+  plan.weeks.has(needed)
+    and will_lack(plan, member_id, needed, idea)
+    and plan.weeks.has(missed)
+    and missed.date < needed.date
+    and missed.explains(idea)
+    and missed.away.has(member_id)
+}
+
 // Each idea is listed once, for the first talk that needs it and doesn't recap it. One that nobody
 // has explained is the speaker's to deal with, so it's left out.
 pub fn readings(plan: Plan, member_id: Str) -> List<Reading> {
+  claim every reading in result { is_useful(plan, member_id, reading) }
+  claim each_idea_once(result)
+
+  // Nothing that they'll lack is left out, or listed for too late a week.
+  claim every week in plan.weeks { covers(plan, member_id, result, week) }
+
   var found = List<Reading>()
-  for needed in plan.coming_weeks() {
-    for need in briefing.needs(plan, needed) {
-      if need.is_recapped or not need.unheard.any(member => member.id == member_id) { continue }
-      if found.any(reading => reading.idea == need.idea) { continue }
-      missed =
-        plan.weeks.first_where(it => it.date < needed.date and it.explains(need.idea)) else continue
-      found.push(Reading { idea: need.idea, missed, needed })
+  for at, week in plan.weeks {
+    invariant each_idea_once(found)
+    invariant every it in found {
+      is_useful(plan, member_id, it) and plan.weeks[..at].has(it.needed)
+    }
+
+    invariant every i in 0..at { covers(plan, member_id, found, plan.weeks[i]) }
+
+    talk = week.talk else continue
+    spec before = found
+    for done, idea in talk.assumes {
+      invariant each_idea_once(found)
+      invariant every it in found {
+        before.has(it) or (it.needed == week and is_useful(plan, member_id, it))
+      }
+
+      invariant every it in before { found.has(it) }
+      invariant every i in 0..done {
+        if will_lack(plan, member_id, week, talk.assumes[i]) {
+          any it in found { it.idea == talk.assumes[i] }
+        }
+      }
+
+      reading = reading_for(plan, member_id, week, idea) else continue
+      if not found.any(it => it.idea == idea) { found.push(reading) }
     }
   }
 
   found
+}
+
+spec fn each_idea_once(list: [Reading]) -> Bool {
+  every j in 0..list.size {
+    every i in 0..j { list[i].idea != list[j].idea }
+  }
+}
+
+spec fn covers(plan: Plan, member_id: Str, list: [Reading], week: Week) -> Bool {
+  every idea: Text {
+    if will_lack(plan, member_id, week, idea) {
+      any it in list {
+        it.idea == idea and if plan.is_in_order() { it.needed.date <= week.date }
+      }
+    }
+  }
+}
+
+fn reading_for(plan: Plan, member_id: Str, needed: Week, idea: Str) -> Reading? {
+  proved require plan.weeks.has(needed) and needed.assumes(idea)
+
+  claim (result is not none) == will_lack(plan, member_id, needed, idea)
+  claim if result is some(it) {
+    it.idea == idea and it.needed == needed and is_useful(plan, member_id, it)
+  }
+
+  if needed.date < plan.today or needed.recaps(idea) { return none }
+  unheard = hearing.unheard(plan, needed, idea)
+  prove every member: Member {
+    unheard.has(member)
+      == (hearing.listeners(plan, needed).has(member)
+        and not hearing.has_heard(plan.weeks, member, idea, needed.date))
+  }
+
+  if not unheard.any(member => member.id == member_id) { return none }
+  missed = try plan.weeks.first_where(it => it.date < needed.date and it.explains(idea))
+  Reading { idea, missed, needed }
 }

@@ -39,6 +39,12 @@ pub data Plan {
   unscheduled: List<Talk>,
 }
 
+pub spec fn Plan.is_in_order(self) -> Bool {
+  every j in 0..@weeks.size {
+    every i in 0..j { @weeks[i].date < @weeks[j].date }
+  }
+}
+
 pub fn Plan.past_weeks(self) -> List<Week> { @weeks.filter(week => week.date < @today) }
 pub fn Plan.coming_weeks(self) -> List<Week> { @weeks.filter(week => week.date >= @today) }
 
