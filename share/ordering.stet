@@ -41,9 +41,6 @@ pub fn preview(plan: Plan, order: Order) -> Plan {
   var coming = plan.coming_weeks()
   for i, id in order { coming[i].talk = talks.first_where(talk => talk.id == id) }
   weeks = past + coming
-  Plan {
-    ..plan,
-    weeks,
-    unscheduled: talks.filter(talk => not weeks.any(it => it.talk?.id == talk.id)),
-  }
+  waiting = talks.filter(talk => not weeks.any(it => it.talk?.id == talk.id))
+  Plan { ..plan, weeks, unscheduled: waiting.sorted_by(talk => talk.id[..]) }
 }

@@ -21,14 +21,13 @@ pub fn Week.explains(self, idea: Str) -> Bool { @talk is some(talk) and talk.exp
 pub fn Week.assumes(self, idea: Str) -> Bool { @talk is some(talk) and talk.assumes.has(idea) }
 pub fn Week.recaps(self, idea: Str) -> Bool { @talk is some(talk) and talk.recaps.has(idea) }
 
-pub fn Week.is_speaker_away(self) -> Bool { @talk is some(talk) and @away.has(talk.speaker.id) }
-
 // What the organizer decides about a week.
 pub data Slot { date: Date, talk_id: Text? }
 
 pub fn Week.slot(self) -> Slot { Slot { date: @date, talk_id: @talk?.id } }
 
-// `weeks` are in the order of their dates, and `unscheduled` has the talks that have none yet.
+// `weeks` are in the order of their dates, and `unscheduled` has the talks that have none yet, in
+// the order of their ids.
 pub data Plan {
   about: About = About {},
   today: Date,
@@ -47,6 +46,12 @@ pub spec fn Plan.is_in_order(self) -> Bool {
 
 pub fn Plan.past_weeks(self) -> List<Week> { @weeks.filter(week => week.date < @today) }
 pub fn Plan.coming_weeks(self) -> List<Week> { @weeks.filter(week => week.date >= @today) }
+
+// Someone who has left won't come to give their talk, whichever coming week it's moved to.
+pub fn Plan.is_speaker_away(self, week: Week) -> Bool {
+  id = week.talk?.speaker.id else return false
+  week.away.has(id) or (week.date >= @today and not @members.any(member => member.id == id))
+}
 
 pub fn Plan.talks(self) -> List<Talk> { @weeks.filter_map(week => week.talk) + @unscheduled }
 

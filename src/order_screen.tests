@@ -3,6 +3,7 @@ import test_tabs { BrowserTab, css }
 import server/scenarios { TestClient, becomes_true, wait }
 import ./main { play }
 import ./overview
+import ./people { id_of }
 import ./sample_term { sample_term }
 import ./schedule { arrange_as }
 
@@ -78,5 +79,17 @@ test "a member has no way to order the talks" {
     tab = sample_term().ana.open_tab("/order")
     expect tab.is_visible("Only an organizer can order the talks.")
     expect not tab.is_visible("Save order") and tab.count(css("nav a[href='/order']")) == 0
+  })
+}
+
+test "the flag on a talk whose speaker has left moves with the talk, before it's saved too" {
+  play(() => {
+    term = sample_term()
+    term.olga.send(Server.people.set_disabled(id_of(term.olga, "dani"), true))
+    tab = term.olga.open_tab("/order")
+    expect tab.count(css("#ordered .badge", text: "Speaker is away")) == 1
+    carry(tab, "Noetherian rings", ["up"])
+    expect tab.count(css("#ordered .badge", text: "Speaker is away")) == 1
+    expect tab.texts(css("#ordered .what"))[0].contains("Speaker is away")
   })
 }

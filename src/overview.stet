@@ -32,12 +32,6 @@ fn gather(db: State, reader: Insider, member_ids: [Text], today: Date) -> Plan {
     }
   }
 
-  // Someone who has left won't come to give their talk, and the organizer needs to see that.
-  for edit week in weeks {
-    speaker_id = week.talk?.speaker.id else continue
-    if week.date >= today and not member_ids.has(speaker_id) { week.away.push(copy speaker_id) }
-  }
-
   Plan {
     about: access.about(db, reader),
     today,

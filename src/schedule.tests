@@ -1,6 +1,7 @@
 // A scene starts on Monday, March 1, 2027, at 6 in the morning in Buenos Aires.
 import tasks
 import server/scenarios { TestClient, wait }
+import ../share/ordering
 import ../share/outline { Outline }
 import ./account { signed_in }
 import ./main { play }
@@ -136,5 +137,15 @@ test "a talk is either scheduled or deleted, if both are tried at once" {
 
     expect replies.count(reply => reply.status() == 200) == 1
     expect titles(ann)[1] == if replies[0].status() == 200 { "11 Fields" } else { "11 -" }
+  })
+}
+
+test "the waiting talks are previewed in the order that they have once it's saved" {
+  play(() => {
+    Term { admin, rings, fields, .. } = start_term()
+    arrange_as(admin, [fields, rings, none])
+    previewed = ordering.preview(admin.send(Server.overview.plan()), [none, none, none])
+    arrange_as(admin, [none, none, none])
+    expect previewed == admin.send(Server.overview.plan())
   })
 }
