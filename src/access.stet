@@ -3,6 +3,7 @@
 import calls
 import time { Date }
 import server/backend { User }
+import server/members
 import server/private_rows
 import ../share/about { About }
 import ./roles { Role }
@@ -13,7 +14,9 @@ pub check Insider { pub readonly id: Text, pub readonly is_organizer: Bool }
 
 pub fn insider(user: User) -> Insider {
   claim succeeds == (user.role >= Role.member.rank())
-  claim if succeeds { result.id == user.id }
+  claim if succeeds {
+    result.id == user.id and result.is_organizer == (user.role >= Role.organizer.rank())
+  }
 
   if user.role < Role.member.rank() { fail calls.forbidden("The organizer hasn't let you in yet.") }
 
@@ -31,13 +34,20 @@ pub fn about(db: State, _reader: Insider) -> About {
   About { name: db.seminar.name, meets: db.seminar.meets }
 }
 
-pub fn talks(db: State, _reader: Insider) -> Map<Text, Talk> { db.talks.all().to_map() }
-pub fn weeks(db: State, _reader: Insider) -> Map<Date, Week> { db.weeks.all().to_map() }
+pub fn talks(db: State, _reader: Insider) -> List<(Text, Talk)> { db.talks.all().to_list() }
+pub fn weeks(db: State, _reader: Insider) -> List<(Date, Week)> { db.weeks.all().to_list() }
 
 // The ids of those who have been let in and haven't left. Their email addresses stay behind.
-pub fn member_ids(_reader: Insider) -> List<Text> {
-  database.members()
-    .list().items
+pub fn member_ids(_reader: Insider) -> List<Text> { ids_let_in(database.members().list().items) }
+
+fn ids_let_in(accounts: [members.Member]) -> List<Text> {
+  claim every id: Text {
+    result.has(id) == any it in accounts {
+      it.id == id and it.role >= Role.member.rank() and not it.disabled
+    }
+  }
+
+  accounts
     .filter(account => account.role >= Role.member.rank() and not account.disabled)
     .map(account => account.id)
 }

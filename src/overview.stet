@@ -9,7 +9,7 @@ import ./access { Insider }
 import ./account
 import ./calendar
 import ./spellings
-import ./state { State, database }
+import ./state { Attendance, State, database }
 
 export query plan(user: User, request: http.Request, now: Now) -> Plan {
   reader = access.insider(user)
@@ -18,21 +18,58 @@ export query plan(user: User, request: http.Request, now: Now) -> Plan {
 }
 
 fn gather(db: State, reader: Insider, member_ids: [Text], today: Date) -> Plan {
-  talks = spellings.unify(access.talks(db, reader).map((id, saved) => shown(db, id, saved)))
-  var members = List<Member>()
-  var weeks = access.weeks(db, reader)
-    .map((date, week) => Week { date, talk: talks.first_where(talk => talk.id == week.talk_id) })
+  claim result.today == today
+    and result.my_id == reader.id
+    and result.is_organizer == reader.is_organizer
 
-  for id in member_ids {
-    person = access.person(db, reader, id) else continue  // Their invitation was just withdrawn.
-    members.push(Member { id, name: person.name })
-    attendance = access.attendance(db, reader, id)
-    for edit week in weeks {
-      if absences.is_absent(attendance, person.joined, week.date) { week.away.push(id) }
+  // Each member is counted once, and nobody else is.
+  claim is_permutation(result.members, member_ids.filter_map(id => saved_member(db, id)))
+
+  // It has just the saved weeks, each with its own talk, and with just those away who are.
+  claim result.is_in_order()
+  claim result.weeks.map(it => it.date) == db.weeks.entries().map(it => it.0)
+  claim every week in result.weeks { has_its_talk(db, week) }
+  claim every week in result.weeks {
+    every id: Text {
+      week.away.has(id) == (member_ids.has(id) and is_away(db, id, week.date))
     }
   }
 
-  Plan {
+  // The talks that wait are just those that have no week.
+  claim result.unscheduled.map(it => it.id)
+    == db.talks.entries().map(it => it.0).filter(id => not db.has_week(id))
+
+  // Each talk lists the ideas that its speaker typed, and each idea has one spelling.
+  claim every talk in result.talks() { is_as_saved(db, talk) }
+  claim every a in result.talks() {
+    every b in result.talks() { spellings.spell_alike(a, b) }
+  }
+
+  talks = all_talks(db, reader)
+  attendees = member_ids.filter_map(id => attendee(db, reader, id))
+  members = attendees.map(it => it.member)
+  prove every n in 0..=member_ids.size {
+    member_ids[..n].filter_map(id => attendee(db, reader, id)).map(it => it.member)
+      == member_ids[..n].filter_map(id => saved_member(db, id))
+  }
+
+  prove members == member_ids.filter_map(id => saved_member(db, id))
+  weeks = access.weeks(db, reader).map(((date, week)) => Week {
+    date,
+    talk: talks.first_where(talk => talk.id == week.talk_id),
+    away: away_on(attendees, date),
+  })
+
+  prove every week in weeks {
+    week.talk == talks.first_where(talk => talk.id == db.weeks.row(week.date)?.talk_id)
+  }
+
+  prove every week in weeks { has_its_talk(db, week) }
+  prove every week in weeks {
+    if week.talk is some(talk) { talks.has(talk) }
+  }
+
+  gathered = Plan {
     about: access.about(db, reader),
     today,
     my_id: reader.id,
@@ -41,6 +78,73 @@ fn gather(db: State, reader: Insider, member_ids: [Text], today: Date) -> Plan {
     weeks,
     unscheduled: talks.filter(talk => not db.has_week(talk.id)),
   }
+
+  prove every talk in gathered.talks() { talks.has(talk) }
+  gathered
+}
+
+spec fn saved_member(db: State, id: Text) -> Member? {
+  db.people.row(id).map(person => Member { id, name: person.name })
+}
+
+// A member's own word stands. Without it, they missed just the weeks before they joined.
+spec fn is_away(db: State, id: Text, date: Date) -> Bool {
+  db.people.row(id) is some(person) and (access.answer(db, id, date) else (date < person.joined))
+}
+
+spec fn has_its_talk(db: State, week: Week) -> Bool {
+  talk_id = db.weeks.row(week.date)?.talk_id
+  week.talk?.id == if talk_id is some(id) and db.talks.row(id) is not none { talk_id } else { none }
+}
+
+spec fn is_as_saved(db: State, talk: Talk) -> Bool {
+  db.talks.row(talk.id) is some(saved)
+    and talk.speaker.id == saved.speaker_id
+    and talk.title == saved.title
+    and talk.summary == saved.summary
+    and spellings.are_same_ideas(talk.explains, saved.explains)
+    and spellings.are_same_ideas(talk.assumes, saved.assumes)
+    and spellings.are_same_ideas(talk.recaps, saved.recaps)
+}
+
+data Attendee { member: Member, joined: Date, attendance: Attendance }
+
+// This is none if their invitation was just withdrawn.
+fn attendee(db: State, reader: Insider, id: Text) -> Attendee? {
+  claim result?.member == saved_member(db, id)
+  claim if result is some(it) {
+    every date: Date {
+      absences.is_absent(it.attendance, it.joined, date) == is_away(db, id, date)
+    }
+  }
+
+  person = try access.person(db, reader, id)
+  attendance = access.attendance(db, reader, id)
+  Attendee { member: Member { id, name: person.name }, joined: person.joined, attendance }
+}
+
+fn away_on(attendees: [Attendee], date: Date) -> List<Text> {
+  claim every id: Text {
+    result.has(id) == any it in attendees {
+      it.member.id == id and absences.is_absent(it.attendance, it.joined, date)
+    }
+  }
+
+  attendees.filter(it => absences.is_absent(it.attendance, it.joined, date)).map(it => it.member.id)
+}
+
+fn all_talks(db: State, reader: Insider) -> List<Talk> {
+  claim result.map(it => it.id) == db.talks.entries().map(it => it.0)
+  claim every id: Text {
+    db.talks.row(id) is none or any talk in result { talk.id == id }
+  }
+
+  claim every talk in result { is_as_saved(db, talk) }
+  claim every a in result {
+    every b in result { spellings.spell_alike(a, b) }
+  }
+
+  spellings.unify(access.talks(db, reader).map(((id, saved)) => shown(db, id, saved)))
 }
 
 fn shown(db: State, id: Str, saved: state.Talk) -> Talk {

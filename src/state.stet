@@ -58,7 +58,11 @@ pub type State {
 
 pub State is store.Tables
 
-pub fn State.has_week(self, talk_id: Str) -> Bool { @weeks.count_by(it => it.talk, talk_id) > 0 }
+pub fn State.has_week(self, talk_id: Str) -> Bool {
+  claim result == any date: Date { @weeks.row(date)?.talk_id == talk_id }
+
+  @weeks.count_by(it => it.talk, talk_id) > 0
+}
 
 pub const database = saved_state.Database<State>.new()
 
