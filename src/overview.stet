@@ -3,15 +3,22 @@ import text_search
 import time { Date }
 import server/backend { Now, User }
 import server/http
+import server/saved_state
 import ../share/plan { Member, Plan, Talk, Week }
 import ./absences
 import ./access { Insider }
 import ./account
 import ./calendar
+import ./roles { Role }
 import ./spellings
 import ./state { Attendance, State, database }
 
 export query plan(user: User, request: http.Request, now: Now) -> Plan {
+  // Someone who is waiting is refused before anything is read.
+  claim if user.role < Role.member.rank() {
+    fails and access.member_ids never called and saved_state.Database.read never called
+  }
+
   reader = access.insider(user)
   member_ids = access.member_ids(reader)
   database.read(request, db => gather(db, reader, member_ids, calendar.today(now)))
