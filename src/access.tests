@@ -1,11 +1,15 @@
 import calls { Seen }
 import server/access_test { Customer }
+import server/request_search
 import server/scenarios { TestClient, anonymous }
 import server/two_worlds
+import ../share/ordering
 import ../share/outline { Outline }
+import ../share/plan { Slot }
 import ./account { joined, signed_in }
 import ./main { play }
 import ./people { invited }
+import ./overview
 import ./schedule { arrange_as, march }
 import ./talks
 import ./absences
@@ -14,14 +18,33 @@ import ./absences
 // someone who is waiting can use anything but their own account. It finds each export by itself.
 test "each route keeps users apart" with scenarios {
   set_time_limit(5m)
-  access_test.run(play, set_up_users, [
+  access_test.run(play_in_term, set_up_users, [
     :shared("/_calls/account/join"),
     :shared("/_calls/reset/*"),
     :shared("/_calls/overview/plan"),
   ])
 }
 
-// The test above lets a `:shared` route send anything. This one plays a scene twice, changing only
+// The store's rules answer 500, so this finds a route that lacks a refusal of its own.
+test "no request breaks a rule or makes the server panic" (seed: request_search.Seed)
+    with scenarios {
+  set_time_limit(5m)
+  request_search.run(play_in_term, seed, set_up_for_search, requests: 250)
+}
+
+fn set_up_for_search(name: Str) -> Customer {
+  admin = signed_in("admin")
+  admin.send(Server.people.invite("late-{name}", "late-{name}@example.com"))  // to withdraw
+
+  past = Slot { date: Date { year: 2027, month: 2, day: 25 }, talk_id: none }
+  talk_id = admin.send(Server.talks.propose(Outline { title: "Given early" }))
+  admin.send(Server.schedule.add_weeks(past.date, 1))
+  admin.send(Server.schedule.correct(Seen.of(past), talk_id))
+  admin.send(Server.schedule.correct(Seen.of(Slot { ..past, talk_id }), none))
+  set_up_users(name)
+}
+
+// The first test lets a `:shared` route send anything. This one plays a scene twice, changing only
 // a secret, and fails if any route then sends an outsider something different.
 test "only organizers can tell what a member's email address is" with scenarios {
   set_time_limit(5m)
@@ -64,6 +87,16 @@ const only_for_members = """
   /_calls/* except /_calls/account/* /_calls/reset/* /_calls/session /_calls/sign_out
   """
 
+// Both members' set-ups have to begin from the same weeks, so the first talk is placed only once.
+fn play_in_term(scene: fn()) {
+  play(() => {
+    admin = signed_in("admin")
+    admin.send(Server.schedule.add_weeks(march(4), 2))
+    arrange_as(admin, [admin.send(Server.talks.propose(Outline { title: "Opening" })), none])
+    scene()
+  })
+}
+
 // This is called for each of two members, on one server.
 fn set_up_users(name: Str) -> Customer {
   ((member, _), admin) = (invited(name), signed_in("admin"))
@@ -73,8 +106,16 @@ fn set_up_users(name: Str) -> Customer {
   _ = leaver.send(Server.talks.propose(Outline { title: "Left behind" }))
   admin.send(Server.schedule.add_weeks(march(4), 2))
   member.send(Server.absences.set_away(march(4), true))
-  arrange_as(admin, [member.send(Server.talks.propose(Outline { title: "Rings" })), none])
-  arrange_as(admin, [none, none])  // The next member's set-up has to begin from the same weeks.
+  id = member.send(Server.talks.propose(Outline {
+    title: "Rings",
+    explains: ["ring"],
+    assumes: ["group"],
+  }))
+
+  member.send(Server.talks.set_recap(id, "group", true))
+
+  // Saving the order as it stands works every time, so the test can replay it as anyone.
+  arrange_as(admin, ordering.current(admin.send(Server.overview.plan())))
   Customer {
     people: [member],
     staff: [copy admin],
