@@ -22,6 +22,9 @@ pub fn listeners(plan: Plan, week: Week) -> List<Member> {
         and week.talk?.speaker.id != member.id)
   }
 
+  // The screens show how many there are, so none is listed twice.
+  claim every member: Member { result.count_of(member) <= plan.members.count_of(member) }
+
   plan.members.filter(member => not week.away.has(member.id) and week.talk?.speaker.id != member.id)
 }
 

@@ -37,6 +37,13 @@ fn effect(plan: Plan, week: Week, idea: Str, later: Week) -> Effect {
     result.with_recap.has(member) == (result.without_recap.has(member) and week.away.has(member.id))
   }
 
+  // The screens show how many there are, so none is listed twice.
+  claim every member: Member {
+    result.with_recap.count_of(member)
+      <= result.without_recap.count_of(member)
+      <= plan.members.count_of(member)
+  }
+
   chances = hearing.lessons(other_weeks(plan, week), idea, later.date)
   without_recap = hearing.listeners(plan, later).filter(it => hearing.missed_all(it, chances))
   Effect { later, without_recap, with_recap: without_recap.filter(it => week.away.has(it.id)) }

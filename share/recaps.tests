@@ -62,3 +62,61 @@ test "what's foretold is what later speakers are then shown" (sketches: List<Ske
     }
   }
 }
+
+// There are more ideas here than a talk is offered. Each list says which of the six it has.
+type Ticks = [Bool; 6]
+data Outlook { explains: Ticks, assumes: Ticks, recaps: Ticks, is_away: [Bool; 3] }
+
+fn ticked(names: Str, ticks: [Bool]) -> Text {
+  words = names.words().list()
+  List.filled_by(ticks.size, i => if ticks[i] { Text(words[i]) } else { "" }).join(" ")
+}
+
+fn week_like(day: Int, outlook: Outlook) -> Week {
+  ideas = "a b c d e f"
+  explains =
+    List.filled_by(6, i => outlook.explains[i] and not outlook.assumes[i] and not outlook.recaps[i])
+  week(
+    day,
+    "ana",
+    explains: ticked(ideas, explains),
+    assumes: ticked(ideas, outlook.assumes),
+    recaps: ticked(ideas, outlook.recaps),
+    away: ticked("beto caro dani", outlook.is_away),
+  )
+}
+
+test "the extras are those whose recap leaves later talks the fewest lost listeners" (
+  second: Outlook,
+  later: [Outlook; 3],
+) {
+  plan = plan_of([
+    week(1, "ana", explains: "a b c d e", away: "beto caro dani"),
+    week_like(2, second),
+    week_like(3, Outlook { ..later[0], explains: [false; 6] }),
+    week_like(4, later[1]),
+    week_like(5, later[2]),
+  ])
+
+  current = plan.weeks[1]
+  listed = extras(plan, current)
+  recapped = (current.talk else never).recaps.filter(idea => not current.assumes(idea))
+  expect listed.filter(idea => current.recaps(idea)).sorted() == recapped
+
+  candidates = ["a", "b", "c", "d", "e"].filter(
+    idea => not (current.explains(idea) or current.assumes(idea) or current.recaps(idea))
+  )
+  best = candidates.map(idea => gain(plan, idea)).filter(it => it > 0).sorted().reversed()
+  offers = listed.filter(idea => not current.recaps(idea))
+  expect offers.map(idea => gain(plan, idea)) == best[..min(best.size, 3)]
+  expect offers.all(idea => candidates.has(idea) and offers.count(it => it == idea) == 1)
+}
+
+// How many fewer are lost in the later talks if the second talk recaps the idea.
+fn gain(plan: Plan, idea: Str) -> Int {
+  lost_later(what_if(plan, 1, idea, false), idea) - lost_later(what_if(plan, 1, idea, true), idea)
+}
+
+fn lost_later(plan: Plan, idea: Str) -> Int {
+  plan.weeks[2..].filter(it => it.assumes(idea)).sum(it => hearing.unheard(plan, it, idea).size)
+}
