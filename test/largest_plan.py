@@ -1,0 +1,97 @@
+#!/usr/bin/env python3
+"""Gives the built server a year of the largest talks that it takes, and reads the plan back.
+
+src/full_year.tests checks the figures. This checks that the real server's limits on a request's
+size and time leave room for such a plan.
+"""
+import datetime
+import http.client
+import json
+import os
+import subprocess
+import time
+import uuid
+
+PORT = int(os.environ["PORT"])
+TALKS, WEEKS, MEMBERS, IDEAS = 80, 52, 25, 40
+cookie = ""
+
+
+def call(route, **arguments):
+    global cookie
+    connection = http.client.HTTPConnection("127.0.0.1", PORT, timeout=30)
+    headers = {
+        "Content-Type": "application/json",
+        "Idempotency-Key": str(uuid.uuid4()),
+        "Origin": f"http://127.0.0.1:{PORT}",
+        "Cookie": cookie,
+    }
+    connection.request("POST", f"/_calls/{route}", json.dumps(arguments), headers)
+    reply = connection.getresponse()
+    body = reply.read()
+    assert reply.status == 200, (route, reply.status, body)
+    cookie = reply.getheader("Set-Cookie", cookie).split(";")[0]
+    return json.loads(body)
+
+
+def sign_in():
+    for _ in range(300):
+        try:
+            return call("account/sign_in", email="olga@example.com", password="a-password")
+        except ConnectionRefusedError:
+            time.sleep(0.1)
+    raise TimeoutError("the server didn't start")
+
+
+def idea(talk, number, letter):
+    return f"{talk}.{number} ".ljust(80, letter)
+
+
+def fill():
+    for n in range(1, MEMBERS):
+        call("people/invite", name=f"Member {n}", email=f"member{n}@example.com")
+
+    ids = []
+    for n in range(TALKS):
+        outline = {
+            "title": "ñ" * 120,
+            "summary": "ñ" * 2000,
+            "explains": [idea(n, k, "ó") for k in range(IDEAS)],
+            "assumes": [idea(n - 1, k, "O") for k in range(IDEAS)],
+        }
+        ids.append(call("talks/propose", typed=outline))
+
+    for k in range(IDEAS):
+        call("talks/set_recap", id=ids[1], idea=idea(0, k, "Ó"), is_recapped=True)
+
+    first = datetime.date.today() + datetime.timedelta(days=7)
+    call("schedule/add_weeks", first=str(first), count=WEEKS)
+    seen = [{"date": week["date"], "talk_id": None} for week in call("overview/plan")["weeks"]]
+    slots = [{**slot, "talk_id": talk_id} for slot, talk_id in zip(seen, ids)]
+    call("schedule/arrange", seen=seen, slots=slots)
+    return ids
+
+
+# Nothing listens for mail, since someone who is invited counts as a member at once.
+settings = {
+    "ADMIN_EMAIL": "olga@example.com",
+    "ADMIN_PASSWORD": "a-password",
+    "SMTP": f"127.0.0.1:{PORT + 1}",
+    "MAIL_FROM": "app@example.com",
+    "SITE_URL": "https://app.example",
+}
+server = subprocess.Popen([os.environ["PROGRAM"]], env={**os.environ, **settings})
+try:
+    sign_in()
+    ids = fill()
+    began = time.monotonic()
+    plan = call("overview/plan")
+    print(f"The plan took {time.monotonic() - began:.3f} s.")
+    talks = [week["talk"] for week in plan["weeks"]] + plan["unscheduled"]
+    assert len(plan["members"]) == MEMBERS and len(plan["weeks"]) == WEEKS
+    assert [talk["id"] for talk in talks] == ids
+    assert all(later["assumes"] == talk["explains"] for talk, later in zip(talks, talks[1:]))
+    assert talks[1]["recaps"] == talks[0]["explains"]
+finally:
+    server.terminate()
+    server.wait()
