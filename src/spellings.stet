@@ -14,16 +14,12 @@ pub fn unify(take talks: List<Talk>) -> List<Talk> {
 
   var spellings = Map<Text, Text>()
   for at, edit talk in talks {
-    invariant is_keyed(spellings) and talks.size == (old talks).size
-    invariant every i in 0..talks.size { is_same_talk(talks[i], (old talks)[i]) }
     invariant every i in 0..at { follows(talks[i].explains, spellings) }
 
     respell(edit talk.explains, edit spellings)
   }
 
   for at, edit talk in talks {
-    invariant is_keyed(spellings) and talks.size == (old talks).size
-    invariant every i in 0..talks.size { is_same_talk(talks[i], (old talks)[i]) }
     invariant every i in 0..talks.size { follows(talks[i].explains, spellings) }
     invariant every i in 0..at {
       follows(talks[i].assumes, spellings) and follows(talks[i].recaps, spellings)
@@ -46,7 +42,6 @@ fn respell(edit names: List<Text>, edit spellings: Map<Text, Text>) {
     invariant is_keyed(spellings)
       and follows(names[..at], spellings)
       and are_same_ideas(names, old names)
-    invariant every key, spelling in old spellings { spellings.get(key) == spelling }
 
     name = copy spellings.get_or_insert(idea_names.key(name), name)
   }
