@@ -2,7 +2,16 @@
 import text_search
 
 // Two names are the same idea if they have the same key.
-pub fn key(name: Str) -> Text { text_search.fold(tidy(name)).replace(" ", "") }
+pub fn key(name: Str) -> Text { text_search.fold(without_spaces(name)) }
+
+fn without_spaces(name: Str) -> Text {
+  var letters = ""
+  for letter in name.chars {
+    if not letter.is_space() { letters.push_char(letter) }
+  }
+
+  letters
+}
 
 // Leaves one plain space between the words, and none around them. Text that's pasted from a paper
 // often has other kinds.
