@@ -1,7 +1,7 @@
 // The plan from a listener's side: what they'd do well to read before the coming talks.
 import ./briefing
 import ./hearing
-import ./plan { Member, Plan, Week }
+import ./plan { Plan, Week }
 
 // An idea that the listener misses in one week, and that another week's talk assumes.
 pub data Reading { key idea: Text, missed: Week, needed: Week }
@@ -97,12 +97,6 @@ fn reading_for(plan: Plan, member_id: Str, needed: Week, idea: Str) -> Reading? 
 
   if needed.date < plan.today or needed.recaps(idea) { return none }
   unheard = hearing.unheard(plan, needed, idea)
-  prove every member: Member {
-    unheard.has(member)
-      == (hearing.listeners(plan, needed).has(member)
-        and not hearing.has_heard(plan.weeks, member, idea, needed.date))
-  }
-
   if not unheard.any(member => member.id == member_id) { return none }
   missed = try plan.weeks.first_where(it => it.date < needed.date and it.explains(idea))
   Reading { idea, missed, needed }

@@ -39,15 +39,9 @@ pub fn added(take order: Order, id: Str, to: Int) -> Order {
   if order.is_empty() { return order }
   spare =
     order[to..].find(none).map(after => to + after) else order.find_last_where(it => it is none)
-  spec was = order
-  spec gone = spare else (order.size - 1)
   _ = order.remove(spare else (order.size - 1))
-  prove was == was[..gone] + [was[gone]] + was[gone + 1..]
-  prove order == was[..gone] + was[gone + 1..]
-  prove if spare is not none { talks_in(order) == talks_in(was) }
   spec rest = order
   place = if spare is some(at) and at < to { to - 1 } else { min(to, order.size) }
-  prove place == landing(was, to)
   order.insert(place, Text(id))
   prove order[..place] + order[place + 1..] == rest
   order

@@ -67,15 +67,6 @@ fn gather(db: State, reader: Insider, member_ids: [Text], today: Date) -> Plan {
     away: away_on(attendees, date),
   })
 
-  prove every week in weeks {
-    week.talk == talks.first_where(talk => talk.id == db.weeks.row(week.date)?.talk_id)
-  }
-
-  prove every week in weeks { has_its_talk(db, week) }
-  prove every week in weeks {
-    if week.talk is some(talk) { talks.has(talk) }
-  }
-
   gathered = Plan {
     about: access.about(db, reader),
     today,

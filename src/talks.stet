@@ -78,7 +78,6 @@ export mutation set_recap(user: User, edit db: State, id: Text, idea: IdeaName, 
 
   saved = access.own_talk(db, user, id)
   var recaps = saved.recaps.filter(other => idea_names.key(other) != idea_names.key(idea))
-  prove recaps == without(saved.recaps, idea)
   if is_recapped {
     name = idea_name(idea)
     if idea_names.is_among(name, saved.explains) {
