@@ -5,6 +5,8 @@
 - **Does a recap clear the flag on an idea that nobody has explained?** The brief says "explains or recaps" for what a listener knows, but only "explained" for the flag. So a recap teaches those who hear it, and the idea stays flagged until an earlier talk explains it in full.
 - **Did a newcomer hear the talks from before they joined?** The app assumes not, since a needless recap costs less than a lost listener. They can untick the earlier weeks that they did attend.
 - **Does the organizer listen too?** The app counts them as a member like any other.
+- **Does someone hear the talks while they wait to be let in, or are disabled?** Once they're a member, the app counts them as there for every week since their account was made, unless they tick it.
+- **Should a bar or a tilde make a different idea?** They count as accents, so "k̄" and "k" are one idea, and so are "año" and "ano".
 
 ## Rules that always hold
 
@@ -32,12 +34,12 @@ What the plan says:
 - An absence belongs to a date, so it stays put when the talks are reordered, and comes back if a removed week is added again.
 - Reordering never moves a past talk. The organizer corrects a past week by itself, as when a talk didn't take place.
 - Members can still correct their past absences, and speakers what their past talks covered.
-- A talk with no week teaches nobody, and has no ranking yet.
+- A talk with no week teaches nobody, and has no ranking yet. Such talks are listed in the order that they were proposed.
 - A talk that has a week can't be deleted, since later talks may rest on it. The organizer takes it off the calendar first.
 - Removing a week sends its talk back to wait for another.
 - A speaker who is away in their own week is flagged, and their talk still counts.
-- Two names are the same idea if they differ only in capitals, accents or spacing.
+- Two names are the same idea if they differ only in capitals, accents or spacing. That includes a space that's left out, as in "GL(n,k)".
 - A talk can't both explain and assume an idea, or both explain and recap it. It may recap one that it doesn't assume, and is offered the three that would help later talks most.
 - Ideas that tie in the ranking stay in the speaker's order. A talk's own recap doesn't change its ranking.
 - A talk lists at most 40 ideas of each kind. Weeks are added from a date within two years of today.
-- Someone who is invited counts as a listener at once. Someone who is disabled stops counting. Their talks stay, and a coming one is flagged as if they were away.
+- Someone who is invited counts as a listener at once. Someone who is disabled stops counting. Their talks stay, and a coming one is flagged as if they were away, whichever week it's moved to.

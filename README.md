@@ -5,7 +5,7 @@ A plan for a seminar whose members take turns presenting one long subject. Speak
 The page is in Spanish or English, as the browser asks. [NOTES.md](NOTES.md) has the rules and the open questions.
 
 ## Starting it
-It's written in Stet, and its tests and `stet run --watch` need Node 22.15 or later.
+It's written in Stet, and its tests and `stet run --watch` need Node 22.15 or later. `stet test --scripts` needs Python 3 too.
 
     ADMIN_EMAIL=you@example.com ADMIN_PASSWORD=… stet run --watch    # http://127.0.0.1:8081
     stet prove && stet test
@@ -13,25 +13,50 @@ It's written in Stet, and its tests and `stet run --watch` need Node 22.15 or la
 That account is the first organizer. Sign in, put your name in your account, add the weeks, and invite people or let them in as they join. `stet run` prints the mail that it would send. The server also starts with no settings, but then nobody can let anyone in. Organizers can demote or disable each other.
 
 ## What's proved
-For every change that the server can save:
+The proofs take Stet's store and libraries on trust, and say nothing of a call that panics. Wherever they say "the same idea", they mean the same `idea_names.key`, which is only tested.
+
+For every change that the server can save (src/state.stet):
 - Only its speaker writes, changes or deletes a talk, and only a member changes what they've said about their own absences.
 - Only an organizer changes the weeks, their talks or the seminar's name.
 - Someone who is waiting to be let in changes no talk and no absence.
+- A change to the weeks or the order changes no talk and no absence, even the organizer's own.
 - A week's talk exists, and a talk that has a week isn't deleted.
+- No change makes a talk both explain and assume an idea, or both explain and recap it. A talk that already did when this release began may stay so.
 
-For the functions that decide, given a plan:
+For each call that saves something in the plan:
+- Marking a week saves that one answer and keeps all the others. It's accepted from any member, for any week that exists.
+- Adding or removing a recap changes just that idea in that talk. Its speaker can always remove one, and can add one that has a name, fits and isn't explained there.
+- Proposing, revising or deleting a talk changes no other. What was typed is saved, and a revision keeps each recap that it doesn't now explain. Tidying the typed lists and dropping their repeats is only tested.
+- Saving an order gives each coming week just the talk that was sent, and changes no week before today. Correcting or removing a week changes no other, and adding weeks changes none that's there. Which dates are added, and what day it is, are only tested.
+
+For the plan that's gathered from the saved rows (src/overview.stet), given the accounts and the day:
+- Its members are just those who have been let in, aren't disabled and have a saved name.
+- It has just the saved weeks, in order, each with its own talk. The talks that wait are just those with no week.
+- A member is away in just the weeks that they've said so, or else that came before they joined.
+- Each talk lists the ideas that were saved, and two names are spelled alike exactly when they're the same idea.
+
+For the functions that decide, given a plan (share/):
 - The listeners counted as not having heard an idea are exactly those who attend no earlier talk that explains or recaps it.
-- Each assumed idea is either flagged, exactly when no earlier talk explains it, or else ranked, with the most missed first.
+- Each assumed idea is either flagged, exactly when no earlier talk explains it, or else ranked, with the most missed first and ties in the speaker's order.
 - A recap's effect is worked out for every later talk that assumes the idea. It reaches exactly those of that talk's listeners who are there for it and wouldn't otherwise have heard the idea.
-- Saving an order changes no week before the day that it's given as today.
+- A catch-up list has just the ideas that were explained earlier, and that the member will meet in a coming talk without having heard them and with no recap. Each is listed once, for the first such talk, and points to an earlier one that explains it and that they miss.
+- Moving a talk keeps the others in order. Adding one puts it in once, and no other loses its week unless none is open, when the last does.
+- A preview keeps the past and the absences, gives each coming week the order's talk, and leaves every other talk waiting.
+
+Someone who is waiting to be let in is refused the plan before it's read. Their reply to each call that's listed in src/privacy.stet, even a refusal, depends on nothing that's saved but their own name. That leaves out signing in, passwords, the organizer's calls about people, and timing.
+
+## What's checked as it runs
+The store refuses any change that gives a talk two weeks, or in which anyone but an organizer gives a role. Neither is proved.
 
 ## What's only tested
-- Gathering the plan from the saved rows: who is a member, who is away, which names are the same idea, and what day it is.
-- All that the screens draw, the totals of gaps, the catch-up list, the recaps offered for others' sake, and the preview of an order. Page tests compare these with a term that was worked out by hand.
-- That outsiders see nothing, and that only organizers see email addresses or let people in. The compiler does check that only one function opens the saved absences.
+- That the other valid calls are accepted, that a preview equals the plan that saving gives, the totals of gaps, and the flag on a speaker who is away or has left. src/overview.tests plays made-up terms on the server and on a plain model, and compares these.
+- Which names are the same idea, what day it is, the names that the plan shows for speakers and the seminar, and the lines that hand the accounts and the day to the proved code.
+- All that the screens draw, and the recaps offered for others' sake. Page tests compare these with a term that was worked out by hand.
+- That visitors see nothing, that only organizers see email addresses or disable people, and that no request gets a 500. The compiler does check that only one function opens the saved absences.
 - Stale screens, people acting at once, lost replies, crashes and restarts.
+- A full year, of 52 weeks, 25 members and 80 talks with 40 ideas in each list. src/full_year.tests checks its figures and screens, and test/largest_plan.py runs it through the built server.
 
-That a talk has at most one week is checked by the store on every change. The Spanish hasn't been read by a native speaker.
+The Spanish hasn't been read by a native speaker.
 
 ## Reading the code
 - share/ has the reasoning, as plain functions that run in the page. Begin with hearing.stet, briefing.stet and recaps.stet.
