@@ -78,6 +78,7 @@ export mutation set_recap(user: User, edit db: State, id: Text, idea: IdeaName, 
 
   saved = access.own_talk(db, user, id)
   var recaps = saved.recaps.filter(other => idea_names.key(other) != idea_names.key(idea))
+  prove recaps == without(saved.recaps, idea)  // The search is unsteady without this.
   if is_recapped {
     name = idea_name(idea)
     if idea_names.is_among(name, saved.explains) {
