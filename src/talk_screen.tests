@@ -1,6 +1,7 @@
 // Every figure here was worked out by hand from the term in sample_term.tests.
 import test_tabs { BrowserTab, css }
 import server/scenarios { becomes_true, wait }
+import ../share/outline { Outline }
 import ./absences
 import ./main { play }
 import ./sample_term { sample_term }
@@ -122,5 +123,17 @@ test "a recap is added once if its reply is lost" {
     tab.click("Recap Module")
     wait(45s)
     expect tab.texts(css(".recapped h3")) == ["Module"]
+  })
+}
+
+test "hearing about k doesn't count as having heard about its closure" {
+  play(() => {
+    term = sample_term()
+    fields = term.ana.send(Server.talks.propose(Outline { title: "Fields", explains: ["k"] }))
+    points =
+      term.caro.send(Server.talks.propose(Outline { title: "Points", assumes: ["k\u{304}"] }))
+    arrange_as(term.olga, [fields, none, points, none])
+    tab = term.caro.open_tab("/talks/{points}")
+    expect counts(tab, "unexplained") == ["k\u{304}: 5 of 5 won’t have heard it"]
   })
 }
