@@ -6,7 +6,7 @@
 - **Did a newcomer hear the talks from before they joined?** The app assumes not, since a needless recap costs less than a lost listener. They can untick the earlier weeks that they did attend.
 - **Does the organizer listen too?** The app counts them as a member like any other.
 - **Does someone hear the talks while they wait to be let in, or are disabled?** Once they're a member, the app counts them as there for every week since their account was made, unless they tick it.
-- **Should a bar or a tilde make a different idea?** They count as accents, so "k̄" and "k" are one idea, and so are "año" and "ano".
+- **Should capitals make a different idea?** They don't, so that "Ideal" and "ideal" match. But then "SL(n)", the group, and "sl(n)", the Lie algebra, are one idea too, and hearing either counts for both. Speakers have to name them apart, as in "sl(n) algebra". If capitals counted, each stray one would raise a needless flag.
 
 ## Rules that always hold
 
@@ -38,7 +38,7 @@ What the plan says:
 - A talk that has a week can't be deleted, since later talks may rest on it. The organizer takes it off the calendar first.
 - Removing a week sends its talk back to wait for another.
 - A speaker who is away in their own week is flagged, and their talk still counts.
-- Two names are the same idea if they differ only in capitals, accents or spacing. That includes a space that's left out, as in "GL(n,k)".
+- Two names are the same idea if they differ only in capitals, accents or spacing. That includes a space that's left out, as in "GL(n,k)". The accents are those of à, á, ä, ő and ç. Any other mark, such as a bar, a tilde or a hat, makes another idea, so "k̄" isn't "k", and "Čech" isn't "Cech".
 - A talk can't both explain and assume an idea, or both explain and recap it. It may recap one that it doesn't assume, and is offered the three that would help later talks most.
 - Ideas that tie in the ranking stay in the speaker's order. A talk's own recap doesn't change its ranking.
 - A talk lists at most 40 ideas of each kind. Weeks are added from a date within two years of today.

@@ -1,16 +1,34 @@
 // Ideas are known by their names, which each speaker types in their own way.
 import text_search
+import unicode
 
-// Two names are the same idea if they have the same key.
-pub fn key(name: Str) -> Text { text_search.fold(without_spaces(name)) }
-
-fn without_spaces(name: Str) -> Text {
-  var letters = ""
-  for letter in name.chars {
-    if not letter.is_space() { letters.push_char(letter) }
+// Two names are the same idea if they have the same key. `fold` would drop every mark, but in
+// algebra a bar, a tilde or a hat makes another object, so it's only given the letters.
+pub fn key(name: Str) -> Text {
+  var found = "", letters = ""
+  for letter in unicode.nfd(name).chars {
+    if is_ignored(letter) { continue }
+    if letter is '\u{300}'..='\u{36f}' {
+      found.add(text_search.fold(letters))
+      found.push_char(if letter == overline { macron } else { letter })
+      letters.clear()
+    } else {
+      letters.push_char(letter)
+    }
   }
 
-  letters
+  found + text_search.fold(letters)
+}
+
+// These are two ways to type a bar.
+const macron: Char = '\u{304}'
+const overline: Char = '\u{305}'
+
+// Spaces, what can't be seen, and the accents that people leave out of words: à, á, ä, ő and ç.
+fn is_ignored(letter: Char) -> Bool {
+  letter.is_space()
+    or unicode.is_default_ignorable(letter)
+    or letter is '\u{300}' | '\u{301}' | '\u{308}' | '\u{30b}' | '\u{327}'
 }
 
 // Leaves one plain space between the words, and none around them. Text that's pasted from a paper
