@@ -298,3 +298,19 @@ test "the server agrees with a plain model of the seminar" (steps: Steps, later_
     take_steps(edit model, clients, cy_id, later_steps)
   })
 }
+
+// The server drops repeats as it saves a talk, but two names can become one idea afterward.
+test "an idea that a saved talk lists twice is counted once" {
+  saved = state.Talk { speaker_id: "ann", title: "Groups", assumes: ["GL(n,k)", "GL(n, k)"] }
+  week = Week { date: march(4), talk: spellings.unify([shown(State {}, "1", saved)])[0] }
+  plan = Plan {
+    today: march(1),
+    my_id: "ann",
+    is_organizer: false,
+    members: [Member { id: "bo", name: "Bo" }],
+    weeks: [week],
+    unscheduled: [],
+  }
+
+  expect briefing.coming_gaps(plan) == 1
+}
