@@ -49,6 +49,12 @@ pub fn is_among(name: Str, names: [Text]) -> Bool {
   names.any(other => key(other) == wanted)
 }
 
+pub spec fn are_distinct(names: [Text]) -> Bool {
+  every j in 0..names.size {
+    every i in 0..j { key(names[i]) != key(names[j]) }
+  }
+}
+
 // Tidies each name, and keeps the first spelling of each idea.
 pub fn distinct(names: [Text]) -> List<Text> {
   var kept = List<Text>(), keys = Set<Text>()

@@ -4,6 +4,7 @@ import time { Date }
 import server/backend { Now, User }
 import server/http
 import server/saved_state
+import ../share/idea_names
 import ../share/plan { Member, Plan, Talk, Week }
 import ./absences
 import ./access { Insider }
@@ -51,6 +52,9 @@ fn gather(db: State, reader: Insider, member_ids: [Text], today: Date) -> Plan {
   claim every a in result.talks() {
     every b in result.talks() { spellings.spell_alike(a, b) }
   }
+
+  // No idea is counted twice, whatever was saved.
+  claim every talk in result.talks() { has_no_repeats(talk) }
 
   talks = all_talks(db, reader)
   attendees = member_ids.filter_map(id => attendee(db, reader, id))
@@ -105,6 +109,12 @@ spec fn is_as_saved(db: State, talk: Talk) -> Bool {
     and spellings.are_same_ideas(talk.recaps, saved.recaps)
 }
 
+spec fn has_no_repeats(talk: Talk) -> Bool {
+  idea_names.are_distinct(talk.explains)
+    and idea_names.are_distinct(talk.assumes)
+    and idea_names.are_distinct(talk.recaps)
+}
+
 data Attendee { member: Member, joined: Date, attendance: Attendance }
 
 // This is none if their invitation was just withdrawn.
@@ -137,7 +147,7 @@ fn all_talks(db: State, reader: Insider) -> List<Talk> {
     db.talks.row(id) is none or any talk in result { talk.id == id }
   }
 
-  claim every talk in result { is_as_saved(db, talk) }
+  claim every talk in result { is_as_saved(db, talk) and has_no_repeats(talk) }
   claim every a in result {
     every b in result { spellings.spell_alike(a, b) }
   }
