@@ -55,12 +55,34 @@ pub spec fn are_distinct(names: [Text]) -> Bool {
   }
 }
 
-// Tidies each name, and keeps the first spelling of each idea.
-pub fn distinct(names: [Text]) -> List<Text> {
+// Keeps the first spelling of each idea.
+pub fn each_once(names: [Text]) -> List<Text> {
+  claim are_distinct(result)
+  claim every name in result { names.has(name) }
+  claim every name in names {
+    any kept in result { key(kept) == key(name) }
+  }
+
+  // Ties in a ranking go by the speaker's order.
+  claim if are_distinct(names) { result == names }
+
   var kept = List<Text>(), keys = Set<Text>()
-  for name in names {
-    if not key(name).is_empty() and keys.add(key(name)) { kept.push(tidy(name)) }
+  for at, name in names {
+    invariant are_distinct(kept) and every it in kept { names[..at].has(it) and keys.has(key(it)) }
+    invariant every found in keys {
+      any it in kept { key(it) == found }
+    }
+
+    invariant every it in names[..at] { keys.has(key(it)) }
+    invariant if are_distinct(names) { kept == names[..at] }
+
+    if keys.add(key(name)) { kept.push(name) }
   }
 
   kept
+}
+
+// Tidies what was typed, and leaves out repeats and names with no letters.
+pub fn distinct(names: [Text]) -> List<Text> {
+  each_once(names).filter(name => not key(name).is_empty()).map(tidy)
 }

@@ -57,6 +57,7 @@ fn gather(db: State, reader: Insider, member_ids: [Text], today: Date) -> Plan {
   claim every talk in result.talks() { has_no_repeats(talk) }
 
   talks = all_talks(db, reader)
+  prove every talk in talks { has_no_repeats(talk) }
   attendees = member_ids.filter_map(id => attendee(db, reader, id))
   members = attendees.map(it => it.member)
   prove every n in 0..=member_ids.size {
@@ -82,6 +83,7 @@ fn gather(db: State, reader: Insider, member_ids: [Text], today: Date) -> Plan {
   }
 
   prove every talk in gathered.talks() { talks.has(talk) }
+  prove every talk in gathered.talks() { has_no_repeats(talk) }
   gathered
 }
 
@@ -104,9 +106,9 @@ spec fn is_as_saved(db: State, talk: Talk) -> Bool {
     and talk.speaker.id == saved.speaker_id
     and talk.title == saved.title
     and talk.summary == saved.summary
-    and spellings.are_same_ideas(talk.explains, saved.explains)
-    and spellings.are_same_ideas(talk.assumes, saved.assumes)
-    and spellings.are_same_ideas(talk.recaps, saved.recaps)
+    and spellings.are_same_ideas(talk.explains, idea_names.each_once(saved.explains))
+    and spellings.are_same_ideas(talk.assumes, idea_names.each_once(saved.assumes))
+    and spellings.are_same_ideas(talk.recaps, idea_names.each_once(saved.recaps))
 }
 
 spec fn has_no_repeats(talk: Talk) -> Bool {
@@ -155,14 +157,15 @@ fn all_talks(db: State, reader: Insider) -> List<Talk> {
   spellings.unify(access.talks(db, reader).map(((id, saved)) => shown(db, id, saved)))
 }
 
+// Repeats are dropped as a talk is saved, but two names may have become one idea since.
 fn shown(db: State, id: Str, saved: state.Talk) -> Talk {
   Talk {
     id,
     speaker: Member { id: saved.speaker_id, name: account.name_of(db, saved.speaker_id) },
     title: saved.title,
     summary: saved.summary,
-    explains: saved.explains,
-    assumes: saved.assumes,
-    recaps: saved.recaps,
+    explains: idea_names.each_once(saved.explains),
+    assumes: idea_names.each_once(saved.assumes),
+    recaps: idea_names.each_once(saved.recaps),
   }
 }
