@@ -1,12 +1,14 @@
 // Every figure here was worked out by hand from the term in sample_term.tests.
-import calls { Edit }
+import calls { Edit, Seen }
 import test_tabs { css }
+import time { Date }
 import server/scenarios { becomes_true, wait }
 import ../share/outline { IdeaList, Outline }
+import ../share/plan { Slot }
 import ./absences
 import ./account { signed_in }
 import ./main { play }
-import ./people { id_of }
+import ./people { id_of, invited }
 import ./sample_term { sample_term }
 import ./schedule { arrange_as, march }
 import ./talks
@@ -149,5 +151,21 @@ test "an open screen moves a week into the past at midnight in Buenos Aires" {
 test "a new seminar says what happens next" {
   play(() => {
     expect signed_in("admin").open_tab("/").has_text(css(".empty"), "No weeks are planned yet.")
+  })
+}
+
+test "in a term that began before the app did, nobody is sent to read their own talk" {
+  play(() => {
+    (admin, (ann, _)) = (signed_in("admin"), invited("ann"))
+    rings = ann.send(Server.talks.propose(Outline { title: "Rings", explains: ["Ideal"] }))
+    modules = admin.send(Server.talks.propose(Outline { title: "Modules", assumes: ["Ideal"] }))
+    past = Slot { date: Date { year: 2027, month: 2, day: 25 }, talk_id: none }
+    admin.send(Server.schedule.add_weeks(past.date, 2))
+    admin.send(Server.schedule.correct(Seen.of(past), rings))
+    arrange_as(admin, [modules])
+
+    tab = ann.open_tab("/")
+    expect tab.texts(css("#catch-up strong")).is_empty() and not tab.is_checked("Away on Feb 25")
+    expect tab.texts(css("#coming .badge")) == ["No recap needed"]
   })
 }
