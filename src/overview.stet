@@ -43,6 +43,13 @@ fn gather(db: State, reader: Insider, member_ids: [Text], today: Date) -> Plan {
     }
   }
 
+  // Nobody is said to miss their own talk, unless they said so themselves.
+  claim every week in result.weeks {
+    if week.talk is some(talk) and week.away.has(talk.speaker.id) {
+      access.answer(db, talk.speaker.id, week.date) == true
+    }
+  }
+
   // The talks that wait are just those that have no week.
   claim result.unscheduled.map(it => it.id)
     == db.talks.entries().map(it => it.0).filter(id => not db.has_week(id))
