@@ -3,7 +3,7 @@
 ## Open questions
 
 - **Does a recap clear the flag on an idea that nobody has explained?** The brief says "explains or recaps" for what a listener knows, but only "explained" for the flag. So a recap teaches those who hear it, and the idea stays flagged until an earlier talk explains it in full.
-- **Did a newcomer hear the talks from before they joined?** The app assumes not, since a needless recap costs less than a lost listener. They can untick the earlier weeks that they did attend.
+- **Did a newcomer hear the talks from before they joined?** The app assumes not, since a needless recap costs less than a lost listener. The exception is a week in which they spoke. They can untick the earlier weeks that they did attend.
 - **Does the organizer listen too?** The app counts them as a member like any other.
 - **Does someone hear the talks while they wait to be let in, or are disabled?** Once they're a member, the app counts them as there for every week since their account was made, unless they tick it.
 - **Should capitals make a different idea?** They don't, so that "Ideal" and "ideal" match. But then "SL(n)", the group, and "sl(n)", the Lie algebra, are one idea too, and hearing either counts for both. Speakers have to name them apart, as in "sl(n) algebra". If capitals counted, each stray one would raise a needless flag.

@@ -32,8 +32,8 @@ For each call that saves something in the plan:
 For the plan that's gathered from the saved rows (src/overview.stet), given the accounts and the day:
 - Its members are just those who have been let in, aren't disabled and have a saved name.
 - It has just the saved weeks, in order, each with its own talk. The talks that wait are just those with no week.
-- A member is away in just the weeks that they've said so, or else that came before they joined.
-- Each talk lists the ideas that were saved, and two names are spelled alike exactly when they're the same idea.
+- A member is away in just the weeks that they've said so, or else that came before they joined and don't have a talk of theirs.
+- Each talk lists the ideas that were saved, each just once in a list, and two names are spelled alike exactly when they're the same idea.
 
 For the functions that decide, given a plan (share/):
 - The listeners counted as not having heard an idea are exactly those who attend no earlier talk that explains or recaps it.

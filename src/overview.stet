@@ -39,7 +39,8 @@ fn gather(db: State, reader: Insider, member_ids: [Text], today: Date) -> Plan {
   claim every week in result.weeks { has_its_talk(db, week) }
   claim every week in result.weeks {
     every id: Text {
-      week.away.has(id) == (member_ids.has(id) and is_away(db, id, week.date))
+      week.away.has(id)
+        == (member_ids.has(id) and is_away(db, id, week.date, week.talk?.speaker.id == id))
     }
   }
 
@@ -73,10 +74,9 @@ fn gather(db: State, reader: Insider, member_ids: [Text], today: Date) -> Plan {
   }
 
   prove members == member_ids.filter_map(id => saved_member(db, id))
-  weeks = access.weeks(db, reader).map(((date, week)) => Week {
-    date,
-    talk: talks.first_where(talk => talk.id == week.talk_id),
-    away: away_on(attendees, date),
+  weeks = access.weeks(db, reader).map(((date, week)) => {
+    talk = copy talks.first_where(it => it.id == week.talk_id)
+    Week { date, talk, away: away_on(attendees, date, talk?.speaker.id) }
   })
 
   gathered = Plan {
@@ -98,9 +98,10 @@ spec fn saved_member(db: State, id: Text) -> Member? {
   db.people.row(id).map(person => Member { id, name: person.name })
 }
 
-// A member's own word stands. Without it, they missed just the weeks before they joined.
-spec fn is_away(db: State, id: Text, date: Date) -> Bool {
-  db.people.row(id) is some(person) and (access.answer(db, id, date) else (date < person.joined))
+// A member's own word stands. Without it, they missed just the others' talks before they joined.
+spec fn is_away(db: State, id: Text, date: Date, is_speaker: Bool) -> Bool {
+  db.people.row(id) is some(person)
+    and (access.answer(db, id, date) else (date < person.joined and not is_speaker))
 }
 
 spec fn has_its_talk(db: State, week: Week) -> Bool {
@@ -131,7 +132,10 @@ fn attendee(db: State, reader: Insider, id: Text) -> Attendee? {
   claim result?.member == saved_member(db, id)
   claim if result is some(it) {
     every date: Date {
-      absences.is_absent(it.attendance, it.joined, date) == is_away(db, id, date)
+      every is_speaker: Bool {
+        absences.is_absent(it.attendance, it.joined, date, is_speaker)
+          == is_away(db, id, date, is_speaker)
+      }
     }
   }
 
@@ -140,14 +144,16 @@ fn attendee(db: State, reader: Insider, id: Text) -> Attendee? {
   Attendee { member: Member { id, name: person.name }, joined: person.joined, attendance }
 }
 
-fn away_on(attendees: [Attendee], date: Date) -> List<Text> {
+fn away_on(attendees: [Attendee], date: Date, speaker_id: Text?) -> List<Text> {
   claim every id: Text {
     result.has(id) == any it in attendees {
-      it.member.id == id and absences.is_absent(it.attendance, it.joined, date)
+      it.member.id == id and absences.is_absent(it.attendance, it.joined, date, speaker_id == id)
     }
   }
 
-  attendees.filter(it => absences.is_absent(it.attendance, it.joined, date)).map(it => it.member.id)
+  attendees
+    .filter(it => absences.is_absent(it.attendance, it.joined, date, speaker_id == it.member.id))
+    .map(it => it.member.id)
 }
 
 fn all_talks(db: State, reader: Insider) -> List<Talk> {

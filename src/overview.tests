@@ -70,7 +70,8 @@ fn Model.slot(self, day: Int) -> Slot {
 }
 
 fn Model.is_away(self, who: Who, day: Int) -> Bool {
-  @answers.get((who, day)) else (who is :cy and day < 8)
+  speaks = @talks.any(talk => talk.speaker == who and @slot(day).talk_id == talk.id)
+  @answers.get((who, day)) else (who is :cy and day < 8 and not speaks)
 }
 
 fn Model.rightful(self, action: Action) -> Who {
@@ -288,6 +289,7 @@ test "the server agrees with a plain model of the seminar" (steps: Steps, later_
       [
         by(:admin, :let_cy_in(true)),
         by(:cy, :propose([], one(:module, 2) + one(:ring, 3))),
+        by(:admin, :correct(0, 2)),
         by(:admin, :correct(0, 0)),
         by(:admin, :arrange([1, 2, none, none])),
       ] + steps,
