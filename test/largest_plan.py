@@ -2,7 +2,7 @@
 """Gives the built server a year of the largest talks that it takes, and reads the plan back.
 
 src/full_year.tests checks the figures. This checks that the real server's limits on a request's
-size and time leave room for such a plan.
+size and time leave room for such a plan, even after one member has proposed all that they can.
 """
 import datetime
 import http.client
@@ -17,7 +17,7 @@ TALKS, WEEKS, MEMBERS, IDEAS = 80, 52, 25, 40
 cookie = ""
 
 
-def call(route, **arguments):
+def post(route, **arguments):
     global cookie
     connection = http.client.HTTPConnection("127.0.0.1", PORT, timeout=30)
     headers = {
@@ -28,9 +28,13 @@ def call(route, **arguments):
     }
     connection.request("POST", f"/_calls/{route}", json.dumps(arguments), headers)
     reply = connection.getresponse()
-    body = reply.read()
-    assert reply.status == 200, (route, reply.status, body)
     cookie = reply.getheader("Set-Cookie", cookie).split(";")[0]
+    return reply.status, reply.read()
+
+
+def call(route, **arguments):
+    status, body = post(route, **arguments)
+    assert status == 200, (route, status, body)
     return json.loads(body)
 
 
@@ -72,6 +76,21 @@ def fill():
     return ids
 
 
+def flood():
+    """Proposes the largest talks until one is refused, or there are far more than a plan can hold."""
+    for n in range(4000):
+        outline = {
+            "title": "𝔭" * 120,
+            "summary": "𝔭" * 2000,
+            "explains": [idea(n, k, "𝔭") for k in range(IDEAS)],
+            "assumes": [idea(n, k, "𝔮") for k in range(IDEAS)],
+        }
+        status, body = post("talks/propose", typed=outline)
+        if status != 200:
+            assert json.loads(body)["kind"] == "invalid", (status, body)
+            return
+
+
 # Nothing listens for mail, since someone who is invited counts as a member at once.
 settings = {
     "ADMIN_EMAIL": "olga@example.com",
@@ -92,6 +111,9 @@ try:
     assert [talk["id"] for talk in talks] == ids
     assert all(later["assumes"] == talk["explains"] for talk, later in zip(talks, talks[1:]))
     assert talks[1]["recaps"] == talks[0]["explains"]
+
+    flood()
+    assert [week["talk"] for week in call("overview/plan")["weeks"]] == talks[:WEEKS]
 finally:
     server.terminate()
     server.wait()
