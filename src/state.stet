@@ -64,6 +64,14 @@ pub fn State.has_week(self, talk_id: Str) -> Bool {
   @weeks.count_by(it => it.talk, talk_id) > 0
 }
 
+// Every member is sent every talk, and only its speaker can delete one. So with no limit, one
+// member could make the plan too large for anyone to open.
+pub const max_waiting_talks = 100
+
+pub fn State.waiting_talks_of(self, speaker_id: Str) -> Int {
+  @talks.all().to_list().count(((id, talk)) => talk.speaker_id == speaker_id and not @has_week(id))
+}
+
 pub const database = saved_state.Database<State>.new()
 
 // Users sign in with an email address that they've shown is theirs. Their session is in a cookie.
@@ -108,6 +116,15 @@ pub State is saved_state.Stored {
       and talks.all_new_values(before.talks, talk => talk.speaker_id, id => id == tx.user_id)
     kept_talks = tx.keeps_rule("only its speaker writes, changes or deletes a talk", only_own_talks)
     proved require kept_talks
+
+    // Only a new talk is refused, so the organizer can always take one off the calendar.
+    few_waiting = talks.all_changes(before.talks, (_, was, _) => {
+      was is not none or after.waiting_talks_of(tx.user_id) <= max_waiting_talks
+    })
+
+    kept_few_waiting =
+      tx.keeps_rule("nobody adds a talk while too many of theirs wait", few_waiting)
+    proved require kept_few_waiting
 
     // These aren't invariants, since a later Stet may fold more letters, and so join two names that
     // an older talk kept apart. That mustn't stop the server from starting.

@@ -56,6 +56,14 @@ test "only its speaker writes, changes or deletes a talk" {
   expect not is_allowed("bo", each(Role.member, Role.organizer), db => db.talks.remove("rings"))
 }
 
+test "nobody adds a talk while too many of theirs wait" {
+  (speaker, room) = each(("ann", 99), ("bo", 100))  // One of Ann's waits already.
+  count = each(room, room + 1)
+  expect (count == room) == is_allowed(speaker, db => {
+    for n in 0..count { db.talks.put("{n}", talk_by(speaker)) }
+  })
+}
+
 test "a talk doesn't both explain and assume an idea, or both explain and recap it" {
   (id, talk) =
     (each("rings", "new"), Talk { ..talk_by("ann"), explains: ["Ideal", "Módulo libre"] })
