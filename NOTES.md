@@ -41,5 +41,5 @@ What the plan says:
 - Two names are the same idea if they differ only in capitals, accents or spacing. That includes a space that's left out, as in "GL(n,k)". The accents are those of à, á, ä, ő and ç. Any other mark, such as a bar, a tilde or a hat, makes another idea, so "k̄" isn't "k", and "Čech" isn't "Cech".
 - A talk can't both explain and assume an idea, or both explain and recap it. It may recap one that it doesn't assume, and is offered the three that would help later talks most.
 - Ideas that tie in the ranking stay in the speaker's order. A talk's own recap doesn't change its ranking.
-- A talk lists at most 40 ideas of each kind. Weeks are added from a date within two years of today.
+- A talk lists at most 40 ideas of each kind, and a speaker can't propose another while 100 of theirs wait for a week. Weeks are added from a date within two years of today.
 - Someone who is invited counts as a listener at once. Someone who is disabled stops counting. Their talks stay, and a coming one is flagged as if they were away, whichever week it's moved to.

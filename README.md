@@ -21,6 +21,7 @@ For every change that the server can save (src/state.stet):
 - Someone who is waiting to be let in changes no talk and no absence.
 - A change to the weeks or the order changes no talk and no absence, even the organizer's own.
 - A week's talk exists, and a talk that has a week isn't deleted.
+- Nobody adds a talk while 100 of theirs wait for a week. That this keeps one member from making the plan too large to open is only tested.
 - No change makes a talk both explain and assume an idea, or both explain and recap it. A talk that already did when this release began may stay so.
 
 For each call that saves something in the plan:

@@ -24,10 +24,18 @@ export mutation propose(user: User, edit db: State, edit tx: Tx, typed: Outline)
       and talk.recaps.is_empty()
   }
 
+  claim if succeeds { db.waiting_talks_of(user.id) <= state.max_waiting_talks }
+
   speaker = access.insider(user)
   Outline { title, summary, explains, assumes } = checked(typed)
   id = tx.new_id()
   db.talks.insert(id, Talk { speaker_id: speaker.id, title, summary, explains, assumes })
+
+  // Failing undoes the insert.
+  if db.waiting_talks_of(speaker.id) > state.max_waiting_talks {
+    fail calls.invalid("Too many of your talks are waiting for a week. Delete one first.")
+  }
+
   id
 }
 

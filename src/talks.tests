@@ -5,6 +5,7 @@ import ./account { signed_in }
 import ./main { play }
 import ./people { invited }
 import ./overview
+import ./schedule { arrange_as, march }
 
 with scenarios
 
@@ -91,6 +92,23 @@ test "a talk has room for 40 recaps" {
     for n in 1..=40 { ann.send(Server.talks.set_recap(id, "lemma {n}", true)) }
     expect ann.send(Server.talks.set_recap(id, "one more", true)) fails e
       and e.message == "List at most 40 ideas."
+  })
+}
+
+test "a speaker may have 100 talks waiting, which holds up nobody else" {
+  play(() => {
+    (admin, (ann, _)) = (signed_in("admin"), invited("ann"))
+    propose = Server.talks.propose(Outline { title: "Rings" })
+    ids = List.filled_by(100, _ => ann.send(propose))
+    expect ann.send(propose) fails e and e.message.starts_with("Too many of your talks")
+    _ = admin.send(propose)
+
+    admin.send(Server.schedule.add_weeks(march(4), 1))
+    arrange_as(admin, [ids[0]])
+    _ = ann.send(propose)
+    arrange_as(admin, [none])
+    ann.send(Server.talks.set_recap(ids[0], "group", true))
+    expect admin.send(Server.overview.plan()).unscheduled.size == 102
   })
 }
 

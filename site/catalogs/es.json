@@ -340,6 +340,7 @@
   "text: This site has no room to save that. Please try again later.": "El sitio no tiene lugar para guardar eso. Probá más tarde.",
   "text: This talk has a week. Ask the organizer to take it off the calendar first.": "Esta charla tiene fecha. Primero pedile a quien organiza que la saque del calendario.",
   "text: Those details don't match an account.": "Esos datos no corresponden a ninguna cuenta.",
+  "text: Too many of your talks are waiting for a week. Delete one first.": "Tenés demasiadas charlas esperando fecha. Primero borrá alguna.",
   "text: Use theirs": "Usar lo otro",
   "text: Waiting for the server. Please keep this page open.": "Esperando al servidor. Dejá la página abierta.",
   "text: What you had typed here has been put back.": "Se recuperó lo que habías escrito acá.",
