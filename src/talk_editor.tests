@@ -88,3 +88,14 @@ test "only its speaker can open a talk's editor, and delete it while it has no w
     expect tab.address() == "/" and term.eze.send(Server.overview.plan()).unscheduled.is_empty()
   })
 }
+
+test "the ideas that a speaker has listed outlast a reload" {
+  play(() => {
+    term = sample_term()
+    tab = term.caro.open_tab("/talks/{term.talk_ids[2]}/edit")
+    add_idea(tab, "Ideas it explains", "Fraction")
+    tab.reload()
+    tab.click("Save")
+    expect tab.texts(css("#explains li")) == ["Local ring", "Fraction"]
+  })
+}
