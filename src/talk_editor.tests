@@ -89,13 +89,51 @@ test "only its speaker can open a talk's editor, and delete it while it has no w
   })
 }
 
-test "the ideas that a speaker has listed outlast a reload" {
+fn look_away(tab: BrowserTab) {
+  match each(0..3) {
+    0 => tab.reload()
+    1 => {
+      tab.click("Ideas")
+      tab.back()
+    }
+    else => {
+      address = tab.address()
+      tab.click("Plan")
+      tab.visit(address)
+    }
+  }
+}
+
+test "all that's entered in a talk's form is kept until it's saved" {
   play(() => {
     term = sample_term()
-    tab = term.caro.open_tab("/talks/{term.talk_ids[2]}/edit")
+    rings = Outline { title: "Rings", summary: "Chapter 3", explains: ["Unit"], assumes: ["Group"] }
+    blank = term.caro.send(Server.talks.propose(Outline { title: "Untitled" }))
+    (path, button) = each(("/propose", "Propose"), ("/talks/{blank}/edit", "Save"))
+    tab = term.caro.open_tab(path)
+    tab.type("Title", rings.title)
+    add_idea(tab, "Ideas it explains", "Unit")
+    add_idea(tab, "Ideas it assumes", "Group")
+    tab.type("Summary and references", rings.summary)
+    look_away(tab)
+    tab.click(button)
+
+    saved = term.caro.send(Server.overview.plan()).unscheduled.last() else panic("one waits")
+    expect term.caro.send(Server.talks.outline_of(saved.id)) == rings
+    tab.visit("/propose")
+    expect tab.value("Title") == "" and tab.count(css(".chip")) == 0
+  })
+}
+
+test "cancelling a talk's form discards what was entered" {
+  play(() => {
+    term = sample_term()
+    path = each("/propose", "/talks/{term.talk_ids[2]}/edit")
+    tab = term.caro.open_tab(path)
+    before = tab.texts(css(".chip"))
     add_idea(tab, "Ideas it explains", "Fraction")
-    tab.reload()
-    tab.click("Save")
-    expect tab.texts(css("#explains li")) == ["Local ring", "Fraction"]
+    tab.click("Cancel")
+    tab.visit(path)
+    expect tab.texts(css(".chip")) == before
   })
 }
