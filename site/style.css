@@ -52,6 +52,7 @@ aside.sections h2 { font-size: 1.2rem }
 
 .sign-in { width: 100%; max-width: 24rem; margin-inline: auto }
 .signed-out { visibility: hidden }
+.left-drafts:has(p) { padding: 1rem; background: var(--muted) }
 .sign-in-again { width: 26rem; border: 0; background: none; box-shadow: none }
 .sign-in-again[open] { display: grid; gap: 1rem }
 .sign-in-again > .row { order: -1 }

@@ -243,9 +243,14 @@
   "text: A talk can't both explain and assume “{idea}”.": "Una charla no puede explicar y suponer “{idea}” a la vez.",
   "text: Add from 1 to 52 weeks at a time.": "Agregá de 1 a 52 semanas por vez.",
   "text: Added": "Se agregó",
+  "text: Another tab is sending this.": "Otra pestaña está enviando esto.",
   "text: Cancel": "Cancelar",
   "text: Choose a date within two years of today.": "Elegí una fecha a menos de dos años de hoy.",
   "text: Choose one of the options.": "Elegí una de las opciones.",
+  "text: Continue here": "Continuar acá",
+  "text: Discard": "Descartar",
+  "text: Discard all of your changes, including the ones that you've just made?": "¿Descartar todos tus cambios, incluso los que acabás de hacer?",
+  "text: Discard them all": "Descartarlos todos",
   "text: Dismiss": "Cerrar",
   "text: Done": "Listo",
   "text: Editing": "Editando",
@@ -254,10 +259,13 @@
   "text: Enter a title of up to 120 characters.": "Ingresá un título de hasta 120 caracteres.",
   "text: Enter a whole number.": "Ingresá un número entero.",
   "text: Enter the year in full.": "Ingresá el año completo.",
+  "text: It was saved": "Se guardó",
+  "text: It wasn't saved": "No se guardó",
   "text: It will keep trying.": "Va a seguir intentando.",
   "text: Keep it to 120 characters.": "Usá hasta 120 caracteres.",
   "text: Keep mine": "Dejar lo mío",
   "text: Keep the summary to 2,000 characters.": "El resumen puede tener hasta 2.000 caracteres.",
+  "text: Keep them": "Conservarlos",
   "text: List at most 40 ideas.": "Anotá como mucho 40 ideas.",
   "text: Name each idea in up to 80 characters.": "Nombrá cada idea con hasta 80 caracteres.",
   "text: No matches": "Sin coincidencias",
@@ -272,10 +280,13 @@
   "text: Reload": "Recargar",
   "text: Remove": "Quitar",
   "text: Removed": "Se quitó",
+  "text: See it": "Verlo",
   "text: Sign in again first.": "Primero volvé a ingresar.",
   "text: Signing out. Please keep this page open while your changes are sent.": "Saliendo. Dejá la página abierta mientras se envían tus cambios.",
   "text: Some changes haven't been saved. Sign out anyway?": "Hay cambios sin guardar. ¿Salir igual?",
   "text: Some of what you typed was missed while the form was busy. Please check the form before you send it.": "Parte de lo que escribiste se perdió mientras el formulario estaba ocupado. Revisalo antes de enviarlo.",
+  "text: Something that you sent earlier may not have been saved.": "Puede que algo que enviaste antes no se haya guardado.",
+  "text: Something that you sent earlier wasn't saved.": "Algo que enviaste antes no se guardó.",
   "text: Something wasn't saved, because you were being signed in or out. Please try again.": "Algo no se guardó, porque estabas ingresando o saliendo. Probá de nuevo.",
   "text: Something went wrong.": "Algo salió mal.",
   "text: Suggestions": "Sugerencias",
@@ -305,6 +316,7 @@
   "text: That week has been removed.": "Esa semana se quitó.",
   "text: That week hasn't passed yet.": "Esa semana todavía no pasó.",
   "text: The change that this page was checking on was saved after all.": "El cambio que se estaba verificando sí se guardó.",
+  "text: The form that you sent before this page loaded was saved.": "Se guardó el formulario que enviaste antes de que se cargara esta página.",
   "text: The form was busy, so it didn't take what you typed: “{text}”": "El formulario estaba ocupado y no tomó lo que escribiste: “{text}”",
   "text: The form was busy, so your last press didn't count.": "El formulario estaba ocupado, así que tu último clic no contó.",
   "text: The order has to cover just the coming weeks.": "El orden tiene que abarcar justo las próximas semanas.",
@@ -322,30 +334,40 @@
   "text: There have been too many attempts. Try again later.": "Hubo demasiados intentos. Probá más tarde.",
   "text: There have been too many tries. Please wait a while, and try again.": "Hubo demasiados intentos. Esperá un rato y probá de nuevo.",
   "text: There's nothing at this address.": "No hay nada en esta dirección.",
+  "text: These couldn't be put back:": "Esto no se pudo recuperar:",
   "text: This browser is too old for this page, so parts of it may not work.": "Este navegador es muy viejo para esta página, así que puede que algo no funcione.",
   "text: This changed to “{text}” while you were editing.": "Esto cambió a “{text}” mientras editabas.",
   "text: This changed while you were editing.": "Esto cambió mientras editabas.",
+  "text: This device can't store all of your changes, so keep this page open.": "Este dispositivo no puede guardar todos tus cambios, así que dejá la página abierta.",
   "text: This form hasn't finished loading. Please try again.": "El formulario no terminó de cargarse. Probá de nuevo.",
   "text: This is required.": "Este dato es obligatorio.",
   "text: This isn't valid.": "Esto no es válido.",
   "text: This link has been used or has expired.": "Este enlace ya se usó o venció.",
+  "text: This may already have been saved. Please check once you have a connection, and then say which.": "Puede que esto ya se haya guardado. Fijate cuando tengas conexión y después indicá qué pasó.",
   "text: This may or may not have been saved. Please check.": "No se sabe si esto se guardó. Revisalo.",
   "text: This page changed as it loaded, so nothing was done. Please try again.": "La página cambió mientras cargaba, así que no se hizo nada. Probá de nuevo.",
   "text: This page changed before you could answer “{text}”": "La página cambió antes de que pudieras responder “{text}”",
   "text: This page couldn't be brought up to date. It will keep trying.": "No se pudo actualizar la página. Va a seguir intentando.",
   "text: This page did not load fully.": "La página no se cargó por completo.",
   "text: This page has changed, and your text may not have been saved. You had typed: “{text}”": "La página cambió, y puede que tu texto no se haya guardado. Habías escrito: “{text}”",
+  "text: This page is finding out whether this was saved.": "La página está averiguando si esto se guardó.",
   "text: This page is out of date. Please reload it.": "La página está desactualizada. Recargala.",
   "text: This site can't send email yet.": "Este sitio todavía no puede enviar correos.",
   "text: This site has no room to save that. Please try again later.": "El sitio no tiene lugar para guardar eso. Probá más tarde.",
   "text: This talk has a week. Ask the organizer to take it off the calendar first.": "Esta charla tiene fecha. Primero pedile a quien organiza que la saque del calendario.",
+  "text: This wasn't saved. Please send it again.": "Esto no se guardó. Envialo de nuevo.",
+  "text: This wasn't sent, because what you sent before may have been saved.": "Esto no se envió, porque puede que lo que enviaste antes ya se haya guardado.",
+  "text: This wasn't sent, because you've continued it in another tab.": "Esto no se envió, porque lo continuaste en otra pestaña.",
   "text: Those details don't match an account.": "Esos datos no corresponden a ninguna cuenta.",
   "text: Too many of your talks are waiting for a week. Delete one first.": "Tenés demasiadas charlas esperando fecha. Primero borrá alguna.",
   "text: Use theirs": "Usar lo otro",
   "text: Waiting for the server. Please keep this page open.": "Esperando al servidor. Dejá la página abierta.",
   "text: What you had typed here has been put back.": "Se recuperó lo que habías escrito acá.",
   "text: You don't have enough storage left for that.": "No te queda espacio suficiente para eso.",
+  "text: You removed a row.": "Quitaste una fila.",
   "text: You sign in with your organization's account, so you can't add another way to sign in.": "Ingresás con la cuenta de tu institución, así que no podés agregar otra forma de ingresar.",
+  "text: You typed this earlier, and it hasn't been saved.": "Escribiste esto antes y todavía no se guardó.",
+  "text: You typed this in another tab, and it hasn't been saved.": "Escribiste esto en otra pestaña y todavía no se guardó.",
   "text: You typed {typed}, which this field would take for {value}.": "Escribiste {typed}, que este campo tomaría como {value}.",
   "text: You're signed in now. Please try again.": "Ya ingresaste. Probá de nuevo.",
   "text: You're signed out on this device. Waiting for the server.": "Saliste en este dispositivo. Esperando al servidor.",

@@ -1,5 +1,6 @@
 // The screens where a speaker proposes a talk, and where they edit or delete one.
 import calls
+import drafts
 import editing { Draft }
 import messages
 import router
@@ -28,8 +29,9 @@ view NewTalkScreen() at "/propose" in Shell {
       }
     >
       <OutlineFields plan={@plan} draft={edit @draft}/>
+      <drafts.Autosave name="outline"/>
       <footer>
-        <button type="button" on.click={router.push("/")}>{say(:cancel)}</button>
+        <button type="button" on.click={form.reset(); router.push("/")}>{say(:cancel)}</button>
         <button class="primary">{say(:send)}</button>
       </footer>
     </form>
@@ -66,8 +68,9 @@ view EditTalkScreen(id: Text) at "/talks/{id}/edit" in Shell {
       }
     >
       <OutlineFields plan={@plan} draft={edit @draft}/>
+      <drafts.Autosave name="outline"/>
       <footer>
-        <button type="button" on.click={router.push("/talks/{id}")}>{say(:cancel)}</button>
+        <button type="button" on.click={form.reset(); router.push("/talks/{id}")}>{say(:cancel)}</button>
         <button class="primary">{say(:save)}</button>
       </footer>
     </form>
