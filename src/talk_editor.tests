@@ -137,3 +137,13 @@ test "cancelling a talk's form discards what was entered" {
     expect tab.texts(css(".chip")) == before
   })
 }
+
+test "a name that's too long stops the form, and isn't left out of the talk" {
+  play(() => {
+    tab = sample_term().beto.open_tab("/propose")
+    tab.type("Title", "Tensor products")
+    tab.type("Ideas it assumes", "x".repeat(81))
+    tab.click("Propose")
+    expect tab.address() == "/propose"
+  })
+}
