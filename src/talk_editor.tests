@@ -2,6 +2,7 @@ import calls { Edit }
 import test_tabs { BrowserTab, css }
 import server/scenarios { wait }
 import ../share/outline { Outline }
+import ./account { signed_in }
 import ./main { play }
 import ./overview
 import ./sample_term { sample_term }
@@ -138,12 +139,23 @@ test "cancelling a talk's form discards what was entered" {
   })
 }
 
-test "a name that's too long stops the form, and isn't left out of the talk" {
+test "a list of ideas is either saved whole, or else refused and kept whole" {
+  set_time_limit(2m)
   play(() => {
-    tab = sample_term().beto.open_tab("/propose")
+    tab = signed_in("admin").open_tab("/propose")
+    (count, longest) = (each(1, 40, 41), each(80, 81))
+    names = List.filled_by(count, n => if n == 0 { "x".repeat(longest) } else { "Lemma {n}" })
     tab.type("Title", "Tensor products")
-    tab.type("Ideas it assumes", "x".repeat(81))
+    tab.type(each("Ideas it explains", "Ideas it assumes"), names.join(", "))
+    if each(true, false) { tab.press("enter") }
     tab.click("Propose")
-    expect tab.address() == "/propose"
+
+    if count <= 40 and longest <= 80 {
+      expect tab.texts(css(".chips li")) == names
+    } else {
+      expect tab.texts(css(".chip")) == names.map(name => "{name} ×")
+      expect tab.count(css(".picker .field-error")) > 0
+      expect signed_in("admin").send(Server.overview.plan()).unscheduled.is_empty()
+    }
   })
 }
