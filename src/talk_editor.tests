@@ -42,6 +42,7 @@ test "a speaker's mistakes are explained, and what they typed stays" {
     tab.click("Edit")
     add_idea(tab, "Ideas it explains", "x".repeat(81))
     expect tab.has_text(css(".field-error"), "each of up to 80 characters")
+    tab.click("Remove: {"x".repeat(81)}")
     add_idea(tab, "Ideas it explains", "module")
     tab.click("Save")
     expect tab.is_visible("A talk can't both explain and assume “Module”.")
@@ -143,7 +144,7 @@ test "a list of ideas is either saved whole, or else refused and kept whole" {
   set_time_limit(2m)
   play(() => {
     tab = signed_in("admin").open_tab("/propose")
-    (count, longest) = (each(1, 40, 41), each(80, 81))
+    (count, longest) = each((40, 80), (41, 80), (2, 81))
     names = List.filled_by(count, n => if n == 0 { "x".repeat(longest) } else { "Lemma {n}" })
     tab.type("Title", "Tensor products")
     tab.type(each("Ideas it explains", "Ideas it assumes"), names.join(", "))

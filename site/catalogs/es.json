@@ -29,7 +29,7 @@
   "site/src/for_you.Say.your_next_talk: Your next talk · {date}": "Tu próxima charla · {date}",
   "site/src/idea_picker.Say.explained_on: explained on {date}": "se explica el {date}",
   "site/src/idea_picker.Say.new_idea: new idea": "idea nueva",
-  "site/src/idea_picker.Say.too_much: That didn’t fit. A list has up to 40 ideas, each of up to 80 characters.": "Eso no entró. Una lista tiene hasta 40 ideas, de hasta 80 caracteres cada una.",
+  "site/src/idea_picker.Say.too_much: That doesn’t fit. A list has up to 40 ideas, each of up to 80 characters.": "Eso no entra. Una lista tiene hasta 40 ideas, de hasta 80 caracteres cada una.",
   "site/src/ideas_screen.Say.empty: Ideas appear here as speakers list them in their talks.": "Las ideas aparecen acá a medida que se anotan en las charlas.",
   "site/src/ideas_screen.Say.explained: Explained": "Se explica",
   "site/src/ideas_screen.Say.flagged: Assumed, but not explained yet": "Se supone sin explicar",
@@ -143,7 +143,7 @@
   "site/src/talk_editor.Say.delete_talk: Delete this talk": "Borrar esta charla",
   "site/src/talk_editor.Say.edit_talk: Edit your talk": "Editá tu charla",
   "site/src/talk_editor.Say.explains: Ideas it explains": "Ideas que explica",
-  "site/src/talk_editor.Say.explains_hint: Press Enter or type a comma after each. Put a name that has a comma in double quotes.": "Después de cada una, apretá Enter o escribí una coma. Si un nombre lleva coma, ponelo entre comillas dobles.",
+  "site/src/talk_editor.Say.explains_hint: Press Enter or type a comma after each. Put a name that has a comma or a semicolon in double quotes.": "Después de cada una, apretá Enter o escribí una coma. Si un nombre lleva coma o punto y coma, ponelo entre comillas dobles.",
   "site/src/talk_editor.Say.propose_hint: The organizer will give it a week. You can keep editing it afterward.": "Quien organiza le va a dar una fecha. Después podés seguir editándola.",
   "site/src/talk_editor.Say.save: Save": "Guardar",
   "site/src/talk_editor.Say.send: Propose": "Proponer",

@@ -1,27 +1,29 @@
 // A field for a list of ideas. It offers those that are in use, so that speakers share their names.
+import editing { Draft }
 import messages
 import page
 import text_search
 import widgets/combobox { MultiSelect, Option }
 import ../../share/idea_names
-import ../../share/outline { IdeaList, IdeaName }
+import ../../share/outline { IdeaList }
 import ../../share/plan { Plan }
 import ./parts
 
 const max_suggestions = 30
 
-pub view IdeaPicker(label: Str, hint: Str, plan: Plan, chosen: List<Text>, on.change: IdeaList) {
+pub view IdeaPicker(label: Str, hint: Str, plan: Plan, edit ideas: Draft<IdeaList>) {
   var id = page.uuid()
   var typed = ""
-  var is_too_much = false
+  live chosen: List<Text> = @ideas.map(idea => idea.text())
   live known = plan.ideas()
-  live offered = if idea_names.is_among(@typed, chosen) { [] } else { suggestions(@known, @typed) }
+  live offered = if idea_names.is_among(@typed, @chosen) { [] } else { suggestions(@known, @typed) }
 
+  // What doesn't fit goes in the draft too, where it stops the form and can be corrected.
   fn choose(picked: [Option]) {
-    names = idea_names.distinct(picked.map(option => unquoted(option.value)))
-    list = IdeaList.of(names.filter_map(name => IdeaName.of(name)))
-    @is_too_much = list?.size != names.size
-    if list is some(ideas) { on.change(ideas) }
+    @ideas.set([])
+    for name in idea_names.distinct(picked.map(option => unquoted(option.value))) {
+      editing.enter(edit @ideas.add(), name)
+    }
   }
 
   <div class="picker">
@@ -30,7 +32,7 @@ pub view IdeaPicker(label: Str, hint: Str, plan: Plan, chosen: List<Text>, on.ch
       id="ideas-{@id}"
       allows_custom={true}
       no_options=""
-      chosen={as_options(chosen)}
+      chosen={as_options(@chosen)}
       options={as_options(@offered)}
       on.search={@typed = value}
       on.change={choose(value)}
@@ -44,7 +46,7 @@ pub view IdeaPicker(label: Str, hint: Str, plan: Plan, chosen: List<Text>, on.ch
         }
       }
     </MultiSelect>
-    if @is_too_much {
+    if @ideas.value() is none {
       <small class="field-error" role="alert">{say(:too_much)}</small>
     }
     <small class="muted">{hint}</small>
@@ -69,7 +71,7 @@ fn as_options(ideas: [Text]) -> List<Option> {
 table Say                  | text: Literal? {
   new_idea                 | `new idea`
   explained_on(date: Text) | `explained on {date}`
-  too_much                 | `That didn’t fit. A list has up to 40 ideas, each of up to 80 characters.`
+  too_much                 | `That doesn’t fit. A list has up to 40 ideas, each of up to 80 characters.`
 }
 
 Say is translated

@@ -88,15 +88,13 @@ view OutlineFields(plan: Plan, edit draft: Draft<Outline>) {
     label={say(:explains)}
     hint={say(:explains_hint)}
     plan={plan}
-    chosen={@draft.explains.map(idea => idea.text())}
-    on.change={@draft.explains.set(value)}
+    ideas={edit @draft.explains}
   />
   <IdeaPicker
     label={say(:assumes)}
     hint={say(:assumes_hint)}
     plan={plan}
-    chosen={@draft.assumes.map(idea => idea.text())}
-    on.change={@draft.assumes.set(value)}
+    ideas={edit @draft.assumes}
   />
   <div>
     <label>{say(:summary)} <textarea rows="4" value={edit @draft.summary}></textarea></label>
@@ -109,7 +107,7 @@ table Say                      | text: Literal? {
   edit_talk                    | `Edit your talk`
   title                        | `Title`
   explains                     | `Ideas it explains`
-  explains_hint                | `Press Enter or type a comma after each. Put a name that has a comma in double quotes.`
+  explains_hint                | `Press Enter or type a comma after each. Put a name that has a comma or a semicolon in double quotes.`
   assumes                      | `Ideas it assumes`
   assumes_hint                 | `Pick the names that other speakers use, so that the plan can match them up.`
   summary                      | `Summary and references`
