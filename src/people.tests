@@ -68,3 +68,13 @@ test "an organizer can disable another, even the first, but not themselves" with
     expect ann.send(Server.people.set_disabled(ann_id, true)) fails e and e.kind is :forbidden
   })
 }
+
+test "sending an organizer's invitation again leaves them an organizer" with scenarios {
+  play(() => {
+    admin = signed_in("admin")
+    admin.send(Server.people.invite("ann", "ann@example.com"))
+    admin.send(Server.people.set_role(id_of(admin, "ann"), :organizer))
+    admin.send(Server.people.invite("ann", "ann@example.com"))
+    expect admin.send(Server.people.list()).map(it => it.role) == [:organizer, :organizer]
+  })
+}
