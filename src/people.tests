@@ -69,12 +69,22 @@ test "an organizer can disable another, even the first, but not themselves" with
   })
 }
 
-test "sending an organizer's invitation again leaves them an organizer" with scenarios {
+test "nobody's role is lowered unless an organizer asks for that" with scenarios {
   play(() => {
-    admin = signed_in("admin")
+    (admin, since, role) = (signed_in("admin"), checkpoint(), each(Role.member, Role.organizer))
     admin.send(Server.people.invite("ann", "ann@example.com"))
-    admin.send(Server.people.set_role(id_of(admin, "ann"), :organizer))
-    admin.send(Server.people.invite("ann", "ann@example.com"))
-    expect admin.send(Server.people.list()).map(it => it.role) == [:organizer, :organizer]
+    (id, code) = (id_of(admin, "ann"), mailed_code("ann", since))
+    admin.send(Server.people.set_role(id, role))
+    for _ in 0..2 {
+      // Some of these are refused, depending on what came first.
+      _ = match each(0..4) {
+        0 => admin.post_call(Server.people.invite("Ana", "ann@example.com"))
+        1 => admin.post_call(Server.people.set_disabled(id, true))
+        2 => admin.post_call(Server.people.set_disabled(id, false))
+        else => anonymous().post_call(Server.reset.set_password(code, "a-password"))
+      }
+
+      expect admin.send(Server.people.list()).map(it => it.role) == [:organizer, role]
+    }
   })
 }
