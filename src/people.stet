@@ -60,7 +60,10 @@ data Invitation { name: UserName, email: Text }
 Invitation is backend.Change {
   fn save(self, staff: Staff, edit db: State, edit tx: Tx) {
     member = password_reset.invite(edit tx, @email, members.as_staff(staff), database)
-    members.set_role(edit tx, member.id, Role.member.rank(), members.as_staff(staff), database)
+
+    // Someone who is invited again may have been made an organizer meanwhile.
+    rank = max(member.role, Role.member.rank())
+    members.set_role(edit tx, member.id, rank, members.as_staff(staff), database)
     account.save_name(edit db, member.id, @name, tx.now)
   }
 }
