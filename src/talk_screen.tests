@@ -137,3 +137,13 @@ test "hearing about k doesn't count as having heard about its closure" {
     expect counts(tab, "unexplained") == ["k\u{304}: 5 of 5 won’t have heard it"]
   })
 }
+
+test "whom a recap reaches can be found out without a mouse" {
+  play(() => {
+    term = sample_term()
+    tab = term.caro.open_tab("/talks/{term.talk_ids[2]}")
+    tab.press_in(css("#ranked .later li:last-child a"), "tab")
+    expect tab.is_focused(css("#ranked .later li:last-child .change"))
+    expect becomes_true(2s, () => tab.is_visible("The recap reaches Caro Ibáñez and Dani Rossi"))
+  })
+}

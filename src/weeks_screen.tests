@@ -68,3 +68,12 @@ test "a member can't set the weeks or name the seminar" {
       and e.message == "Only an organizer can do that."
   })
 }
+
+test "a week that was added to the wrong year can be told apart" {
+  play(() => {
+    tab = signed_in("admin").open_tab("/weeks")
+    tab.type("First date", "2028-03-18")
+    tab.click("Add")
+    expect tab.texts(css(".calendar div > small")) == ["Saturday, March 18, 2028"]
+  })
+}
