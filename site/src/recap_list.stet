@@ -82,7 +82,7 @@ view LaterTalk(effect: Effect) {
       <a href="/talks/{talk.id}">{talk.title}</a>
       <small>" {talk.speaker.name}, {short_date(effect.later.date)}"</small>
     </span>
-    <span class="change" data-tip={say(:reaches(names(effect.helped())))}>
+    <span class="change" tabindex="0" data-tip={say(:reaches(names(effect.helped())))}>
       {say(:falls(effect.without_recap.size, effect.with_recap.size))}
     </span>
   </li>

@@ -70,7 +70,7 @@ view WeekRow(plan: Plan, week: Week) {
         {week.talk?.title else say(:no_talk)}
       </span>
       <small>
-        {locale.date(week.date, :weekday)}
+        {locale.date(week.date, :full)}
         if week.talk is some(talk) { " · {talk.speaker.name}" }
       </small>
     </div>
