@@ -17,7 +17,9 @@ pub view Layout(children: view()) {
   if Server.session_ended { <SignInAgain/> }
 
   // An invisible screen keeps its typing and its scroll position.
-  <div class.signed-out={Server.session_ended}><div class="left-drafts"><drafts.UnsavedDrafts/></div>children()</div>
+  <div class.signed-out={Server.session_ended}>
+    <div class="left-drafts"><drafts.UnsavedDrafts/></div>children()
+  </div>
   <dialog.ConfirmDialog/>
   <toasts.ToastList/>
   <tooltips.Tooltips/>

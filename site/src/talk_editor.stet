@@ -31,7 +31,15 @@ view NewTalkScreen() at "/propose" in Shell {
       <OutlineFields plan={@plan} draft={edit @draft}/>
       <drafts.Autosave name="outline"/>
       <footer>
-        <button type="button" on.click={form.reset(); router.push("/")}>{say(:cancel)}</button>
+        <button
+          type="button"
+          on.click={
+            form.reset()
+            router.push("/")
+          }
+        >
+          {say(:cancel)}
+        </button>
         <button class="primary">{say(:send)}</button>
       </footer>
     </form>
@@ -70,7 +78,15 @@ view EditTalkScreen(id: Text) at "/talks/{id}/edit" in Shell {
       <OutlineFields plan={@plan} draft={edit @draft}/>
       <drafts.Autosave name="outline"/>
       <footer>
-        <button type="button" on.click={form.reset(); router.push("/talks/{id}")}>{say(:cancel)}</button>
+        <button
+          type="button"
+          on.click={
+            form.reset()
+            router.push("/talks/{id}")
+          }
+        >
+          {say(:cancel)}
+        </button>
         <button class="primary">{say(:save)}</button>
       </footer>
     </form>
