@@ -10,6 +10,7 @@ import server/compression
 import server/config
 import server/earlier_pages
 import server/http
+import server/members
 import server/private_rows
 import server/saved_state
 import ./access
@@ -20,6 +21,9 @@ import ./state { database }
 
 // Only access.attendance can look inside a member's saved absences, and that takes an Insider.
 claim never uses private_rows.read_as except [access.attendance]
+
+// Without this permission, changing someone else's account takes a caller who is staff.
+claim never uses members.allowed_by_app
 
 fn main() {
   system.private_file_modes()  // so that this machine's other users can't read what it saves

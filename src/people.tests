@@ -1,3 +1,4 @@
+import tasks
 import test_tabs { open_tab }
 import server/scenarios { TestClient, anonymous, becomes_true, checkpoint }
 import ./account { joined, mailed_code, signed_in }
@@ -66,6 +67,24 @@ test "an organizer can disable another, even the first, but not themselves" with
     ann.send(Server.people.set_disabled(id_of(ann, "admin"), true))
     expect first.send(Server.people.list()) fails e and e.kind is :signed_out
     expect ann.send(Server.people.set_disabled(ann_id, true)) fails e and e.kind is :forbidden
+  })
+}
+
+test "of two organizers who remove each other at once, one is left" with scenarios {
+  play(() => {
+    ((ann, ann_id), admin) = (invited("ann", :organizer), signed_in("admin"))
+    (organizers, others) = ([admin, ann], [ann_id, id_of(admin, "admin")])
+    disables = each(true, false)
+    replies = simulate(only: [], () => tasks.map_index(2, i => if disables {
+      organizers[i].post_call(Server.people.set_disabled(others[i], true))
+    } else {
+      organizers[i].post_call(Server.people.set_role(others[i], :member))
+    }))
+
+    winner = replies.find_where(reply => reply.status() == 200) else panic("one is saved")
+    expect replies[1 - winner].status() == if disables { 401 } else { 403 }
+    everyone = organizers[winner].send(Server.people.list())
+    expect everyone.count(it => it.role is :organizer and not it.is_disabled) == 1
   })
 }
 
