@@ -6,7 +6,13 @@ import ./plan { Member, Plan, Week }
 // listeners who won't have heard it.
 pub data Effect { later: Week, without_recap: List<Member>, with_recap: List<Member> }
 
-pub fn Effect.helped(self) -> List<Member> { @without_recap.filter(it => not @with_recap.has(it)) }
+pub fn Effect.helped(self) -> List<Member> {
+  claim every member: Member {
+    result.has(member) == (@without_recap.has(member) and not @with_recap.has(member))
+  }
+
+  @without_recap.filter(it => not @with_recap.has(it))
+}
 
 // One for each later talk that assumes the idea. They're the same whether or not the week's talk
 // recaps it yet, so they also say what taking a recap out would cost.

@@ -15,7 +15,8 @@ const max_days_away = 2 * 366
 // Adds `count` weeks, seven days apart. One that's there already keeps its talk.
 export mutation add_weeks(user: User, edit db: State, now: Now, first: Date, count: WeekCount) {
   claim every day: Date {
-    (old db).weeks.row(day) is none or db.weeks.row(day) == (old db).weeks.row(day)
+    db.weeks.row(day) == (old db).weeks.row(day)
+      or ((old db).weeks.row(day) is none and db.weeks.row(day) == Week {})
   }
 
   access.check_organizer(user)
@@ -60,6 +61,14 @@ export mutation arrange(
 
   claim if succeeds {
     every date: Date {
+      if date >= calendar.today(now) and db.weeks.row(date) is not none {
+        any slot in slots { slot.date == date }
+      }
+    }
+  }
+
+  claim if succeeds {
+    every date: Date {
       (db.weeks.row(date) is none) == ((old db).weeks.row(date) is none)
     }
   }
@@ -70,7 +79,7 @@ export mutation arrange(
 
   access.check_organizer(user)
   today = calendar.today(now)
-  coming = db.weeks.all().from(today).keys().map(date => slot_on(db, date))
+  coming = slots_from(db, today)
   seen.check_unchanged(
     coming,
     message: "The weeks have changed since you began. Look at them again.",
@@ -79,7 +88,26 @@ export mutation arrange(
     fail calls.invalid("The order has to cover just the coming weeks.")
   }
 
+  prove every i in 0..coming.size { slots[i].date == coming[i].date }
   fill_coming_weeks(edit db, today, slots)
+}
+
+fn slots_from(db: State, first: Date) -> List<Slot> {
+  claim if succeeds {
+    every date: Date {
+      if date >= first and db.weeks.row(date) is not none {
+        any slot in result { slot.date == date }
+      }
+    }
+  }
+
+  claim if succeeds {
+    every j in 0..result.size {
+      every i in 0..j { result[i].date != result[j].date }
+    }
+  }
+
+  db.weeks.all().keys().filter(date => date >= first).map(date => slot_on(db, date))
 }
 
 fn fill_coming_weeks(edit db: State, today: Date, slots: [Slot]) {
