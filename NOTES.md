@@ -3,9 +3,10 @@
 ## Open questions
 
 - **Does a recap clear the flag on an idea that nobody has explained?** The brief says "explains or recaps" for what a listener knows, but only "explained" for the flag. So a recap teaches those who hear it, and the idea stays flagged until an earlier talk explains it in full.
-- **Did a newcomer hear the talks from before they joined?** The app assumes not, since a needless recap costs less than a lost listener. The exception is a week in which they spoke. They can untick the earlier weeks that they did attend.
+- **Did a newcomer hear the talks from before they joined?** The app assumes not, since a needless recap costs less than a lost listener. They can untick the earlier weeks that they did attend, and count as there for a talk of their own.
 - **Does the organizer listen too?** The app counts them as a member like any other.
-- **Does someone hear the talks while they wait to be let in, or are disabled?** Once they're a member, the app counts them as there for every week since their account was made, unless they tick it.
+- **Does someone hear the talks while they wait to be let in, or are disabled?** Once they're a member, the app counts them as there for every week since their account was made, unless they tick it. So after a term away, speakers are told that they've heard it all. Counting those weeks as missed would be safer, but would let the organizer set a member's absences.
+- **Should later speakers count on a talk whose speaker is away or has left?** They do: its ideas are shown to them as explained and heard, and only that talk is flagged. The alternative is to count it for nothing until it's moved.
 - **Should capitals make a different idea?** They don't, so that "Ideal" and "ideal" match. But then "SL(n)", the group, and "sl(n)", the Lie algebra, are one idea too, and hearing either counts for both. Speakers have to name them apart, as in "sl(n) algebra". If capitals counted, each stray one would raise a needless flag.
 
 ## Rules that always hold
@@ -43,4 +44,4 @@ What the plan says:
 - Ideas that tie in the ranking stay in the speaker's order. A talk's own recap doesn't change its ranking.
 - A talk lists at most 40 ideas of each kind, and a speaker can't propose another while 100 of theirs wait for a week. Weeks are added from a date within two years of today.
 - What's entered in a talk's form stays on that device, for that account, until it's saved or cancelled.
-- Someone who is invited counts as a listener at once. Someone who is disabled stops counting. Their talks stay, and a coming one is flagged as if they were away, whichever week it's moved to.
+- Someone who is invited counts as a listener at once, and keeps their role if they're invited again. Someone who is disabled stops counting. Their talks stay, and a coming one is flagged as if they were away, whichever week it's moved to.

@@ -21,14 +21,14 @@ For every change that the server can save (src/state.stet):
 - Someone who is waiting to be let in changes no talk and no absence.
 - A change to the weeks or the order changes no talk and no absence, even the organizer's own.
 - A week's talk exists, and a talk that has a week isn't deleted.
-- Nobody adds a talk while 100 of theirs wait for a week. That this keeps one member from making the plan too large to open is only tested.
+- Nobody adds a talk while 100 of theirs wait for a week. Counting them is only tested, and so is that this keeps one member from making the plan too large to open.
 - No change makes a talk both explain and assume an idea, or both explain and recap it. A talk that already did when this release began may stay so.
 
 For each call that saves something in the plan:
 - Marking a week saves that one answer and keeps all the others. It's accepted from any member, for any week that exists.
 - Adding or removing a recap changes just that idea in that talk. Its speaker can always remove one, and can add one that has a name, fits and isn't explained there.
 - Proposing, revising or deleting a talk changes no other. What was typed is saved, and a revision keeps each recap that it doesn't now explain. Tidying the typed lists and dropping their repeats is only tested.
-- Saving an order gives each coming week just the talk that was sent, and changes no week before today. Correcting or removing a week changes no other, and adding weeks changes none that's there. Which dates are added, and what day it is, are only tested.
+- Saving an order gives each coming week just the talk that was sent, and changes no week before today. Correcting or removing a week changes no other, and adding weeks adds only open ones and changes none that's there. Which dates are added, and what day it is, are only tested.
 
 For the plan that's gathered from the saved rows (src/overview.stet), given the accounts and the day:
 - Its members are just those who have been let in, aren't disabled and have a saved name.
@@ -52,8 +52,8 @@ The store refuses any change that gives a talk two weeks, or in which anyone but
 ## What's only tested
 - That the other valid calls are accepted, that a preview equals the plan that saving gives, the totals of gaps, and the flag on a speaker who is away or has left. src/overview.tests plays made-up terms on the server and on a plain model, and compares these.
 - Which names are the same idea, what day it is, the names that the plan shows for speakers and the seminar, and the lines that hand the accounts and the day to the proved code.
-- All that the screens draw, and the recaps offered for others' sake. Page tests compare these with a term that was worked out by hand.
-- That visitors see nothing, that only organizers see email addresses or disable people, and that no request gets a 500. The compiler does check that only one function opens the saved absences.
+- All that the screens draw, and the recaps offered for others' sake. Page tests compare these with a term that was worked out by hand. They also check that a talk's form loses nothing that's entered, and that the keyboard reaches the tooltips.
+- That visitors see nothing, that only organizers see email addresses or disable people, and that no request gets a 500. The compiler does check that only one function opens the saved absences, and that the app never gives itself leave to change an account without a staff caller.
 - Stale screens, people acting at once, lost replies, crashes and restarts.
 - A full year, of 52 weeks, 25 members and 80 talks with 40 ideas in each list. src/full_year.tests checks its figures and screens, and test/largest_plan.py runs it through the built server.
 
@@ -64,7 +64,7 @@ The Spanish hasn't been read by a native speaker.
 - src/ is the server. state.stet has the data and its rules, and access.stet says who may see and do what. Its .tests files also hold the page's tests.
 - site/src/ has a file for each screen, with its words in a table at the end. site/catalogs/es.json translates them, and `stet build` lists any that are missing.
 
-Of Stet's parts, the page uses the look, data_table, sortable, MultiSelect, dialog, toasts, tooltips, avatar and icons. The lists of weeks, people and a talk's ideas aren't data tables, since they have one meaningful order and no columns to compare. Tabs were left because each screen needs its own address.
+Of Stet's parts, the page uses the look, data_table, sortable, MultiSelect, drafts, dialog, toasts, tooltips, avatar and icons. The lists of weeks, people and a talk's ideas aren't data tables, since they have one meaningful order and no columns to compare. Tabs were left because each screen needs its own address.
 
 ## Putting it online
 Stet's pages are experimental, and `stet doc KNOWN.pages` lists their known bugs.
