@@ -14,7 +14,7 @@ fn saved_titles(member: TestClient) -> List<Text> {
 }
 
 // Lifts a card by its handle, and carries it with the keys.
-fn carry(tab: BrowserTab, title: Str, keys: [Str]) {
+pub fn carry(tab: BrowserTab, title: Str, keys: [Str]) {
   tab.press_in("Move {title}", "space")
   for key in keys { tab.press(key) }
   tab.press("space")

@@ -10,7 +10,7 @@ import ./talks
 
 with scenarios, test_tabs
 
-fn counts(tab: BrowserTab, section: Str) -> List<Text> {
+pub fn counts(tab: BrowserTab, section: Str) -> List<Text> {
   (ideas, found) = (tab.texts(css("#{section} h3")), tab.texts(css("#{section} .count")))
   List.filled_by(ideas.size, i => "{ideas[i]}: {found[i]}")
 }

@@ -1,0 +1,125 @@
+// Talks that can't be given. Every figure here was worked out by hand from the term in
+// sample_term.tests.
+import test_tabs { BrowserTab, css }
+import server/scenarios { TestClient, wait }
+import ../share/briefing
+import ./absences
+import ./main { play }
+import ./order_screen { carry }
+import ./overview
+import ./people { id_of }
+import ./sample_term { Term, sample_term }
+import ./schedule { march }
+import ./talk_screen { counts }
+import ./talks
+
+with scenarios, test_tabs
+
+const localization = 2
+const noetherian_rings = 3
+const nullstellensatz = 4
+
+fn open_talk(term: Term, talk: Int) -> BrowserTab {
+  term.olga.open_tab("/talks/{term.talk_ids[talk]}")
+}
+
+fn gaps(term: Term) -> Int { briefing.coming_gaps(term.olga.send(Server.overview.plan())) }
+
+fn tick(member: TestClient, day: Int, is_away: Bool = true) {
+  member.send(Server.absences.set_away(march(day), is_away))
+}
+
+fn disable(term: Term, name: Str, is_disabled: Bool = true) {
+  term.olga.send(Server.people.set_disabled(id_of(term.olga, name), is_disabled))
+}
+
+test "a talk explains nothing while its speaker is away that week" {
+  play(() => {
+    term = sample_term()
+    (tab, eze) = (open_talk(term, noetherian_rings), term.eze.open_tab("/"))
+    before = (tab.screen(), eze.screen())
+
+    tick(term.caro, 18)
+    wait(5s)
+    expect counts(tab, "ranked") == [
+      "Prime ideal: 2 of 4 won’t have heard it",
+      "Ideal: 2 of 4 won’t have heard it",
+      "Module: Nobody has missed it",
+    ]
+    expect counts(tab, "unexplained") == ["Local ring: 4 of 4 won’t have heard it"]
+    expect gaps(term) == 27
+    expect eze.texts(css("#catch-up strong")) == ["Prime ideal", "Ideal", "Quotient ring"]
+
+    tick(term.caro, 18, is_away: false)
+    wait(5s)
+    expect (tab.screen(), eze.screen()) == before and gaps(term) == 24
+  })
+}
+
+test "a talk counts again in an order that moves it to a week when its speaker is there" {
+  play(() => {
+    term = sample_term()
+    tick(term.caro, 18)
+    tab = term.olga.open_tab("/order")
+    expect tab.is_visible("27 gaps in this order")
+    carry(tab, "Open week", ["up", "up"])
+    expect tab.is_visible("24 gaps in this order") and tab.is_visible("27 in the saved one")
+
+    tab.click("Save order")
+    tab.visit("/talks/{term.talk_ids[noetherian_rings]}")
+    expect counts(tab, "ranked").has("Local ring: 1 of 5 won’t have heard it")
+    expect tab.texts(css("[data-idea='Local ring'] .who")) == ["Beto Quiroga"]
+  })
+}
+
+test "a recap in a talk that's off is still listed, but helps no later talk" {
+  play(() => {
+    term = sample_term()
+    term.caro.send(Server.talks.set_recap(term.talk_ids[localization], "Prime ideal", true))
+    (own, later) = (open_talk(term, localization), open_talk(term, nullstellensatz))
+    expect counts(later, "ranked").has("Prime ideal: 1 of 5 won’t have heard it")
+    own_ranking = counts(own, "ranked")
+
+    tick(term.caro, 18)
+    wait(5s)
+    expect counts(later, "ranked").has("Prime ideal: 3 of 5 won’t have heard it")
+    expect later.texts(css("[data-idea='Prime ideal'] .origin")) == ["Explained on Mar 4"]
+    expect own.texts(css(".recapped h3")) == ["Prime ideal"]
+      and counts(own, "ranked") == own_ranking
+    expect own.count(css(".recapped .no-help")) == 1 and own.count(css(".change, #extras")) == 0
+  })
+}
+
+test "a leaver's coming talk explains nothing until they return, or its date passes" {
+  play(() => {
+    term = sample_term()
+    disable(term, "dani")
+    expect counts(open_talk(term, nullstellensatz), "unexplained")
+      == ["Noetherian ring: 4 of 4 won’t have heard it", "Radical: 4 of 4 won’t have heard it"]
+
+    if each(true, false) { disable(term, "dani", is_disabled: false) } else { wait(264h) }
+    expect open_talk(term, nullstellensatz).texts(css("#unexplained h3")) == ["Radical"]
+  })
+}
+
+test "a leaver's past talk still counts" {
+  play(() => {
+    term = sample_term()
+    disable(term, "beto")
+    expect counts(open_talk(term, localization), "ranked").has("Module: 1 of 3 won’t have heard it")
+  })
+}
+
+test "a past talk that its speaker missed explains nothing, even once they've left" {
+  play(() => {
+    term = sample_term()
+    ideas = ["Module", "Exact sequence", "Universal property"]
+    tick(term.beto, 11)
+    expect counts(open_talk(term, localization), "unexplained")
+      == ideas.map(idea => "{idea}: 4 of 4 won’t have heard it")
+
+    disable(term, "beto")
+    expect counts(open_talk(term, localization), "unexplained")
+      == ideas.map(idea => "{idea}: 3 of 3 won’t have heard it")
+  })
+}
