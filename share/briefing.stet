@@ -24,7 +24,10 @@ pub fn need(plan: Plan, week: Week, idea: Str) -> Need {
 
 pub spec fn is_explained_before(plan: Plan, idea: Str, date: Date) -> Bool {
   any week in plan.weeks {
-    week.date < date and week.talk is some(talk) and talk.explains.has(idea)
+    week.date < date
+      and not plan.is_off(week)
+      and week.talk is some(talk)
+      and talk.explains.has(idea)
   }
 }
 

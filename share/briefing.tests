@@ -64,6 +64,7 @@ test "the counts match a walk through the term" (sketches: List<Sketch>) {
       expect found.unheard == lost
     }
 
+    if not present.has(talk.speaker) { continue }
     for member in present {
       for idea in talk.explains + talk.recaps { _ = notebooks.add((member.id, idea)) }
     }

@@ -12,10 +12,10 @@ spec fn will_lack(plan: Plan, member_id: Str, week: Week, idea: Str) -> Bool {
   week.date >= plan.today
     and week.talk is some(talk)
     and talk.assumes.has(idea)
-    and not talk.recaps.has(idea)
+    and (plan.is_off(week) or not talk.recaps.has(idea))
     and briefing.is_explained_before(plan, idea, week.date)
     and any member in hearing.listeners(plan, week) {
-      member.id == member_id and not hearing.has_heard(plan.weeks, member, idea, week.date)
+      member.id == member_id and not hearing.has_heard(plan, member, idea, week.date)
     }
 }
 
@@ -27,6 +27,7 @@ spec fn is_useful(plan: Plan, member_id: Str, reading: Reading) -> Bool {
     and plan.weeks.has(missed)
     and missed.date < needed.date
     and missed.explains(idea)
+    and not plan.is_off(missed)
     and missed.away.has(member_id)
 }
 

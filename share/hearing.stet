@@ -3,14 +3,16 @@ import time { Date }
 import ./plan { Member, Plan, Week }
 
 // The seminar's rule: a listener knows an idea only after attending an earlier talk that explains
-// or recaps it.
-pub spec fn has_heard(weeks: [Week], listener: Member, idea: Str, date: Date) -> Bool {
-  any week in weeks {
-    week.date < date
-      and not week.away.has(listener.id)
-      and week.talk is some(talk)
-      and (talk.explains.has(idea) or talk.recaps.has(idea))
-  }
+// or recaps it, and nobody learns anything from a talk that's off.
+pub spec fn has_heard(plan: Plan, listener: Member, idea: Str, date: Date) -> Bool {
+  any week in plan.weeks { week.date < date and hears_in(plan, week, listener, idea) }
+}
+
+pub spec fn hears_in(plan: Plan, week: Week, listener: Member, idea: Str) -> Bool {
+  not week.away.has(listener.id)
+    and not plan.is_off(week)
+    and week.talk is some(talk)
+    and (talk.explains.has(idea) or talk.recaps.has(idea))
 }
 
 // Those who are there that week, apart from its speaker.
@@ -35,18 +37,23 @@ pub fn lessons(weeks: [Week], idea: Str, date: Date) -> List<Week> {
 
 // Those of the week's listeners who won't have heard the idea when its talk begins.
 pub fn unheard(plan: Plan, week: Week, idea: Str) -> List<Member> {
-  claim result == listeners(plan, week).filter(it => not has_heard(plan.weeks, it, idea, week.date))
+  claim result == listeners(plan, week).filter(it => not has_heard(plan, it, idea, week.date))
 
-  // A speaker is never told that someone knows an idea if they missed every week so far.
+  // A speaker is never told that someone knows an idea if, in every week so far, either they or
+  // that week's speaker stayed away.
   claim every listener in listeners(plan, week) {
-    if every other in plan.weeks { other.date >= week.date or other.away.has(listener.id) } {
+    if every other in plan.weeks {
+      other.date >= week.date
+        or other.away.has(listener.id)
+        or (other.talk is some(talk) and other.away.has(talk.speaker.id))
+    } {
       result.has(listener)
     }
   }
 
   chances = lessons(plan.weeks, idea, week.date)
   prove every it: Member {
-    missed_all(it, chances) == not has_heard(plan.weeks, it, idea, week.date)
+    missed_all(it, chances) == not has_heard(plan, it, idea, week.date)
   }
 
   listeners(plan, week).filter(it => missed_all(it, chances))

@@ -26,6 +26,6 @@ test "a preview moves talks, and leaves the past and the absences where they are
   weeks = [week(4, "ana"), week(11, "beto", away: "caro"), week(18, "caro"), week(25, "dani")]
   shown = preview(Plan { ..plan_of(weeks), today: weeks[1].date }, ["18", none, "11"])
   expect shown.weeks.map(it => it.talk?.id) == ["4", "18", none, "11"]
-  expect shown.weeks.map(it => shown.is_speaker_away(it)) == [false, true, false, false]
+  expect shown.weeks.map(it => shown.is_off(it)) == [false, true, false, false]
   expect shown.unscheduled.map(it => it.id) == ["25"]
 }

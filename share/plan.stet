@@ -48,7 +48,7 @@ pub fn Plan.past_weeks(self) -> List<Week> { @weeks.filter(week => week.date < @
 pub fn Plan.coming_weeks(self) -> List<Week> { @weeks.filter(week => week.date >= @today) }
 
 // Someone who has left won't come to give their talk, whichever coming week it's moved to.
-pub fn Plan.is_speaker_away(self, week: Week) -> Bool {
+pub fn Plan.is_off(self, week: Week) -> Bool {
   id = week.talk?.speaker.id else return false
   week.away.has(id) or (week.date >= @today and not @members.any(member => member.id == id))
 }

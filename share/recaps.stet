@@ -38,9 +38,11 @@ fn effect(plan: Plan, week: Week, idea: Str, later: Week) -> Effect {
         and not has_heard_elsewhere(plan, week, member, idea, later))
   }
 
-  // The recap reaches just those who are there for it, and leaves nobody worse off.
+  // The recap reaches just those who are there for it, or nobody if its talk is off. It leaves
+  // nobody worse off.
   claim every member: Member {
-    result.with_recap.has(member) == (result.without_recap.has(member) and week.away.has(member.id))
+    result.with_recap.has(member)
+      == (result.without_recap.has(member) and (week.away.has(member.id) or plan.is_off(week)))
   }
 
   // The screens show how many there are, so none is listed twice.
@@ -62,7 +64,9 @@ spec fn has_heard_elsewhere(
   idea: Str,
   later: Week,
 ) -> Bool {
-  hearing.has_heard(plan.weeks.filter(it => it.date != week.date), member, idea, later.date)
+  any other in plan.weeks {
+    other.date != week.date and other.date < later.date and hearing.hears_in(plan, other, member, idea)
+  }
 }
 
 fn other_weeks(plan: Plan, week: Week) -> List<Week> {

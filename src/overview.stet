@@ -51,6 +51,15 @@ fn gather(db: State, reader: Insider, member_ids: [Text], today: Date) -> Plan {
     }
   }
 
+  // A talk is off just if its speaker has said that they're away that week, whether or not they're
+  // still a member, or if its week is coming and they aren't one.
+  claim every week in result.weeks {
+    result.is_off(week)
+      == (week.talk is some(talk)
+        and (access.answer(db, talk.speaker.id, week.date) == true
+          or (week.date >= today and not is_member(db, member_ids, talk.speaker.id))))
+  }
+
   // The talks that wait are just those that have no week.
   claim result.unscheduled.map(it => it.id)
     == db.talks.entries().map(it => it.0).filter(id => not db.has_week(id))
@@ -96,6 +105,10 @@ fn gather(db: State, reader: Insider, member_ids: [Text], today: Date) -> Plan {
 
 spec fn saved_member(db: State, id: Text) -> Member? {
   db.people.row(id).map(person => Member { id, name: person.name })
+}
+
+spec fn is_member(db: State, member_ids: [Text], id: Text) -> Bool {
+  member_ids.has(id) and db.people.row(id) is not none
 }
 
 // A member's own word stands. Without it, they missed just the others' talks before they joined.

@@ -219,12 +219,9 @@ fn expect_same(plan: Plan, model: Model) {
     present = model.members.filter(who => not model.is_away(who, day))
     expect plan.members.all(it => week.away.has(it.id) != present.has(who_is(it)))
     talk = model.talks.first_where(it => it.id == week.talk?.id) else continue
-    expect plan.is_speaker_away(week)
-      == if model.members.has(talk.speaker) {
-        not present.has(talk.speaker)
-      } else {
-        day >= model.today
-      }
+    is_off = model.answers.get((talk.speaker, day)) == true
+      or (day >= model.today and not model.members.has(talk.speaker))
+    expect plan.is_off(week) == is_off
 
     needs = briefing.needs(plan, week)
     for i, idea in talk.assumes {
@@ -234,6 +231,7 @@ fn expect_same(plan: Plan, model: Model) {
       if day >= model.today and not talk.recaps.has(idea) { gaps += lost.size }
     }
 
+    if is_off { continue }
     for idea in talk.explains { _ = explained.add(idea) }
     for who in present {
       for idea in talk.explains + talk.recaps { _ = notebooks.add((who, idea)) }

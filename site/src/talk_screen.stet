@@ -73,7 +73,7 @@ view Advice(plan: Plan, week: Week, talk: Talk) {
   live advice = briefing.brief(plan, week)
   live extras = recaps.extras(plan, week).map(idea => briefing.need(plan, week, idea))
 
-  if week.date >= plan.today and plan.is_speaker_away(week) {
+  if week.date >= plan.today and plan.is_off(week) {
     <p class="alert danger">{say(:speaker_away(talk.speaker.name))}</p>
   }
   if week.date < plan.today { <p class="alert">{say(:already_given)}</p> }

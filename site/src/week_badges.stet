@@ -11,7 +11,7 @@ pub view WeekBadges(plan: Plan, week: Week) {
   live recapped = week.talk?.recaps.size else 0
 
   <div class="chips">
-    if plan.is_speaker_away(week) { <span class="badge danger">{say(:speaker_away)}</span> }
+    if plan.is_off(week) { <span class="badge danger">{say(:speaker_away)}</span> }
     if @to_recap > 0 {
       <span class="badge warning">{say(:to_recap(@to_recap))}</span>
     }
