@@ -6,7 +6,6 @@
 - **Did a newcomer hear the talks from before they joined?** The app assumes not, since a needless recap costs less than a lost listener. They can untick the earlier weeks that they did attend, and count as there for a talk of their own.
 - **Does the organizer listen too?** The app counts them as a member like any other.
 - **Does someone hear the talks while they wait to be let in, or are disabled?** Once they're a member, the app counts them as there for every week since their account was made, unless they tick it. So after a term away, speakers are told that they've heard it all. Counting those weeks as missed would be safer, but would let the organizer set a member's absences.
-- **Should later speakers count on a talk whose speaker is away or has left?** They do: its ideas are shown to them as explained and heard, and only that talk is flagged. The alternative is to count it for nothing until it's moved.
 - **Should capitals make a different idea?** They don't, so that "Ideal" and "ideal" match. But then "SL(n)", the group, and "sl(n)", the Lie algebra, are one idea too, and hearing either counts for both. Speakers have to name them apart, as in "sl(n) algebra". If capitals counted, each stray one would raise a needless flag.
 
 ## Rules that always hold
@@ -21,10 +20,11 @@ Who may see and do what:
 
 What the plan says:
 
-- A listener knows an idea only after attending an earlier talk that explains or recaps it.
+- A listener knows an idea only after attending an earlier talk that explains or recaps it, and nobody learns anything from a talk that's off.
+- A talk is off when its speaker has marked themselves away in its week, past or coming, or when its week is coming and its speaker is no longer a member. Someone's leaving doesn't change which of their past talks count.
 - A talk's listeners are the members who are there that week, apart from its speaker.
 - A speaker's assumed ideas are ranked by how many of their listeners won't have heard them, most first.
-- An assumed idea that no earlier talk explains is flagged, and listed apart from the ranking.
+- An assumed idea that no earlier talk explains, other than one that's off, is flagged, and listed apart from the ranking.
 - A recap helps only later talks, and only those of their listeners who were there for it. It never leaves anyone worse off.
 - A week has at most one talk, and a talk has at most one week.
 - No change to the order or the weeks loses a talk, or changes what a member said about a date.
@@ -38,10 +38,10 @@ What the plan says:
 - A talk with no week teaches nobody, and has no ranking yet. Such talks are listed in the order that they were proposed.
 - A talk that has a week can't be deleted, since later talks may rest on it. The organizer takes it off the calendar first.
 - Removing a week sends its talk back to wait for another.
-- A speaker who is away in their own week is flagged, and their talk still counts.
+- A talk that's off keeps its week, its lists, and its own ranking and gaps. It counts again as soon as the cause is gone.
 - Two names are the same idea if they differ only in capitals, accents or spacing. That includes a space that's left out, as in "GL(n,k)". The accents are those of à, á, ä, ő and ç. Any other mark, such as a bar, a tilde or a hat, makes another idea, so "k̄" isn't "k", and "Čech" isn't "Cech".
 - A talk can't both explain and assume an idea, or both explain and recap it. It may recap one that it doesn't assume, and is offered the three that would help later talks most.
 - Ideas that tie in the ranking stay in the speaker's order. A talk's own recap doesn't change its ranking.
 - A talk lists at most 40 ideas of each kind, and a speaker can't propose another while 100 of theirs wait for a week. Weeks are added from a date within two years of today.
 - What's entered in a talk's form stays on that device, for that account, until it's saved or cancelled.
-- Someone who is invited counts as a listener at once, and keeps their role if they're invited again. Someone who is disabled stops counting. Their talks stay, and a coming one is flagged as if they were away, whichever week it's moved to.
+- Someone who is invited counts as a listener at once, and keeps their role if they're invited again. Someone who is disabled stops counting. Their talks stay, and a coming one is off, whichever week it's moved to.

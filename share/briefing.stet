@@ -17,7 +17,9 @@ pub fn need(plan: Plan, week: Week, idea: Str) -> Need {
   Need {
     idea,
     unheard: hearing.unheard(plan, week, idea),
-    is_explained: plan.weeks.any(other => other.date < week.date and other.explains(idea)),
+    is_explained: plan.weeks.any(
+      other => other.date < week.date and other.explains(idea) and not plan.is_off(other)
+    ),
     is_recapped: week.recaps(idea),
   }
 }

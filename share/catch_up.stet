@@ -96,9 +96,9 @@ fn reading_for(plan: Plan, member_id: Str, needed: Week, idea: Str) -> Reading? 
     it.idea == idea and it.needed == needed and is_useful(plan, member_id, it)
   }
 
-  if needed.date < plan.today or needed.recaps(idea) { return none }
+  if needed.date < plan.today or (needed.recaps(idea) and not plan.is_off(needed)) { return none }
   unheard = hearing.unheard(plan, needed, idea)
   if not unheard.any(member => member.id == member_id) { return none }
-  missed = try plan.weeks.first_where(it => it.date < needed.date and it.explains(idea))
+  missed = try hearing.lessons(plan, idea, needed.date).first_where(it => it.explains(idea))
   Reading { idea, missed, needed }
 }

@@ -30,9 +30,13 @@ pub fn listeners(plan: Plan, week: Week) -> List<Member> {
   plan.members.filter(member => not week.away.has(member.id) and week.talk?.speaker.id != member.id)
 }
 
-// The weeks before `date` whose talks explain or recap the idea.
-pub fn lessons(weeks: [Week], idea: Str, date: Date) -> List<Week> {
-  weeks.filter(week => week.date < date and (week.explains(idea) or week.recaps(idea)))
+// The weeks before `date` whose talks explain or recap the idea, and aren't off.
+pub fn lessons(plan: Plan, idea: Str, date: Date) -> List<Week> {
+  plan.weeks.filter(
+    week => week.date < date
+      and (week.explains(idea) or week.recaps(idea))
+      and not plan.is_off(week)
+  )
 }
 
 // Those of the week's listeners who won't have heard the idea when its talk begins.
@@ -51,7 +55,7 @@ pub fn unheard(plan: Plan, week: Week, idea: Str) -> List<Member> {
     }
   }
 
-  chances = lessons(plan.weeks, idea, week.date)
+  chances = lessons(plan, idea, week.date)
   prove every it: Member {
     missed_all(it, chances) == not has_heard(plan, it, idea, week.date)
   }

@@ -14,7 +14,8 @@ pub data Talk {
   recaps: List<Text> = [],
 }
 
-// `away` has the ids of the members who miss it.
+// `away` has the ids of the members who miss it. A past week's also has its speaker's if they said
+// that they missed it, even once they've left.
 pub data Week { key date: Date, talk: Talk?, away: List<Text> = [] }
 
 pub fn Week.explains(self, idea: Str) -> Bool { @talk is some(talk) and talk.explains.has(idea) }
@@ -47,10 +48,15 @@ pub spec fn Plan.is_in_order(self) -> Bool {
 pub fn Plan.past_weeks(self) -> List<Week> { @weeks.filter(week => week.date < @today) }
 pub fn Plan.coming_weeks(self) -> List<Week> { @weeks.filter(week => week.date >= @today) }
 
-// Someone who has left won't come to give their talk, whichever coming week it's moved to.
+// A talk is off if its speaker is away. Someone who has left won't come to give theirs either,
+// whichever coming week it's moved to.
 pub fn Plan.is_off(self, week: Week) -> Bool {
   id = week.talk?.speaker.id else return false
   week.away.has(id) or (week.date >= @today and not @members.any(member => member.id == id))
+}
+
+pub fn Plan.first_to_explain(self, idea: Str) -> Week? {
+  @weeks.first_where(week => week.explains(idea) and not @is_off(week))
 }
 
 pub fn Plan.talks(self) -> List<Talk> { @weeks.filter_map(week => week.talk) + @unscheduled }

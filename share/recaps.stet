@@ -52,9 +52,11 @@ fn effect(plan: Plan, week: Week, idea: Str, later: Week) -> Effect {
       <= plan.members.count_of(member)
   }
 
-  chances = hearing.lessons(other_weeks(plan, week), idea, later.date)
+  chances = hearing.lessons(plan, idea, later.date).filter(it => it.date != week.date)
   without_recap = hearing.listeners(plan, later).filter(it => hearing.missed_all(it, chances))
-  Effect { later, without_recap, with_recap: without_recap.filter(it => week.away.has(it.id)) }
+  is_off = plan.is_off(week)
+  with_recap = without_recap.filter(it => is_off or week.away.has(it.id))
+  Effect { later, without_recap, with_recap }
 }
 
 spec fn has_heard_elsewhere(
@@ -65,12 +67,10 @@ spec fn has_heard_elsewhere(
   later: Week,
 ) -> Bool {
   any other in plan.weeks {
-    other.date != week.date and other.date < later.date and hearing.hears_in(plan, other, member, idea)
+    other.date != week.date
+      and other.date < later.date
+      and hearing.hears_in(plan, other, member, idea)
   }
-}
-
-fn other_weeks(plan: Plan, week: Week) -> List<Week> {
-  plan.weeks.filter(it => it.date != week.date)
 }
 
 // How many listeners a recap would help, counted once for each later talk that needs it.
@@ -84,7 +84,7 @@ const max_offers = 3
 pub fn extras(plan: Plan, week: Week) -> List<Text> {
   talk = week.talk else return []
   explained = plan.weeks
-    .filter(it => it.date < week.date)
+    .filter(it => it.date < week.date and not plan.is_off(it))
     .filter_map(it => it.talk)
     .flat_map(it => it.explains)
   var worth = Map<Text, Int>()

@@ -2,7 +2,8 @@
 // 40. It follows a pattern, so that each figure can be worked out without the app's code.
 //
 // Talk n is in week n. It explains "Idea n.k" for each k, and assumes the kth idea of the talk
-// that's k + 1 weeks earlier. Before week 0 there's no such talk, so those are unexplained.
+// that's k + 1 weeks earlier. Before week 0 there's no such talk, so those are unexplained, as are
+// those from a week whose speaker is away.
 import test_tabs { css }
 import server/scenarios { TestClient, kill, start }
 import ../share/briefing
@@ -25,11 +26,15 @@ fn speaker_of(talk: Int) -> Int { talk % members }
 fn source_of(talk: Int, idea: Int) -> Int { talk - 1 - idea }
 fn is_away(member: Int, week: Int) -> Bool { (week + member) % (3 + member % 7) == 0 }
 
-fn is_lost(member: Int, week: Int, idea: Int) -> Bool {
+fn is_explained(week: Int, idea: Int) -> Bool {
   source = source_of(week, idea)
+  source >= 0 and not is_away(speaker_of(source), source)
+}
+
+fn is_lost(member: Int, week: Int, idea: Int) -> Bool {
   member != speaker_of(week)
     and not is_away(member, week)
-    and (source < 0 or is_away(member, source))
+    and (not is_explained(week, idea) or is_away(member, source_of(week, idea)))
 }
 
 fn lost_count(week: Int, idea: Int) -> Int {
@@ -79,16 +84,21 @@ test "every figure of a full year is right, after a restart too" with scenarios 
     expect plan.members.size == members and plan.weeks.size == weeks
     expect plan.talks().map(talk => talk.id) == year.talk_ids
     for n, week in plan.weeks {
-      counts = List.filled_by(ideas, idea => lost_count(n, idea))
-      (advice, explained) = (briefing.brief(plan, week), min(n, ideas))
-      expect advice.ranked.map(it => it.unheard.size) == counts[..explained].sorted().reversed()
-      expect advice.unexplained.map(it => it.unheard.size) == counts[explained..]
+      (advice, assumed) = (briefing.brief(plan, week), List.filled_by(ideas, idea => idea))
+      expect advice.ranked.map(it => it.unheard.size)
+        == assumed
+          .filter(it => is_explained(n, it))
+          .map(it => lost_count(n, it))
+          .sorted()
+          .reversed()
+      expect advice.unexplained.map(it => it.unheard.size)
+        == assumed.filter(it => not is_explained(n, it)).map(it => lost_count(n, it))
     }
 
     // No two talks assume the same idea, so each gap is a reading of its own.
     missed = List
       .filled_by(weeks * ideas, i => (i / ideas, i % ideas))
-      .filter(((week, idea)) => source_of(week, idea) >= 0 and is_lost(1, week, idea))
+      .filter(((week, idea)) => is_explained(week, idea) and is_lost(1, week, idea))
     expect catch_up.readings(plan, plan.my_id).map(it => it.idea)
       == missed.map(((week, idea)) => "Idea {source_of(week, idea)}.{idea}")
   })
@@ -103,7 +113,9 @@ test "the screens show a full year" with scenarios, test_tabs {
       and tab.count(css("#unscheduled a")) == talk_count - weeks
 
     tab.visit("/talks/{talk_ids[25]}")
-    expect tab.count(css("#ranked .need")) == 25 and tab.count(css("#unexplained .need")) == 15
+
+    // Of the 25 earlier talks, 0, 3, 8, 12, 21, 22 and 24 are off.
+    expect tab.count(css("#ranked .need")) == 18 and tab.count(css("#unexplained .need")) == 22
 
     tab.visit("/attendance")
     expect tab.count(css("tbody input")) == weeks

@@ -40,7 +40,10 @@ fn gather(db: State, reader: Insider, member_ids: [Text], today: Date) -> Plan {
   claim every week in result.weeks {
     every id: Text {
       week.away.has(id)
-        == (member_ids.has(id) and is_away(db, id, week.date, week.talk?.speaker.id == id))
+        == ((member_ids.has(id) and is_away(db, id, week.date, week.talk?.speaker.id == id))
+          or (week.date < today
+            and week.talk?.speaker.id == id
+            and access.answer(db, id, week.date) == true))
     }
   }
 
@@ -85,7 +88,14 @@ fn gather(db: State, reader: Insider, member_ids: [Text], today: Date) -> Plan {
   prove members == member_ids.filter_map(id => saved_member(db, id))
   weeks = access.weeks(db, reader).map(((date, week)) => {
     talk = copy talks.first_where(it => it.id == week.talk_id)
-    Week { date, talk, away: away_on(attendees, date, talk?.speaker.id) }
+    var away = away_on(attendees, date, talk?.speaker.id)
+
+    // Leaving doesn't change which of someone's past talks count.
+    if date < today and talk?.speaker.id is some(id) and not away.has(id) {
+      if access.attendance(db, reader, id).is_away.get(date) == true { away.push(id) }
+    }
+
+    Week { date, talk, away }
   })
 
   gathered = Plan {

@@ -39,7 +39,7 @@ pub view IdeaPicker(label: Str, hint: Str, plan: Plan, edit ideas: Draft<IdeaLis
     >
       view row(option) {
         <span>{option.label}</span>
-        if plan.weeks.first_where(week => week.explains(option.value)) is some(week) {
+        if plan.first_to_explain(option.value) is some(week) {
           <small class="muted">" {say(:explained_on(parts.short_date(week.date)))}"</small>
         } else if not @known.has(option.value) {
           <small class="muted">" {say(:new_idea)}"</small>

@@ -90,11 +90,11 @@ view LaterTalk(effect: Effect) {
 
 // Says where the idea is explained, and where it has been recapped so far.
 fn origin(plan: Plan, week: Week, need: Need) -> Text {
-  earlier = hearing.lessons(plan.weeks, need.idea, week.date)
+  earlier = hearing.lessons(plan, need.idea, week.date)
   recapped = earlier.filter(it => it.recaps(need.idea))
   explained = if need.is_explained {
     say(:explained(dates(earlier.filter(it => it.explains(need.idea)))))
-  } else if plan.weeks.first_where(it => it.explains(need.idea)) is some(later) {
+  } else if plan.first_to_explain(need.idea) is some(later) {
     say(:explained_later(short_date(later.date)))
   } else if plan.unscheduled.first_where(it => it.explains.has(need.idea)) is some(waiting) {
     say(:explained_unscheduled(waiting.title))
