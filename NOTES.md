@@ -38,7 +38,7 @@ What the plan says:
 - A talk with no week teaches nobody, and has no ranking yet. Such talks are listed in the order that they were proposed.
 - A talk that has a week can't be deleted, since later talks may rest on it. The organizer takes it off the calendar first.
 - Removing a week sends its talk back to wait for another.
-- A talk that's off keeps its week, its lists, and its own ranking and gaps. It counts again as soon as the cause is gone.
+- A talk that's off keeps its week, its lists, and its own ranking and gaps. It's marked on the plan, the Ideas grid and its own page, even once it's past, and is named wherever it's the only reason why an idea is flagged. It counts again as soon as the cause is gone.
 - Two names are the same idea if they differ only in capitals, accents or spacing. That includes a space that's left out, as in "GL(n,k)". The accents are those of à, á, ä, ő and ç. Any other mark, such as a bar, a tilde or a hat, makes another idea, so "k̄" isn't "k", and "Čech" isn't "Cech".
 - A talk can't both explain and assume an idea, or both explain and recap it. It may recap one that it doesn't assume, and is offered the three that would help later talks most.
 - Ideas that tie in the ranking stay in the speaker's order. A talk's own recap doesn't change its ranking.

@@ -33,6 +33,21 @@ pub spec fn is_explained_before(plan: Plan, idea: Str, date: Date) -> Bool {
   }
 }
 
+// The earlier weeks whose talks are off and would have explained the idea, if it's flagged.
+pub fn off_explanations(plan: Plan, week: Week, idea: Str) -> List<Week> {
+  claim every other: Week {
+    result.has(other)
+      == (not is_explained_before(plan, idea, week.date)
+        and plan.weeks.has(other)
+        and other.date < week.date
+        and other.explains(idea)
+        and plan.is_off(other))
+  }
+
+  earlier = plan.weeks.filter(other => other.date < week.date and other.explains(idea))
+  if earlier.all(other => plan.is_off(other)) { earlier } else { [] }
+}
+
 // One for each idea that the week's talk assumes, in the speaker's order.
 pub fn needs(plan: Plan, week: Week) -> List<Need> {
   claim result.map(it => it.idea) == (week.talk?.assumes else [])

@@ -10,7 +10,7 @@ import ./talks
 with scenarios, test_tabs
 
 // Gives each row of the table, with a bar between its cells.
-fn rows(tab: BrowserTab) -> List<Text> {
+pub fn rows(tab: BrowserTab) -> List<Text> {
   tab.texts(css("tbody td, tbody th")).chunks(tab.count(css("thead th"))).map(row => row.join("|"))
 }
 

@@ -3,13 +3,15 @@
 import test_tabs { BrowserTab, css }
 import server/scenarios { TestClient, wait }
 import ../share/briefing
+import ../share/outline { Outline }
 import ./absences
+import ./grids { rows }
 import ./main { play }
 import ./order_screen { carry }
 import ./overview
 import ./people { id_of }
 import ./sample_term { Term, sample_term }
-import ./schedule { march }
+import ./schedule { arrange_as, march }
 import ./talk_screen { counts }
 import ./talks
 
@@ -18,6 +20,7 @@ with scenarios, test_tabs
 const localization = 2
 const noetherian_rings = 3
 const nullstellensatz = 4
+const localization_is_off = "“Localization” is off, and no other earlier talk explains it"
 
 fn open_talk(term: Term, talk: Int) -> BrowserTab {
   term.olga.open_tab("/talks/{term.talk_ids[talk]}")
@@ -47,6 +50,7 @@ test "a talk explains nothing while its speaker is away that week" {
       "Module: Nobody has missed it",
     ]
     expect counts(tab, "unexplained") == ["Local ring: 4 of 4 won’t have heard it"]
+    expect tab.texts(css("#unexplained .origin")) == [localization_is_off]
     expect gaps(term) == 27
     expect eze.texts(css("#catch-up strong")) == ["Prime ideal", "Ideal", "Quotient ring"]
 
@@ -62,7 +66,9 @@ test "a talk counts again in an order that moves it to a week when its speaker i
     tick(term.caro, 18)
     tab = term.olga.open_tab("/order")
     expect tab.is_visible("27 gaps in this order")
+    expect tab.texts(css(".badge.off")) == ["Off: speaker is away"]
     carry(tab, "Open week", ["up", "up"])
+    expect tab.count(css(".badge.off")) == 0
     expect tab.is_visible("24 gaps in this order") and tab.is_visible("27 in the saved one")
 
     tab.click("Save order")
@@ -121,5 +127,96 @@ test "a past talk that its speaker missed explains nothing, even once they've le
     disable(term, "beto")
     expect counts(open_talk(term, localization), "unexplained")
       == ideas.map(idea => "{idea}: 3 of 3 won’t have heard it")
+  })
+}
+
+test "a talk is marked as off on the plan, the grid and its own page, even once it's past" {
+  play(() => {
+    term = sample_term()
+    tick(term.beto, 11)
+    if each(true, false) { disable(term, "beto") }
+    disable(term, "dani")
+
+    tab = term.olga.open_tab("/")
+    expect tab.texts(css("#past .badge")) == ["Off: speaker is away"]
+    expect tab.texts(css("#coming .off")) == ["Off: speaker has left"]
+    tab.click("Modules")
+    expect tab.texts(css(".alert")) == [
+      "This talk is off, since Beto Quiroga is marked as away that week. Later talks can’t count on what it explains or recaps.",
+    ]
+
+    tab.visit("/talks/{term.talk_ids[noetherian_rings]}")
+    expect tab.has_text(css(".alert"), "This talk is off, since Dani Rossi is no longer a member.")
+    tab.visit("/ideas")
+    expect tab.texts(css("thead th"))[2..]
+      == ["Mar 4", "Mar 11 (off)", "Mar 18", "Mar 25 (off)", "Apr 1", "Apr 8"]
+  })
+}
+
+test "the grid counts nothing that an off talk explains or recaps, but keeps its own gaps" {
+  play(() => {
+    term = sample_term()
+    term.caro.send(Server.talks.set_recap(term.talk_ids[localization], "Prime ideal", true))
+    tick(term.caro, 18)
+    tab = term.ana.open_tab("/ideas")
+    expect rows(tab)[1] == "Prime ideal|5||||2||3" and rows(tab)[3] == "Module|1|||1|0||"
+    expect rows(tab)[6] == "Local ring|4||||||"
+    expect [".explained", ".recapped", ".off", ".flagged"].map(it => tab.count(css("tbody {it}")))
+      == [7, 0, 2, 3]
+    expect tab.attribute(css(".flagged[href$='{term.talk_ids[noetherian_rings]}']"), "data-tip")
+      == "Noetherian rings · {localization_is_off}"
+  })
+}
+
+test "the first screen tells both speakers that a talk is off, and the editor gives it no date" {
+  play(() => {
+    term = sample_term()
+    tick(term.caro, 18)
+    expect term.caro.open_tab("/").texts(css(".next-talk .off")) == ["Off: speaker is away"]
+    tab = term.dani.open_tab("/")
+    expect tab.texts(css(".next-talk .note"))
+      == ["Nobody has explained: Local ring", "Local ring: {localization_is_off}"]
+
+    tab.visit("/propose")
+    tab.type("Ideas it assumes", "local ring")
+    expect tab.texts(css("[role=option]")) == ["Local ring"]
+  })
+}
+
+test "a flag is only put down to the talks that are off if they come earlier, and all are" {
+  play(() => {
+    term = sample_term()
+    again =
+      term.eze.send(Server.talks.propose(Outline { title: "Germs", explains: ["Local ring"] }))
+    (local, noetherian) = (term.talk_ids[localization], term.talk_ids[noetherian_rings])
+    tick(term.caro, 25)
+    (order, origin): (List<Text?>, Text) = each(
+      (
+        [again, local, noetherian, none],
+        "“Germs” and “Localization” are off, and no other earlier talk explains it",
+      ),
+      ([none, local, again, noetherian], "Explained on Apr 1"),
+      ([noetherian, local, again, none], "Not explained until Apr 1"),
+      ([noetherian, local, none, none], "Explained in “Germs”, which has no week yet"),
+    )
+
+    arrange_as(term.olga, order)
+    expect open_talk(term, noetherian_rings).texts(css("[data-idea='Local ring'] .origin"))
+      == [origin]
+  })
+}
+
+test "a flagged idea that only a later talk explains says if that talk is off" {
+  play(() => {
+    term = sample_term()
+    tick(term.caro, 25)
+    arrange_as(term.olga, [
+      term.talk_ids[noetherian_rings],
+      term.talk_ids[localization],
+      none,
+      none,
+    ])
+    expect open_talk(term, noetherian_rings).texts(css("#unexplained .origin"))
+      == ["Explained in “Localization”, which comes later and is off"]
   })
 }

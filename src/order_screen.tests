@@ -87,9 +87,9 @@ test "the flag on a talk whose speaker has left moves with the talk, before it's
     term = sample_term()
     term.olga.send(Server.people.set_disabled(id_of(term.olga, "dani"), true))
     tab = term.olga.open_tab("/order")
-    expect tab.count(css("#ordered .badge", text: "Speaker is away")) == 1
+    expect tab.count(css("#ordered .badge", text: "Off: speaker has left")) == 1
     carry(tab, "Noetherian rings", ["up"])
-    expect tab.count(css("#ordered .badge", text: "Speaker is away")) == 1
-    expect tab.texts(css("#ordered .what"))[0].contains("Speaker is away")
+    expect tab.count(css("#ordered .badge", text: "Off: speaker has left")) == 1
+    expect tab.texts(css("#ordered .what"))[0].contains("Off: speaker has left")
   })
 }

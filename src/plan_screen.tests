@@ -110,7 +110,7 @@ test "a speaker who marks their own week is flagged" {
   play(() => {
     tab = sample_term().caro.open_tab("/")
     tab.click("Away on Mar 18")
-    expect tab.texts(css("#coming .mine .badge"))[0] == "Speaker is away"
+    expect tab.texts(css("#coming .mine .badge"))[0] == "Off: speaker is away"
   })
 }
 
@@ -120,7 +120,7 @@ test "a speaker who has left is flagged, and no longer counts as a listener" {
     term.olga.send(Server.people.set_disabled(id_of(term.olga, "dani"), true))
     tab = term.olga.open_tab("/")
     expect tab.texts(css("#coming .what p"))[0] == "Caro Ibáñez · 3 listeners"
-    expect tab.texts(css("#coming .badge"))[..2] == ["1 idea unexplained", "Speaker is away"]
+    expect tab.texts(css("#coming .badge"))[..2] == ["1 idea unexplained", "Off: speaker has left"]
   })
 }
 

@@ -37,6 +37,8 @@
   "site/src/ideas_screen.Say.idea: Idea": "Idea",
   "site/src/ideas_screen.Say.lead: Where each idea is explained and assumed. A gap is one listener who will meet it unprepared in a coming talk.": "Dónde se explica y se supone cada idea. Una laguna es un oyente que va a llegar a una próxima charla sin haberla visto.",
   "site/src/ideas_screen.Say.missed_by: Assumed, and missed by {count}": "Se supone, con {count} sin verla",
+  "site/src/ideas_screen.Say.off: Not heard, since the talk is off": "No se ve, por charla suspendida",
+  "site/src/ideas_screen.Say.off_week: {date} (off)": "{date} (suspendida)",
   "site/src/ideas_screen.Say.recapped: Recapped": "Se repasa",
   "site/src/ideas_screen.Say.search: Find an idea": "Buscar una idea",
   "site/src/ideas_screen.Say.title: Ideas": "Ideas",
@@ -50,6 +52,12 @@
   "site/src/layout.Say.sign_in_again: Sign in again": "Volvé a ingresar",
   "site/src/layout.Say.sign_out: Sign out": "Salir",
   "site/src/layout.Say.weeks: Weeks": "Semanas",
+  "site/src/off_talks.Say.away: This talk is off, since {name} is marked as away that week.": "Esta charla está suspendida, porque {name} figura como ausente esa semana.",
+  "site/src/off_talks.Say.away_badge: Off: speaker is away": "Suspendida: falta quien expone",
+  "site/src/off_talks.Say.counts_for_nothing: Later talks can’t count on what it explains or recaps.": "Las siguientes no pueden contar con lo que explica o repasa.",
+  "site/src/off_talks.Say.flagged: {titles} {count, plural, one {is} other {are}} off, and no other earlier talk explains it": "{titles} {count, plural, one {está suspendida} other {están suspendidas}}, y ninguna otra charla anterior la explica",
+  "site/src/off_talks.Say.left: This talk is off, since {name} is no longer a member.": "Esta charla está suspendida, porque {name} ya no integra el seminario.",
+  "site/src/off_talks.Say.left_badge: Off: speaker has left": "Suspendida: se fue quien expone",
   "site/src/order_board.Say.coming: Coming weeks": "Próximas semanas",
   "site/src/order_board.Say.gaps: {count, plural, =0 {no gaps} one {# gap} other {# gaps}}": "{count, plural, =0 {sin lagunas} one {# laguna} other {# lagunas}}",
   "site/src/order_board.Say.none_waiting: No talk is waiting. Drag one here to free its week.": "Ninguna charla espera fecha. Arrastrá una acá para liberar su semana.",
@@ -103,6 +111,7 @@
   "site/src/recap_list.Say.add_recap: Add a recap": "Agregar repaso",
   "site/src/recap_list.Say.explained: Explained on {dates}": "Se explica el {dates}",
   "site/src/recap_list.Say.explained_later: Not explained until {date}": "Recién se explica el {date}",
+  "site/src/recap_list.Say.explained_later_but_off: Explained in “{title}”, which comes later and is off": "Se explica en “{title}”, que viene después y está suspendida",
   "site/src/recap_list.Say.explained_unscheduled: Explained in “{title}”, which has no week yet": "Se explica en “{title}”, que todavía no tiene fecha",
   "site/src/recap_list.Say.falls: {before} → {after} won’t have heard it": "{before} → {after} sin verla",
   "site/src/recap_list.Say.helps: This recap also helps {count, plural, one {a later talk} other {# later talks}}": "Este repaso también ayuda a {count, plural, one {una charla posterior} other {# charlas posteriores}}",
@@ -165,13 +174,11 @@
   "site/src/talk_screen.Say.ranked: What needs a recap": "Qué hay que repasar",
   "site/src/talk_screen.Say.ranked_hint: The ideas that this talk assumes, with the most missed first.": "Las ideas que supone esta charla, empezando por las que más gente se perdió.",
   "site/src/talk_screen.Say.recaps: Recaps": "Repasa",
-  "site/src/talk_screen.Say.speaker_away: {name} is marked as away that week, so this talk may need another.": "{name} figura como ausente esa semana, así que quizá haya que mover esta charla.",
   "site/src/talk_screen.Say.summary: Summary": "Resumen",
   "site/src/talk_screen.Say.unexplained: Nobody has explained these yet": "Nadie las explicó todavía",
   "site/src/talk_screen.Say.unexplained_hint: No earlier talk explains them. They need a place in this talk, or a change to the order.": "Ninguna charla anterior las explica. Necesitan un lugar en esta charla, o un cambio de orden.",
   "site/src/week_badges.Say.all_heard: No recap needed": "No necesita repaso",
   "site/src/week_badges.Say.recapped: {count, plural, one {# recap} other {# recaps}} included": "Incluye {count, plural, one {# repaso} other {# repasos}}",
-  "site/src/week_badges.Say.speaker_away: Speaker is away": "Falta quien expone",
   "site/src/week_badges.Say.to_recap: {count, plural, one {# idea needs} other {# ideas need}} a recap": "{count, plural, one {# idea} other {# ideas}} para repasar",
   "site/src/week_badges.Say.unexplained: {count, plural, one {# idea} other {# ideas}} unexplained": "{count, plural, one {# idea} other {# ideas}} sin explicar",
   "site/src/week_grid.Say.older: Show older weeks": "Mostrar semanas anteriores",

@@ -6,6 +6,7 @@ import ../../share/briefing
 import ../../share/catch_up { Reading }
 import ../../share/hearing
 import ../../share/plan { Plan, Week }
+import ./off_talks { OffBadge }
 import ./parts { Seats, short_date }
 
 const ideas_shown = 3
@@ -19,6 +20,7 @@ pub view NextTalk(plan: Plan) {
     <div>
       <small>{say(:your_next_talk(locale.date(week.date, :full)))}</small>
       <h2>{talk.title}</h2>
+      <OffBadge plan={plan} week={week}/>
       <a href="/talks/{talk.id}">{say(:plan_recaps)}<Icon name={icons.arrow_right}/></a>
     </div>
     <MostMissed plan={plan} week={week}/>
@@ -46,6 +48,11 @@ view MostMissed(plan: Plan, week: Week) {
         <Icon name={icons.flag}/>
         {say(:unexplained(locale.list(@advice.unexplained.map(need => need.idea))))}
       </li>
+      for need in @advice.unexplained {
+        if off_talks.flag_reason(plan, week, need.idea) is some(reason) {
+          <li class="note">"{need.idea}: {reason}"</li>
+        }
+      }
     } else if @missed.is_empty() {
       <li class="note">{say(:all_set)}</li>
     }

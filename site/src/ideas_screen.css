@@ -16,6 +16,7 @@
 .explained, .recapped { border-color: var(--primary); border-radius: .35rem; color: var(--primary-text) }
 .explained { background: var(--primary); color: var(--primary-foreground) }
 .missed { border-color: var(--lost); background: color-mix(in oklab, var(--lost) 22%, transparent); color: var(--foreground) }
+.off { border-style: dashed; border-color: currentColor; border-radius: .35rem }
 .flagged { border-color: var(--flag); color: var(--flag) }
 
 .legend { display: flex; flex-wrap: wrap; gap: .4rem 1rem; padding: 0; list-style: none; color: var(--muted-foreground); font-size: .9rem }

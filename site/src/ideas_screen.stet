@@ -2,11 +2,12 @@
 import fields
 import icons { Icon }
 import messages
-import extra/data_table
+import extra/data_table { Column }
 import ../../share/briefing { Need }
 import ../../share/plan { Plan, Week }
 import ../../src/overview
 import ./layout { Shell }
+import ./off_talks
 import ./week_grid { OlderWeeksSwitch }
 
 // `gaps` counts only the coming weeks'.
@@ -20,7 +21,7 @@ view IdeasScreen(edit older: Bool = false) at "/ideas" in Shell {
   live columns = [
     data_table.column("idea", say(:idea), width: 144, cell_class: "wrap"),
     data_table.column("gaps", say(:gaps), width: 96, searchable: false),
-  ] + week_grid.week_columns(@plan, @older)
+  ] + week_grid.week_columns(@plan, @older).map(column => marked_if_off(@plan, column))
   live table = data_table.table(@rows, row => row.idea, @columns, is_paged: false)
 
   <title>{say(:title)}</title>
@@ -48,6 +49,14 @@ view IdeasScreen(edit older: Bool = false) at "/ideas" in Shell {
   </main>
 }
 
+fn marked_if_off(plan: Plan, column: Column) -> Column {
+  if week_grid.week_of_column(plan, column.field) is some(week) and plan.is_off(week) {
+    Column { ..column, label: say(:off_week(column.label)), width: none }
+  } else {
+    column
+  }
+}
+
 fn idea_rows(plan: Plan) -> List<IdeaRow> {
   var gaps = Map.of(plan.ideas(), idea => (idea, 0))
   for week in plan.coming_weeks() {
@@ -60,7 +69,11 @@ fn idea_rows(plan: Plan) -> List<IdeaRow> {
 view Mention(plan: Plan, week: Week, idea: Str) {
   talk = week.talk else return
 
-  if week.explains(idea) {
+  if (week.explains(idea) or week.recaps(idea)) and plan.is_off(week) {
+    <a class="mark off" href="/talks/{talk.id}" aria-label={say(:off)} data-tip={talk.title}>
+      <Icon name={icons.ban}/>
+    </a>
+  } else if week.explains(idea) {
     <a
       class="mark explained"
       href="/talks/{talk.id}"
@@ -79,7 +92,12 @@ view Mention(plan: Plan, week: Week, idea: Str) {
       <Icon name={icons.rotate_ccw}/>
     </a>
   } else if week.assumes(idea) {
-    <Assumed need={briefing.need(plan, week, idea)} href="/talks/{talk.id}" data-tip={talk.title}/>
+    reason = off_talks.flag_reason(plan, week, idea).map(it => " · {it}") else ""
+    <Assumed
+      need={briefing.need(plan, week, idea)}
+      href="/talks/{talk.id}"
+      data-tip="{talk.title}{reason}"
+    />
   }
 }
 
@@ -103,6 +121,7 @@ view Legend() {
     <li><span class="mark recapped"><Icon name={icons.rotate_ccw}/></span>{say(:recapped)}</li>
     <li><span class="mark missed">"2"</span>{say(:missed_by(2))}</li>
     <li><span class="mark flagged"><Icon name={icons.flag}/></span>{say(:flagged)}</li>
+    <li><span class="mark off"><Icon name={icons.ban}/></span>{say(:off)}</li>
   </ul>
 }
 
@@ -117,6 +136,8 @@ table Say               | text: Literal? {
   recapped              | `Recapped`
   missed_by(count: Int) | `Assumed, and missed by {count}`
   flagged               | `Assumed, but not explained yet`
+  off                   | `Not heard, since the talk is off`
+  off_week(date: Text)  | `{date} (off)`
 }
 
 Say is translated

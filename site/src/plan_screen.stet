@@ -7,6 +7,7 @@ import ../../src/overview
 import ./away_box { AwayBox }
 import ./for_you { CatchUp, NextTalk }
 import ./layout { Shell }
+import ./off_talks { OffBadge }
 import ./parts { DateTile }
 import ./week_badges { WeekBadges }
 
@@ -69,7 +70,11 @@ view WeekRow(plan: Plan, week: Week) {
           "{talk.speaker.name} · {say(:listeners(hearing.listeners(plan, week).size))}"
           if week.date == plan.today { <strong>" · {say(:today)}"</strong> }
         </p>
-        if not @is_past { <WeekBadges plan={plan} week={week}/> }
+        if not @is_past {
+          <WeekBadges plan={plan} week={week}/>
+        } else if plan.is_off(week) {
+          <div class="chips"><OffBadge plan={plan} week={week}/></div>
+        }
       } else {
         <p class="muted">
           {say(if @is_past { :no_talk } else { :open_week })}

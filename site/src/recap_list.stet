@@ -7,6 +7,7 @@ import ../../share/hearing
 import ../../share/plan { Plan, Talk, Week }
 import ../../share/recaps { Effect }
 import ../../src/talks
+import ./off_talks
 import ./parts { Seats, names, short_date }
 
 pub view RecapList(plan: Plan, week: Week, talk: Talk, needs: List<Need>) {
@@ -94,10 +95,14 @@ fn origin(plan: Plan, week: Week, need: Need) -> Text {
   recapped = earlier.filter(it => it.recaps(need.idea))
   explained = if need.is_explained {
     say(:explained(dates(earlier.filter(it => it.explains(need.idea)))))
+  } else if off_talks.flag_reason(plan, week, need.idea) is some(reason) {
+    reason
   } else if plan.first_to_explain(need.idea) is some(later) {
     say(:explained_later(short_date(later.date)))
   } else if plan.unscheduled.first_where(it => it.explains.has(need.idea)) is some(waiting) {
     say(:explained_unscheduled(waiting.title))
+  } else if plan.weeks.first_where(it => it.explains(need.idea))?.talk is some(off) {
+    say(:explained_later_but_off(off.title))
   } else {
     say(:never_explained)
   }
@@ -107,21 +112,22 @@ fn origin(plan: Plan, week: Week, need: Need) -> Text {
 
 fn dates(weeks: [Week]) -> Text { locale.list(weeks.map(week => short_date(week.date))) }
 
-table Say                             | text: Literal? {
-  unheard(count: Int, listeners: Int) | `{count, plural, =0 {Nobody has missed it} other {# of {listeners} won’t have heard it}}`
-  add_recap                           | `Add a recap`
-  recap_planned                       | `Recap included`
-  recap_idea(idea: Text)              | `Recap {idea}`
-  would_help(count: Int)              | `A recap here would also help {count, plural, one {a later talk} other {# later talks}}`
-  helps(count: Int)                   | `This recap also helps {count, plural, one {a later talk} other {# later talks}}`
-  no_help                             | `A recap here makes no difference to the later talks.`
-  falls(before: Int, after: Int)      | `{before} → {after} won’t have heard it`
-  reaches(names: Text)                | `The recap reaches {names}`
-  explained(dates: Text)              | `Explained on {dates}`
-  recapped(dates: Text)               | `Recapped on {dates}`
-  explained_later(date: Text)         | `Not explained until {date}`
-  explained_unscheduled(title: Text)  | `Explained in “{title}”, which has no week yet`
-  never_explained                     | `No talk explains it`
+table Say                              | text: Literal? {
+  unheard(count: Int, listeners: Int)  | `{count, plural, =0 {Nobody has missed it} other {# of {listeners} won’t have heard it}}`
+  add_recap                            | `Add a recap`
+  recap_planned                        | `Recap included`
+  recap_idea(idea: Text)               | `Recap {idea}`
+  would_help(count: Int)               | `A recap here would also help {count, plural, one {a later talk} other {# later talks}}`
+  helps(count: Int)                    | `This recap also helps {count, plural, one {a later talk} other {# later talks}}`
+  no_help                              | `A recap here makes no difference to the later talks.`
+  falls(before: Int, after: Int)       | `{before} → {after} won’t have heard it`
+  reaches(names: Text)                 | `The recap reaches {names}`
+  explained(dates: Text)               | `Explained on {dates}`
+  recapped(dates: Text)                | `Recapped on {dates}`
+  explained_later(date: Text)          | `Not explained until {date}`
+  explained_unscheduled(title: Text)   | `Explained in “{title}”, which has no week yet`
+  explained_later_but_off(title: Text) | `Explained in “{title}”, which comes later and is off`
+  never_explained                      | `No talk explains it`
 }
 
 Say is translated

@@ -8,6 +8,7 @@ import ../../share/plan { Plan, Talk, Week }
 import ../../share/recaps
 import ../../src/overview
 import ./layout { Shell }
+import ./off_talks { OffAlert }
 import ./parts { Byline, IdeaChips, names }
 import ./recap_list { RecapList }
 
@@ -73,10 +74,11 @@ view Advice(plan: Plan, week: Week, talk: Talk) {
   live advice = briefing.brief(plan, week)
   live extras = recaps.extras(plan, week).map(idea => briefing.need(plan, week, idea))
 
-  if week.date >= plan.today and plan.is_off(week) {
-    <p class="alert danger">{say(:speaker_away(talk.speaker.name))}</p>
+  if plan.is_off(week) {
+    <OffAlert week={week}/>
+  } else if week.date < plan.today {
+    <p class="alert">{say(:already_given)}</p>
   }
-  if week.date < plan.today { <p class="alert">{say(:already_given)}</p> }
   if talk.assumes.is_empty() { <p class="empty">{say(:assumes_nothing)}</p> }
   if not @advice.ranked.is_empty() {
     <section id="ranked">
@@ -112,27 +114,26 @@ view Room(plan: Plan, week: Week) {
   </section>
 }
 
-table Say                  | text: Literal? {
-  deleted                  | `That talk has been deleted.`
-  edit_talk                | `Edit`
-  no_week                  | `No week yet`
-  no_week_hint             | `Once the organizer gives this talk a week, its assumed ideas will be ranked here by who missed them.`
-  summary                  | `Summary`
-  explains                 | `Explains`
-  assumes                  | `Assumes`
-  recaps                   | `Recaps`
-  nothing_listed           | `No ideas are listed.`
-  speaker_away(name: Text) | `{name} is marked as away that week, so this talk may need another.`
-  already_given            | `This talk has been given. Later speakers count on what it lists, so its speaker can still correct that.`
-  assumes_nothing          | `This talk assumes nothing, so it needs no recap.`
-  ranked                   | `What needs a recap`
-  ranked_hint              | `The ideas that this talk assumes, with the most missed first.`
-  unexplained              | `Nobody has explained these yet`
-  unexplained_hint         | `No earlier talk explains them. They need a place in this talk, or a change to the order.`
-  extras                   | `For the later speakers`
-  extras_hint              | `This talk doesn’t assume these, but could go over them for the talks that follow.`
-  listeners(count: Int)    | `{count, plural, =0 {No listeners} one {# listener} other {# listeners}}`
-  away(names: Text)        | `Away: {names}`
+table Say               | text: Literal? {
+  deleted               | `That talk has been deleted.`
+  edit_talk             | `Edit`
+  no_week               | `No week yet`
+  no_week_hint          | `Once the organizer gives this talk a week, its assumed ideas will be ranked here by who missed them.`
+  summary               | `Summary`
+  explains              | `Explains`
+  assumes               | `Assumes`
+  recaps                | `Recaps`
+  nothing_listed        | `No ideas are listed.`
+  already_given         | `This talk has been given. Later speakers count on what it lists, so its speaker can still correct that.`
+  assumes_nothing       | `This talk assumes nothing, so it needs no recap.`
+  ranked                | `What needs a recap`
+  ranked_hint           | `The ideas that this talk assumes, with the most missed first.`
+  unexplained           | `Nobody has explained these yet`
+  unexplained_hint      | `No earlier talk explains them. They need a place in this talk, or a change to the order.`
+  extras                | `For the later speakers`
+  extras_hint           | `This talk doesn’t assume these, but could go over them for the talks that follow.`
+  listeners(count: Int) | `{count, plural, =0 {No listeners} one {# listener} other {# listeners}}`
+  away(names: Text)     | `Away: {names}`
 }
 
 Say is translated

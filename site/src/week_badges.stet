@@ -3,6 +3,7 @@ import icons { Icon }
 import messages
 import ../../share/briefing
 import ../../share/plan { Plan, Week }
+import ./off_talks { OffBadge }
 
 pub view WeekBadges(plan: Plan, week: Week) {
   live needs = briefing.needs(plan, week)
@@ -11,7 +12,7 @@ pub view WeekBadges(plan: Plan, week: Week) {
   live recapped = week.talk?.recaps.size else 0
 
   <div class="chips">
-    if plan.is_off(week) { <span class="badge danger">{say(:speaker_away)}</span> }
+    <OffBadge plan={plan} week={week}/>
     if @to_recap > 0 {
       <span class="badge warning">{say(:to_recap(@to_recap))}</span>
     }
@@ -26,7 +27,6 @@ pub view WeekBadges(plan: Plan, week: Week) {
 }
 
 table Say                 | text: Literal? {
-  speaker_away            | `Speaker is away`
   to_recap(count: Int)    | `{count, plural, one {# idea needs} other {# ideas need}} a recap`
   unexplained(count: Int) | `{count, plural, one {# idea} other {# ideas}} unexplained`
   recapped(count: Int)    | `{count, plural, one {# recap} other {# recaps}} included`
