@@ -1,11 +1,14 @@
 // Which weeks someone counts as having missed before they were let in.
+import calls { Edit }
 import test_tabs { css }
+import time { Date }
 import server/scenarios { wait }
 import ./absences
-import ./account { joined }
+import ./account { joined, signed_in }
 import ./main { play }
 import ./overview
 import ./people { id_of }
+import ./roles { Role }
 import ./sample_term { Term, sample_term }
 import ./schedule { march }
 
@@ -44,5 +47,57 @@ test "someone is there on the day that they're let in, and through a later wait"
     term.olga.send(Server.people.set_role(id, :member))
     missed = term.olga.send(Server.overview.plan()).weeks.filter(week => week.away.has(id))
     expect missed.map(week => week.date) == [march(4), march(11)]
+  })
+}
+
+// What happens to someone's account, some days after the last thing did.
+type Act = give(Role) | disable | enable | invite | rename
+type Days = Int where 0 <= it <= 7
+data Event { after: Days, act: Act }
+type Events = List<Event> where it.size <= 6
+
+test "the missed weeks are just those before the first let-in or invitation, whatever follows" (
+  signs_up: Bool,
+  events: Events,
+) {
+  play(() => {
+    admin = signed_in("admin")
+    admin.send(Server.schedule.add_weeks(march(4), 8))
+    invitation = Server.people.invite("zed", "zed@example.com")
+    var today = march(1), first_day: Date? = none, is_disabled = false
+    if signs_up {
+      _ = joined("zed")
+    } else {
+      admin.send(invitation)
+      first_day = today
+    }
+
+    id = id_of(admin, "zed")
+    return_for_good = [Event { after: 7, act: :enable }, Event { after: 0, act: :give(:member) }]
+    for event in events + return_for_good {
+      wait(24h * event.after)
+      today = today.plus_days(event.after) else never
+      organizer = signed_in("admin")  // A session doesn't last the whole term.
+      match event.act {
+        :give(role) => {
+          organizer.send(Server.people.set_role(id, role))
+          if role is not :waiting { first_day = first_day else today }
+        }
+        :disable | :enable => {
+          is_disabled = event.act is :disable
+          organizer.send(Server.people.set_disabled(id, is_disabled))
+        }
+        :invite => if not signs_up and not is_disabled { organizer.send(invitation) }
+        :rename => if signs_up and not is_disabled {
+          _ = signed_in("zed").send(Server.account.rename(Edit.of("zed", "zed")))
+        }
+      }
+
+      plan = organizer.send(Server.overview.plan())
+      if plan.members.any(member => member.id == id) {
+        first = first_day else panic("a member has been let in")
+        expect plan.weeks.all(week => week.away.has(id) == (week.date < first))
+      }
+    }
   })
 }

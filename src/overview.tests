@@ -12,7 +12,7 @@ import ./people { id_of, invited }
 import ./schedule { march }
 import ./talks
 
-// Admin organizes. Cy's account is made in the second week, and waits to be let in.
+// Admin organizes. Cy's account is made at once, and waits until the second week to be let in.
 type Who = admin | ann | bo | cy
 type Pick = Int where 0 <= it < 4
 
@@ -276,9 +276,9 @@ test "the server agrees with a plain model of the seminar" (steps: Steps, later_
       by(:bo, :set_away(:bo, 0, true)),
     ])
 
+    clients.push(account.joined("cy"))
     wait(168h)
     model.today = 8
-    clients.push(account.joined("cy"))
     cy_id = id_of(clients[0], "cy")
     take_steps(
       edit model,
