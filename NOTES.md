@@ -3,9 +3,7 @@
 ## Open questions
 
 - **Does a recap clear the flag on an idea that nobody has explained?** The brief says "explains or recaps" for what a listener knows, but only "explained" for the flag. So a recap teaches those who hear it, and the idea stays flagged until an earlier talk explains it in full.
-- **Did a newcomer hear the talks from before they joined?** The app assumes not, since a needless recap costs less than a lost listener. They can untick the earlier weeks that they did attend, and count as there for a talk of their own.
 - **Does the organizer listen too?** The app counts them as a member like any other.
-- **Does someone hear the talks while they wait to be let in, or are disabled?** Once they're a member, the app counts them as there for every week since their account was made, unless they tick it. So after a term away, speakers are told that they've heard it all. Counting those weeks as missed would be safer, but would let the organizer set a member's absences.
 - **Should capitals make a different idea?** They don't, so that "Ideal" and "ideal" match. But then "SL(n)", the group, and "sl(n)", the Lie algebra, are one idea too, and hearing either counts for both. Speakers have to name them apart, as in "sl(n) algebra". If capitals counted, each stray one would raise a needless flag.
 
 ## Rules that always hold
@@ -26,6 +24,8 @@ What the plan says:
 - A speaker's assumed ideas are ranked by how many of their listeners won't have heard them, most first.
 - An assumed idea that no earlier talk explains, other than one that's off, is flagged, and listed apart from the ranking.
 - A recap helps only later talks, and only those of their listeners who were there for it. It never leaves anyone worse off.
+- Someone missed the weeks before the day that they were first let in or invited, unless they spoke then or untick them. Those who were let in before that day was recorded count from the day that their account was made.
+- Once someone has been let in, nothing that an organizer does to their account changes which weeks they count as having missed.
 - A week has at most one talk, and a talk has at most one week.
 - No change to the order or the weeks loses a talk, or changes what a member said about a date.
 
@@ -44,4 +44,5 @@ What the plan says:
 - Ideas that tie in the ranking stay in the speaker's order. A talk's own recap doesn't change its ranking.
 - A talk lists at most 40 ideas of each kind, and a speaker can't propose another while 100 of theirs wait for a week. Weeks are added from a date within two years of today.
 - What's entered in a talk's form stays on that device, for that account, until it's saved or cancelled.
-- Someone who is invited counts as a listener at once, and keeps their role if they're invited again. Someone who is disabled stops counting. Their talks stay, and a coming one is off, whichever week it's moved to.
+- Someone who is invited counts as a listener at once, and keeps their role if they're invited again. Withdrawing an invitation deletes the account, so a later one starts afresh.
+- Someone who is disabled, or sent back to wait, stops counting. Their talks stay, and a coming one is off, whichever week it's moved to.

@@ -29,13 +29,13 @@ export mutation set_away(user: User, edit db: State, date: Date, is_away: Bool) 
   db.attendance.put(member.id, Private(member.id, attendance))
 }
 
-pub fn is_absent(attendance: Attendance, joined: Date, date: Date, is_speaker: Bool) -> Bool {
+pub fn is_absent(attendance: Attendance, first_day: Date, date: Date, is_speaker: Bool) -> Bool {
   // A member's own word always stands.
   claim if attendance.is_away.get(date) is some(answer) { result == answer }
 
-  // Without it, they're taken to have missed just the weeks before they joined, apart from any
-  // in which they spoke.
-  claim if not attendance.is_away.has(date) { result == (date < joined and not is_speaker) }
+  // Without it, they're taken to have missed just the weeks before they were let in, apart from
+  // any in which they spoke.
+  claim if not attendance.is_away.has(date) { result == (date < first_day and not is_speaker) }
 
-  attendance.is_away.get(date) else (date < joined and not is_speaker)
+  attendance.is_away.get(date) else (date < first_day and not is_speaker)
 }

@@ -10,10 +10,11 @@ pub type UserName = state.UserName
 
 pub fn name_of(db: State, user_id: Str) -> Text { db.people.get(user_id)?.name else "" }
 
-// Someone who is named again, as by a second invitation, keeps the day that they joined.
+// Someone who is named again, as by a second invitation, keeps the days that they joined and were
+// let in.
 pub fn save_name(edit db: State, user_id: Str, name: UserName, now: Moment) {
-  joined = db.people.get(user_id)?.joined else calendar.today(now)
-  db.people.put(user_id, state.Person { name, joined })
+  person = db.people.get(user_id) else state.Person { name, joined: calendar.today(now) }
+  db.people.put(user_id, state.Person { ..person, name })
 }
 
 pub data Profile { name: UserName, role: Role }

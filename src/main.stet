@@ -25,6 +25,9 @@ claim never uses private_rows.read_as except [access.attendance]
 // Without this permission, changing someone else's account takes a caller who is staff.
 claim never uses members.allowed_by_app
 
+// Only people.give_rank changes a role, and it saves the day that someone is first let in.
+claim never uses members.set_role except [people.give_rank]
+
 fn main() {
   system.private_file_modes()  // so that this machine's other users can't read what it saves
   host = settings.host("HOST") else "127.0.0.1"

@@ -121,10 +121,12 @@ spec fn is_member(db: State, member_ids: [Text], id: Text) -> Bool {
   member_ids.has(id) and db.people.row(id) is not none
 }
 
-// A member's own word stands. Without it, they missed just the others' talks before they joined.
+// A member's own word stands. Without it, they missed just the others' talks before they were let
+// in.
 spec fn is_away(db: State, id: Text, date: Date, is_speaker: Bool) -> Bool {
   db.people.row(id) is some(person)
-    and (access.answer(db, id, date) else (date < person.joined and not is_speaker))
+    and (access.answer(db, id, date)
+      else (date < (person.let_in else person.joined) and not is_speaker))
 }
 
 spec fn has_its_talk(db: State, week: Week) -> Bool {
@@ -148,7 +150,7 @@ spec fn has_no_repeats(talk: Talk) -> Bool {
     and idea_names.are_distinct(talk.recaps)
 }
 
-data Attendee { member: Member, joined: Date, attendance: Attendance }
+data Attendee { member: Member, first_day: Date, attendance: Attendance }
 
 // This is none if their invitation was just withdrawn.
 fn attendee(db: State, reader: Insider, id: Text) -> Attendee? {
@@ -156,7 +158,7 @@ fn attendee(db: State, reader: Insider, id: Text) -> Attendee? {
   claim if result is some(it) {
     every date: Date {
       every is_speaker: Bool {
-        absences.is_absent(it.attendance, it.joined, date, is_speaker)
+        absences.is_absent(it.attendance, it.first_day, date, is_speaker)
           == is_away(db, id, date, is_speaker)
       }
     }
@@ -164,18 +166,18 @@ fn attendee(db: State, reader: Insider, id: Text) -> Attendee? {
 
   person = try access.person(db, reader, id)
   attendance = access.attendance(db, reader, id)
-  Attendee { member: Member { id, name: person.name }, joined: person.joined, attendance }
+  Attendee { member: Member { id, name: person.name }, first_day: person.first_day(), attendance }
 }
 
 fn away_on(attendees: [Attendee], date: Date, speaker_id: Text?) -> List<Text> {
   claim every id: Text {
     result.has(id) == any it in attendees {
-      it.member.id == id and absences.is_absent(it.attendance, it.joined, date, speaker_id == id)
+      it.member.id == id and absences.is_absent(it.attendance, it.first_day, date, speaker_id == id)
     }
   }
 
   attendees
-    .filter(it => absences.is_absent(it.attendance, it.joined, date, speaker_id == it.member.id))
+    .filter(it => absences.is_absent(it.attendance, it.first_day, date, speaker_id == it.member.id))
     .map(it => it.member.id)
 }
 

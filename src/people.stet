@@ -3,12 +3,14 @@
 //
 // Nothing here sets a password or an address, since whoever can do that can sign in as anyone, and
 // read what's private to them. People choose their own passwords, by a link that's mailed to them.
+import time { Date }
 import server/backend { After, Staff, Tx }
 import server/members
 import server/password_reset
 import ./account
 import ./account { UserName }
 import ./account_mail
+import ./calendar
 import ./roles
 import ./roles { Role }
 import ./state { database, State }
@@ -63,8 +65,8 @@ Invitation is backend.Change {
 
     // Someone who is invited again may have been made an organizer meanwhile.
     rank = max(member.role, Role.member.rank())
-    members.set_role(edit tx, member.id, rank, members.as_staff(staff), database)
     account.save_name(edit db, member.id, @name, tx.now)
+    give_rank(staff, edit db, edit tx, member.id, rank)
   }
 }
 
@@ -74,8 +76,54 @@ export mutation withdraw(staff: Staff, edit db: State, edit tx: Tx, id: Text) {
   db.people.remove(id)
 }
 
-export mutation set_role(staff: Staff, edit _db: State, edit tx: Tx, id: Text, role: Role) {
-  members.set_role(edit tx, id, role.rank(), members.as_staff(staff), database)
+export mutation set_role(staff: Staff, edit db: State, edit tx: Tx, id: Text, role: Role) {
+  give_rank(staff, edit db, edit tx, id, role.rank())
+}
+
+// Every role is given here, so that nobody is let in without the day being saved.
+pub fn give_rank(staff: Staff, edit db: State, edit tx: Tx, id: Text, rank: Int) {
+  before = tx.members.get(id)
+  members.set_role(edit tx, id, rank, members.as_staff(staff), database)
+  save_first_day(edit db, before else panic("set_role found them"), rank, calendar.today(tx.now))
+}
+
+// `before` is their account before it gets the new rank.
+fn save_first_day(edit db: State, before: members.Member, rank: Int, today: Date) {
+  claim identical(db, State { ..old db, people: db.people })
+  claim db.people.differs_only_at((old db).people, before.id)
+
+  // Someone who has been let in keeps their first day, and anyone else's is the day that they are.
+  claim if (old db).people.row(before.id) is some(was) {
+    db.people.row(before.id) is some(now)
+      and now == state.Person { ..was, let_in: now.let_in }
+      and now.let_in
+        == if was.let_in is not none or has_been_in(old db, before) {
+          some(was.first_day())
+        } else if rank >= Role.member.rank() {
+          some(today)
+        } else {
+          none
+        }
+  }
+
+  person = db.people.get(before.id) else panic("every account is made with a name")
+  if person.let_in is not none { return }
+  if has_been_in(db, before) {
+    db.people.put(before.id, state.Person { ..person, let_in: person.joined })
+  } else if rank >= Role.member.rank() {
+    db.people.put(before.id, state.Person { ..person, let_in: today })
+  }
+}
+
+// For someone who has no `let_in`. If they were sent back to wait before that was recorded, it
+// only shows in what they saved as a member.
+fn has_been_in(db: State, member: members.Member) -> Bool {
+  claim if member.role >= Role.member.rank() or member.invited { result }
+
+  member.role >= Role.member.rank()
+    or member.invited
+    or db.attendance.has(member.id)
+    or db.talks.all().values().any(talk => talk.speaker_id == member.id)
 }
 
 // For someone who has left. They're signed out and can't sign in, and their rows stay.

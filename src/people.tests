@@ -1,5 +1,6 @@
 import tasks
 import test_tabs { open_tab }
+import server/private_rows { Private }
 import server/scenarios { TestClient, anonymous, becomes_true, checkpoint }
 import ./account { joined, mailed_code, signed_in }
 import ./main { play }
@@ -7,6 +8,7 @@ import ./people
 import ./reset
 import ./roles { Role }
 import ./overview
+import ./schedule { march }
 
 // Returns someone whom the first organizer has invited, and their account's id.
 pub fn invited(name: Str, role: Role = :member) -> (TestClient, Text) {
@@ -106,4 +108,22 @@ test "nobody's role is lowered unless an organizer asks for that" with scenarios
       expect admin.send(Server.people.list()).map(it => it.role) == [:organizer, role]
     }
   })
+}
+
+test "of the accounts with no saved day, only one that has never been let in gets a new first day" {
+  var db = State {}, zed = members.Member { id: "zed", name: "zed@example.com", role: 0 }
+  db.people.insert("zed", state.Person { name: "Zed", joined: march(1) })
+  db.talks.insert("rings", state.Talk { speaker_id: "ann", title: "Rings" })
+  sign = each("none", "role", "invitation", "absence", "talk")
+  match sign {
+    "role" => zed.role = Role.member.rank()
+    "invitation" => zed.invited = true
+    "absence" => db.attendance.insert("zed", Private("zed", state.Attendance {}))
+    "talk" => db.talks.insert("fields", state.Talk { speaker_id: "zed", title: "Fields" })
+    else => {}
+  }
+
+  save_first_day(edit db, zed, Role.waiting.rank(), march(8))
+  save_first_day(edit db, members.Member { ..zed, role: 0 }, Role.member.rank(), march(15))
+  expect db.people.get("zed")?.first_day() == march(if sign == "none" { 15 } else { 1 })
 }

@@ -16,8 +16,12 @@ pub type UserName = Text
 
 pub data Seminar { name: Line = "", meets: Line = "" }
 
-// `joined` is the day that their account was made.
-pub data Person { name: UserName, joined: Date }
+// `joined` is the day that their account was made, and `let_in` the day that they were first let in
+// or invited. The first organizer lacks that, as do those who came before it was recorded.
+pub data Person { name: UserName, joined: Date, let_in: Date? = none }
+
+// A member missed the weeks before this day, unless they spoke then or say otherwise.
+pub fn Person.first_day(self) -> Date { @let_in else @joined }
 
 pub data Talk {
   speaker_id: Text,
@@ -151,13 +155,21 @@ pub State is saved_state.Stored {
     kept_absences = tx.keeps_rule("only a member says whether they're away", only_own_absences)
     proved require kept_absences
 
-    // That day decides which weeks they missed, so moving it would set their absences for them.
+    // These days decide which weeks they missed, so moving one would set their absences for them.
     same_first_day = people.all_changes(before.people, (_, was, now) => {
       was is none or now is none or was?.joined == now?.joined
     })
 
     kept_first_day = tx.keeps_rule("the day that someone joined never changes", same_first_day)
     proved require kept_first_day
+
+    let_in_once = people.all_changes(before.people, (_, was, now) => {
+      now is none or now?.let_in == was?.let_in or (was?.let_in is none and is_organizer)
+    })
+
+    kept_let_in =
+      tx.keeps_rule("the day that someone was let in is set once, by an organizer", let_in_once)
+    proved require kept_let_in
 
     only_organizers = is_organizer or weeks.all_changes(before.weeks, (_, _, _) => false)
     kept_weeks = tx.keeps_rule("only an organizer sets the weeks and the order", only_organizers)

@@ -133,6 +133,20 @@ test "the day that someone joined never changes" {
   expect not is_allowed(each("ann", "bo"), :organizer, db => db.people.put("ann", later))
 }
 
+test "the day that someone was let in is set once, by an organizer" {
+  waiting = Person { name: "A", joined: day }
+  member = Person { ..waiting, let_in: day }
+  expect is_allowed("bo", :organizer, db => db.people.put("ann", member))
+  expect not is_allowed("ann", each(Role.waiting, Role.member), db => db.people.put("ann", member))
+
+  var before = State {}
+  before.people.insert("ann", member)
+  var after = copy before, tx = saved_state.fake_tx("bo", Moment.epoch(), Role.organizer.rank())
+  after.people.put("ann", Person { ..member, let_in: each(none, some(Date { ..day, month: 4 })) })
+  saved_state.run_rules(before, after, edit tx)
+  expect tx.broken_rule?.text() == "the day that someone was let in is set once, by an organizer"
+}
+
 test "only an organizer names the seminar" {
   expect is_allowed("ann", :organizer, db => db.seminar.name = "Rings")
   expect not is_allowed("ann", db => db.seminar.name = "Rings")

@@ -12,7 +12,7 @@
   "site/src/attendance_screen.Say.away: Away": "Falta",
   "site/src/attendance_screen.Say.lead: Tick the weeks that you’re away. If you missed one that you meant to attend, tick that too.": "Marcá las semanas en que faltás. Si te perdiste una a la que pensabas ir, marcala también.",
   "site/src/attendance_screen.Say.member: Member": "Integrante",
-  "site/src/attendance_screen.Say.newcomers: The weeks before someone joined count as missed, unless they spoke then or untick them.": "Las semanas anteriores al ingreso de alguien cuentan como faltas, salvo que haya expuesto o las desmarque.",
+  "site/src/attendance_screen.Say.newcomers: The weeks before someone was first let in or invited count as missed, unless they spoke then or untick them.": "Las semanas anteriores a la primera admisión o invitación de alguien cuentan como faltas, salvo que haya expuesto o las desmarque.",
   "site/src/attendance_screen.Say.speaks: Speaks": "Expone",
   "site/src/attendance_screen.Say.title: Attendance": "Asistencia",
   "site/src/attendance_screen.Say.weeks_away: Absences": "Faltas",

@@ -78,7 +78,7 @@ table Say    | text: Literal? {
   weeks_away | `Absences`
   away       | `Away`
   speaks     | `Speaks`
-  newcomers  | `The weeks before someone joined count as missed, unless they spoke then or untick them.`
+  newcomers  | `The weeks before someone was first let in or invited count as missed, unless they spoke then or untick them.`
 }
 
 Say is translated
