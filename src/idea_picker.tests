@@ -1,6 +1,7 @@
 // How what's typed or pasted in a list of ideas becomes names.
 import test_tabs { BrowserTab, css }
 import server/scenarios
+import ../share/idea_entry { Shape, list_like }
 import ./account { signed_in }
 import ./main { play }
 import ./overview
@@ -44,5 +45,16 @@ test "Enter, a line break or leaving the field ends a name, even with a bracket 
     }
 
     expect listed(tab) == ["Ext(A, B", "a)", "b"]
+  })
+}
+
+test "a list of names comes out as it was meant, whether it's typed or pasted" (
+  shapes: [Shape; 3],
+) {
+  play(() => {
+    tab = signed_in("admin").open_tab("/propose")
+    (names, text) = list_like(shapes)
+    enter(tab, text, is_pasted: each(false, true))
+    expect listed(tab) == names
   })
 }
