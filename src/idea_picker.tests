@@ -58,3 +58,76 @@ test "a list of names comes out as it was meant, whether it's typed or pasted" (
     expect listed(tab) == names
   })
 }
+
+test "quotes protect anything but a line break, and only those around a whole name are dropped" {
+  play(() => {
+    tab = signed_in("admin").open_tab("/propose")
+    tab.paste(field, "\"a, b\"; x \"c; d\" y\t\"e\tf\", \"\", \"(g\", \"h\ni\", j")
+    expect listed(tab) == ["a, b", `x "c; d" y`, "e f", "(g", `"h`, `i", j`]
+  })
+}
+
+test "a paste goes where the caret is, and waits to be entered if it ends no name" {
+  play(() => {
+    tab = signed_in("admin").open_tab("/propose")
+    tab.paste(field, "ring")
+    expect listed(tab).is_empty() and tab.value(field) == "ring"
+    for _ in 0..4 { tab.press("left") }
+    tab.paste(field, "Ideal, Local ")
+    expect listed(tab) == ["Ideal", "Local ring"] and tab.value(field) == ""
+  })
+}
+
+fn open_with_three() -> BrowserTab {
+  tab = signed_in("admin").open_tab("/propose")
+  enter(tab, `one, "a, b", three`, is_pasted: false)
+  tab
+}
+
+test "a click puts a name back in the field, where it's corrected, kept or cleared" {
+  play(() => {
+    tab = open_with_three()
+    tab.click(css(".chip", showing: "a, b"))
+    expect listed(tab) == ["one", "three"] and tab.value(field) == "a, b" and tab.is_focused(field)
+
+    (typed, key, names): (Text?, Text, List<Text>) = each(
+      (none, "enter", ["one", "a, b", "three"]),
+      (none, "tab", ["one", "a, b", "three"]),
+      ("two", "enter", ["one", "two", "three"]),
+      ("two", "tab", ["one", "two", "three"]),
+      ("", "tab", ["one", "three"]),
+    )
+
+    if typed is some(text) { tab.type(field, text) }
+    tab.press(key)
+    expect listed(tab) == names and tab.value(field) == ""
+  })
+}
+
+test "the keys reach each name, to correct or remove it" {
+  play(() => {
+    tab = open_with_three()
+    tab.press("backspace")
+    expect listed(tab) == ["one", "a, b"] and tab.value(field) == "three"
+    tab.press("escape")
+    expect listed(tab) == ["one", "a, b", "three"] and tab.value(field) == ""
+
+    for key in ["left", "home", "right"] { tab.press(key) }
+    expect tab.is_focused("Remove: a, b")
+    key = each("delete", "enter", "backspace")
+    tab.press(key)
+    expect listed(tab) == ["one", "three"] and tab.is_focused(field)
+    expect tab.value(field) == if key == "backspace" { "a, b" } else { "" }
+  })
+}
+
+test "Enter takes a name that's listed already without sending the form, and then sends it" {
+  play(() => {
+    tab = open_with_three()
+    tab.type("Title", "Counting")
+    enter(tab, "ONE", is_pasted: false)
+    expect listed(tab) == ["one", "a, b", "three"] and tab.address() == "/propose"
+    tab.press("enter")
+    expect tab.texts(css("h1")) == ["Counting"]
+  })
+}
