@@ -64,7 +64,7 @@ The Spanish hasn't been read by a native speaker.
 - src/ is the server. state.stet has the data and its rules, and access.stet says who may see and do what. Its .tests files also hold the page's tests.
 - site/src/ has a file for each screen, with its words in a table at the end. site/catalogs/es.json translates them, and `stet build` lists any that are missing.
 
-Of Stet's parts, the page uses the look, data_table, sortable, MultiSelect, drafts, dialog, toasts, tooltips, avatar and icons. The lists of weeks, people and a talk's ideas aren't data tables, since they have one meaningful order and no columns to compare. Tabs were left because each screen needs its own address.
+Of Stet's parts, the page uses the look, data_table, sortable, Combobox, drafts, dialog, toasts, tooltips, avatar and icons. The lists of weeks, people and a talk's ideas aren't data tables, since they have one meaningful order and no columns to compare. MultiSelect was left because it ends a name at every comma, even in Tor(M, N). Tabs were left because each screen needs its own address.
 
 ## Putting it online
 Stet's pages are experimental, and `stet doc KNOWN.pages` lists their known bugs.

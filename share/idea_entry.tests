@@ -40,3 +40,27 @@ pub fn list_like(shapes: [Shape]) -> (List<Text>, Text) {
 
   (names + ["Last"], "{text}Last")
 }
+
+test "a list is split into the names that were meant" (shapes: List<Shape>) {
+  (names, text) = list_like(shapes)
+  entry = split(text)
+  expect entry.ended + [name(entry.rest)] == names
+}
+
+test "typing a letter at a time gives what pasting does" (picks: List<u8>) {
+  letters = `ab ,;()[]{}"` + "\t\n"
+  var text = "", ended = List<Text>(), field = ""
+  for pick in picks {
+    at = Int(pick) % letters.size
+    text.add(letters[at..at + 1])
+    entry = split(field + letters[at..at + 1])
+    ended.extend(entry.ended)
+    field = entry.rest
+  }
+
+  expect split(text) == Entry { ended, rest: field }
+}
+
+expect split("[0, 1), ]a, b") == Entry { ended: ["[0, 1)", "]a"], rest: " b" }
+expect split("f(a\tb, c") == Entry { ended: ["f(a", "b"], rest: " c" }
+expect split(`f(")", b), c`) == Entry { ended: [`f(")", b)`], rest: " c" }

@@ -131,3 +131,13 @@ test "Enter takes a name that's listed already without sending the form, and the
     expect tab.texts(css("h1")) == ["Counting"]
   })
 }
+
+test "a name that's still being typed is saved by a click or a tap on the form's button" {
+  play(() => {
+    tab = signed_in("admin").open_tab("/propose")
+    tab.type("Title", "Derived functors")
+    tab.type(field, "Ext(A, B")
+    if each(true, false) { tab.click("Propose") } else { tab.tap("Propose") }
+    expect tab.texts(css("#explains li")) == ["Ext(A, B"]
+  })
+}

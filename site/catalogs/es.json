@@ -27,6 +27,10 @@
   "site/src/for_you.Say.plan_recaps: Plan your recaps": "Planificá tus repasos",
   "site/src/for_you.Say.unexplained: Nobody has explained: {ideas}": "Nadie explicó: {ideas}",
   "site/src/for_you.Say.your_next_talk: Your next talk · {date}": "Tu próxima charla · {date}",
+  "site/src/idea_field.Say.added: Added: {names}": "Se agregó: {names}",
+  "site/src/idea_field.Say.editing: Editing: {name}": "Editando: {name}",
+  "site/src/idea_field.Say.remove: Remove: {name}": "Quitar: {name}",
+  "site/src/idea_field.Say.removed: Removed: {name}": "Se quitó: {name}",
   "site/src/idea_picker.Say.explained_on: explained on {date}": "se explica el {date}",
   "site/src/idea_picker.Say.new_idea: new idea": "idea nueva",
   "site/src/idea_picker.Say.too_much: That doesn’t fit. A list has up to 40 ideas, each of up to 80 characters.": "Eso no entra. Una lista tiene hasta 40 ideas, de hasta 80 caracteres cada una.",
@@ -152,7 +156,7 @@
   "site/src/talk_editor.Say.delete_talk: Delete this talk": "Borrar esta charla",
   "site/src/talk_editor.Say.edit_talk: Edit your talk": "Editá tu charla",
   "site/src/talk_editor.Say.explains: Ideas it explains": "Ideas que explica",
-  "site/src/talk_editor.Say.explains_hint: Press Enter or type a comma after each. Put a name that has a comma or a semicolon in double quotes.": "Después de cada una, apretá Enter o escribí una coma. Si un nombre lleva coma o punto y coma, ponelo entre comillas dobles.",
+  "site/src/talk_editor.Say.explains_hint: Press Enter or type a comma after each. A comma or a semicolon is part of the name if it’s inside brackets, as in Tor(M, N), or double quotes.": "Después de cada una, apretá Enter o escribí una coma. Una coma o un punto y coma es parte del nombre si va entre paréntesis, corchetes, llaves o comillas dobles, como en Tor(M, N).",
   "site/src/talk_editor.Say.propose_hint: The organizer will give it a week. You can keep editing it afterward.": "Quien organiza le va a dar una fecha. Después podés seguir editándola.",
   "site/src/talk_editor.Say.save: Save": "Guardar",
   "site/src/talk_editor.Say.send: Propose": "Proponer",
@@ -249,7 +253,6 @@
   "text: A talk can only have one week.": "Una charla puede tener una sola fecha.",
   "text: A talk can't both explain and assume “{idea}”.": "Una charla no puede explicar y suponer “{idea}” a la vez.",
   "text: Add from 1 to 52 weeks at a time.": "Agregá de 1 a 52 semanas por vez.",
-  "text: Added": "Se agregó",
   "text: Another tab is sending this.": "Otra pestaña está enviando esto.",
   "text: Cancel": "Cancelar",
   "text: Choose a date within two years of today.": "Elegí una fecha a menos de dos años de hoy.",
@@ -260,7 +263,6 @@
   "text: Discard them all": "Descartarlos todos",
   "text: Dismiss": "Cerrar",
   "text: Done": "Listo",
-  "text: Editing": "Editando",
   "text: Enter a date.": "Ingresá una fecha.",
   "text: Enter a name of up to 100 characters.": "Ingresá un nombre de hasta 100 caracteres.",
   "text: Enter a title of up to 120 characters.": "Ingresá un título de hasta 120 caracteres.",
@@ -285,8 +287,6 @@
   "text: Part of this form may not have loaded. Continue anyway?": "Puede que parte del formulario no se haya cargado. ¿Seguir igual?",
   "text: Please sign in.": "Tenés que ingresar.",
   "text: Reload": "Recargar",
-  "text: Remove": "Quitar",
-  "text: Removed": "Se quitó",
   "text: See it": "Verlo",
   "text: Sign in again first.": "Primero volvé a ingresar.",
   "text: Signing out. Please keep this page open while your changes are sent.": "Saliendo. Dejá la página abierta mientras se envían tus cambios.",

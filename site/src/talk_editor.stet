@@ -123,7 +123,7 @@ table Say                      | text: Literal? {
   edit_talk                    | `Edit your talk`
   title                        | `Title`
   explains                     | `Ideas it explains`
-  explains_hint                | `Press Enter or type a comma after each. Put a name that has a comma or a semicolon in double quotes.`
+  explains_hint                | `Press Enter or type a comma after each. A comma or a semicolon is part of the name if it’s inside brackets, as in Tor(M, N), or double quotes.`
   assumes                      | `Ideas it assumes`
   assumes_hint                 | `Pick the names that other speakers use, so that the plan can match them up.`
   summary                      | `Summary and references`

@@ -1,0 +1,178 @@
+// A field for a list of ideas, which are shown before it as chips. It works as combobox.MultiSelect
+// does, but that ends a name at every comma, even the one in "Tor(M, N)".
+import editing { Draft }
+import messages
+import widgets/combobox { Combobox }
+import widgets/list_keys
+import ../../share/idea_entry
+import ../../share/idea_names
+import ../../share/outline { IdeaList }
+
+// Some presses, such as one that opens a menu, are never heard to be released.
+const press_endings: [Str] = ["mouseup", "dragend", "keydown", "blur"]
+
+// `typed` is the name that hasn't been ended yet, and `row` draws one of the `options` for it.
+pub view IdeaField(
+  id: HtmlName,
+  edit ideas: Draft<IdeaList>,
+  edit typed: Text,
+  options: List<Text>,
+  row: view(Text),
+) {
+  var correcting: Text? = none  // This name is back in the field, and stays listed meanwhile.
+  var is_pressed = false
+  var news = ""
+  live names: List<Text> = @ideas.map(idea => idea.text())
+  live chips = @names.filter(name => name != @correcting)
+
+  task follow_presses {
+    loop {
+      await Window.wait_for(["mousedown"])
+      @is_pressed = true
+      await Window.wait_for(press_endings)
+      @is_pressed = false
+    }
+  }
+
+  // What doesn't fit goes in the draft too, where it stops the form and can be corrected.
+  fn choose(chosen: [Text]) {
+    @ideas.set([])
+    for name in idea_names.distinct(chosen) { editing.enter(edit @ideas.add(), name) }
+  }
+
+  // The new names take the place of the one that's being corrected, or else go last.
+  fn add(entered: [Text], rest: Str = "") {
+    new = entered.filter(name => not name.is_blank())
+    if not new.is_empty() {
+      @news = say(:added(new.join(", ")))
+    } else if @correcting is some(name) {
+      @news = say(:removed(name))
+    }
+
+    if @names.find_where(name => name == @correcting) is some(at) {
+      choose(@names[..at] + new + @names[at + 1..])
+    } else if not new.is_empty() {
+      choose(@names + new)
+    }
+
+    @correcting = none
+    @typed = rest
+  }
+
+  fn end_name() { add([idea_entry.name(@typed)]) }
+
+  // A new chip can move the button that's being pressed, and the click would then miss it.
+  fn leave() {
+    if @is_pressed { await Window.wait_for(press_endings) }
+    end_name()
+  }
+
+  fn take_typing(text: Str) {
+    entry = idea_entry.split(text)
+    if entry.ended.is_empty() { @typed = text } else { add(entry.ended, rest: entry.rest) }
+  }
+
+  // The field would drop the line breaks. A pasted list is complete, so its last name is ended too.
+  fn take_paste(paste: TextEvent) {
+    (from, to) = paste.selection else (@typed.size, @typed.size)
+    entry = idea_entry.split(@typed[..from] + paste.text + @typed[to..])
+    if entry.ended.is_empty() { return }
+    paste.prevent_default()
+    add(entry.ended + [idea_entry.name(entry.rest)])
+  }
+
+  fn correct(name: Str) {
+    @correcting = name
+    @news = say(:editing(name))
+    @typed = name
+    Window.focus(id)
+  }
+
+  fn remove(name: Str) {
+    choose(@names.filter(other => other != name))
+    @news = say(:removed(name))
+    Window.focus(id)
+  }
+
+  // The field comes after the last chip.
+  fn focus_on(place: Int) {
+    Window.focus(if place < @chips.size { "{id}-{place}" } else { id })
+  }
+
+  // This only hears the keys that the list of options doesn't use.
+  fn press_in_field(key: KeyEvent) {
+    last = @chips.last()
+    match key.key {
+      "Enter" if not @typed.is_empty() or @correcting is not none => end_name()
+      "Escape" if @correcting is not none => {
+        @correcting = none
+        @typed = ""
+      }
+      "Backspace" if @typed.is_empty() and @correcting is none and not key.repeat =>
+        correct(last else return)
+      "ArrowLeft" if @typed.is_empty() and last is not none => focus_on(@chips.size - 1)
+      else => return
+    }
+
+    key.prevent_default()
+  }
+
+  fn press_on_chip(key: KeyEvent, place: Size, name: Str) {
+    match key.key {
+      "Backspace" => correct(name)
+      "Delete" => remove(name)
+      else => {
+        move = list_keys.move_for(key.key, :row) else return
+        focus_on(list_keys.item_after(move, place, @chips.size + 1, :stop, _ => true) else return)
+      }
+    }
+
+    key.prevent_default()
+  }
+
+  <div
+    class="multi-select"
+    role="presentation"
+    on.click={if event.target_is_self { Window.focus(id) }}
+    on.keydown={if event.in_text_field { press_in_field(event) }}
+  >
+    for place, name in @chips key name {
+      <span class="chip">
+        <span role="presentation" on.click={correct(name)}>{name}</span>
+        <button
+          type="button"
+          id="{id}-{place}"
+          class="chip-remove"
+          tabindex="-1"
+          aria-label={say(:remove(name))}
+          on.click={remove(name)}
+          on.keydown={press_on_chip(event, place, name)}
+        >
+          "×"
+        </button>
+      </span>
+    }
+    <Combobox
+      id={id}
+      text={@typed}
+      options={options.filter(option => not @chips.has(option))}
+      mode={:auto_highlight}
+      no_options=""
+      row={row}
+      on.input={take_typing(value)}
+      on.pick={add([value])}
+      on.paste={take_paste(event)}
+      on.blur={await leave()}
+    />
+    <span class="sr-only" role="status">{@news}</span>
+  </div>
+}
+
+table Say             | text: Literal? {
+  remove(name: Text)  | `Remove: {name}`
+  added(names: Text)  | `Added: {names}`
+  removed(name: Text) | `Removed: {name}`
+  editing(name: Text) | `Editing: {name}`
+}
+
+Say is translated
