@@ -1,9 +1,12 @@
+import calls { Edit }
 import test_tabs { css, open_blank_tab }
-import server/scenarios
+import server/scenarios { wait }
+import ../share/outline { Outline }
 import ./account { signed_in }
 import ./main { play }
 import ./overview
 import ./sample_term { sample_term }
+import ./talks
 
 with scenarios, test_tabs
 
@@ -44,5 +47,38 @@ test "a list of ideas that doesn't fit is refused and kept, with no English in t
     expect not tab.screen().contains("Explains") and not tab.screen().contains("Assumes")
     expect tab.is_visible(error) and tab.texts(css(".chip")) == names.map(name => "{name} ×")
     expect admin.send(Server.overview.plan()).unscheduled.is_empty()
+  })
+}
+
+// The form falls back on these names for a part of the draft that no element stands for.
+const names_in_code: [Str] = ["Title", "Summary", "Explains", "Assumes"]
+
+test "whatever stops a talk's form, no field is called by its name in the code" {
+  set_time_limit(2m)
+  play(() => {
+    admin = signed_in("admin")
+    saved = Outline { title: "Anillos", summary: "Uno", explains: ["Ideal"], assumes: ["Grupo"] }
+    id = admin.send(Server.talks.propose(saved))
+    tab = admin.open_tab("/talks/{id}/edit?lang=es")
+    (label, elsewhere) = each(
+      ("Título", Outline { ..saved, title: "Cuerpos" }),
+      ("Resumen y bibliografía", Outline { ..saved, summary: "Dos" }),
+      ("Ideas que explica", Outline { ..saved, explains: ["Cuerpo"] }),
+      ("Ideas que supone", Outline { ..saved, assumes: [] }),
+    )
+
+    match each(0..3) {
+      0 => tab.paste(label, "x".repeat(2_001) + ",")
+      1 => tab.paste(label, List.filled_by(400, n => "Lema {n}").join(","))
+      else => {
+        tab.paste(label, "Haz,")
+        _ = admin.send(Server.talks.revise(id, Edit.of(saved, elsewhere)))
+        wait(5s)
+      }
+    }
+
+    tab.click("Guardar")
+    expect tab.address().contains("/edit") and tab.count(css(".field-error, .form-error")) > 0
+    expect names_in_code.filter(name => tab.screen().contains(name)).is_empty()
   })
 }
