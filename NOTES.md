@@ -44,6 +44,7 @@ What the plan says:
 - A talk can't both explain and assume an idea, or both explain and recap it. It may recap one that it doesn't assume, and is offered the three that would help later talks most.
 - Ideas that tie in the ranking stay in the speaker's order. A talk's own recap doesn't change its ranking.
 - A talk lists at most 40 ideas of each kind, and a speaker can't propose another while 100 of theirs wait for a week. Weeks are added from a date within two years of today.
+- An error calls a field by its label on the screen, or doesn't name it.
 - What's entered in a talk's form stays on that device, for that account, until it's saved or cancelled.
 - Someone who is invited counts as a listener at once, and keeps their role if they're invited again. Withdrawing an invitation deletes the account, so a later one starts afresh.
 - Someone who is disabled, or sent back to wait, stops counting. Their talks stay, and a coming one is off, whichever week it's moved to.

@@ -23,7 +23,6 @@ pub view IdeaField(
   var is_pressed = false
   var news = ""
   live names: List<Text> = @ideas.map(idea => idea.text())
-  live chips = @names.filter(name => name != @correcting)
 
   task follow_presses {
     loop {
@@ -96,21 +95,20 @@ pub view IdeaField(
 
   // The field comes after the last chip.
   fn focus_on(place: Int) {
-    Window.focus(if place < @chips.size { "{id}-{place}" } else { id })
+    Window.focus(if place < @names.size { "{id}-{place}" } else { id })
   }
 
   // This only hears the keys that the list of options doesn't use.
   fn press_in_field(key: KeyEvent) {
-    last = @chips.last()
+    is_idle = @typed.is_empty() and @correcting is none
     match key.key {
-      "Enter" if not @typed.is_empty() or @correcting is not none => end_name()
+      "Enter" if not is_idle => end_name()
       "Escape" if @correcting is not none => {
         @correcting = none
         @typed = ""
       }
-      "Backspace" if @typed.is_empty() and @correcting is none and not key.repeat =>
-        correct(last else return)
-      "ArrowLeft" if @typed.is_empty() and last is not none => focus_on(@chips.size - 1)
+      "Backspace" if is_idle and not key.repeat => correct(@names.last() else return)
+      "ArrowLeft" if is_idle and not @names.is_empty() => focus_on(@names.size - 1)
       else => return
     }
 
@@ -123,20 +121,22 @@ pub view IdeaField(
       "Delete" => remove(name)
       else => {
         move = list_keys.move_for(key.key, :row) else return
-        focus_on(list_keys.item_after(move, place, @chips.size + 1, :stop, _ => true) else return)
+        focus_on(list_keys.item_after(move, place, @names.size + 1, :stop, _ => true) else return)
       }
     }
 
     key.prevent_default()
   }
 
+  // Without `form-part`, the form would put an error at its end, under the list's name in the code.
   <div
     class="multi-select"
     role="presentation"
     on.click={if event.target_is_self { Window.focus(id) }}
     on.keydown={if event.in_text_field { press_in_field(event) }}
   >
-    for place, name in @chips key name {
+    for place, name in @names key name {
+      if name == @correcting { continue }
       <span class="chip">
         <span role="presentation" on.click={correct(name)}>{name}</span>
         <button
@@ -151,11 +151,15 @@ pub view IdeaField(
           "×"
         </button>
       </span>
+
+      // This name's error goes here. If the chip stood for it, a listed draft would quote the ×.
+      <span class="sr-only" tabindex="-1" form-part={edit @ideas[place]}></span>
     }
     <Combobox
       id={id}
+      form-part={edit @ideas}
       text={@typed}
-      options={options.filter(option => not @chips.has(option))}
+      options={options.filter(option => option == @correcting or not @names.has(option))}
       mode={:auto_highlight}
       no_options=""
       row={row}

@@ -1,0 +1,1 @@
+.multi-select > :global(.field-error) { flex-basis: 100% }
