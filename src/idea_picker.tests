@@ -141,3 +141,12 @@ test "a name that's still being typed is saved by a click or a tap on the form's
     expect tab.texts(css("#explains li")) == ["Ext(A, B"]
   })
 }
+
+test "Enter after a comma adds no idea" {
+  play(() => {
+    tab = sample_term().beto.open_tab("/propose")
+    tab.type(field, "Tor(M, N),")
+    tab.press("enter")
+    expect listed(tab) == ["Tor(M, N)"]
+  })
+}
