@@ -142,11 +142,21 @@ test "a name that's still being typed is saved by a click or a tap on the form's
   })
 }
 
-test "Enter after a comma adds no idea" {
+test "with no name in the field, Enter only adds a suggestion that the speaker has moved to" {
   play(() => {
     tab = sample_term().beto.open_tab("/propose")
-    tab.type(field, "Tor(M, N),")
+    enter(tab, "Flat", is_pasted: false)
+    match each(0..5) {
+      0 => tab.click(field)
+      1 => tab.type(field, "Flat,")
+      2 => tab.type(field, "Flat; ")
+      3 => tab.type(field, `""`)
+      else => for key in ["x", "backspace"] { tab.press(key) }
+    }
+
+    moves = each(false, true)
+    if moves { tab.press("down") }
     tab.press("enter")
-    expect listed(tab) == ["Tor(M, N)"]
+    expect listed(tab) == if moves { ["Flat", "Ideal"] } else { ["Flat"] }
   })
 }
