@@ -160,7 +160,7 @@ pub view IdeaField(
       form-part={edit @ideas}
       text={@typed}
       options={options.filter(option => option == @correcting or not @names.has(option))}
-      mode={:auto_highlight}
+      mode={if idea_entry.name(@typed).is_blank() { :suggest } else { :auto_highlight }}
       no_options=""
       row={row}
       on.input={take_typing(value)}
