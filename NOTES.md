@@ -2,9 +2,8 @@
 
 ## Open questions
 
-- **Does a recap clear the flag on an idea that nobody has explained?** The brief says "explains or recaps" for what a listener knows, but only "explained" for the flag. So a recap teaches those who hear it, and the idea stays flagged until an earlier talk explains it in full.
-- **Does the organizer listen too?** The app counts them as a member like any other.
-- **Should capitals make a different idea?** They don't, so that "Ideal" and "ideal" match. But then "SL(n)", the group, and "sl(n)", the Lie algebra, are one idea too, and hearing either counts for both. Speakers have to name them apart, as in "sl(n) algebra". If capitals counted, each stray one would raise a needless flag.
+- **Does an off talk's recap count for that talk itself?** It still closes that talk's own gaps, since the talk keeps those. But it counts for nothing in catch-up lists, so a listener who lacks the idea is told to read it for that week.
+- **Should a withdrawn invitation be remembered?** Withdrawing deletes the account, so someone who is invited again afterward is a newcomer, and missed the weeks before the new invitation. Keeping their first day would mean keeping their address.
 
 ## Rules that always hold
 
@@ -20,11 +19,11 @@ What the plan says:
 
 - A listener knows an idea only after attending an earlier talk that explains or recaps it, and nobody learns anything from a talk that's off.
 - A talk is off when its speaker has marked themselves away in its week, past or coming, or when its week is coming and its speaker is no longer a member. Someone's leaving doesn't change which of their past talks count.
-- A talk's listeners are the members who are there that week, apart from its speaker.
+- A talk's listeners are the members who are there that week, apart from its speaker. The organizer listens like any other.
 - A speaker's assumed ideas are ranked by how many of their listeners won't have heard them, most first.
-- An assumed idea that no earlier talk explains, other than one that's off, is flagged, and listed apart from the ranking.
+- An assumed idea that no earlier talk explains, other than one that's off, is flagged, and listed apart from the ranking. A recap teaches those who hear it, but doesn't clear the flag.
 - A recap helps only later talks, and only those of their listeners who were there for it. It never leaves anyone worse off.
-- Someone missed the weeks before the day that they were first let in or invited, unless they spoke then or untick them. Those who were let in before that day was recorded count from the day that their account was made.
+- A newcomer missed the weeks before the day that they were first let in or invited, unless they spoke then or untick them. Those who were let in before that day was recorded count from the day that their account was made. If they were waiting again by then, that takes a saved talk or absence, or an open invitation, to show that they'd been in.
 - Once someone has been let in, nothing that an organizer does to their account changes which weeks they count as having missed.
 - A week has at most one talk, and a talk has at most one week.
 - No change to the order or the weeks loses a talk, or changes what a member said about a date.
@@ -46,5 +45,5 @@ What the plan says:
 - A talk lists at most 40 ideas of each kind, and a speaker can't propose another while 100 of theirs wait for a week. Weeks are added from a date within two years of today.
 - An error calls a field by its label on the screen, or doesn't name it.
 - What's entered in a talk's form stays on that device, for that account, until it's saved or cancelled.
-- Someone who is invited counts as a listener at once, and keeps their role if they're invited again. Withdrawing an invitation deletes the account, so a later one starts afresh.
+- Someone who is invited counts as a listener at once, and keeps their role if they're invited again.
 - Someone who is disabled, or sent back to wait, stops counting. Their talks stay, and a coming one is off, whichever week it's moved to.

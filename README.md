@@ -4,6 +4,11 @@ A plan for a seminar whose members take turns presenting one long subject. Speak
 
 The page is in Spanish or English, as the browser asks. [NOTES.md](NOTES.md) has the rules and the open questions.
 
+## What it can't know
+- A talk is *off*, and teaches nobody, when its speaker has marked themselves away in its week, or when its week is coming and they're no longer a member. If a leaver's talk is still on the calendar when its date passes, it counts as given until the organizer corrects that week.
+- The weeks before someone is first let in or invited count as missed. Being disabled or sent back to wait changes no week, so whoever returns has to tick the weeks that they missed.
+- Capitals don't make a different idea, so SL(n) and sl(n) have to be named apart, as in "SL(n) group" and "sl(n) algebra".
+
 ## Starting it
 It's written in Stet, and its tests and `stet run --watch` need Node 22.15 or later. `stet test --scripts` needs Python 3 too.
 
@@ -19,6 +24,7 @@ For every change that the server can save (src/state.stet):
 - Only its speaker writes, changes or deletes a talk, and only a member changes what they've said about their own absences.
 - Only an organizer changes the weeks, their talks or the seminar's name.
 - Someone who is waiting to be let in changes no talk and no absence.
+- The day that someone was first let in is only saved by an organizer, and then never changes.
 - A change to the weeks or the order changes no talk and no absence, even the organizer's own.
 - A week's talk exists, and a talk that has a week isn't deleted.
 - Nobody adds a talk while 100 of theirs wait for a week. Counting them is only tested, and so is that this keeps one member from making the plan too large to open.
@@ -29,18 +35,20 @@ For each call that saves something in the plan:
 - Adding or removing a recap changes just that idea in that talk. Its speaker can always remove one, and can add one that has a name, fits and isn't explained there.
 - Proposing, revising or deleting a talk changes no other. What was typed is saved, and a revision keeps each recap that it doesn't now explain. Tidying the typed lists and dropping their repeats is only tested.
 - Saving an order gives each coming week just the talk that was sent, and changes no week before today. Correcting or removing a week changes no other, and adding weeks adds only open ones and changes none that's there. Which dates are added, and what day it is, are only tested.
+- When a role is given, someone who has been let in keeps their first day, and anyone else who is let in gets today's. Handing that step the account and the day is only tested, and so is recognizing someone who was sent back to wait before these days were saved.
 
 For the plan that's gathered from the saved rows (src/overview.stet), given the accounts and the day:
 - Its members are just those who have been let in, aren't disabled and have a saved name.
 - It has just the saved weeks, in order, each with its own talk. The talks that wait are just those with no week.
-- A member is away in just the weeks that they've said so, or else that came before they joined and don't have a talk of theirs.
+- A member is away in just the weeks that they've said so, or else that came before their first day and don't have a talk of theirs.
+- A talk is off exactly when its speaker has said that they're away that week, even if they've left since, or its week is coming and they aren't a member.
 - Each talk lists the ideas that were saved, each just once in a list, and two names are spelled alike exactly when they're the same idea.
 
 For the functions that decide, given a plan (share/):
-- The listeners counted as not having heard an idea are exactly those who attend no earlier talk that explains or recaps it.
-- Each assumed idea is either flagged, exactly when no earlier talk explains it, or else ranked, with the most missed first and ties in the speaker's order.
-- A recap's effect is worked out for every later talk that assumes the idea. It reaches exactly those of that talk's listeners who are there for it and wouldn't otherwise have heard the idea.
-- A catch-up list has just the ideas that were explained earlier, and that the member will meet in a coming talk without having heard them and with no recap. Each is listed once, for the first such talk, and points to an earlier one that explains it and that they miss.
+- The listeners counted as not having heard an idea are exactly those who attend no earlier talk that explains or recaps it and isn't off.
+- Each assumed idea is either flagged, exactly when no earlier talk that isn't off explains it, or else ranked, with the most missed first and ties in the speaker's order. The talks that a flag is put down to are just the earlier ones that explain the idea and are off.
+- A recap's effect is worked out for every later talk that assumes the idea. It reaches exactly those of that talk's listeners who are there for it and wouldn't otherwise have heard the idea, and nobody if its own talk is off.
+- A catch-up list has just the ideas that were explained earlier, and that the member will meet in a coming talk without having heard them and with no recap. Each is listed once, for the first such talk, and points to an earlier one that explains it and that they miss. What an off talk explains or recaps counts for nothing here.
 - Moving a talk keeps the others in order. Adding one puts it in once, and no other loses its week unless none is open, when the last does.
 - A preview keeps the past and the absences, gives each coming week the order's talk, and leaves every other talk waiting.
 
@@ -50,9 +58,10 @@ Someone who is waiting to be let in is refused the plan before it's read. Their 
 The store refuses any change that gives a talk two weeks, or in which anyone but an organizer gives a role. Neither is proved.
 
 ## What's only tested
-- That the other valid calls are accepted, that a preview equals the plan that saving gives, the totals of gaps, and the flag on a speaker who is away or has left. src/overview.tests plays made-up terms on the server and on a plain model, and compares these.
-- Which names are the same idea, what day it is, the names that the plan shows for speakers and the seminar, and the lines that hand the accounts and the day to the proved code.
-- All that the screens draw, and the recaps offered for others' sake. Page tests compare these with a term that was worked out by hand. They also check that a talk's form loses nothing that's entered, and that the keyboard reaches the tooltips.
+- That the other valid calls are accepted, that a preview equals the plan that saving gives, and the totals of gaps. src/overview.tests plays made-up terms on the server and on a plain model, and compares these.
+- That no series of changes to an account moves the weeks that its member missed. src/first_day.tests draws them. The compiler does check that only one function gives a role.
+- Where a typed or pasted name ends, which names are the same idea, what day it is, the names that the plan shows for speakers and the seminar, and the lines that hand the accounts and the day to the proved code.
+- All that the screens draw, and the recaps offered for others' sake. Page tests compare these with a term that was worked out by hand. They also check that a talk's form loses nothing that's entered, that its errors in Spanish have no English field names, and that the keyboard reaches the tooltips.
 - That visitors see nothing, that only organizers see email addresses or disable people, and that no request gets a 500. The compiler does check that only one function opens the saved absences, and that the app never gives itself leave to change an account without a staff caller.
 - Stale screens, people acting at once, lost replies, crashes and restarts.
 - A full year, of 52 weeks, 25 members and 80 talks with 40 ideas in each list. src/full_year.tests checks its figures and screens, and test/largest_plan.py runs it through the built server.
