@@ -88,11 +88,11 @@ fn gather(db: State, reader: Insider, member_ids: [Text], today: Date) -> Plan {
   prove members == member_ids.filter_map(id => saved_member(db, id))
   weeks = access.weeks(db, reader).map(((date, week)) => {
     talk = copy talks.first_where(it => it.id == week.talk_id)
-    var away = away_on(attendees, date, talk?.speaker.id)
-
-    // Leaving doesn't change which of someone's past talks count.
-    if date < today and talk?.speaker.id is some(id) and not away.has(id) {
-      if access.attendance(db, reader, id).is_away.get(date) == true { away.push(id) }
+    members_away = away_on(attendees, date, talk?.speaker.id)
+    away = if date < today {
+      with_speaker(db, reader, members_away, date, talk?.speaker.id)
+    } else {
+      members_away
     }
 
     Week { date, talk, away }
@@ -179,6 +179,29 @@ fn away_on(attendees: [Attendee], date: Date, speaker_id: Text?) -> List<Text> {
   attendees
     .filter(it => absences.is_absent(it.attendance, it.first_day, date, speaker_id == it.member.id))
     .map(it => it.member.id)
+}
+
+// Adds the speaker if they said that they were away, even if they've left since. Otherwise leaving
+// would change which of their past talks count.
+fn with_speaker(
+  db: State,
+  reader: Insider,
+  take away: List<Text>,
+  date: Date,
+  speaker_id: Text?,
+) -> List<Text> {
+  claim every id: Text {
+    result.has(id)
+      == ((old away).has(id) or (speaker_id == id and access.answer(db, id, date) == true))
+  }
+
+  if speaker_id is some(id)
+      and not away.has(id)
+      and access.attendance(db, reader, id).is_away.get(date) == true {
+    away.push(id)
+  }
+
+  away
 }
 
 fn all_talks(db: State, reader: Insider) -> List<Talk> {
