@@ -50,11 +50,12 @@ test "Enter, a line break or leaving the field ends a name, even with a bracket 
 
 test "a list of names comes out as it was meant, whether it's typed or pasted" (
   shapes: [Shape; 3],
+  is_pasted: Bool,
 ) {
   play(() => {
     tab = signed_in("admin").open_tab("/propose")
     (names, text) = list_like(shapes)
-    enter(tab, text, is_pasted: each(false, true))
+    enter(tab, text, is_pasted)
     expect listed(tab) == names
   })
 }
