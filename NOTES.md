@@ -2,8 +2,7 @@
 
 ## Open questions
 
-- **Does an off talk's recap count for that talk itself?** It still closes that talk's own gaps, since the talk keeps those. But it counts for nothing in catch-up lists, so a listener who lacks the idea is told to read it for that week.
-- **Should a withdrawn invitation be remembered?** Withdrawing deletes the account, so someone who is invited again afterward is a newcomer, and missed the weeks before the new invitation. Keeping their first day would mean keeping their address.
+- **Should a speaker's own preparation count as a gap?** It doesn't, since they aren't one of their talk's listeners. So a suggestion may ask a speaker to recap an idea that they missed themselves, which then goes on their catch-up list once they take it. They can rule it out.
 
 ## Rules that always hold
 
@@ -11,7 +10,7 @@ Who may see and do what:
 
 - A visitor, or someone who has joined and is waiting to be let in, sees nothing of the seminar and changes nothing in it.
 - A member sees the whole plan: every talk, and who is away in each week.
-- Only its speaker writes, changes or deletes a talk, recaps included. The organizer can't.
+- Only its speaker writes, changes or deletes a talk, including its recaps, minutes, lengths and rulings. The organizer can't.
 - Only a member says whether they themselves are away. The organizer can't.
 - Only an organizer sets the weeks, orders the talks, names the seminar and lets people in.
 
@@ -23,10 +22,20 @@ What the plan says:
 - A speaker's assumed ideas are ranked by how many of their listeners won't have heard them, most first.
 - An assumed idea that no earlier talk explains, other than one that's off, is flagged, and listed apart from the ranking. A recap teaches those who hear it, but doesn't clear the flag.
 - A recap helps only later talks, and only those of their listeners who were there for it. It never leaves anyone worse off.
+- An off talk's recap closes only that talk's own gaps. It takes nothing off a catch-up list.
 - A newcomer missed the weeks before the day that they were first let in or invited, unless they spoke then or untick them. Those who were let in before that day was recorded count from the day that their account was made. If they were waiting again by then, that takes a saved talk or absence, or an open invitation, to show that they'd been in.
 - Once someone has been let in, nothing that an organizer does to their account changes which weeks they count as having missed.
 - A week has at most one talk, and a talk has at most one week.
 - No change to the order or the weeks loses a talk, or changes what a member said about a date.
+
+What's suggested:
+
+- Each coming talk that isn't off is suggested a set of recaps, which may be empty. They're worked out in date order, as though the earlier ones were taken.
+- An idea qualifies, assumed or not, if an earlier talk that isn't off explains it, and this one doesn't explain it, recap it or rule it out.
+- A suggestion fits the minutes that the talk's own recaps leave, so it never takes a talk over its time.
+- Of the qualifying sets that fit, it's the one that closes the most gaps in its own talk, then the most in later talks, and then takes the fewest minutes. If two still tie, it's the one with the earliest idea that the other lacks, in the order that the earlier talks explain them.
+- If speakers take their suggestions in date order, and nothing else changes, the term has exactly the gaps that were promised.
+- A suggestion that isn't taken teaches nobody. It changes no ranking, gap or catch-up list.
 
 ## Other rules that a user would notice
 
@@ -42,8 +51,17 @@ What the plan says:
 - In a list of ideas, typed or pasted, a comma or a semicolon ends a name unless it's inside round brackets, square brackets, braces or double quotes. Any closing bracket closes the latest open one, and a bracket in quotes counts for nothing. A tab ends a name unless it's in quotes. Enter, a line break or leaving the field always does. With no name typed, Enter only adds a suggestion that the speaker has moved to.
 - A talk can't both explain and assume an idea, or both explain and recap it. It may recap one that it doesn't assume, and is offered the three that would help later talks most.
 - Ideas that tie in the ranking stay in the speaker's order. A talk's own recap doesn't change its ranking.
+- A talk has 0 to 30 whole minutes for recaps, 10 unless its speaker says otherwise. A recap takes 1 to 30, or else 5.
+- Lengths and rulings belong to one talk, and outlast removing a recap and editing or moving the talk. A talk keeps them for up to 100 ideas. An idea that's back at 5 minutes and isn't ruled out doesn't count toward those.
+- A ruling only keeps an idea out of that talk's suggestions. It's still ranked or offered, and can be recapped by hand.
+- Adding a recap by hand, or changing the minutes or a length, may take a talk over its time. Members see by how much, and nothing is dropped.
+- Taking a suggestion adds just the recaps that were shown, and one that's there already counts once. If the talk would then be over its time, or one of them is explained there or ruled out, none is added, and the speaker is told why.
+- The later gaps that a suggestion closes include those of a talk that's off, as the term's total does.
+- A member's catch-up list has the ideas that were explained earlier and that they won't have heard, if a coming talk that they listen to assumes them with no recap, or if their own assumes or recaps them and isn't off. Each is listed once, for its earliest date.
+- Of the later talks that a recap would help, the nearest three are shown, and the rest on request. Any that recaps the idea already is marked.
 - A talk lists at most 40 ideas of each kind, and a speaker can't propose another while 100 of theirs wait for a week. Weeks are added from a date within two years of today.
 - An error calls a field by its label on the screen, or doesn't name it.
 - What's entered in a talk's form stays on that device, for that account, until it's saved or cancelled.
 - Someone who is invited counts as a listener at once, and keeps their role if they're invited again.
+- A withdrawn invitation is forgotten. Someone who is invited again afterward is a newcomer, and missed the weeks before the new invitation.
 - Someone who is disabled, or sent back to wait, stops counting. Their talks stay, and a coming one is off, whichever week it's moved to.
