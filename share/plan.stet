@@ -1,6 +1,7 @@
 // The seminar as every member sees it.
 import time { Date }
 import ./about { About }
+import ./minutes { Length, Minutes, usual_length, usual_minutes }
 
 pub data Member { key id: Text, name: Text }
 
@@ -12,7 +13,25 @@ pub data Talk {
   explains: List<Text> = [],
   assumes: List<Text> = [],
   recaps: List<Text> = [],
+  minutes: Minutes = usual_minutes,  // for recaps
+  preferences: List<Preference> = [],
 }
+
+// What a speaker has said about recapping an idea in one talk.
+pub data Preference { idea: Text, length: Length, is_ruled_out: Bool }
+
+pub fn Talk.length_of(self, idea: Str) -> Length {
+  @preferences.first_where(it => it.idea == idea)?.length else usual_length
+}
+
+pub fn Talk.rules_out(self, idea: Str) -> Bool {
+  @preferences.any(it => it.idea == idea and it.is_ruled_out)
+}
+
+pub fn Talk.minutes_used(self) -> Int { @recaps.sum(idea => Int(@length_of(idea))) }
+
+// This is below zero if the talk is over its time.
+pub fn Talk.minutes_left(self) -> Int { @minutes - @minutes_used() }
 
 // `away` has the ids of the members who miss it. A past week's also has its speaker's if they said
 // that they missed it, even once they've left.

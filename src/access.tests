@@ -11,6 +11,7 @@ import ./main { play }
 import ./people { invited }
 import ./overview
 import ./schedule { arrange_as, march }
+import ./recap_time
 import ./talks
 import ./absences
 
@@ -113,6 +114,9 @@ fn set_up_users(name: Str) -> Customer {
   }))
 
   member.send(Server.talks.set_recap(id, "group", true))
+  member.send(Server.recap_time.set_minutes(id, 20))
+  member.send(Server.recap_time.set_length(id, "group", 3))
+  member.send(Server.recap_time.set_ruled_out(id, "field", true))
 
   // Saving the order as it stands works every time, so the test can replay it as anyone.
   arrange_as(admin, ordering.current(admin.send(Server.overview.plan())))

@@ -5,7 +5,7 @@ import server/backend { Now, User }
 import server/http
 import server/saved_state
 import ../share/idea_names
-import ../share/plan { Member, Plan, Talk, Week }
+import ../share/plan { Member, Plan, Preference, Talk, Week }
 import ./absences
 import ./access { Insider }
 import ./account
@@ -142,6 +142,8 @@ spec fn is_as_saved(db: State, talk: Talk) -> Bool {
     and spellings.are_same_ideas(talk.explains, idea_names.each_once(saved.explains))
     and spellings.are_same_ideas(talk.assumes, idea_names.each_once(saved.assumes))
     and spellings.are_same_ideas(talk.recaps, idea_names.each_once(saved.recaps))
+    and talk.minutes == saved.minutes
+    and spellings.are_same_preferences(talk.preferences, saved.preferences.map(shown_preference))
 }
 
 spec fn has_no_repeats(talk: Talk) -> Bool {
@@ -228,5 +230,11 @@ fn shown(db: State, id: Str, saved: state.Talk) -> Talk {
     explains: idea_names.each_once(saved.explains),
     assumes: idea_names.each_once(saved.assumes),
     recaps: idea_names.each_once(saved.recaps),
+    minutes: saved.minutes,
+    preferences: saved.preferences.map(shown_preference),
   }
+}
+
+fn shown_preference(saved: state.Preference) -> Preference {
+  Preference { idea: saved.idea, length: saved.length, is_ruled_out: saved.is_ruled_out }
 }

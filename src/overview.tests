@@ -3,12 +3,14 @@
 import calls { Edit, Seen }
 import server/scenarios { TestClient, kill, start, wait }
 import ../share/briefing
+import ../share/minutes { Length, Minutes }
 import ../share/ordering
 import ../share/outline { IdeaList, IdeaName, Outline }
 import ../share/plan { Slot }
 import ./account { signed_in }
 import ./main { play }
 import ./people { id_of, invited }
+import ./recap_time
 import ./schedule { march }
 import ./talks
 
@@ -30,6 +32,9 @@ type Action =
   | propose(explains: TypedList, assumes: TypedList)
   | revise(talk: Pick, explains: TypedList, assumes: TypedList)
   | set_recap(talk: Pick, idea: Typed, is_recapped: Bool)
+  | set_minutes(talk: Pick, minutes: Minutes)
+  | set_length(talk: Pick, idea: Typed, length: Length)
+  | set_ruled_out(talk: Pick, idea: Typed, is_ruled_out: Bool)
   | delete(talk: Pick)
   | set_away(who: Who, week: Pick, is_away: Bool)
   | add_weeks(first: Pick)
@@ -49,6 +54,9 @@ data ModelTalk {
   explains: List<Idea>,
   assumes: List<Idea>,
   recaps: List<Idea> = [],
+  minutes: Int = 10,
+  lengths: List<Int> = [5, 5, 5],  // These two are in the order of Idea.all.
+  is_ruled_out: List<Bool> = [false, false, false],
 }
 
 data Model {
@@ -74,9 +82,18 @@ fn Model.is_away(self, who: Who, day: Int) -> Bool {
   @answers.get((who, day)) else (who is :cy and day < 8 and not speaks)
 }
 
+// The talk that it changes, if it's for that talk's speaker to send.
+fn Action.talk(self) -> Pick? {
+  match self {
+    :revise(at, _, _) | :set_recap(at, _, _) | :delete(at) => at
+    :set_minutes(at, _) | :set_length(at, _, _) | :set_ruled_out(at, _, _) => at
+    else => none
+  }
+}
+
 fn Model.rightful(self, action: Action) -> Who {
+  if action.talk() is some(at) { return @talks.get(at)?.speaker else :ann }
   match action {
-    :revise(at, _, _) | :set_recap(at, _, _) | :delete(at) => @talks.get(at)?.speaker else :ann
     :set_away(who, _, _) => who
     :propose(_, _) => :bo
     else => :admin
@@ -90,10 +107,7 @@ fn Model.after(take self, who: Who, action: Action, new_id: Str) -> Model? {
   is_organizers =
     action is :add_weeks(_) | :remove_week(_) | :arrange(_) | :correct(_, _) | :let_cy_in(_)
   if not @members.has(who) or (is_organizers and who is not :admin) { return none }
-  if action is :revise(at, _, _) | :set_recap(at, _, _) | :delete(at)
-      and @talks.get(at)?.speaker != who {
-    return none
-  }
+  if action.talk() is some(at) and @talks.get(at)?.speaker != who { return none }
 
   match action {
     :propose(explains, assumes) => @talks.push(ModelTalk {
@@ -111,6 +125,9 @@ fn Model.after(take self, who: Who, action: Action, new_id: Str) -> Model? {
       @talks[at].recaps.retain(idea => idea != typed.idea)
       if is_recapped { @talks[at].recaps.push(typed.idea) }
     }
+    :set_minutes(at, count) => @talks[at].minutes = count
+    :set_length(at, typed, length) => @talks[at].lengths[Int(typed.idea)] = length
+    :set_ruled_out(at, typed, is_out) => @talks[at].is_ruled_out[Int(typed.idea)] = is_out
     :delete(at) => { _ = @talks.remove(at) }
     :set_away(_, week, is_away) => {
       _ = try @weeks.get(day_of(week))
@@ -155,6 +172,13 @@ fn send(client: TestClient, model: Model, action: Action, cy_id: Text) -> Text {
     }
     :set_recap(at, it, is_recapped) =>
       client.send(Server.talks.set_recap(model.id(at), it.idea.spellings[it.spelling], is_recapped))
+    :set_minutes(at, count) => client.send(Server.recap_time.set_minutes(model.id(at), count))
+    :set_length(at, it, length) => client.send(
+      Server.recap_time.set_length(model.id(at), it.idea.spellings[it.spelling], length)
+    )
+    :set_ruled_out(at, it, is_out) => client.send(
+      Server.recap_time.set_ruled_out(model.id(at), it.idea.spellings[it.spelling], is_out)
+    )
     :delete(at) => {
       was = client.send(Server.talks.outline_of(model.id(at)))
       client.send(Server.talks.delete(model.id(at), Seen.of(was)))
@@ -203,6 +227,8 @@ fn expect_same(plan: Plan, model: Model) {
   expect plan.weeks.map(week => week.slot()) == model.days().map(day => model.slot(day))
   expect plan.unscheduled.map(it => it.id)
     == model.talks.map(it => it.id).filter(id => not model.has_week(id))
+  known = plan.ideas() + plan.talks().flat_map(talk => talk.preferences.map(it => it.idea))
+  names = Idea.all.map(idea => known.first_where(name => ideas_named([name]) == [idea]) else "")
   for talk in plan.talks() {
     expect model.talks.has(ModelTalk {
       id: talk.id,
@@ -210,6 +236,9 @@ fn expect_same(plan: Plan, model: Model) {
       explains: ideas_named(talk.explains),
       assumes: ideas_named(talk.assumes),
       recaps: ideas_named(talk.recaps),
+      minutes: talk.minutes,
+      lengths: names.map(name => Int(talk.length_of(name))),
+      is_ruled_out: names.map(name => talk.rules_out(name)),
     })
   }
 

@@ -5,11 +5,13 @@ import error
 import time { Date }
 import server/backend { Now, Tx, User }
 import ../share/about { About }
+import ../share/minutes { Length, Minutes }
 import ../share/outline { IdeaName, Outline }
 import ../share/plan { Slot }
 import ./absences
 import ./access
 import ./account { Profile, UserName }
+import ./recap_time
 import ./roles { Role }
 import ./schedule { WeekCount }
 import ./seminar
@@ -25,6 +27,9 @@ pub type Call =
   | propose(Outline)
   | revise(Text, Edit<Outline>)
   | set_recap(Text, IdeaName, Bool)
+  | set_minutes(Text, Minutes)
+  | set_length(Text, IdeaName, Length)
+  | set_ruled_out(Text, IdeaName, Bool)
   | delete(Text, Seen<Outline>)
   | set_away(Date, Bool)
   | add_weeks(Date, WeekCount)
@@ -63,6 +68,10 @@ pub fn outsider_learns_nothing(
     identical(reply, expected)
   }
 
+  prove if call is :set_minutes(_, _) | :set_length(_, _, _) | :set_ruled_out(_, _, _) {
+    identical(reply, expected)
+  }
+
   proof_only(identical(reply, expected))
 }
 
@@ -98,6 +107,9 @@ fn reply_to(user: User, edit db: State, edit tx: Tx, now: Now, call: Call) -> Re
     :revise(id, change) => return :outline(talks.revise(user, edit db, id, change))
     :describe(change) => return :about(seminar.describe(user, edit db, change))
     :set_recap(id, idea, is_recapped) => talks.set_recap(user, edit db, id, idea, is_recapped)
+    :set_minutes(id, count) => recap_time.set_minutes(user, edit db, id, count)
+    :set_length(id, idea, length) => recap_time.set_length(user, edit db, id, idea, length)
+    :set_ruled_out(id, idea, is_out) => recap_time.set_ruled_out(user, edit db, id, idea, is_out)
     :delete(id, seen) => talks.delete(user, edit db, id, seen)
     :set_away(date, is_away) => absences.set_away(user, edit db, date, is_away)
     :add_weeks(first, count) => schedule.add_weeks(user, edit db, now, first, count)

@@ -6,6 +6,7 @@ import ./account
 import ./account_mail
 import ./overview
 import ./people
+import ./recap_time
 import ./reset
 import ./schedule
 import ./seminar
@@ -25,6 +26,7 @@ pub fn add(edit router: backend.Router) {
   account.add_routes(edit router)
   overview.add_routes(edit router)
   people.add_routes(edit router)
+  recap_time.add_routes(edit router)
   reset.add_routes(edit router)
   schedule.add_routes(edit router)
   seminar.add_routes(edit router)

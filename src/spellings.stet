@@ -1,7 +1,7 @@
 // Gives each idea one spelling throughout the plan, so that the rest of the code can compare names
 // as they are. What each speaker typed stays saved as it was.
 import ../share/idea_names
-import ../share/plan { Talk }
+import ../share/plan { Preference, Talk }
 
 // The spelling of the first talk to explain an idea wins, or else that of the first to mention it.
 pub fn unify(take talks: List<Talk>) -> List<Talk> {
@@ -29,7 +29,32 @@ pub fn unify(take talks: List<Talk>) -> List<Talk> {
     respell(edit talk.recaps, edit spellings)
   }
 
+  // These come last, since a length or a ruling mustn't change how a talk's idea is spelled.
+  for at, edit talk in talks {
+    invariant every i in 0..talks.size {
+      follows(talks[i].explains, spellings)
+        and follows(talks[i].assumes, spellings)
+        and follows(talks[i].recaps, spellings)
+    }
+
+    invariant every i in 0..at { follows(talks[i].preferences.map(it => it.idea), spellings) }
+
+    respell_preferences(edit talk.preferences, edit spellings)
+  }
+
   talks
+}
+
+fn respell_preferences(edit preferences: List<Preference>, edit spellings: Map<Text, Text>) {
+  proved require is_keyed(spellings)
+
+  claim is_keyed(spellings) and follows(preferences.map(it => it.idea), spellings)
+  claim are_same_preferences(preferences, old preferences)
+  claim every key, name in old spellings { spellings.get(key) == name }
+
+  var names = preferences.map(it => it.idea)
+  respell(edit names, edit spellings)
+  preferences = List.filled_by(names.size, i => Preference { ..preferences[i], idea: names[i] })
 }
 
 fn respell(edit names: List<Text>, edit spellings: Map<Text, Text>) {
@@ -49,10 +74,24 @@ fn respell(edit names: List<Text>, edit spellings: Map<Text, Text>) {
 
 // The talks differ at most in how they spell their ideas.
 pub spec fn is_same_talk(a: Talk, b: Talk) -> Bool {
-  a == Talk { ..b, explains: a.explains, assumes: a.assumes, recaps: a.recaps }
+  a == Talk {
+    ..b,
+    explains: a.explains,
+    assumes: a.assumes,
+    recaps: a.recaps,
+    preferences: a.preferences,
+  }
     and are_same_ideas(a.explains, b.explains)
     and are_same_ideas(a.assumes, b.assumes)
     and are_same_ideas(a.recaps, b.recaps)
+    and are_same_preferences(a.preferences, b.preferences)
+}
+
+pub spec fn are_same_preferences(a: [Preference], b: [Preference]) -> Bool {
+  a.size == b.size and every i in 0..a.size {
+    a[i] == Preference { ..b[i], idea: a[i].idea }
+      and idea_names.key(a[i].idea) == idea_names.key(b[i].idea)
+  }
 }
 
 pub spec fn are_same_ideas(a: [Text], b: [Text]) -> Bool {
@@ -61,8 +100,8 @@ pub spec fn are_same_ideas(a: [Text], b: [Text]) -> Bool {
 
 // An idea that both talks mention has one spelling in them.
 pub spec fn spell_alike(a: Talk, b: Talk) -> Bool {
-  every x in a.explains + a.assumes + a.recaps {
-    every y in b.explains + b.assumes + b.recaps {
+  every x in a.explains + a.assumes + a.recaps + a.preferences.map(it => it.idea) {
+    every y in b.explains + b.assumes + b.recaps + b.preferences.map(it => it.idea) {
       x == y or idea_names.key(x) != idea_names.key(y)
     }
   }

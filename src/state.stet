@@ -7,7 +7,8 @@ import server/saved_state
 import server/store
 import ../share/about { Line }
 import ../share/idea_names
-import ../share/outline { IdeaList, Summary, Title }
+import ../share/minutes { Length, Minutes, usual_length, usual_minutes }
+import ../share/outline { IdeaList, IdeaName, Summary, Title }
 import ./roles { Role }
 
 // A form shows the message that follows each `where`.
@@ -30,6 +31,22 @@ pub data Talk {
   explains: IdeaList = [],
   assumes: IdeaList = [],
   recaps: IdeaList = [],
+  minutes: Minutes = usual_minutes,  // for recaps
+  preferences: Preferences = [],
+}
+
+// What a speaker has said about recapping an idea in one talk, whether or not that lists it.
+pub data Preference { idea: IdeaName, length: Length, is_ruled_out: Bool }
+pub type Preferences = List<Preference> where it.size <= 100
+
+pub fn Talk.length_of(self, idea: Str) -> Length {
+  key = idea_names.key(idea)
+  @preferences.first_where(it => idea_names.key(it.idea) == key)?.length else usual_length
+}
+
+pub fn Talk.rules_out(self, idea: Str) -> Bool {
+  key = idea_names.key(idea)
+  @preferences.any(it => idea_names.key(it.idea) == key and it.is_ruled_out)
 }
 
 // The rules use this and the mutations don't, so that one slip can't fool both.

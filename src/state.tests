@@ -56,6 +56,22 @@ test "only its speaker writes, changes or deletes a talk" {
   expect not is_allowed("bo", each(Role.member, Role.organizer), db => db.talks.remove("rings"))
 }
 
+test "only its speaker changes a talk's minutes, lengths or rulings" {
+  changed = each(
+    Talk { ..talk_by("ann"), minutes: 20 },
+    Talk {
+      ..talk_by("ann"),
+      preferences: [Preference { idea: "Ring", length: 2, is_ruled_out: true }],
+    },
+  )
+  expect is_allowed("ann", db => db.talks.put("rings", changed))
+  expect not is_allowed(
+    "bo",
+    each(Role.member, Role.organizer),
+    db => db.talks.put("rings", changed),
+  )
+}
+
 test "nobody adds a talk while too many of theirs wait" {
   (speaker, room) = each(("ann", 99), ("bo", 100))  // One of Ann's waits already.
   count = each(room, room + 1)

@@ -22,6 +22,8 @@ export mutation propose(user: User, edit db: State, edit tx: Tx, typed: Outline)
     db.talks.row(result) is some(talk)
       and as_outline(talk) == checked(typed)
       and talk.recaps.is_empty()
+      and talk.minutes == 10
+      and talk.preferences.is_empty()
   }
 
   claim if succeeds { db.waiting_talks_of(user.id) <= state.max_waiting_talks }
@@ -42,12 +44,15 @@ export mutation propose(user: User, edit db: State, edit tx: Tx, typed: Outline)
 export mutation revise(user: User, edit db: State, id: Text, change: Edit<Outline>) -> Outline {
   claim changes_only(old db, db, id)
 
-  // It saves what was typed, and loses no recap unless that idea is now explained.
+  // It saves what was typed, and loses no recap unless that idea is now explained. The minutes,
+  // lengths and rulings stay.
   claim if succeeds {
     (old db).talks.row(id) is some(was)
       and db.talks.row(id) is some(now)
       and as_outline(now) == checked(change.over(as_outline(was)))
       and now.recaps == was.recaps.filter(idea => not idea_names.is_among(idea, now.explains))
+      and now.minutes == was.minutes
+      and now.preferences == was.preferences
   }
 
   saved = access.own_talk(db, user, id)
@@ -115,7 +120,7 @@ export mutation delete(user: User, edit db: State, id: Text, seen: Seen<Outline>
   db.talks.remove(id)
 }
 
-spec fn changes_only(before: State, after: State, id: Str) -> Bool {
+pub spec fn changes_only(before: State, after: State, id: Str) -> Bool {
   identical(after, State { ..before, talks: after.talks })
     and after.talks.differs_only_at(before.talks, id)
 }
@@ -155,7 +160,7 @@ fn within_limit(names: [IdeaName]) -> IdeaList {
 }
 
 // The type lets through a name that's only an accent.
-fn idea_name(typed: Str) -> IdeaName {
+pub fn idea_name(typed: Str) -> IdeaName {
   claim if succeeds { result == idea_names.tidy(typed) }
 
   if IdeaName.of(idea_names.tidy(typed)) is some(name) and not idea_names.key(name).is_empty() {

@@ -249,10 +249,13 @@
   "text: A change made by the previous account may or may not have been saved.": "No se sabe si se guardó un cambio de la cuenta anterior.",
   "text: A change wasn't kept, because its item has been closed, replaced or removed.": "Un cambio no se conservó, porque su elemento se cerró, se reemplazó o se quitó.",
   "text: A password has to be 1 to 4,096 bytes.": "La contraseña tiene que tener entre 1 y 4.096 bytes.",
+  "text: A recap takes from 1 to 30 whole minutes.": "Un repaso dura de 1 a 30 minutos enteros.",
   "text: A service that this site needs isn't available. Please try again.": "No está disponible un servicio que el sitio necesita. Probá de nuevo.",
   "text: A talk can only have one week.": "Una charla puede tener una sola fecha.",
   "text: A talk can't both explain and assume “{idea}”.": "Una charla no puede explicar y suponer “{idea}” a la vez.",
+  "text: A talk keeps lengths and rulings for at most 100 ideas.": "Una charla guarda duraciones y descartes de hasta 100 ideas.",
   "text: Add from 1 to 52 weeks at a time.": "Agregá de 1 a 52 semanas por vez.",
+  "text: Allow from 0 to 30 whole minutes for recaps.": "Reservá de 0 a 30 minutos enteros para repasos.",
   "text: Another tab is sending this.": "Otra pestaña está enviando esto.",
   "text: Cancel": "Cancelar",
   "text: Choose a date within two years of today.": "Elegí una fecha a menos de dos años de hoy.",

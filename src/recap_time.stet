@@ -1,0 +1,84 @@
+// What a speaker says about the time for their recaps. Each call takes the new value of one thing,
+// so that a screen that's out of date undoes nothing else.
+import calls
+import server/backend { User }
+import ../share/idea_names
+import ../share/minutes { Length, Minutes, usual_length }
+import ../share/outline { IdeaName }
+import ./access
+import ./roles { Role }
+import ./state { Preference, Preferences, State, Talk }
+import ./talks { changes_only, idea_name }
+
+// This may leave the talk over its time, and drops no recap.
+export mutation set_minutes(user: User, edit db: State, id: Text, minutes: Minutes) {
+  claim changes_only(old db, db, id)
+  claim succeeds == is_speaker(old db, user, id)
+  claim if succeeds {
+    (old db).talks.row(id) is some(was) and db.talks.row(id) == Talk { ..was, minutes }
+  }
+
+  db.talks.put(id, Talk { ..access.own_talk(db, user, id), minutes })
+}
+
+export mutation set_length(user: User, edit db: State, id: Text, idea: IdeaName, length: Length) {
+  claim changes_only(old db, db, id)
+  claim if succeeds {
+    (old db).talks.row(id) is some(was)
+      and db.talks.row(id) is some(now)
+      and changes_one_idea(was, now, idea_name(idea), length, was.rules_out(idea_name(idea)))
+  }
+
+  (saved, name) = (access.own_talk(db, user, id), idea_name(idea))
+  wanted = Preference { idea: name, length, is_ruled_out: saved.rules_out(name) }
+  db.talks.put(id, with_preference(saved, wanted))
+}
+
+export mutation set_ruled_out(
+  user: User,
+  edit db: State,
+  id: Text,
+  idea: IdeaName,
+  is_ruled_out: Bool,
+) {
+  claim changes_only(old db, db, id)
+  claim if succeeds {
+    (old db).talks.row(id) is some(was)
+      and db.talks.row(id) is some(now)
+      and changes_one_idea(was, now, idea_name(idea), was.length_of(idea_name(idea)), is_ruled_out)
+  }
+
+  (saved, name) = (access.own_talk(db, user, id), idea_name(idea))
+  wanted = Preference { idea: name, length: saved.length_of(name), is_ruled_out }
+  db.talks.put(id, with_preference(saved, wanted))
+}
+
+// An idea that's back to the usual isn't kept, which makes room for another.
+fn with_preference(talk: Talk, wanted: Preference) -> Talk {
+  claim if succeeds {
+    changes_one_idea(talk, result, wanted.idea, wanted.length, wanted.is_ruled_out)
+  }
+
+  key = idea_names.key(wanted.idea)
+  var kept = talk.preferences.filter(it => idea_names.key(it.idea) != key)
+  if wanted.length != usual_length or wanted.is_ruled_out { kept.push(wanted) }
+  preferences = Preferences.of(kept)
+    else fail calls.invalid("A talk keeps lengths and rulings for at most 100 ideas.")
+  Talk { ..talk, preferences }
+}
+
+// The idea now has this length and this ruling. Every other keeps its own, and the rest of the talk
+// is as it was.
+spec fn changes_one_idea(was: Talk, now: Talk, idea: Str, length: Int, is_ruled_out: Bool) -> Bool {
+  now == Talk { ..was, preferences: now.preferences } and every name: Text {
+    if idea_names.key(name) == idea_names.key(idea) {
+      now.length_of(name) == length and now.rules_out(name) == is_ruled_out
+    } else {
+      now.length_of(name) == was.length_of(name) and now.rules_out(name) == was.rules_out(name)
+    }
+  }
+}
+
+spec fn is_speaker(db: State, user: User, id: Str) -> Bool {
+  user.role >= Role.member.rank() and db.talks.row(id)?.speaker_id == user.id
+}

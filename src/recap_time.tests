@@ -1,0 +1,95 @@
+import calls { Edit }
+import server/scenarios { TestClient, kill, start }
+import ../share/outline { Outline }
+import ../share/plan
+import ./account { signed_in }
+import ./main { play }
+import ./overview
+import ./people { invited }
+import ./schedule { arrange_as, march }
+
+with scenarios
+
+fn seen_by(member: TestClient, id: Str) -> plan.Talk {
+  member.send(Server.overview.plan()).talks().first_where(talk => talk.id == id) else never
+}
+
+test "a talk has 10 minutes and a recap takes 5, until its speaker says otherwise" {
+  play(() => {
+    ((ann, _), (bo, _)) = (invited("ann"), invited("bo"))
+    id = ann.send(Server.talks.propose(Outline { title: "Modules" }))
+    other = ann.send(Server.talks.propose(Outline { title: "Fields" }))
+    for idea in ["ring", "ideal"] { ann.send(Server.talks.set_recap(id, idea, true)) }
+    expect seen_by(bo, id).minutes == 10 and seen_by(bo, id).minutes_used() == 10
+
+    ann.send(Server.recap_time.set_length(id, "RING", 30))
+    ann.send(Server.recap_time.set_minutes(id, 0))
+    expect seen_by(bo, id).minutes_left() == -35 and seen_by(bo, id).recaps == ["ring", "ideal"]
+    expect seen_by(bo, other).minutes == 10 and seen_by(bo, other).length_of("ring") == 5
+  })
+}
+
+test "nobody but its speaker sets a talk's minutes, lengths or rulings" {
+  play(() => {
+    ((ann, _), (bo, _)) = (invited("ann"), invited("bo"))
+    id = ann.send(Server.talks.propose(Outline { title: "Modules" }))
+    before = seen_by(ann, id)
+    refusal = "Only its speaker can change a talk."
+    for other in [bo, signed_in("admin")] {
+      expect other.send(Server.recap_time.set_minutes(id, 20)) fails e and e.message == refusal
+      expect other.send(Server.recap_time.set_length(id, "ring", 2)) fails e
+        and e.message == refusal
+      expect other.send(Server.recap_time.set_ruled_out(id, "ring", true)) fails e
+        and e.message == refusal
+    }
+
+    expect seen_by(ann, id) == before
+  })
+}
+
+test "lengths and rulings outlast a removed recap, an edit, a move and a restart" {
+  play(() => {
+    (admin, (ann, _)) = (signed_in("admin"), invited("ann"))
+    first = Outline { title: "Modules", assumes: ["ring"] }
+    id = ann.send(Server.talks.propose(first))
+    ann.send(Server.recap_time.set_minutes(id, 12))
+    ann.send(Server.recap_time.set_length(id, "Ring", 8))
+    ann.send(Server.recap_time.set_ruled_out(id, "ríng", true))
+    for is_recapped in [true, false] { ann.send(Server.talks.set_recap(id, "ring", is_recapped)) }
+
+    second = Outline { title: "Rings", explains: ["ring"] }
+    _ = ann.send(Server.talks.revise(id, Edit.of(first, second)))
+    _ = ann.send(Server.talks.revise(id, Edit.of(second, Outline { ..first, assumes: ["RING"] })))
+    admin.send(Server.schedule.add_weeks(march(4), 2))
+    arrange_as(admin, [id, none])
+    arrange_as(admin, [none, id])
+    kill()
+    start([])
+
+    talk = seen_by(admin, id)
+    expect talk.minutes == 12
+    expect talk.preferences == [plan.Preference { idea: "RING", length: 8, is_ruled_out: true }]
+  })
+}
+
+test "a talk keeps lengths and rulings for 100 ideas, and one that's reset makes room" {
+  play(() => {
+    (ann, _) = invited("ann")
+    id = ann.send(Server.talks.propose(Outline { title: "Review" }))
+    for n in 1..=50 {
+      ann.send(Server.recap_time.set_length(id, "lemma {n}", 2))
+      ann.send(Server.recap_time.set_ruled_out(id, "theorem {n}", true))
+    }
+
+    refusal = "A talk keeps lengths and rulings for at most 100 ideas."
+    expect ann.send(Server.recap_time.set_length(id, "ring", 2)) fails e and e.message == refusal
+    expect ann.send(Server.recap_time.set_ruled_out(id, "ring", true)) fails e
+      and e.message == refusal
+
+    ann.send(Server.recap_time.set_ruled_out(id, "Lemma 1", true))
+    ann.send(Server.recap_time.set_length(id, "lemma 2", 5))
+    ann.send(Server.recap_time.set_ruled_out(id, "theorem 1", false))
+    for idea in ["ring", "field"] { ann.send(Server.recap_time.set_length(id, idea, 2)) }
+    expect seen_by(ann, id).preferences.size == 100
+  })
+}
