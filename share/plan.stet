@@ -78,6 +78,12 @@ pub fn Plan.first_to_explain(self, idea: Str) -> Week? {
   @weeks.first_where(week => week.explains(idea) and not @is_off(week))
 }
 
+// What the talks before that date explain, unless they're off, in the order that they first do.
+pub fn Plan.explained_before(self, date: Date) -> List<Text> {
+  given = @weeks.filter(week => week.date < date and not @is_off(week))
+  without_repeats(given.flat_map(week => week.talk?.explains else []))
+}
+
 pub fn Plan.talks(self) -> List<Talk> { @weeks.filter_map(week => week.talk) + @unscheduled }
 
 pub fn Plan.week_of(self, talk_id: Str) -> Week? {
@@ -86,6 +92,7 @@ pub fn Plan.week_of(self, talk_id: Str) -> Week? {
 
 // Every idea that a talk mentions, in the order that they first come up.
 pub fn Plan.ideas(self) -> List<Text> {
-  mentions = @talks().flat_map(talk => talk.assumes + talk.recaps + talk.explains)
-  Map.of(mentions, idea => (idea, true)).keys()
+  without_repeats(@talks().flat_map(talk => talk.assumes + talk.recaps + talk.explains))
 }
+
+pub fn without_repeats(ideas: [Text]) -> List<Text> { Map.of(ideas, idea => (idea, true)).keys() }
