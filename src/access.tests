@@ -117,6 +117,7 @@ fn set_up_users(name: Str) -> Customer {
   member.send(Server.recap_time.set_minutes(id, 20))
   member.send(Server.recap_time.set_length(id, "group", 3))
   member.send(Server.recap_time.set_ruled_out(id, "field", true))
+  member.send(Server.recap_time.take_suggestion(id, ["module"]))
 
   // Saving the order as it stands works every time, so the test can replay it as anyone.
   arrange_as(admin, ordering.current(admin.send(Server.overview.plan())))

@@ -7,6 +7,7 @@ import ../share/minutes { Length, Minutes }
 import ../share/ordering
 import ../share/outline { IdeaList, IdeaName, Outline }
 import ../share/plan { Slot }
+import ../share/suggestions
 import ./account { signed_in }
 import ./main { play }
 import ./people { id_of, invited }
@@ -35,6 +36,7 @@ type Action =
   | set_minutes(talk: Pick, minutes: Minutes)
   | set_length(talk: Pick, idea: Typed, length: Length)
   | set_ruled_out(talk: Pick, idea: Typed, is_ruled_out: Bool)
+  | take_suggestion(talk: Pick, shown: TypedList)
   | delete(talk: Pick)
   | set_away(who: Who, week: Pick, is_away: Bool)
   | add_weeks(first: Pick)
@@ -85,7 +87,7 @@ fn Model.is_away(self, who: Who, day: Int) -> Bool {
 // The talk that it changes, if it's for that talk's speaker to send.
 fn Action.talk(self) -> Pick? {
   match self {
-    :revise(at, _, _) | :set_recap(at, _, _) | :delete(at) => at
+    :revise(at, _, _) | :set_recap(at, _, _) | :take_suggestion(at, _) | :delete(at) => at
     :set_minutes(at, _) | :set_length(at, _, _) | :set_ruled_out(at, _, _) => at
     else => none
   }
@@ -128,6 +130,14 @@ fn Model.after(take self, who: Who, action: Action, new_id: Str) -> Model? {
     :set_minutes(at, count) => @talks[at].minutes = count
     :set_length(at, typed, length) => @talks[at].lengths[Int(typed.idea)] = length
     :set_ruled_out(at, typed, is_out) => @talks[at].is_ruled_out[Int(typed.idea)] = is_out
+    :take_suggestion(at, shown) => {
+      edit talk = @talks[at]
+      talk.recaps += ideas(shown).filter(idea => not talk.recaps.has(idea))
+      if ideas(shown).any(idea => talk.is_ruled_out[Int(idea)])
+          or talk.recaps.sum(idea => talk.lengths[Int(idea)]) > talk.minutes {
+        return none
+      }
+    }
     :delete(at) => { _ = @talks.remove(at) }
     :set_away(_, week, is_away) => {
       _ = try @weeks.get(day_of(week))
@@ -179,6 +189,8 @@ fn send(client: TestClient, model: Model, action: Action, cy_id: Text) -> Text {
     :set_ruled_out(at, it, is_out) => client.send(
       Server.recap_time.set_ruled_out(model.id(at), it.idea.spellings[it.spelling], is_out)
     )
+    :take_suggestion(at, shown) =>
+      client.send(Server.recap_time.take_suggestion(model.id(at), spelled(shown)))
     :delete(at) => {
       was = client.send(Server.talks.outline_of(model.id(at)))
       client.send(Server.talks.delete(model.id(at), Seen.of(was)))
@@ -268,6 +280,7 @@ fn expect_same(plan: Plan, model: Model) {
   }
 
   expect briefing.coming_gaps(plan) == gaps
+  expect suggestions.suggest(plan) == suggestions.suggest_by_trial(plan)
 }
 
 fn take_steps(edit model: Model, clients: [TestClient], cy_id: Text, steps: [Step]) {

@@ -6,7 +6,7 @@ import time { Date }
 import server/backend { Now, Tx, User }
 import ../share/about { About }
 import ../share/minutes { Length, Minutes }
-import ../share/outline { IdeaName, Outline }
+import ../share/outline { IdeaList, IdeaName, Outline }
 import ../share/plan { Slot }
 import ./absences
 import ./access
@@ -30,6 +30,7 @@ pub type Call =
   | set_minutes(Text, Minutes)
   | set_length(Text, IdeaName, Length)
   | set_ruled_out(Text, IdeaName, Bool)
+  | take_suggestion(Text, IdeaList)
   | delete(Text, Seen<Outline>)
   | set_away(Date, Bool)
   | add_weeks(Date, WeekCount)
@@ -72,6 +73,8 @@ pub fn outsider_learns_nothing(
     identical(reply, expected)
   }
 
+  prove if call is :take_suggestion(_, _) { identical(reply, expected) }
+
   proof_only(identical(reply, expected))
 }
 
@@ -110,6 +113,7 @@ fn reply_to(user: User, edit db: State, edit tx: Tx, now: Now, call: Call) -> Re
     :set_minutes(id, count) => recap_time.set_minutes(user, edit db, id, count)
     :set_length(id, idea, length) => recap_time.set_length(user, edit db, id, idea, length)
     :set_ruled_out(id, idea, is_out) => recap_time.set_ruled_out(user, edit db, id, idea, is_out)
+    :take_suggestion(id, shown) => recap_time.take_suggestion(user, edit db, id, shown)
     :delete(id, seen) => talks.delete(user, edit db, id, seen)
     :set_away(date, is_away) => absences.set_away(user, edit db, date, is_away)
     :add_weeks(first, count) => schedule.add_weeks(user, edit db, now, first, count)

@@ -1,14 +1,14 @@
-// What a speaker says about the time for their recaps. Each call takes the new value of one thing,
-// so that a screen that's out of date undoes nothing else.
+// What a speaker says about the time for their recaps, and how they take a suggestion. Each setter
+// takes the new value of one thing, so that a screen that's out of date undoes nothing else.
 import calls
 import server/backend { User }
 import ../share/idea_names
 import ../share/minutes { Length, Minutes, usual_length }
-import ../share/outline { IdeaName }
+import ../share/outline { IdeaList, IdeaName }
 import ./access
 import ./roles { Role }
 import ./state { Preference, Preferences, State, Talk }
-import ./talks { changes_only, idea_name }
+import ./talks { changes_only, idea_name, within_limit }
 
 // This may leave the talk over its time, and drops no recap.
 export mutation set_minutes(user: User, edit db: State, id: Text, minutes: Minutes) {
@@ -51,6 +51,68 @@ export mutation set_ruled_out(
   (saved, name) = (access.own_talk(db, user, id), idea_name(idea))
   wanted = Preference { idea: name, length: saved.length_of(name), is_ruled_out }
   db.talks.put(id, with_preference(saved, wanted))
+}
+
+// `shown` is the suggestion that was on the speaker's screen, which may not be today's. It's added
+// whole or not at all.
+export mutation take_suggestion(user: User, edit db: State, id: Text, shown: IdeaList) {
+  claim changes_only(old db, db, id)
+  claim if fails { identical(db, old db) }
+  claim if succeeds {
+    (old db).talks.row(id) is some(was)
+      and db.talks.row(id) is some(now)
+      and adds_just(was, now, shown.map(idea_names.tidy))
+  }
+
+  // It never takes a talk over its time.
+  claim if succeeds {
+    db.talks.row(id) is some(now) and now.minutes_for(now.recaps) <= now.minutes
+  }
+
+  saved = access.own_talk(db, user, id)
+  var recaps: List<IdeaName> = copy saved.recaps
+  for idea in shown {
+    name = idea_name(idea)
+    check_wanted(saved, name)
+    if not idea_names.is_among(name, recaps) { recaps.push(name) }
+  }
+
+  over = saved.minutes_for(recaps) - saved.minutes
+  if over > 0 {
+    fail calls.invalid(`Nothing was added, since your talk would be {over} min over its time.`)
+      .with_value("over", "{over}")
+  }
+
+  db.talks.put(id, Talk { ..saved, recaps: within_limit(recaps) })
+}
+
+fn check_wanted(talk: Talk, idea: Str) {
+  claim succeeds == (not idea_names.is_among(idea, talk.explains) and not talk.rules_out(idea))
+
+  if idea_names.is_among(idea, talk.explains) {
+    fail calls.invalid(`Nothing was added, since your talk now explains “{idea}”.`)
+      .with_value("idea", idea)
+  }
+
+  if talk.rules_out(idea) {
+    fail calls.invalid(`Nothing was added, since you've ruled out “{idea}”.`)
+      .with_value("idea", idea)
+  }
+}
+
+// The talk keeps all that it had, and gains each of the ideas that it lacked, just once. None of
+// them is explained there or ruled out.
+spec fn adds_just(was: Talk, now: Talk, ideas: [Text]) -> Bool {
+  now == Talk { ..was, recaps: now.recaps }
+    and now.recaps.starts_with(was.recaps)
+    and (every idea in ideas {
+      idea_names.is_among(idea, now.recaps)
+        and not idea_names.is_among(idea, was.explains)
+        and not was.rules_out(idea)
+    })
+    and every i in was.recaps.size..now.recaps.size {
+      ideas.has(now.recaps[i]) and not idea_names.is_among(now.recaps[i], now.recaps[..i])
+    }
 }
 
 // An idea that's back to the usual isn't kept, which makes room for another.

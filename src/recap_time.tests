@@ -1,4 +1,5 @@
 import calls { Edit }
+import tasks
 import server/scenarios { TestClient, kill, start }
 import ../share/outline { Outline }
 import ../share/plan
@@ -29,7 +30,7 @@ test "a talk has 10 minutes and a recap takes 5, until its speaker says otherwis
   })
 }
 
-test "nobody but its speaker sets a talk's minutes, lengths or rulings" {
+test "nobody but its speaker sets a talk's minutes, lengths or rulings, or takes its suggestion" {
   play(() => {
     ((ann, _), (bo, _)) = (invited("ann"), invited("bo"))
     id = ann.send(Server.talks.propose(Outline { title: "Modules" }))
@@ -40,6 +41,8 @@ test "nobody but its speaker sets a talk's minutes, lengths or rulings" {
       expect other.send(Server.recap_time.set_length(id, "ring", 2)) fails e
         and e.message == refusal
       expect other.send(Server.recap_time.set_ruled_out(id, "ring", true)) fails e
+        and e.message == refusal
+      expect other.send(Server.recap_time.take_suggestion(id, ["ring"])) fails e
         and e.message == refusal
     }
 
@@ -91,5 +94,88 @@ test "a talk keeps lengths and rulings for 100 ideas, and one that's reset makes
     ann.send(Server.recap_time.set_ruled_out(id, "theorem 1", false))
     for idea in ["ring", "field"] { ann.send(Server.recap_time.set_length(id, idea, 2)) }
     expect seen_by(ann, id).preferences.size == 100
+  })
+}
+
+test "a suggested recap that's there already counts once" {
+  play(() => {
+    (ann, _) = invited("ann")
+    id = ann.send(Server.talks.propose(Outline { title: "Modules" }))
+    ann.send(Server.talks.set_recap(id, "Ring", true))
+    for _ in 0..2 {
+      ann.send(Server.recap_time.take_suggestion(id, ["ideal", "ríng", "IDEAL"]))
+    }
+
+    expect seen_by(ann, id).recaps == ["Ring", "ideal"] and seen_by(ann, id).minutes_left() == 0
+  })
+}
+
+test "a suggestion that no longer suits the talk adds nothing, and the speaker is told why" {
+  play(() => {
+    (ann, _) = invited("ann")
+    first = Outline { title: "Modules" }
+    id = ann.send(Server.talks.propose(first))
+    reason = match each(0..5) {
+      0 => {
+        ann.send(Server.recap_time.set_minutes(id, 9))
+        "your talk would be 1 min over its time"
+      }
+      1 => {
+        ann.send(Server.recap_time.set_length(id, "IDEAL", 7))
+        "your talk would be 2 min over its time"
+      }
+      2 => {
+        for n in 1..=40 { ann.send(Server.talks.set_recap(id, "lemma {n}", true)) }
+        "your talk would be 200 min over its time"
+      }
+      3 => {
+        _ = ann.send(Server.talks.revise(id, Edit.of(first, Outline {
+          ..first,
+          explains: ["IDEAL"],
+        })))
+
+        "your talk now explains “ideal”"
+      }
+      else => {
+        ann.send(Server.talks.set_recap(id, "ideal", each(true, false)))
+        ann.send(Server.recap_time.set_ruled_out(id, "IDEAL", true))
+        "you've ruled out “ideal”"
+      }
+    }
+
+    before = seen_by(ann, id)
+    expect ann.send(Server.recap_time.take_suggestion(id, ["ring", "ideal"])) fails e
+      and e.message == "Nothing was added, since {reason}."
+    expect seen_by(ann, id) == before
+  })
+}
+
+test "of two devices that take different suggestions at once, one adds all of its own" {
+  play(() => {
+    (ann, _) = invited("ann")
+    id = ann.send(Server.talks.propose(Outline { title: "Modules" }))
+    shown: List<IdeaList> = [["ring", "ideal"], ["ring", "field"]]
+    replies = simulate(only: [], () => tasks.map_index(2, i => {
+      ann.post_call(Server.recap_time.take_suggestion(id, shown[i]))
+    }))
+
+    winner = replies.find_where(reply => reply.status() == 200) else panic("one is saved")
+    expect replies[1 - winner].contains("over its time")
+    expect seen_by(ann, id).recaps == shown[winner]
+  })
+}
+
+test "a length and a ruling that are set at once are both kept" {
+  play(() => {
+    (ann, _) = invited("ann")
+    id = ann.send(Server.talks.propose(Outline { title: "Modules" }))
+    _ = simulate(only: [], () => tasks.map_index(2, i => if i == 0 {
+      ann.post_call(Server.recap_time.set_length(id, "ring", 8))
+    } else {
+      ann.post_call(Server.recap_time.set_ruled_out(id, "ring", true))
+    }))
+
+    expect seen_by(ann, id).preferences
+      == [plan.Preference { idea: "ring", length: 8, is_ruled_out: true }]
   })
 }

@@ -49,6 +49,10 @@ pub fn Talk.rules_out(self, idea: Str) -> Bool {
   @preferences.any(it => idea_names.key(it.idea) == key and it.is_ruled_out)
 }
 
+pub fn Talk.minutes_for(self, recaps: [Text]) -> Int {
+  idea_names.each_once(recaps).sum(idea => Int(@length_of(idea)))
+}
+
 // The rules use this and the mutations don't, so that one slip can't fool both.
 fn Talk.explains_none_of(self, ideas: [Text]) -> Bool {
   explained = @explains.map(idea_names.key)

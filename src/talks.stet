@@ -152,7 +152,7 @@ fn idea_list(names: [Text]) -> IdeaList {
   within_limit(idea_names.distinct(names).filter_map(name => IdeaName.of(name)))
 }
 
-fn within_limit(names: [IdeaName]) -> IdeaList {
+pub fn within_limit(names: [IdeaName]) -> IdeaList {
   claim succeeds == (names.size <= 40)
   claim if succeeds { result == names }
 

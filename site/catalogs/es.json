@@ -281,6 +281,9 @@
   "text: List at most 40 ideas.": "Anotá como mucho 40 ideas.",
   "text: Name each idea in up to 80 characters.": "Nombrá cada idea con hasta 80 caracteres.",
   "text: No matches": "Sin coincidencias",
+  "text: Nothing was added, since you've ruled out “{idea}”.": "No se agregó nada, porque descartaste “{idea}”.",
+  "text: Nothing was added, since your talk now explains “{idea}”.": "No se agregó nada, porque tu charla ahora explica “{idea}”.",
+  "text: Nothing was added, since your talk would be {over} min over its time.": "No se agregó nada, porque tu charla se pasaría {over} min de su tiempo.",
   "text: Notifications": "Avisos",
   "text: OK": "Aceptar",
   "text: One of those talks has been deleted.": "Una de esas charlas se borró.",
