@@ -179,3 +179,22 @@ test "a length and a ruling that are set at once are both kept" {
       == [plan.Preference { idea: "ring", length: 8, is_ruled_out: true }]
   })
 }
+
+test "the server refuses minutes and lengths that are out of range" {
+  play(() => {
+    (ann, _) = invited("ann")
+    id = ann.send(Server.talks.propose(Outline { title: "Modules" }))
+    (route, arguments, status) = each(
+      ("set_minutes", `"minutes": 30`, 200),
+      ("set_minutes", `"minutes": 31`, 400),
+      ("set_minutes", `"minutes": -1`, 400),
+      ("set_length", `"idea": "ring", "length": 1`, 200),
+      ("set_length", `"idea": "ring", "length": 0`, 400),
+      ("set_length", `"idea": "ring", "length": 31`, 400),
+    )
+
+    reply = ann.with_header("idempotency-key", "k1")
+      .post("/_calls/recap_time/{route}", "\{\"id\": \"{id}\", {arguments}}")
+    expect reply.status() == status
+  })
+}

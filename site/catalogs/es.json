@@ -181,6 +181,19 @@
   "site/src/talk_screen.Say.summary: Summary": "Resumen",
   "site/src/talk_screen.Say.unexplained: Nobody has explained these yet": "Nadie las explicó todavía",
   "site/src/talk_screen.Say.unexplained_hint: No earlier talk explains them. They need a place in this talk, or a change to the order.": "Ninguna charla anterior las explica. Necesitan un lugar en esta charla, o un cambio de orden.",
+  "site/src/talk_time.Say.available: Minutes available": "Minutos disponibles",
+  "site/src/talk_time.Say.idea: Idea": "Idea",
+  "site/src/talk_time.Say.length: Minutes": "Minutos",
+  "site/src/talk_time.Say.length_of: Minutes for {idea}": "Minutos para {idea}",
+  "site/src/talk_time.Say.no_ideas: This talk assumes nothing, and no earlier one explains anything.": "Esta charla no supone nada, y ninguna anterior explica nada.",
+  "site/src/talk_time.Say.over: {count, plural, one {# minute} other {# minutes}} over": "{count, plural, one {# minuto} other {# minutos}} de más",
+  "site/src/talk_time.Say.preferences: Lengths and rulings": "Duraciones y descartes",
+  "site/src/talk_time.Say.rule_out: Rule out": "Descartar",
+  "site/src/talk_time.Say.rule_out_idea: Rule out {idea}": "Descartar {idea}",
+  "site/src/talk_time.Say.ruled_out: Ruled out of the suggestions: {ideas}": "Fuera de las sugerencias: {ideas}",
+  "site/src/talk_time.Say.search: Find an idea": "Buscar una idea",
+  "site/src/talk_time.Say.title: Time for recaps": "Tiempo para repasos",
+  "site/src/talk_time.Say.used: {used} of {available, plural, one {# minute} other {# minutes}} used": "Usa {used} de {available, plural, one {# minuto} other {# minutos}}",
   "site/src/week_badges.Say.all_heard: No recap needed": "No necesita repaso",
   "site/src/week_badges.Say.recapped: {count, plural, one {# recap} other {# recaps}} included": "Incluye {count, plural, one {# repaso} other {# repasos}}",
   "site/src/week_badges.Say.to_recap: {count, plural, one {# idea needs} other {# ideas need}} a recap": "{count, plural, one {# idea} other {# ideas}} para repasar",

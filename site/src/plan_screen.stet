@@ -9,6 +9,7 @@ import ./for_you { CatchUp, NextTalk }
 import ./layout { Shell }
 import ./off_talks { OffBadge }
 import ./parts { DateTile }
+import ./talk_time { MinutesUsed }
 import ./week_badges { WeekBadges }
 
 view PlanScreen() at "/" in Shell {
@@ -75,6 +76,7 @@ view WeekRow(plan: Plan, week: Week) {
         } else if plan.is_off(week) {
           <div class="chips"><OffBadge plan={plan} week={week}/></div>
         }
+        <MinutesUsed talk={talk}/>
       } else {
         <p class="muted">
           {say(if @is_past { :no_talk } else { :open_week })}
@@ -96,7 +98,7 @@ view Unscheduled(plan: Plan) {
     <ul class="list">
       for talk in plan.unscheduled {
         <li>
-          <div><a href="/talks/{talk.id}">{talk.title}</a><small>{talk.speaker.name}</small></div>
+          <div><a href="/talks/{talk.id}">{talk.title}</a><small>{talk.speaker.name}</small><small><MinutesUsed talk={talk}/></small></div>
         </li>
       }
     </ul>

@@ -11,6 +11,7 @@ import ./layout { Shell }
 import ./off_talks { OffAlert }
 import ./parts { Byline, IdeaChips, names }
 import ./recap_list { RecapList }
+import ./talk_time { TalkTime }
 
 view TalkScreen(id: Text) at "/talks/{id}" in Shell {
   live plan = await Server.overview.plan()
@@ -50,6 +51,7 @@ view TalkPage(plan: Plan, talk: Talk) {
         <Advice plan={plan} week={week} talk={talk}/>
       } else {
         <p class="alert">{say(:no_week_hint)}</p>
+        <TalkTime plan={plan} talk={talk}/>
         <section>
           <h2>{say(:assumes)}</h2><IdeaChips ideas={talk.assumes} empty={say(:nothing_listed)}/>
         </section>
@@ -79,6 +81,7 @@ view Advice(plan: Plan, week: Week, talk: Talk) {
   } else if week.date < plan.today {
     <p class="alert">{say(:already_given)}</p>
   }
+  <TalkTime plan={plan} talk={talk}/>
   if talk.assumes.is_empty() { <p class="empty">{say(:assumes_nothing)}</p> }
   if not @advice.ranked.is_empty() {
     <section id="ranked">
