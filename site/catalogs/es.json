@@ -147,6 +147,15 @@
   "site/src/sign_in.Say.session_ended: Your session has ended.": "Tu sesión terminó.",
   "site/src/sign_in.Say.sign_in: Sign in": "Ingresar",
   "site/src/sign_in.Say.welcome: Welcome": "Te damos la bienvenida",
+  "site/src/suggested.Say.counts_on_earlier: This counts on the earlier speakers taking their suggestions.": "Esto supone que las charlas anteriores aceptan sus sugerencias.",
+  "site/src/suggested.Say.earlier: A recap of it is suggested for {titles}": "Se sugiere repasarla en {titles}",
+  "site/src/suggested.Say.minutes: {count} min": "{count} min",
+  "site/src/suggested.Say.no_time: None, since this talk has no minutes left.": "Ninguno, porque a esta charla no le quedan minutos.",
+  "site/src/suggested.Say.none_helps: None, since no other recap that qualifies and fits would close a gap.": "Ninguno, porque ningún otro repaso posible entra en el tiempo y cierra una laguna.",
+  "site/src/suggested.Say.rule_out: Don’t suggest {idea}": "No sugerir {idea}",
+  "site/src/suggested.Say.take_it: {count, plural, one {Add this recap} other {Add these recaps}}": "{count, plural, one {Agregar este repaso} other {Agregar estos repasos}}",
+  "site/src/suggested.Say.title: Suggested recaps": "Repasos sugeridos",
+  "site/src/suggested.Say.total: In {minutes, plural, one {# minute} other {# minutes}}, this closes {here, plural, one {# gap} other {# gaps}} here and {later} in later talks.": "En {minutes, plural, one {# minuto} other {# minutos}}, cierra {here, plural, one {# laguna} other {# lagunas}} acá y {later} en charlas posteriores.",
   "site/src/talk_editor.Say.assumes: Ideas it assumes": "Ideas que supone",
   "site/src/talk_editor.Say.assumes_hint: Pick the names that other speakers use, so that the plan can match them up.": "Elegí los nombres que usan las otras charlas, para que el programa pueda relacionarlas.",
   "site/src/talk_editor.Say.cancel: Cancel": "Cancelar",

@@ -6,19 +6,21 @@ import ../../share/briefing { Need }
 import ../../share/hearing
 import ../../share/plan { Plan, Talk, Week }
 import ../../share/recaps { Effect }
+import ../../share/suggestions { Suggestion }
 import ../../src/talks
 import ./off_talks
 import ./parts { Seats, names, short_date }
+import ./suggested { SuggestedEarlier }
 
-pub view RecapList(plan: Plan, week: Week, talk: Talk, needs: List<Need>) {
+pub view RecapList(plan: Plan, week: Week, talk: Talk, suggested: List<Suggestion>, needs: List<Need>) {
   <ol class="needs">
     for need in needs {
-      <NeedRow plan={plan} week={week} talk={talk} need={need}/>
+      <NeedRow plan={plan} week={week} talk={talk} suggested={suggested} need={need}/>
     }
   </ol>
 }
 
-view NeedRow(plan: Plan, week: Week, talk: Talk, need: Need) {
+view NeedRow(plan: Plan, week: Week, talk: Talk, suggested: List<Suggestion>, need: Need) {
   live listeners = hearing.listeners(plan, week)
   live effects = recaps.effects(plan, week, need.idea)
 
@@ -26,6 +28,7 @@ view NeedRow(plan: Plan, week: Week, talk: Talk, need: Need) {
     <div class="need-idea">
       <h3>{need.idea}</h3>
       <small class="origin">{origin(plan, week, need)}</small>
+      <SuggestedEarlier week={week} idea={need.idea} suggested={suggested}/>
     </div>
     <div class="need-count">
       <Seats listeners={@listeners} lost={need.unheard}/>

@@ -6,11 +6,13 @@ import ../../share/briefing
 import ../../share/hearing
 import ../../share/plan { Plan, Talk, Week }
 import ../../share/recaps
+import ../../share/suggestions
 import ../../src/overview
 import ./layout { Shell }
 import ./off_talks { OffAlert }
 import ./parts { Byline, IdeaChips, names }
 import ./recap_list { RecapList }
+import ./suggested { SuggestionCard }
 import ./talk_time { TalkTime }
 
 view TalkScreen(id: Text) at "/talks/{id}" in Shell {
@@ -75,6 +77,7 @@ view TalkPage(plan: Plan, talk: Talk) {
 view Advice(plan: Plan, week: Week, talk: Talk) {
   live advice = briefing.brief(plan, week)
   live extras = recaps.extras(plan, week).map(idea => briefing.need(plan, week, idea))
+  live suggested = if week.date < plan.today { [] } else { suggestions.suggest(plan) }
 
   if plan.is_off(week) {
     <OffAlert week={week}/>
@@ -82,11 +85,12 @@ view Advice(plan: Plan, week: Week, talk: Talk) {
     <p class="alert">{say(:already_given)}</p>
   }
   <TalkTime plan={plan} talk={talk}/>
+  <SuggestionCard plan={plan} week={week} talk={talk} suggested={@suggested}/>
   if talk.assumes.is_empty() { <p class="empty">{say(:assumes_nothing)}</p> }
   if not @advice.ranked.is_empty() {
     <section id="ranked">
       <hgroup><h2>{say(:ranked)}</h2><p>{say(:ranked_hint)}</p></hgroup>
-      <RecapList plan={plan} week={week} talk={talk} needs={@advice.ranked}/>
+      <RecapList plan={plan} week={week} talk={talk} suggested={@suggested} needs={@advice.ranked}/>
     </section>
   }
   if not @advice.unexplained.is_empty() {
@@ -95,13 +99,13 @@ view Advice(plan: Plan, week: Week, talk: Talk) {
         <h2><Icon name={icons.flag}/>{say(:unexplained)}</h2>
         <p>{say(:unexplained_hint)}</p>
       </hgroup>
-      <RecapList plan={plan} week={week} talk={talk} needs={@advice.unexplained}/>
+      <RecapList plan={plan} week={week} talk={talk} suggested={@suggested} needs={@advice.unexplained}/>
     </section>
   }
   if not @extras.is_empty() {
     <section id="extras">
       <hgroup><h2>{say(:extras)}</h2><p>{say(:extras_hint)}</p></hgroup>
-      <RecapList plan={plan} week={week} talk={talk} needs={@extras}/>
+      <RecapList plan={plan} week={week} talk={talk} suggested={@suggested} needs={@extras}/>
     </section>
   }
 }

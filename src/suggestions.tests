@@ -1,0 +1,183 @@
+// The suggestions for the term in sample_term.tests. Every figure was worked out by hand.
+import calls { Edit }
+import test_tabs { BrowserTab, css }
+import server/scenarios { TestClient, wait }
+import ../share/outline { Outline }
+import ./absences
+import ./main { play }
+import ./overview
+import ./recap_time
+import ./sample_term { Term, sample_term }
+import ./schedule { march }
+import ./talk_screen { counts }
+import ./talk_time { enter, time_used }
+import ./talks
+
+with scenarios, test_tabs
+
+const localization = 2
+const noetherian_rings = 3
+const nullstellensatz = 4
+const no_time = "None, since this talk has no minutes left."
+
+fn open_talk(term: Term, member: TestClient, talk: Int) -> BrowserTab {
+  member.open_tab("/talks/{term.talk_ids[talk]}")
+}
+
+fn expect_suggested(tab: BrowserTab, ideas: [Text], minutes: Int, here: Int, later: Int) {
+  expect tab.texts(css("#suggestion strong")) == ideas
+  expect tab.texts(css("#suggestion .total")) == [
+    "In {minutes} minutes, this closes {here.with_noun("gap", "gaps")} here and {later} in later talks.",
+  ]
+}
+
+test "each coming talk is suggested what fits, as though the earlier suggestions were taken" {
+  play(() => {
+    term = sample_term()
+    expect_suggested(open_talk(term, term.caro, localization), ["Prime ideal", "Module"], 10, 2, 3)
+    ana = open_talk(term, term.ana, nullstellensatz)
+    expect_suggested(ana, ["Quotient ring", "Noetherian ring"], 10, 4, 0)
+    expect ana.texts(css(".suggested-earlier"))
+      == ["A recap of it is suggested for “Localization” and “Noetherian rings”"]
+
+    dani = open_talk(term, term.dani, noetherian_rings)
+    expect_suggested(dani, ["Ideal", "Prime ideal"], 10, 3, 1)
+    expect counts(dani, "ranked")[0] == "Prime ideal: 2 of 4 won’t have heard it"
+    for idea in ["Prime ideal", "Module"] {
+      expect dani.texts(css("[data-idea='{idea}'] .suggested-earlier"))
+        == ["A recap of it is suggested for “Localization”"]
+    }
+
+    expect dani.count(css(".suggested-earlier")) == 2
+    for talk in [1, 5] {
+      expect open_talk(term, term.eze, talk).count(css("#suggestion")) == 0
+    }
+  })
+}
+
+test "each speaker takes their own suggestion with one click, and nobody else can" {
+  play(() => {
+    term = sample_term()
+    olga = open_talk(term, term.olga, localization)
+    expect_suggested(olga, ["Prime ideal", "Module"], 10, 2, 3)
+    expect olga.count(css("#suggestion button, #time input")) == 0
+
+    for (speaker, talk) in [
+      (term.caro, localization),
+      (term.dani, noetherian_rings),
+      (term.ana, nullstellensatz),
+    ] {
+      tab = open_talk(term, speaker, talk)
+      shown = tab.texts(css("#suggestion strong"))
+      tab.click("Add these recaps")
+      expect tab.texts(css(".recapped h3")).sorted() == shown.sorted()
+      expect time_used(tab) == ["10 of 10 minutes used"] and tab.is_visible(no_time)
+    }
+  })
+}
+
+test "a suggestion is taken once if the reply is lost" {
+  play(() => {
+    term = sample_term()
+    tab = open_talk(term, term.caro, localization)
+    tab.set_network(:lost_reply(1))
+    tab.click("Add these recaps")
+    wait(45s)
+    expect time_used(tab) == ["10 of 10 minutes used"]
+      and not tab.screen().contains("Nothing was added")
+  })
+}
+
+test "a longer recap changes what fits, in that talk alone" {
+  play(() => {
+    term = sample_term()
+    caro = open_talk(term, term.caro, localization)
+    caro.click("Lengths and rulings")
+    enter(caro, "Minutes for Prime ideal", "8")
+    expect_suggested(caro, ["Module", "Exact sequence"], 10, 2, 0)
+    expect_suggested(
+      open_talk(term, term.dani, noetherian_rings),
+      ["Ideal", "Prime ideal"],
+      10,
+      4,
+      3,
+    )
+
+    enter(caro, "Minutes available", "13")
+    expect_suggested(caro, ["Prime ideal", "Module"], 13, 2, 3)
+    expect caro.texts(css("#suggestion .length")) == ["8 min", "5 min"]
+    enter(caro, "Minutes available", "9")
+    expect_suggested(caro, ["Prime ideal"], 8, 1, 3)
+    enter(caro, "Minutes available", "0")
+    expect caro.is_visible(no_time)
+  })
+}
+
+test "a shorter recap wins a tie, and spare minutes go to the later talks" {
+  play(() => {
+    term = sample_term()
+    caro = open_talk(term, term.caro, localization)
+    caro.click("Lengths and rulings")
+    enter(caro, "Minutes for Exact sequence", "4")
+    expect_suggested(caro, ["Prime ideal", "Exact sequence"], 9, 2, 3)
+    enter(caro, "Minutes available", "20")
+    expect_suggested(caro, ["Prime ideal", "Quotient ring", "Module", "Exact sequence"], 19, 3, 5)
+  })
+}
+
+test "an idea that's ruled out stays so however it's spelled, until it's ruled back in" {
+  play(() => {
+    term = sample_term()
+    (dani, ana) =
+      (open_talk(term, term.dani, noetherian_rings), open_talk(term, term.ana, nullstellensatz))
+    ranking = counts(dani, "ranked")
+    dani.click("Don’t suggest Prime ideal")
+    wait(5s)
+    expect_suggested(dani, ["Ideal", "Local ring"], 10, 3, 0)
+    expect_suggested(ana, ["Prime ideal", "Quotient ring"], 10, 4, 0)
+    expect counts(dani, "ranked") == ranking
+
+    id = term.talk_ids[noetherian_rings]
+    saved = term.dani.send(Server.talks.outline_of(id))
+    respelled = Outline { ..saved, assumes: ["Module", "prime  IDEAL", "Local ring", "Ideal"] }
+    _ = term.dani.send(Server.talks.revise(id, Edit.of(saved, respelled)))
+    wait(5s)
+    expect_suggested(dani, ["Ideal", "Local ring"], 10, 3, 0)
+
+    dani.click("Lengths and rulings")
+    dani.click("Rule out Prime ideal")
+    wait(5s)
+    expect_suggested(dani, ["Ideal", "Prime ideal"], 10, 3, 1)
+    expect_suggested(ana, ["Quotient ring", "Noetherian ring"], 10, 4, 0)
+  })
+}
+
+test "a suggestion on a stale screen is refused once the talk is over its time" {
+  play(() => {
+    term = sample_term()
+    tab = open_talk(term, term.caro, localization)
+    tab.set_network(:late_request(5s))
+    tab.click("Add these recaps")
+    for idea in ["Module", "Exact sequence", "Universal property"] {
+      term.caro.send(Server.talks.set_recap(term.talk_ids[localization], idea, true))
+    }
+
+    tab.set_network(:ok)
+    wait(20s)
+    expect tab.screen()
+      .contains("Nothing was added, since your talk would be 10 min over its time.")
+    expect time_used(tab) == ["15 of 10 minutes used", "5 minutes over"] and tab.is_visible(no_time)
+    expect tab.texts(css(".recapped h3")) == ["Module", "Exact sequence", "Universal property"]
+  })
+}
+
+test "a talk that's off has no suggestion, and the later ones don't count on it" {
+  play(() => {
+    term = sample_term()
+    term.caro.send(Server.absences.set_away(march(18), true))
+    expect open_talk(term, term.caro, localization).count(css("#suggestion")) == 0
+    dani = open_talk(term, term.dani, noetherian_rings)
+    expect_suggested(dani, ["Ideal", "Prime ideal"], 10, 4, 3)
+    expect dani.count(css(".suggested-earlier, #suggestion small")) == 0
+  })
+}
