@@ -5,6 +5,7 @@ import server/scenarios { TestClient, wait }
 import ../share/outline { Outline }
 import ./absences
 import ./main { play }
+import ./order_screen { carry }
 import ./overview
 import ./recap_time
 import ./sample_term { Term, sample_term }
@@ -29,6 +30,32 @@ fn expect_suggested(tab: BrowserTab, ideas: [Text], minutes: Int, here: Int, lat
   expect tab.texts(css("#suggestion .total")) == [
     "In {minutes} minutes, this closes {here.with_noun("gap", "gaps")} here and {later} in later talks.",
   ]
+}
+
+fn expect_gaps(term: Term, now: Int, promised: Int) {
+  tab = term.beto.open_tab("/")
+  expect tab.texts(css(".outlook > *"))
+    == ["{now} gaps now", "{promised} if all suggestions are taken"]
+  tab.close()
+}
+
+test "the plan shows each talk's suggestion, and the gaps with and without them" {
+  play(() => {
+    term = sample_term()
+    expect_gaps(term, 24, 11)
+    tab = term.olga.open_tab("/")
+    expect tab.texts(css(".suggested")) == [
+      "Suggested: Prime ideal and Module",
+      "Suggested: Ideal and Prime ideal",
+      "Suggested: Quotient ring and Noetherian ring",
+    ]
+
+    term.caro.send(Server.recap_time.set_minutes(term.talk_ids[localization], 0))
+    term.dani.send(Server.absences.set_away(march(25), true))
+    wait(5s)
+    expect tab.texts(css(".suggested"))
+      == ["No recap is suggested", "Suggested: Prime ideal and Quotient ring"]
+  })
 }
 
 test "each coming talk is suggested what fits, as though the earlier suggestions were taken" {
@@ -62,16 +89,17 @@ test "each speaker takes their own suggestion with one click, and nobody else ca
     expect_suggested(olga, ["Prime ideal", "Module"], 10, 2, 3)
     expect olga.count(css("#suggestion button, #time input")) == 0
 
-    for (speaker, talk) in [
-      (term.caro, localization),
-      (term.dani, noetherian_rings),
-      (term.ana, nullstellensatz),
+    for (speaker, talk, gaps) in [
+      (term.caro, localization, 19),
+      (term.dani, noetherian_rings, 15),
+      (term.ana, nullstellensatz, 11),
     ] {
       tab = open_talk(term, speaker, talk)
       shown = tab.texts(css("#suggestion strong"))
       tab.click("Add these recaps")
       expect tab.texts(css(".recapped h3")).sorted() == shown.sorted()
       expect time_used(tab) == ["10 of 10 minutes used"] and tab.is_visible(no_time)
+      expect_gaps(term, gaps, 11)
     }
   })
 }
@@ -95,21 +123,18 @@ test "a longer recap changes what fits, in that talk alone" {
     caro.click("Lengths and rulings")
     enter(caro, "Minutes for Prime ideal", "8")
     expect_suggested(caro, ["Module", "Exact sequence"], 10, 2, 0)
-    expect_suggested(
-      open_talk(term, term.dani, noetherian_rings),
-      ["Ideal", "Prime ideal"],
-      10,
-      4,
-      3,
-    )
+    dani = open_talk(term, term.dani, noetherian_rings)
+    expect_suggested(dani, ["Ideal", "Prime ideal"], 10, 4, 3)
 
     enter(caro, "Minutes available", "13")
     expect_suggested(caro, ["Prime ideal", "Module"], 13, 2, 3)
     expect caro.texts(css("#suggestion .length")) == ["8 min", "5 min"]
     enter(caro, "Minutes available", "9")
     expect_suggested(caro, ["Prime ideal"], 8, 1, 3)
+    expect_gaps(term, 24, 12)
     enter(caro, "Minutes available", "0")
     expect caro.is_visible(no_time)
+    expect_gaps(term, 24, 13)
   })
 }
 
@@ -122,6 +147,7 @@ test "a shorter recap wins a tie, and spare minutes go to the later talks" {
     expect_suggested(caro, ["Prime ideal", "Exact sequence"], 9, 2, 3)
     enter(caro, "Minutes available", "20")
     expect_suggested(caro, ["Prime ideal", "Quotient ring", "Module", "Exact sequence"], 19, 3, 5)
+    expect_gaps(term, 24, 10)
   })
 }
 
@@ -136,6 +162,7 @@ test "an idea that's ruled out stays so however it's spelled, until it's ruled b
     expect_suggested(dani, ["Ideal", "Local ring"], 10, 3, 0)
     expect_suggested(ana, ["Prime ideal", "Quotient ring"], 10, 4, 0)
     expect counts(dani, "ranked") == ranking
+    expect_gaps(term, 24, 12)
 
     id = term.talk_ids[noetherian_rings]
     saved = term.dani.send(Server.talks.outline_of(id))
@@ -149,6 +176,7 @@ test "an idea that's ruled out stays so however it's spelled, until it's ruled b
     wait(5s)
     expect_suggested(dani, ["Ideal", "Prime ideal"], 10, 3, 1)
     expect_suggested(ana, ["Quotient ring", "Noetherian ring"], 10, 4, 0)
+    expect_gaps(term, 24, 11)
   })
 }
 
@@ -168,6 +196,7 @@ test "a suggestion on a stale screen is refused once the talk is over its time" 
       .contains("Nothing was added, since your talk would be 10 min over its time.")
     expect time_used(tab) == ["15 of 10 minutes used", "5 minutes over"] and tab.is_visible(no_time)
     expect tab.texts(css(".recapped h3")) == ["Module", "Exact sequence", "Universal property"]
+    expect_gaps(term, 18, 7)
   })
 }
 
@@ -179,5 +208,27 @@ test "a talk that's off has no suggestion, and the later ones don't count on it"
     dani = open_talk(term, term.dani, noetherian_rings)
     expect_suggested(dani, ["Ideal", "Prime ideal"], 10, 4, 3)
     expect dani.count(css(".suggested-earlier, #suggestion small")) == 0
+    expect_gaps(term, 27, 16)
+  })
+}
+
+test "an order's preview promises what the suggestions do once it's saved" {
+  play(() => {
+    term = sample_term()
+    term.caro.send(Server.absences.set_away(march(18), true))
+    tab = term.olga.open_tab("/order")
+    expect tab.texts(css(".tally :is(strong, .promised)"))
+      == ["27 gaps in this order", "16 if all suggestions are taken"]
+    carry(tab, "Open week", ["up", "up"])
+    expect tab.texts(css(".tally :is(strong, .promised)"))
+      == ["24 gaps in this order", "10 if all suggestions are taken"]
+    expect_gaps(term, 27, 16)
+
+    tab.click("Save order")
+    expect_gaps(term, 24, 10)
+    expect_suggested(open_talk(term, term.caro, localization), ["Prime ideal", "Module"], 10, 3, 5)
+    dani = open_talk(term, term.dani, noetherian_rings)
+    expect_suggested(dani, ["Ideal", "Local ring"], 10, 3, 0)
+    expect_suggested(open_talk(term, term.ana, nullstellensatz), ["Quotient ring"], 5, 3, 0)
   })
 }

@@ -102,6 +102,7 @@
   "site/src/people_screen.Say.title: People": "Personas",
   "site/src/people_screen.Say.waiting: Waiting to be let in": "Esperan que las admitan",
   "site/src/people_screen.Say.withdraw: Withdraw": "Retirar",
+  "site/src/plan_screen.Say.gaps: {count, plural, =0 {No gaps} one {# gap} other {# gaps}} now": "{count, plural, =0 {Sin lagunas} one {# laguna} other {# lagunas}} ahora",
   "site/src/plan_screen.Say.listeners: {count, plural, one {# listener} other {# listeners}}": "{count, plural, one {# oyente} other {# oyentes}}",
   "site/src/plan_screen.Say.no_talk: No talk": "Sin charla",
   "site/src/plan_screen.Say.no_weeks: No weeks are planned yet. The organizer adds them, and meanwhile anyone can propose a talk.": "Todavía no hay semanas. Las agrega quien organiza, y mientras tanto cualquiera puede proponer una charla.",
@@ -149,9 +150,12 @@
   "site/src/sign_in.Say.welcome: Welcome": "Te damos la bienvenida",
   "site/src/suggested.Say.counts_on_earlier: This counts on the earlier speakers taking their suggestions.": "Esto supone que las charlas anteriores aceptan sus sugerencias.",
   "site/src/suggested.Say.earlier: A recap of it is suggested for {titles}": "Se sugiere repasarla en {titles}",
+  "site/src/suggested.Say.line: Suggested: {ideas}": "Se sugiere: {ideas}",
   "site/src/suggested.Say.minutes: {count} min": "{count} min",
   "site/src/suggested.Say.no_time: None, since this talk has no minutes left.": "Ninguno, porque a esta charla no le quedan minutos.",
   "site/src/suggested.Say.none_helps: None, since no other recap that qualifies and fits would close a gap.": "Ninguno, porque ningún otro repaso posible entra en el tiempo y cierra una laguna.",
+  "site/src/suggested.Say.nothing: No recap is suggested": "No se sugiere ningún repaso",
+  "site/src/suggested.Say.promised: {count, number} if all suggestions are taken": "{count, number} si se aceptan todas las sugerencias",
   "site/src/suggested.Say.rule_out: Don’t suggest {idea}": "No sugerir {idea}",
   "site/src/suggested.Say.take_it: {count, plural, one {Add this recap} other {Add these recaps}}": "{count, plural, one {Agregar este repaso} other {Agregar estos repasos}}",
   "site/src/suggested.Say.title: Suggested recaps": "Repasos sugeridos",

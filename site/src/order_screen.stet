@@ -6,10 +6,12 @@ import widgets/toasts
 import ../../share/briefing
 import ../../share/ordering { Order }
 import ../../share/plan { Plan, Slot }
+import ../../share/suggestions
 import ../../src/overview
 import ../../src/schedule
 import ./layout { Shell }
 import ./order_board { OrderBoard }
+import ./suggested { Promised }
 
 // An order that isn't saved yet, and the weeks that it began from.
 data Trial { seen: List<Slot>, order: Order }
@@ -41,6 +43,7 @@ view OrderEditor(saved: Plan) {
     saved
   }
 
+  live gaps = briefing.coming_gaps(@shown)
   live is_changed = ordering.coming_slots(@shown) != @saved_slots
   live is_overtaken =
     @trial is some(trial) and trial.seen != @saved_slots and trial.order != ordering.current(saved)
@@ -63,10 +66,11 @@ view OrderEditor(saved: Plan) {
   }
   <div class="tally">
     <div role="status">
-      <strong>{say(:gaps(briefing.coming_gaps(@shown)))}</strong>
+      <strong>{say(:gaps(@gaps))}</strong>
       if @is_changed {
         <span class="badge">{say(:saved_gaps(briefing.coming_gaps(saved)))}</span>
       }
+      <Promised gaps={@gaps} suggested={suggestions.suggest(@shown)}/>
       <small>{say(:gap_hint)}</small>
     </div>
     <button disabled={not @is_changed} on.click={@trial = none}>{say(:discard)}</button>

@@ -1,3 +1,5 @@
+.outlook { display: flex; flex-wrap: wrap; gap: 0 .75rem }
+
 .weeks { padding: 0; list-style: none; border: 1px solid var(--border); border-radius: var(--radius); background: var(--card); overflow: hidden }
 .weeks > li { display: flex; align-items: center; gap: .5rem 1rem; padding: .9rem 1rem }
 .weeks > li + li { border-top: 1px solid var(--border) }

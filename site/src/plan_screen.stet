@@ -1,14 +1,17 @@
 // The first screen: the term week by week, beside what it means for the member who is looking.
 import icons { Icon }
 import messages
+import ../../share/briefing
 import ../../share/hearing
 import ../../share/plan { Plan, Week }
+import ../../share/suggestions { Suggestion }
 import ../../src/overview
 import ./away_box { AwayBox }
 import ./for_you { CatchUp, NextTalk }
 import ./layout { Shell }
 import ./off_talks { OffBadge }
 import ./parts { DateTile }
+import ./suggested { Promised, SuggestionLine }
 import ./talk_time { MinutesUsed }
 import ./week_badges { WeekBadges }
 
@@ -16,6 +19,8 @@ view PlanScreen() at "/" in Shell {
   live plan = await Server.overview.plan()
   live coming = @plan.coming_weeks()
   live past = @plan.past_weeks().reversed()
+  live gaps = briefing.coming_gaps(@plan)
+  live suggested = suggestions.suggest(@plan)
 
   <main class="flow">
     <header>
@@ -38,11 +43,15 @@ view PlanScreen() at "/" in Shell {
               if @plan.is_organizer { <a class="button" href="/weeks">{say(:add_weeks)}</a> }
             </div>
           } else {
-            <WeekList plan={@plan} weeks={@coming}/>
+            <p class="outlook">
+              <strong>{say(:gaps(@gaps))}</strong>
+              <Promised gaps={@gaps} suggested={@suggested}/>
+            </p>
+            <WeekList plan={@plan} weeks={@coming} suggested={@suggested}/>
           }
         </section>
         if not @past.is_empty() {
-          <section id="past"><h2>{say(:past)}</h2><WeekList plan={@plan} weeks={@past}/></section>
+          <section id="past"><h2>{say(:past)}</h2><WeekList plan={@plan} weeks={@past} suggested={[]}/></section>
         }
       </div>
       <aside class="stack sections">
@@ -53,13 +62,13 @@ view PlanScreen() at "/" in Shell {
   </main>
 }
 
-view WeekList(plan: Plan, weeks: List<Week>) {
+view WeekList(plan: Plan, weeks: List<Week>, suggested: List<Suggestion>) {
   <ol class="weeks">
-    for week in weeks { <WeekRow plan={plan} week={week}/> }
+    for week in weeks { <WeekRow plan={plan} week={week} suggested={suggested}/> }
   </ol>
 }
 
-view WeekRow(plan: Plan, week: Week) {
+view WeekRow(plan: Plan, week: Week, suggested: List<Suggestion>) {
   live is_past = week.date < plan.today
 
   <li class.mine={week.talk?.speaker.id == plan.my_id}>
@@ -77,6 +86,7 @@ view WeekRow(plan: Plan, week: Week) {
           <div class="chips"><OffBadge plan={plan} week={week}/></div>
         }
         <MinutesUsed talk={talk}/>
+        <SuggestionLine week={week} suggested={suggested}/>
       } else {
         <p class="muted">
           {say(if @is_past { :no_talk } else { :open_week })}
@@ -112,6 +122,7 @@ table Say               | text: Literal? {
   past                  | `Past weeks`
   no_weeks              | `No weeks are planned yet. The organizer adds them, and meanwhile anyone can propose a talk.`
   listeners(count: Int) | `{count, plural, one {# listener} other {# listeners}}`
+  gaps(count: Int) | `{count, plural, =0 {No gaps} one {# gap} other {# gaps}} now`
   add_weeks             | `Add weeks`
   today                 | `Today`
   open_week             | `Open week`

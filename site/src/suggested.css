@@ -15,3 +15,7 @@
 .length, .offer li button { flex: none }
 .total { flex: 1 1 14rem; margin: 0 }
 .suggested-earlier { color: var(--primary-text); overflow-wrap: anywhere }
+
+.suggested { display: flex; gap: .4rem; overflow-wrap: anywhere }
+.suggested > :global(svg) { flex: none; margin-top: .2em }
+.suggested:not(.muted), .promised { color: var(--primary-text) }

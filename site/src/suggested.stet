@@ -74,6 +74,21 @@ pub view SuggestedEarlier(week: Week, idea: Str, suggested: List<Suggestion>) {
   }
 }
 
+// A week's suggestion in one line, if it gets one.
+pub view SuggestionLine(week: Week, suggested: List<Suggestion>) {
+  ideas = suggested.first_where(it => it.week.date == week.date)?.ideas() else return
+
+  <div class="suggested" class.muted={ideas.is_empty()}>
+    <Icon name={icons.lightbulb}/>
+    <span>{say(if ideas.is_empty() { :nothing } else { :line(locale.list(ideas)) })}</span>
+  </div>
+}
+
+// What would be left of the term's `gaps`.
+pub view Promised(gaps: Int, suggested: List<Suggestion>) {
+  <span class="promised">{say(:promised(gaps - suggestions.gaps_closed(suggested)))}</span>
+}
+
 table Say | text: Literal? {
   title | `Suggested recaps`
   none_helps | `None, since no other recap that qualifies and fits would close a gap.`
@@ -84,6 +99,9 @@ table Say | text: Literal? {
   rule_out(idea: Text) | `Don’t suggest {idea}`
   counts_on_earlier | `This counts on the earlier speakers taking their suggestions.`
   earlier(titles: Text) | `A recap of it is suggested for {titles}`
+  line(ideas: Text) | `Suggested: {ideas}`
+  nothing | `No recap is suggested`
+  promised(count: Int) | `{count, number} if all suggestions are taken`
 }
 
 Say is translated
