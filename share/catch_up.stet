@@ -1,22 +1,36 @@
-// The plan from a listener's side: what they'd do well to read before the coming talks.
+// The plan from a member's side: what they'd do well to read before the coming talks.
 import ./briefing
 import ./hearing
 import ./plan { Plan, Week }
 
-// An idea that the listener misses in one week, and that another week's talk assumes.
+// An idea that the member misses in one week, and needs in another.
 pub data Reading { key idea: Text, missed: Week, needed: Week }
 
-// The member will sit through that week's talk without an idea that it rests on, and that an
+// The member will come to that week's talk without an idea that they need in it, and that an
 // earlier talk explained.
 spec fn will_lack(plan: Plan, member_id: Str, week: Week, idea: Str) -> Bool {
   week.date >= plan.today
-    and week.talk is some(talk)
+    and briefing.is_explained_before(plan, idea, week.date)
+    and (lacks_as_listener(plan, member_id, week, idea)
+      or lacks_as_speaker(plan, member_id, week, idea))
+}
+
+spec fn lacks_as_listener(plan: Plan, member_id: Str, week: Week, idea: Str) -> Bool {
+  week.talk is some(talk)
     and talk.assumes.has(idea)
     and (plan.is_off(week) or not talk.recaps.has(idea))
-    and briefing.is_explained_before(plan, idea, week.date)
     and any member in hearing.listeners(plan, week) {
       member.id == member_id and not hearing.has_heard(plan, member, idea, week.date)
     }
+}
+
+// A speaker's own recap is no help to them, since they have to teach it.
+spec fn lacks_as_speaker(plan: Plan, member_id: Str, week: Week, idea: Str) -> Bool {
+  week.talk is some(talk)
+    and talk.speaker.id == member_id
+    and not plan.is_off(week)
+    and (talk.assumes.has(idea) or talk.recaps.has(idea))
+    and not hearing.has_heard(plan, talk.speaker, idea, week.date)
 }
 
 // The reading is needed, and points to an earlier talk that explains it and that they miss.
@@ -31,8 +45,8 @@ spec fn is_useful(plan: Plan, member_id: Str, reading: Reading) -> Bool {
     and missed.away.has(member_id)
 }
 
-// Each idea is listed once, for the first talk that needs it and doesn't recap it. One that nobody
-// has explained is the speaker's to deal with, so it's left out.
+// Each idea is listed once, for the first talk in which they need it. One that nobody has explained
+// has no talk to read up on, so it's left out.
 pub fn readings(plan: Plan, member_id: Str) -> List<Reading> {
   claim every reading in result { is_useful(plan, member_id, reading) }
   claim each_idea_once(result)
@@ -51,7 +65,8 @@ pub fn readings(plan: Plan, member_id: Str) -> List<Reading> {
 
     talk = week.talk else continue
     spec before = found
-    for done, idea in talk.assumes {
+    ideas = talk.assumes + talk.recaps
+    for done, idea in ideas {
       invariant each_idea_once(found)
       invariant every it in found {
         before.has(it) or (it.needed == week and is_useful(plan, member_id, it))
@@ -59,8 +74,8 @@ pub fn readings(plan: Plan, member_id: Str) -> List<Reading> {
 
       invariant every it in before { found.has(it) }
       invariant every i in 0..done {
-        if will_lack(plan, member_id, week, talk.assumes[i]) {
-          any it in found { it.idea == talk.assumes[i] }
+        if will_lack(plan, member_id, week, ideas[i]) {
+          any it in found { it.idea == ideas[i] }
         }
       }
 
@@ -89,16 +104,24 @@ spec fn covers(plan: Plan, member_id: Str, list: [Reading], week: Week) -> Bool 
 }
 
 fn reading_for(plan: Plan, member_id: Str, needed: Week, idea: Str) -> Reading? {
-  proved require plan.weeks.has(needed) and needed.assumes(idea)
+  proved require plan.weeks.has(needed) and (needed.assumes(idea) or needed.recaps(idea))
 
   claim (result is not none) == will_lack(plan, member_id, needed, idea)
   claim if result is some(it) {
     it.idea == idea and it.needed == needed and is_useful(plan, member_id, it)
   }
 
-  if needed.date < plan.today or (needed.recaps(idea) and not plan.is_off(needed)) { return none }
-  unheard = hearing.unheard(plan, needed, idea)
-  if not unheard.any(member => member.id == member_id) { return none }
+  if needed.date < plan.today { return none }
+  is_lacking = if needed.talk is some(talk) and talk.speaker.id == member_id {
+    not plan.is_off(needed)
+      and hearing.missed_all(talk.speaker, hearing.lessons(plan, idea, needed.date))
+  } else {
+    needed.assumes(idea)
+      and (plan.is_off(needed) or not needed.recaps(idea))
+      and hearing.unheard(plan, needed, idea).any(member => member.id == member_id)
+  }
+
+  if not is_lacking { return none }
   missed = try hearing.lessons(plan, idea, needed.date).first_where(it => it.explains(idea))
   Reading { idea, missed, needed }
 }

@@ -13,3 +13,18 @@ test "a reading is for the first coming talk that the listener attends unprepare
   expect readings(plan, "caro") == [Reading { idea: "ring", missed: weeks[0], needed: weeks[3] }]
   expect readings(plan, "beto").is_empty()
 }
+
+test "a speaker reads up on what their own talk assumes or recaps, unless it's off or past" {
+  weeks = [
+    week(2, "ana", explains: "ring field group module", away: "caro"),
+    week(4, "caro", assumes: "module"),
+    week(9, "ana", recaps: "group"),
+    week(11, "caro", assumes: "module", recaps: "module", away: "caro"),
+    week(18, "caro", assumes: "ring group sheaf", recaps: "field ring"),
+    week(25, "ana", assumes: "field ring"),
+  ]
+
+  plan = Plan { ..plan_of(weeks), today: weeks[2].date }
+  expect readings(plan, "caro")
+    == ["ring", "field"].map(idea => Reading { idea, missed: weeks[0], needed: weeks[4] })
+}

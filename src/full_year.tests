@@ -95,10 +95,15 @@ test "every figure of a full year is right, after a restart too" with scenarios 
         == assumed.filter(it => not is_explained(n, it)).map(it => lost_count(n, it))
     }
 
-    // No two talks assume the same idea, so each gap is a reading of its own.
+    // No two talks assume the same idea, so each gap is a reading of its own. So is each idea that
+    // member 1 missed and assumes in a talk of their own.
     missed = List
       .filled_by(weeks * ideas, i => (i / ideas, i % ideas))
-      .filter(((week, idea)) => is_explained(week, idea) and is_lost(1, week, idea))
+      .filter(
+        ((week, idea)) => is_explained(week, idea)
+          and not is_away(1, week)
+          and is_away(1, source_of(week, idea))
+      )
     expect catch_up.readings(plan, plan.my_id).map(it => it.idea)
       == missed.map(((week, idea)) => "Idea {source_of(week, idea)}.{idea}")
   })

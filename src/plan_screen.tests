@@ -82,6 +82,33 @@ test "a listener is told what to read, until a recap or a correction makes it ne
   })
 }
 
+test "a speaker is told to read what they'll have to teach" {
+  play(() => {
+    term = sample_term()
+    tab = term.caro.open_tab("/")
+    expect tab.texts(css("#catch-up li > div > *")) == [
+      "Prime ideal", "Needed on Mar 18 · Rings and ideals",
+      "Ideal", "Needed on Mar 25 · Rings and ideals",
+      "Quotient ring", "Needed on Apr 8 · Rings and ideals",
+    ]
+
+    for idea in ["Prime ideal", "Quotient ring"] {
+      term.caro.send(Server.talks.set_recap(term.talk_ids[2], idea, true))
+    }
+
+    wait(5s)
+    expect tab.texts(css("#catch-up li > div > *")) == [
+      "Prime ideal", "Needed on Mar 18 · Rings and ideals",
+      "Quotient ring", "Needed on Mar 18 · Rings and ideals",
+      "Ideal", "Needed on Mar 25 · Rings and ideals",
+    ]
+
+    tab.visit("/talks/{term.talk_ids[2]}")
+    expect tab.texts(css("#room p"))[0]
+      == "Ana Ferreyra, Beto Quiroga, Dani Rossi, and Olga Villamayor"
+  })
+}
+
 test "long lists begin with what's most pressing" {
   play(() => {
     term = sample_term()
