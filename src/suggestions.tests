@@ -6,7 +6,6 @@ import ../share/outline { Outline }
 import ./absences
 import ./main { play }
 import ./order_screen { carry }
-import ./overview
 import ./recap_time
 import ./sample_term { Term, sample_term }
 import ./schedule { march }

@@ -1,7 +1,7 @@
 // Every figure here was worked out by hand from the term in sample_term.tests.
 import test_tabs { BrowserTab, css }
 import server/scenarios { becomes_true, wait }
-import ../share/outline { Outline }
+import ../share/outline { Outline, Title }
 import ./absences
 import ./main { play }
 import ./sample_term { sample_term }
@@ -69,6 +69,36 @@ test "a recap does for the later speakers what it was shown to, and can be taken
       5s,
       () => counts(ana, "ranked")[0] == "Prime ideal: 3 of 5 won’t have heard it",
     )
+  })
+}
+
+test "a recap lists the nearest three talks that it helps, and marks one that has its own" {
+  play(() => {
+    term = sample_term()
+    ids = term.talk_ids
+    extra = [1, 2].map(n => term.beto.send(Server.talks.propose(Outline {
+      title: Title.of("Spectra {n}") else never,
+      assumes: ["Prime ideal"],
+    })))
+
+    term.olga.send(Server.schedule.add_weeks(march(18), 6))
+    arrange_as(term.olga, [ids[2], ids[3], ids[5], ids[4], extra[0], extra[1]])
+    tab = term.caro.open_tab("/talks/{ids[2]}")
+    (links, button) = (css("[data-idea='Prime ideal'] .later a"), css(".later button"))
+    nearest: List<Text> = ["Noetherian rings", "Primary decomposition", "The Nullstellensatz"]
+    expect tab.is_visible("A recap here would also help 5 later talks")
+    expect tab.texts(links) == nearest and tab.count(css(".later .badge")) == 0
+    tab.click("and 2 more")
+    expect tab.texts(links) == nearest + ["Spectra 1", "Spectra 2"]
+    tab.click("Show fewer")
+    expect tab.texts(links) == nearest
+
+    // Everyone hears this recap, so the talks after it have nothing left to gain.
+    term.ana.send(Server.talks.set_recap(ids[4], "prime ideal", true))
+    wait(5s)
+    expect tab.texts(links) == nearest and tab.count(button) == 0
+    expect tab.texts(css(".later li:has(.badge) :is(a, .badge)"))
+      == ["The Nullstellensatz", "Recaps it already"]
   })
 }
 

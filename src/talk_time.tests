@@ -5,7 +5,6 @@ import ./main { play }
 import ./overview
 import ./recap_time
 import ./sample_term { sample_term }
-import ./talks
 
 with scenarios, test_tabs
 

@@ -119,13 +119,16 @@
   "site/src/recap_list.Say.explained_later_but_off: Explained in “{title}”, which comes later and is off": "Se explica en “{title}”, que viene después y está suspendida",
   "site/src/recap_list.Say.explained_unscheduled: Explained in “{title}”, which has no week yet": "Se explica en “{title}”, que todavía no tiene fecha",
   "site/src/recap_list.Say.falls: {before} → {after} won’t have heard it": "{before} → {after} sin verla",
+  "site/src/recap_list.Say.fewer: Show fewer": "Mostrar menos",
   "site/src/recap_list.Say.helps: This recap also helps {count, plural, one {a later talk} other {# later talks}}": "Este repaso también ayuda a {count, plural, one {una charla posterior} other {# charlas posteriores}}",
+  "site/src/recap_list.Say.more: and {count} more": "y {count} más",
   "site/src/recap_list.Say.never_explained: No talk explains it": "Ninguna charla la explica",
   "site/src/recap_list.Say.no_help: A recap here makes no difference to the later talks.": "Un repaso acá no cambia nada para las charlas posteriores.",
   "site/src/recap_list.Say.reaches: The recap reaches {names}": "El repaso le llega a {names}",
   "site/src/recap_list.Say.recap_idea: Recap {idea}": "Repasar {idea}",
   "site/src/recap_list.Say.recap_planned: Recap included": "Con repaso",
   "site/src/recap_list.Say.recapped: Recapped on {dates}": "Se repasa el {dates}",
+  "site/src/recap_list.Say.recaps_already: Recaps it already": "Ya la repasa",
   "site/src/recap_list.Say.unheard: {count, plural, =0 {Nobody has missed it} other {# of {listeners} won’t have heard it}}": "{count, plural, =0 {Nadie se la perdió} one {# de {listeners} no la va a haber visto} other {# de {listeners} no la van a haber visto}}",
   "site/src/recap_list.Say.would_help: A recap here would also help {count, plural, one {a later talk} other {# later talks}}": "Un repaso acá también ayudaría a {count, plural, one {una charla posterior} other {# charlas posteriores}}",
   "site/src/reset_screens.Say.back: Back": "Volver",

@@ -51,7 +51,9 @@ view PlanScreen() at "/" in Shell {
           }
         </section>
         if not @past.is_empty() {
-          <section id="past"><h2>{say(:past)}</h2><WeekList plan={@plan} weeks={@past} suggested={[]}/></section>
+          <section id="past">
+            <h2>{say(:past)}</h2><WeekList plan={@plan} weeks={@past} suggested={[]}/>
+          </section>
         }
       </div>
       <aside class="stack sections">
@@ -64,7 +66,9 @@ view PlanScreen() at "/" in Shell {
 
 view WeekList(plan: Plan, weeks: List<Week>, suggested: List<Suggestion>) {
   <ol class="weeks">
-    for week in weeks { <WeekRow plan={plan} week={week} suggested={suggested}/> }
+    for week in weeks {
+      <WeekRow plan={plan} week={week} suggested={suggested}/>
+    }
   </ol>
 }
 
@@ -108,7 +112,11 @@ view Unscheduled(plan: Plan) {
     <ul class="list">
       for talk in plan.unscheduled {
         <li>
-          <div><a href="/talks/{talk.id}">{talk.title}</a><small>{talk.speaker.name}</small><small><MinutesUsed talk={talk}/></small></div>
+          <div>
+            <a href="/talks/{talk.id}">{talk.title}</a>
+            <small>{talk.speaker.name}</small>
+            <small><MinutesUsed talk={talk}/></small>
+          </div>
         </li>
       }
     </ul>
@@ -122,7 +130,7 @@ table Say               | text: Literal? {
   past                  | `Past weeks`
   no_weeks              | `No weeks are planned yet. The organizer adds them, and meanwhile anyone can propose a talk.`
   listeners(count: Int) | `{count, plural, one {# listener} other {# listeners}}`
-  gaps(count: Int) | `{count, plural, =0 {No gaps} one {# gap} other {# gaps}} now`
+  gaps(count: Int)      | `{count, plural, =0 {No gaps} one {# gap} other {# gaps}} now`
   add_weeks             | `Add weeks`
   today                 | `Today`
   open_week             | `Open week`

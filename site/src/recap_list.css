@@ -25,6 +25,7 @@ button[aria-pressed=true] { background: var(--primary); color: var(--primary-for
 .later > p, .no-help { color: var(--muted-foreground) }
 .later ul { display: grid; gap: .2rem; margin: .3rem 0 0; padding: 0; list-style: none }
 .later li { display: flex; flex-wrap: wrap; justify-content: space-between; gap: 0 1rem }
+.later > button { margin-top: .3rem }
 .change { color: var(--primary-text); font-weight: 600; font-variant-numeric: tabular-nums }
 
 @media (max-width: 40rem) {

@@ -12,7 +12,13 @@ import ./off_talks
 import ./parts { Seats, names, short_date }
 import ./suggested { SuggestedEarlier }
 
-pub view RecapList(plan: Plan, week: Week, talk: Talk, suggested: List<Suggestion>, needs: List<Need>) {
+pub view RecapList(
+  plan: Plan,
+  week: Week,
+  talk: Talk,
+  suggested: List<Suggestion>,
+  needs: List<Need>,
+) {
   <ol class="needs">
     for need in needs {
       <NeedRow plan={plan} week={week} talk={talk} suggested={suggested} need={need}/>
@@ -40,7 +46,7 @@ view NeedRow(plan: Plan, week: Week, talk: Talk, suggested: List<Suggestion>, ne
     } else if need.is_recapped {
       <span class="badge success">{say(:recap_planned)}</span>
     }
-    <LaterTalks effects={@effects} is_recapped={need.is_recapped}/>
+    <LaterTalks idea={need.idea} effects={@effects} is_recapped={need.is_recapped}/>
   </li>
 }
 
@@ -61,7 +67,11 @@ view RecapButton(talk: Talk, need: Need) {
   </button>
 }
 
-view LaterTalks(effects: List<Effect>, is_recapped: Bool) {
+// In a full year, each of 40 ideas may help dozens of talks.
+const nearest_shown = 3
+
+view LaterTalks(idea: Str, effects: List<Effect>, is_recapped: Bool) {
+  var shows_all = false
   live helped = effects.filter(effect => not effect.helped().is_empty())
 
   if not @helped.is_empty() {
@@ -70,21 +80,31 @@ view LaterTalks(effects: List<Effect>, is_recapped: Bool) {
         {say(if is_recapped { :helps(@helped.size) } else { :would_help(@helped.size) })}
       </p>
       <ul>
-        for effect in @helped key effect.later.date { <LaterTalk effect={effect}/> }
+        for i, effect in @helped if @shows_all or i < nearest_shown key effect.later.date {
+          <LaterTalk idea={idea} effect={effect}/>
+        }
       </ul>
+      if @helped.size > nearest_shown {
+        <button class="link" aria-expanded={@shows_all} on.click={@shows_all = not @shows_all}>
+          {say(if @shows_all { :fewer } else { :more(@helped.size - nearest_shown) })}
+        </button>
+      }
     </div>
   } else if not effects.is_empty() {
     <p class="later no-help">{say(:no_help)}</p>
   }
 }
 
-view LaterTalk(effect: Effect) {
+view LaterTalk(idea: Str, effect: Effect) {
   talk = effect.later.talk else return
 
   <li>
     <span>
       <a href="/talks/{talk.id}">{talk.title}</a>
       <small>" {talk.speaker.name}, {short_date(effect.later.date)}"</small>
+      if effect.later.recaps(idea) {
+        " " <span class="badge success">{say(:recaps_already)}</span>
+      }
     </span>
     <span class="change" tabindex="0" data-tip={say(:reaches(names(effect.helped())))}>
       {say(:falls(effect.without_recap.size, effect.with_recap.size))}
@@ -122,6 +142,9 @@ table Say                              | text: Literal? {
   recap_idea(idea: Text)               | `Recap {idea}`
   would_help(count: Int)               | `A recap here would also help {count, plural, one {a later talk} other {# later talks}}`
   helps(count: Int)                    | `This recap also helps {count, plural, one {a later talk} other {# later talks}}`
+  more(count: Int)                     | `and {count} more`
+  fewer                                | `Show fewer`
+  recaps_already                       | `Recaps it already`
   no_help                              | `A recap here makes no difference to the later talks.`
   falls(before: Int, after: Int)       | `{before} → {after} won’t have heard it`
   reaches(names: Text)                 | `The recap reaches {names}`

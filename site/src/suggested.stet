@@ -16,7 +16,9 @@ pub view SuggestionCard(plan: Plan, week: Week, talk: Talk, suggested: List<Sugg
   <section id="suggestion">
     <h2>{say(:title)}</h2>
     if own.choice.offers.is_empty() {
-      <p class="muted">{say(if talk.minutes_left() > 0 { :none_helps } else { :no_time })}</p>
+      <p class="muted">
+        {say(if talk.minutes_left() > 0 { :none_helps } else { :no_time })}
+      </p>
     } else {
       <div class="offer">
         <ol>
@@ -80,7 +82,9 @@ pub view SuggestionLine(week: Week, suggested: List<Suggestion>) {
 
   <div class="suggested" class.muted={ideas.is_empty()}>
     <Icon name={icons.lightbulb}/>
-    <span>{say(if ideas.is_empty() { :nothing } else { :line(locale.list(ideas)) })}</span>
+    <span>
+      {say(if ideas.is_empty() { :nothing } else { :line(locale.list(ideas)) })}
+    </span>
   </div>
 }
 
@@ -89,19 +93,19 @@ pub view Promised(gaps: Int, suggested: List<Suggestion>) {
   <span class="promised">{say(:promised(gaps - suggestions.gaps_closed(suggested)))}</span>
 }
 
-table Say | text: Literal? {
-  title | `Suggested recaps`
-  none_helps | `None, since no other recap that qualifies and fits would close a gap.`
-  no_time | `None, since this talk has no minutes left.`
-  minutes(count: Int) | `{count} min`
+table Say                                    | text: Literal? {
+  title                                      | `Suggested recaps`
+  none_helps                                 | `None, since no other recap that qualifies and fits would close a gap.`
+  no_time                                    | `None, since this talk has no minutes left.`
+  minutes(count: Int)                        | `{count} min`
   total(minutes: Int, here: Int, later: Int) | `In {minutes, plural, one {# minute} other {# minutes}}, this closes {here, plural, one {# gap} other {# gaps}} here and {later} in later talks.`
-  take_it(count: Int) | `{count, plural, one {Add this recap} other {Add these recaps}}`
-  rule_out(idea: Text) | `Don’t suggest {idea}`
-  counts_on_earlier | `This counts on the earlier speakers taking their suggestions.`
-  earlier(titles: Text) | `A recap of it is suggested for {titles}`
-  line(ideas: Text) | `Suggested: {ideas}`
-  nothing | `No recap is suggested`
-  promised(count: Int) | `{count, number} if all suggestions are taken`
+  take_it(count: Int)                        | `{count, plural, one {Add this recap} other {Add these recaps}}`
+  rule_out(idea: Text)                       | `Don’t suggest {idea}`
+  counts_on_earlier                          | `This counts on the earlier speakers taking their suggestions.`
+  earlier(titles: Text)                      | `A recap of it is suggested for {titles}`
+  line(ideas: Text)                          | `Suggested: {ideas}`
+  nothing                                    | `No recap is suggested`
+  promised(count: Int)                       | `{count, number} if all suggestions are taken`
 }
 
 Say is translated

@@ -99,7 +99,13 @@ view Advice(plan: Plan, week: Week, talk: Talk) {
         <h2><Icon name={icons.flag}/>{say(:unexplained)}</h2>
         <p>{say(:unexplained_hint)}</p>
       </hgroup>
-      <RecapList plan={plan} week={week} talk={talk} suggested={@suggested} needs={@advice.unexplained}/>
+      <RecapList
+        plan={plan}
+        week={week}
+        talk={talk}
+        suggested={@suggested}
+        needs={@advice.unexplained}
+      />
     </section>
   }
   if not @extras.is_empty() {

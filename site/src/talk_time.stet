@@ -69,10 +69,15 @@ data IdeaRow { idea: Text }
 
 IdeaRow is fields.Fields
 
-// The talk's own ideas come first, and then all that could be suggested. Any other that has a length
-// or a ruling is listed too, so that it can be reset.
+// The talk's own ideas come first, and then all that could be suggested. Any other that has a
+// length or a ruling is listed too, so that it can be reset.
 fn idea_rows(plan: Plan, talk: Talk) -> List<IdeaRow> {
-  explained = if plan.week_of(talk.id) is some(week) { plan.explained_before(week.date) } else { [] }
+  explained = if plan.week_of(talk.id) is some(week) {
+    plan.explained_before(week.date)
+  } else {
+    []
+  }
+
   others = explained.filter(idea => not talk.explains.has(idea))
   ideas = talk.assumes + talk.recaps + others + talk.preferences.map(it => it.idea).sorted()
   without_repeats(ideas).map(idea => IdeaRow { idea })
@@ -131,20 +136,20 @@ view RulingBox(talk: Talk, idea: Str) {
   />
 }
 
-table Say | text: Literal? {
-  title | `Time for recaps`
+table Say                         | text: Literal? {
+  title                           | `Time for recaps`
   used(used: Int, available: Int) | `{used} of {available, plural, one {# minute} other {# minutes}} used`
-  over(count: Int) | `{count, plural, one {# minute} other {# minutes}} over`
-  ruled_out(ideas: Text) | `Ruled out of the suggestions: {ideas}`
-  available | `Minutes available`
-  preferences | `Lengths and rulings`
-  search | `Find an idea`
-  idea | `Idea`
-  length | `Minutes`
-  rule_out | `Rule out`
-  no_ideas | `This talk assumes nothing, and no earlier one explains anything.`
-  length_of(idea: Text) | `Minutes for {idea}`
-  rule_out_idea(idea: Text) | `Rule out {idea}`
+  over(count: Int)                | `{count, plural, one {# minute} other {# minutes}} over`
+  ruled_out(ideas: Text)          | `Ruled out of the suggestions: {ideas}`
+  available                       | `Minutes available`
+  preferences                     | `Lengths and rulings`
+  search                          | `Find an idea`
+  idea                            | `Idea`
+  length                          | `Minutes`
+  rule_out                        | `Rule out`
+  no_ideas                        | `This talk assumes nothing, and no earlier one explains anything.`
+  length_of(idea: Text)           | `Minutes for {idea}`
+  rule_out_idea(idea: Text)       | `Rule out {idea}`
 }
 
 Say is translated
