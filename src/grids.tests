@@ -1,6 +1,7 @@
 // The tables of attendance and of ideas, read back against the term in sample_term.tests.
 import test_tabs { BrowserTab, css }
 import server/scenarios { wait }
+import ./absences
 import ./account { signed_in }
 import ./main { play }
 import ./sample_term { sample_term }
@@ -54,6 +55,23 @@ test "the map shows how many have missed each idea in each week that assumes it"
     tab.type("Find an idea", "prime")
     wait(5s)
     expect rows(tab) == ["Prime ideal|2||||1||1"] and tab.count(css("tbody .recapped")) == 1
+  })
+}
+
+test "every week on the map is as wide as the others, and an off week's label fits" {
+  play(() => {
+    term = sample_term()
+    term.caro.send(Server.absences.set_away(march(18), true))
+    term.ana.send(Server.absences.set_away(march(25).plus_days(14) else never, true))
+    tab = term.ana.open_tab("/ideas?lang={each("en", "es")}")
+    tab.resize(each(1280, 360), 740)
+    widths = tab.bounding_boxes(css("thead th"))[2..].map(it => it.width)
+    expect widths.size == 6 and widths.all(width => (width - widths[0]).abs() <= 1.0)
+    for column in 3..=8 {
+      cell = "thead th:nth-child({column})"
+      expect not tab.overflows_horizontally(css(cell))
+        and not tab.overflows_horizontally(css("{cell} > *"))
+    }
   })
 }
 

@@ -1,3 +1,7 @@
+/* The weeks share any spare room, which the last would otherwise take. An off week's label wraps. */
+.even-weeks.week-grid :global(:is(th, td):nth-child(n + 3)) { width: auto; padding-inline: 0; text-align: center }
+.even-weeks :global(th:nth-child(n + 3)), .even-weeks :global(th:nth-child(n + 3) > *) { white-space: normal; font-size: .75rem }
+
 .mark {
   display: inline-grid;
   place-items: center;

@@ -36,7 +36,7 @@ view IdeasScreen(edit older: Bool = false) at "/ideas" in Shell {
       label={say(:title)}
       empty={say(:empty)}
       cards={false}
-      class="pin-first week-grid"
+      class="pin-first week-grid even-weeks"
     >
       view cell(row, field) {
         if week_grid.week_of_column(@plan, field) is some(week) {
@@ -51,7 +51,7 @@ view IdeasScreen(edit older: Bool = false) at "/ideas" in Shell {
 
 fn marked_if_off(plan: Plan, column: Column) -> Column {
   if week_grid.week_of_column(plan, column.field) is some(week) and plan.is_off(week) {
-    Column { ..column, label: say(:off_week(column.label)), width: none }
+    Column { ..column, label: say(:off_week(column.label)) }
   } else {
     column
   }
