@@ -67,10 +67,10 @@ view OrderEditor(saved: Plan) {
   <div class="tally">
     <div role="status">
       <strong>{say(:gaps(@gaps))}</strong>
+      <Promised gaps={@gaps} suggested={suggestions.suggest(@shown)}/>
       if @is_changed {
         <span class="badge">{say(:saved_gaps(briefing.coming_gaps(saved)))}</span>
       }
-      <Promised gaps={@gaps} suggested={suggestions.suggest(@shown)}/>
       <small>{say(:gap_hint)}</small>
     </div>
     <button disabled={not @is_changed} on.click={@trial = none}>{say(:discard)}</button>
