@@ -8,12 +8,15 @@ import test_tabs { css }
 import server/scenarios { TestClient, kill, start }
 import ../share/briefing
 import ../share/catch_up
+import ../share/minutes { Length, Minutes }
 import ../share/outline { IdeaList, IdeaName, Outline, Title }
+import ../share/suggestions
 import ./absences
 import ./account { signed_in }
 import ./main { play }
 import ./overview
 import ./people { invited }
+import ./recap_time
 import ./schedule { arrange_as, march }
 import ./talks
 
@@ -109,6 +112,36 @@ test "every figure of a full year is right, after a restart too" with scenarios 
   })
 }
 
+test "a year's speakers take their suggestions in turn, and leave the promised gaps"
+    with scenarios {
+  set_time_limit(5m)
+  play(() => {
+    Year { clients, talk_ids } = full_year()
+    for n in 0..weeks {
+      (speaker, id) = (clients[speaker_of(n)], talk_ids[n])
+      speaker.send(Server.recap_time.set_minutes(id, Minutes(30 - n % 7)))
+      for k in 0..4 {
+        speaker.send(
+          Server.recap_time.set_length(id, "idea {source_of(n, k)}.{k}", Length(1 + (n + k) % 8))
+        )
+      }
+    }
+
+    first = suggestions.suggest(clients[0].send(Server.overview.plan()))
+    promised = List.filled_by(weeks, gaps_in).sum() - suggestions.gaps_closed(first)
+    for suggestion in first {
+      n = talk_ids.find(suggestion.week.talk?.id else never) else never
+      shown = IdeaList.of(suggestion.ideas().filter_map(idea => IdeaName.of(idea))) else never
+      expect shown.is_empty() == (n < 2)  // Talk 0 is off, so nothing is explained until talk 1.
+      clients[speaker_of(n)].send(Server.recap_time.take_suggestion(talk_ids[n], shown))
+    }
+
+    plan = clients[0].send(Server.overview.plan())
+    expect briefing.coming_gaps(plan) == promised
+    expect suggestions.gaps_closed(suggestions.suggest(plan)) == 0
+  })
+}
+
 test "the screens show a full year" with scenarios, test_tabs {
   set_time_limit(5m)
   play(() => {
@@ -116,6 +149,11 @@ test "the screens show a full year" with scenarios, test_tabs {
     tab = clients[0].open_tab("/")
     expect tab.count(css("#coming h3")) == weeks
       and tab.count(css("#unscheduled a")) == talk_count - weeks
+
+    gaps = List.filled_by(weeks, gaps_in).sum()
+    closed = suggestions.gaps_closed(suggestions.suggest(clients[0].send(Server.overview.plan())))
+    promise: Text = "{(gaps - closed).with_commas()} if all suggestions are taken"
+    expect tab.texts(css(".outlook > *")) == ["{gaps.with_commas()} gaps now", promise]
 
     tab.visit("/talks/{talk_ids[25]}")
 
@@ -126,7 +164,7 @@ test "the screens show a full year" with scenarios, test_tabs {
     expect tab.count(css("tbody input")) == weeks
 
     tab.visit("/order")
-    gaps = List.filled_by(weeks, gaps_in).sum()
+    expect tab.texts(css(".promised")) == [promise]
     expect tab.texts(css(".tally strong")) == ["{gaps.with_commas()} gaps in this order"]
     tab.click("Take “Talk 51” off the calendar")
     expect tab.texts(css(".tally strong"))

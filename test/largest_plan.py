@@ -3,17 +3,20 @@
 
 src/full_year.tests checks the figures. This checks that the real server's limits on a request's
 size and time leave room for such a plan, even after one member has proposed all that they can.
+Lengths are set a call at a time, so only three talks get them here. slow/every_length.sh does all.
 """
 import datetime
 import http.client
 import json
 import os
 import subprocess
+import sys
 import time
 import uuid
 
 PORT = int(os.environ["PORT"])
-TALKS, WEEKS, MEMBERS, IDEAS = 80, 52, 25, 40
+TALKS, WEEKS, MEMBERS, IDEAS, LENGTHS = 80, 52, 25, 40, 100
+HAS_EVERY_LENGTH = "--every-length" in sys.argv
 cookie = ""
 
 
@@ -51,6 +54,11 @@ def idea(talk, number, letter):
     return f"{talk}.{number} ".ljust(80, letter)
 
 
+def set_lengths(talk_id, number, letter):
+    for k in range(LENGTHS):
+        call("recap_time/set_length", id=talk_id, idea=idea(number, k, letter), length=1)
+
+
 def fill():
     for n in range(1, MEMBERS):
         call("people/invite", name=f"Member {n}", email=f"member{n}@example.com")
@@ -64,9 +72,14 @@ def fill():
             "assumes": [idea(n - 1, k, "O") for k in range(IDEAS)],
         }
         ids.append(call("talks/propose", typed=outline))
+        if n < 3 or HAS_EVERY_LENGTH:
+            set_lengths(ids[n], n - 1, "o")
 
     for k in range(IDEAS):
         call("talks/set_recap", id=ids[1], idea=idea(0, k, "Ó"), is_recapped=True)
+
+    call("recap_time/set_minutes", id=ids[2], minutes=30)
+    call("recap_time/take_suggestion", id=ids[2], shown=[idea(1, k, "Ó") for k in range(30)])
 
     first = datetime.date.today() + datetime.timedelta(days=7)
     call("schedule/add_weeks", first=str(first), count=WEEKS)
@@ -89,6 +102,8 @@ def flood():
         if status != 200:
             assert json.loads(body)["kind"] == "invalid", (status, body)
             return
+        if HAS_EVERY_LENGTH:
+            set_lengths(json.loads(body), n, "𝔯")
 
 
 # Nothing listens for mail, since someone who is invited counts as a member at once.
@@ -111,9 +126,14 @@ try:
     assert [talk["id"] for talk in talks] == ids
     assert all(later["assumes"] == talk["explains"] for talk, later in zip(talks, talks[1:]))
     assert talks[1]["recaps"] == talks[0]["explains"]
+    assert talks[2]["recaps"] == talks[1]["explains"][:30]
+    assert all(len(talk["preferences"]) == LENGTHS for talk in talks[:3])
+    assert [it["idea"] for it in talks[2]["preferences"][:IDEAS]] == talks[1]["explains"]
 
     flood()
+    began = time.monotonic()
     assert [week["talk"] for week in call("overview/plan")["weeks"]] == talks[:WEEKS]
+    print(f"After the flood it took {time.monotonic() - began:.3f} s.")
 finally:
     server.terminate()
     server.wait()
