@@ -1,6 +1,7 @@
 import test_tabs { css }
 import server/scenarios
 import ./main { play }
+import ./recap_time
 import ./sample_term { sample_term }
 
 with scenarios, test_tabs
@@ -15,6 +16,25 @@ test "every screen fits a phone, in either language" {
     talk = "/talks/{term.talk_ids[2]}"
     expect_to_fit(speaker, ["/", "/ideas", "/attendance", "/account", talk, "{talk}/edit"])
     expect_to_fit(organizer, ["/order", "/weeks", "/people"])
+  })
+}
+
+test "a speaker can set a length, rule out an idea and take their suggestion on a phone" {
+  set_time_limit(2m)
+  play(() => {
+    term = sample_term()
+    term.caro.send(Server.recap_time.set_ruled_out(term.talk_ids[2], "x".repeat(80), true))
+    tab = term.caro.open_tab("/talks/{term.talk_ids[2]}?lang={each("en", "es")}")
+    tab.resize(360, 740)
+    tab.click(css(".time-fields button"))
+    expect not tab.overflows_horizontally(css("html"))
+      and not tab.overflows_horizontally(css("#time .preferences"))
+
+    tab.type(css("#time [aria-label$=' Prime ideal'][inputmode]"), "4")
+    tab.click(css("#time [aria-label$=' Module'][type=checkbox]"))
+    expect tab.texts(css("#suggestion .length")) == ["4 min", "5 min"]
+    tab.click(css("#suggestion .primary"))
+    expect tab.texts(css(".recapped h3")) == ["Prime ideal", "Exact sequence"]
   })
 }
 
