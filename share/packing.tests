@@ -1,9 +1,9 @@
 // Each offer is its length and the gaps that it closes here and later. They're named a, b, c…
 fn chosen(room: Minutes, offers: [(Length, Int, Int)]) -> Text {
-  best(named(offers), room).offers.map(it => copy it.idea).join("")
+  best(lettered(offers), room).offers.map(it => copy it.idea).join("")
 }
 
-fn named(offers: [(Length, Int, Int)]) -> List<Offer> {
+fn lettered(offers: [(Length, Int, Int)]) -> List<Offer> {
   List.filled_by(offers.size, i => {
     (length, here, later) = offers[i]
     Offer { idea: "abcdefghij"[i..i + 1], length, here, later }
@@ -37,25 +37,25 @@ type Short = Int where 1 <= it <= 6
 type Drawn = List<(Short, Few, Few)> where it.size <= 8
 
 test "the choice is the best of all the sets that fit" (drawn: Drawn, room: Minutes) {
-  offers = named(drawn.map(((length, here, later)) => (Length(length), Int(here), Int(later))))
+  offers = lettered(drawn.map(((length, here, later)) => (Length(length), Int(here), Int(later))))
   var sets: List<List<Offer>> = [[]]
   for offer in offers { sets += sets.map(set => set + [offer]) }
 
   winner = sets
-      .filter(set => minutes_of(set) <= room)
+      .filter(set => time_for(set) <= room)
       .max_by(
         set => (
           set.sum(it => it.here),
           set.sum(it => it.later),
-          -minutes_of(set),
+          -time_for(set),
           offers.map(it => set.has(it)),
         )
       )
     else never
 
   (here, later) = (winner.sum(it => it.here), winner.sum(it => it.later))
-  total = Total { minutes: minutes_of(winner), here, later }
+  total = Total { minutes: time_for(winner), here, later }
   expect best(offers, room) == Choice { offers: winner, total }
 }
 
-fn minutes_of(set: [Offer]) -> Int { set.sum(it => Int(it.length)) }
+fn time_for(set: [Offer]) -> Int { set.sum(it => Int(it.length)) }

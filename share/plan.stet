@@ -80,8 +80,23 @@ pub fn Plan.first_to_explain(self, idea: Str) -> Week? {
 
 // What the talks before that date explain, unless they're off, in the order that they first do.
 pub fn Plan.explained_before(self, date: Date) -> List<Text> {
+  claim every idea: Text { result.count_of(idea) <= 1 }
+  claim every idea: Text {
+    result.has(idea) == any week in @weeks {
+      week.date < date and not @is_off(week) and week.explains(idea)
+    }
+  }
+
   given = @weeks.filter(week => week.date < date and not @is_off(week))
   without_repeats(given.flat_map(week => week.talk?.explains else []))
+}
+
+pub fn Plan.assumed_ideas(self) -> List<Text> {
+  claim every idea: Text {
+    result.has(idea) == any week in @weeks { week.assumes(idea) }
+  }
+
+  without_repeats(@weeks.flat_map(week => week.talk?.assumes else []))
 }
 
 pub fn Plan.talks(self) -> List<Talk> { @weeks.filter_map(week => week.talk) + @unscheduled }
@@ -95,4 +110,10 @@ pub fn Plan.ideas(self) -> List<Text> {
   without_repeats(@talks().flat_map(talk => talk.assumes + talk.recaps + talk.explains))
 }
 
-pub fn without_repeats(ideas: [Text]) -> List<Text> { Map.of(ideas, idea => (idea, true)).keys() }
+pub fn without_repeats(ideas: [Text]) -> List<Text> {
+  claim every idea: Text {
+    result.has(idea) == ideas.has(idea) and result.count_of(idea) <= 1
+  }
+
+  Map.of(ideas, idea => (idea, true)).keys()
+}

@@ -61,7 +61,13 @@ export mutation take_suggestion(user: User, edit db: State, id: Text, shown: Ide
   claim if succeeds {
     (old db).talks.row(id) is some(was)
       and db.talks.row(id) is some(now)
-      and adds_just(was, now, shown.map(idea_names.tidy))
+      and now == Talk { ..was, recaps: now.recaps }
+      and is_joined(now.recaps, was.recaps, shown.map(idea_names.tidy))
+  }
+
+  claim if succeeds {
+    (old db).talks.row(id) is some(was)
+      and every idea in shown { is_wanted(was, idea_names.tidy(idea)) }
   }
 
   // It never takes a talk over its time.
@@ -70,11 +76,13 @@ export mutation take_suggestion(user: User, edit db: State, id: Text, shown: Ide
   }
 
   saved = access.own_talk(db, user, id)
-  var recaps: List<IdeaName> = copy saved.recaps
-  for idea in shown {
-    name = idea_name(idea)
-    check_wanted(saved, name)
-    if not idea_names.is_among(name, recaps) { recaps.push(name) }
+  names = shown.map(idea_name)
+  prove names == shown.map(idea_names.tidy)
+  for name in names { check_wanted(saved, name) }
+  recaps = joined(saved.recaps, names)
+  prove every name in recaps { saved.recaps.has(name) or names.has(name) }
+  prove every name in recaps {
+    saved.recaps.has(name) or not saved.explains.map(idea_names.key).has(idea_names.key(name))
   }
 
   over = saved.minutes_for(recaps) - saved.minutes
@@ -87,7 +95,7 @@ export mutation take_suggestion(user: User, edit db: State, id: Text, shown: Ide
 }
 
 fn check_wanted(talk: Talk, idea: Str) {
-  claim succeeds == (not idea_names.is_among(idea, talk.explains) and not talk.rules_out(idea))
+  claim succeeds == is_wanted(talk, idea)
 
   if idea_names.is_among(idea, talk.explains) {
     fail calls.invalid(`Nothing was added, since your talk now explains “{idea}”.`)
@@ -100,18 +108,31 @@ fn check_wanted(talk: Talk, idea: Str) {
   }
 }
 
-// The talk keeps all that it had, and gains each of the ideas that it lacked, just once. None of
-// them is explained there or ruled out.
-spec fn adds_just(was: Talk, now: Talk, ideas: [Text]) -> Bool {
-  now == Talk { ..was, recaps: now.recaps }
-    and now.recaps.starts_with(was.recaps)
-    and (every idea in ideas {
-      idea_names.is_among(idea, now.recaps)
-        and not idea_names.is_among(idea, was.explains)
-        and not was.rules_out(idea)
+spec fn is_wanted(talk: Talk, idea: Str) -> Bool {
+  not talk.explains.map(idea_names.key).has(idea_names.key(idea)) and not talk.rules_out(idea)
+}
+
+fn joined(had: [IdeaName], added: [IdeaName]) -> List<IdeaName> {
+  claim is_joined(result, had, added)
+
+  var all: List<IdeaName> = had
+  for at, name in added {
+    invariant is_joined(all, had, added[..at])
+
+    if not idea_names.is_among(name, all) { all.push(name) }
+  }
+
+  all
+}
+
+// `all` has what there was, and then each added idea that it lacked, just once.
+spec fn is_joined(all: [Text], had: [Text], added: [Text]) -> Bool {
+  all.starts_with(had)
+    and (every name in added {
+      any other in all { idea_names.key(other) == idea_names.key(name) }
     })
-    and every i in was.recaps.size..now.recaps.size {
-      ideas.has(now.recaps[i]) and not idea_names.is_among(now.recaps[i], now.recaps[..i])
+    and every j in had.size..all.size {
+      added.has(all[j]) and every i in 0..j { idea_names.key(all[i]) != idea_names.key(all[j]) }
     }
 }
 
@@ -132,13 +153,14 @@ fn with_preference(talk: Talk, wanted: Preference) -> Talk {
 // The idea now has this length and this ruling. Every other keeps its own, and the rest of the talk
 // is as it was.
 spec fn changes_one_idea(was: Talk, now: Talk, idea: Str, length: Int, is_ruled_out: Bool) -> Bool {
-  now == Talk { ..was, preferences: now.preferences } and every name: Text {
-    if idea_names.key(name) == idea_names.key(idea) {
-      now.length_of(name) == length and now.rules_out(name) == is_ruled_out
-    } else {
-      now.length_of(name) == was.length_of(name) and now.rules_out(name) == was.rules_out(name)
-    }
-  }
+  now == Talk { ..was, preferences: now.preferences }
+    and now.length_of(idea) == length
+    and now.rules_out(idea) == is_ruled_out
+    and for_others(now, idea) == for_others(was, idea)
+}
+
+spec fn for_others(talk: Talk, idea: Str) -> [Preference] {
+  talk.preferences.filter(it => idea_names.key(it.idea) != idea_names.key(idea))
 }
 
 spec fn is_speaker(db: State, user: User, id: Str) -> Bool {
