@@ -102,6 +102,7 @@
   "site/src/people_screen.Say.title: People": "Personas",
   "site/src/people_screen.Say.waiting: Waiting to be let in": "Esperan que las admitan",
   "site/src/people_screen.Say.withdraw: Withdraw": "Retirar",
+  "site/src/plan_screen.Say.gap_hint: A gap is one listener meeting one idea that they haven’t heard, with no recap.": "Una laguna es un oyente frente a una idea que no vio, sin repaso.",
   "site/src/plan_screen.Say.gaps: {count, plural, =0 {No gaps} one {# gap} other {# gaps}} now": "{count, plural, =0 {Sin lagunas} one {# laguna} other {# lagunas}} ahora",
   "site/src/plan_screen.Say.listeners: {count, plural, one {# listener} other {# listeners}}": "{count, plural, one {# oyente} other {# oyentes}}",
   "site/src/plan_screen.Say.no_talk: No talk": "Sin charla",

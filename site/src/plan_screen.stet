@@ -47,6 +47,7 @@ view PlanScreen() at "/" in Shell {
               <strong>{say(:gaps(@gaps))}</strong>
               <Promised gaps={@gaps} suggested={@suggested}/>
             </p>
+            <small class="muted">{say(:gap_hint)}</small>
             <WeekList plan={@plan} weeks={@coming} suggested={@suggested}/>
           }
         </section>
@@ -131,6 +132,7 @@ table Say               | text: Literal? {
   no_weeks              | `No weeks are planned yet. The organizer adds them, and meanwhile anyone can propose a talk.`
   listeners(count: Int) | `{count, plural, one {# listener} other {# listeners}}`
   gaps(count: Int)      | `{count, plural, =0 {No gaps} one {# gap} other {# gaps}} now`
+  gap_hint              | `A gap is one listener meeting one idea that they haven’t heard, with no recap.`
   add_weeks             | `Add weeks`
   today                 | `Today`
   open_week             | `Open week`
