@@ -1,12 +1,13 @@
 # What Needs a Recap
 
-A plan for a seminar whose members take turns presenting one long subject. Speakers list the ideas that their talks explain and assume, and everyone marks the weeks that they're away. Each speaker then gets their assumed ideas, ranked by how many listeners won't have heard them, and sees what a recap would do for the later talks. The organizer drags the talks into order, and sees what an order would cost before saving it. Listeners get a list of what to catch up on.
+A plan for a seminar whose members take turns presenting one long subject. Speakers list the ideas that their talks explain and assume, and everyone marks the weeks that they're away. Each speaker then gets their assumed ideas, ranked by how many listeners won't have heard them, and sees what a recap would do for the later talks. They say how many minutes they have for recaps, and are suggested the set that makes the most of those. The organizer drags the talks into order, and sees what an order would cost before saving it. Each member gets a list of what to catch up on, to follow the others' talks and to give their own.
 
 The page is in Spanish or English, as the browser asks. [NOTES.md](NOTES.md) has the rules and the open questions.
 
 ## What it can't know
 - A talk is *off*, and teaches nobody, when its speaker has marked themselves away in its week, or when its week is coming and they're no longer a member. If a leaver's talk is still on the calendar when its date passes, it counts as given until the organizer corrects that week.
 - The weeks before someone is first let in or invited count as missed. Being disabled or sent back to wait changes no week, so whoever returns has to tick the weeks that they missed.
+- A suggestion counts on the earlier ones being taken, and is the best for its own talk first. Another choice in an early talk might leave the whole term fewer gaps.
 - Capitals don't make a different idea, so SL(n) and sl(n) have to be named apart, as in "SL(n) group" and "sl(n) algebra".
 
 ## Starting it
@@ -21,7 +22,7 @@ That account is the first organizer. Sign in, put your name in your account, add
 The proofs take Stet's store and libraries on trust, and say nothing of a call that panics. Wherever they say "the same idea", they mean the same `idea_names.key`, which is only tested.
 
 For every change that the server can save (src/state.stet):
-- Only its speaker writes, changes or deletes a talk, and only a member changes what they've said about their own absences.
+- Only its speaker writes, changes or deletes a talk, including its recaps, minutes, lengths and rulings, and only a member changes what they've said about their own absences.
 - Only an organizer changes the weeks, their talks or the seminar's name.
 - Someone who is waiting to be let in changes no talk and no absence.
 - The day that someone was first let in is only saved by an organizer, and then never changes.
@@ -33,7 +34,9 @@ For every change that the server can save (src/state.stet):
 For each call that saves something in the plan:
 - Marking a week saves that one answer and keeps all the others. It's accepted from any member, for any week that exists.
 - Adding or removing a recap changes just that idea in that talk. Its speaker can always remove one, and can add one that has a name, fits and isn't explained there.
-- Proposing, revising or deleting a talk changes no other. What was typed is saved, and a revision keeps each recap that it doesn't now explain. Tidying the typed lists and dropping their repeats is only tested.
+- Proposing, revising or deleting a talk changes no other. What was typed is saved, and a revision keeps the minutes, the lengths, the rulings and each recap that it doesn't now explain. Tidying the typed lists and dropping their repeats is only tested.
+- Setting a talk's minutes, or an idea's length or ruling, changes just that, and drops no recap.
+- Taking a suggestion adds just those of the ideas sent that the talk lacked, each once, or else changes nothing. It's refused if one is explained there or ruled out, or if the talk would be over its time. Looking up an idea's length and ruling, and adding up the minutes, are only tested.
 - Saving an order gives each coming week just the talk that was sent, and changes no week before today. Correcting or removing a week changes no other, and adding weeks adds only open ones and changes none that's there. Which dates are added, and what day it is, are only tested.
 - When a role is given, someone who has been let in keeps their first day, and anyone else who is let in gets today's. Handing that step the account and the day is only tested, and so is recognizing someone who was sent back to wait before these days were saved.
 
@@ -42,13 +45,15 @@ For the plan that's gathered from the saved rows (src/overview.stet), given the 
 - It has just the saved weeks, in order, each with its own talk. The talks that wait are just those with no week.
 - A member is away in just the weeks that they've said so, or else that came before their first day and don't have a talk of theirs.
 - A talk is off exactly when its speaker has said that they're away that week, even if they've left since, or its week is coming and they aren't a member.
-- Each talk lists the ideas that were saved, each just once in a list, and two names are spelled alike exactly when they're the same idea.
+- Each talk lists the ideas that were saved, each just once in a list, and has its saved minutes, lengths and rulings. Two names are spelled alike exactly when they're the same idea.
 
 For the functions that decide, given a plan (share/):
 - The listeners counted as not having heard an idea are exactly those who attend no earlier talk that explains or recaps it and isn't off.
 - Each assumed idea is either flagged, exactly when no earlier talk that isn't off explains it, or else ranked, with the most missed first and ties in the speaker's order. The talks that a flag is put down to are just the earlier ones that explain the idea and are off.
 - A recap's effect is worked out for every later talk that assumes the idea. It reaches exactly those of that talk's listeners who are there for it and wouldn't otherwise have heard the idea, and nobody if its own talk is off.
-- A catch-up list has just the ideas that were explained earlier, and that the member will meet in a coming talk without having heard them and with no recap. Each is listed once, for the first such talk, and points to an earlier one that explains it and that they miss. What an off talk explains or recaps counts for nothing here.
+- Each coming talk that isn't off gets one suggestion. It has only ideas that qualify, and never takes the talk over its time. Adding up the talk's own recaps is only tested.
+- No other qualifying set that fits closes more of that talk's gaps, or as many and more later ones, or as many of both in fewer minutes, counting the earlier suggestions as taken. The gaps that it goes by are just the term's, and those that it takes a recap to close are just those that adding it would. That each is counted once, the last tie-break and the order of a set are only tested.
+- A catch-up list has just the ideas that were explained earlier, and that the member won't have heard before a coming talk that needs them. That's a talk that they listen to, which assumes the idea with no recap, or their own, which assumes or recaps it and isn't off. Each is listed once, for the first such talk, and points to an earlier one that explains it and that they miss. What an off talk explains or recaps counts for nothing here.
 - Moving a talk keeps the others in order. Adding one puts it in once, and no other loses its week unless none is open, when the last does.
 - A preview keeps the past and the absences, gives each coming week the order's talk, and leaves every other talk waiting.
 
@@ -59,21 +64,23 @@ The store refuses any change that gives a talk two weeks, or in which anyone but
 
 ## What's only tested
 - That the other valid calls are accepted, that a preview equals the plan that saving gives, and the totals of gaps. src/overview.tests plays made-up terms on the server and on a plain model, and compares these.
+- That taking the suggestions in date order leaves exactly the gaps that were promised. share/suggestions.tests does so on made-up terms, and compares each suggestion with trying every set.
+- That an untaken suggestion teaches nobody. None is saved, and nothing that works out a ranking, a gap or a catch-up list is given one.
 - That no series of changes to an account moves the weeks that its member missed. src/first_day.tests draws them. The compiler does check that only one function gives a role.
 - Where a typed or pasted name ends, which names are the same idea, what day it is, the names that the plan shows for speakers and the seminar, and the lines that hand the accounts and the day to the proved code.
 - All that the screens draw, and the recaps offered for others' sake. Page tests compare these with a term that was worked out by hand. They also check that a talk's form loses nothing that's entered, that its errors in Spanish have no English field names, and that the keyboard reaches the tooltips.
 - That visitors see nothing, that only organizers see email addresses or disable people, and that no request gets a 500. The compiler does check that only one function opens the saved absences, and that the app never gives itself leave to change an account without a staff caller.
 - Stale screens, people acting at once, lost replies, crashes and restarts.
-- A full year, of 52 weeks, 25 members and 80 talks with 40 ideas in each list. src/full_year.tests checks its figures and screens, and test/largest_plan.py runs it through the built server.
+- A full year, of 52 weeks, 25 members and 80 talks with 40 ideas in each list. src/full_year.tests checks its figures, suggestions and screens, and test/largest_plan.py runs it through the built server. slow/every_length.sh, which the gate leaves out, adds 100 lengths to each talk.
 
 The Spanish hasn't been read by a native speaker.
 
 ## Reading the code
-- share/ has the reasoning, as plain functions that run in the page. Begin with hearing.stet, briefing.stet and recaps.stet.
+- share/ has the reasoning, as plain functions that run in the page. Begin with hearing.stet, briefing.stet and recaps.stet. suggestions.stet goes through the term, and packing.stet chooses each talk's set.
 - src/ is the server. state.stet has the data and its rules, and access.stet says who may see and do what. Its .tests files also hold the page's tests.
 - site/src/ has a file for each screen, with its words in a table at the end. site/catalogs/es.json translates them, and `stet build` lists any that are missing.
 
-Of Stet's parts, the page uses the look, data_table, sortable, Combobox, drafts, dialog, toasts, tooltips, avatar and icons. The lists of weeks, people and a talk's ideas aren't data tables, since they have one meaningful order and no columns to compare. MultiSelect was left because it ends a name at every comma, even in Tor(M, N). Tabs were left because each screen needs its own address.
+Of Stet's parts, the page uses the look, data_table, sortable, Combobox, drafts, dialog, toasts, tooltips, avatar and icons. The lists of weeks, people, a talk's ranked ideas and its suggestion aren't data tables, since they have one meaningful order and no columns to compare. MultiSelect was left because it ends a name at every comma, even in Tor(M, N). Tabs were left because each screen needs its own address.
 
 ## Putting it online
 Stet's pages are experimental, and `stet doc KNOWN.pages` lists their known bugs.
