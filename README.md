@@ -51,7 +51,7 @@ For the functions that decide, given a plan (share/):
 - The listeners counted as not having heard an idea are exactly those who attend no earlier talk that explains or recaps it and isn't off.
 - Each assumed idea is either flagged, exactly when no earlier talk that isn't off explains it, or else ranked, with the most missed first and ties in the speaker's order. The talks that a flag is put down to are just the earlier ones that explain the idea and are off.
 - A recap's effect is worked out for every later talk that assumes the idea. It reaches exactly those of that talk's listeners who are there for it and wouldn't otherwise have heard the idea, and nobody if its own talk is off.
-- Each coming talk that isn't off gets one suggestion. It has only ideas that qualify, and never takes the talk over its time. Adding up the talk's own recaps is only tested.
+- Each coming talk that isn't off gets one suggestion. It has only ideas that qualify, and never takes the talk over its time. Looking up a length, and adding up the talk's own recaps, are only tested.
 - No other qualifying set that fits closes more of that talk's gaps, or as many and more later ones, or as many of both in fewer minutes, counting the earlier suggestions as taken. The gaps that it goes by are just the term's, and those that it takes a recap to close are just those that adding it would. That each is counted once, the last tie-break and the order of a set are only tested.
 - A catch-up list has just the ideas that were explained earlier, and that the member won't have heard before a coming talk that needs them. That's a talk that they listen to, which assumes the idea with no recap, or their own, which assumes or recaps it and isn't off. Each is listed once, for the first such talk, and points to an earlier one that explains it and that they miss. What an off talk explains or recaps counts for nothing here.
 - Moving a talk keeps the others in order. Adding one puts it in once, and no other loses its week unless none is open, when the last does.
