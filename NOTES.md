@@ -2,7 +2,7 @@
 
 ## Open questions
 
-- **Should a speaker's own preparation count as a gap?** It doesn't, since they aren't one of their talk's listeners. So a suggestion may ask a speaker to recap an idea that they missed themselves, which then goes on their catch-up list once they take it. They can rule it out.
+- **Should absences move with a week whose date is changed?** They don't. The ticket says that nobody has to enter anything again, but moving them would have the organizer say who is away on the new date, and two rules below forbid that. So someone who marked the old date counts as there on the new one until they mark that too, and a talk that was off because its speaker was away is on again. The organizer is shown who marked the old date, so that they can ask them.
 
 ## Rules that always hold
 
@@ -12,13 +12,14 @@ Who may see and do what:
 - A member sees the whole plan: every talk, and who is away in each week.
 - Only its speaker writes, changes or deletes a talk, including its recaps, minutes, lengths and rulings. The organizer can't.
 - Only a member says whether they themselves are away. The organizer can't.
-- Only an organizer sets the weeks, orders the talks, names the seminar and lets people in.
+- Only an organizer sets the weeks, changes their dates, orders the talks, names the seminar and lets people in.
 
 What the plan says:
 
 - A listener knows an idea only after attending an earlier talk that explains or recaps it, and nobody learns anything from a talk that's off.
 - A talk is off when its speaker has marked themselves away in its week, past or coming, or when its week is coming and its speaker is no longer a member. Someone's leaving doesn't change which of their past talks count.
 - A talk's listeners are the members who are there that week, apart from its speaker. The organizer listens like any other.
+- A speaker's own preparation isn't a gap. So they may be suggested an idea that they missed themselves, which goes on their catch-up list once they take it.
 - A speaker's assumed ideas are ranked by how many of their listeners won't have heard them, most first.
 - An assumed idea that no earlier talk explains, other than one that's off, is flagged, and listed apart from the ranking. A recap teaches those who hear it, but doesn't clear the flag.
 - A recap helps only later talks, and only those of their listeners who were there for it. It never leaves anyone worse off.
@@ -27,6 +28,8 @@ What the plan says:
 - Once someone has been let in, nothing that an organizer does to their account changes which weeks they count as having missed.
 - A week has at most one talk, and a talk has at most one week.
 - No change to the order or the weeks loses a talk, or changes what a member said about a date.
+- Changing a week's date leaves as many weeks as there were. That week keeps its talk, none is left on the old date, and every other week keeps its date and its talk.
+- A change of date that's refused changes nothing.
 
 What's suggested:
 
@@ -40,7 +43,9 @@ What's suggested:
 ## Other rules that a user would notice
 
 - A week is known by its date, and becomes past at midnight in Buenos Aires.
-- An absence belongs to a date, so it stays put when the talks are reordered, and comes back if a removed week is added again.
+- An absence belongs to a date, so it stays put when the talks are reordered or a week's date is changed, and comes back if that date has a week again.
+- A coming week, open or not, can be changed to any date that has no week, from today through the same day two years on. From February 29, that's the 28th. Choosing the date that it has changes nothing and isn't an error, however far ahead that is.
+- A change of date is refused if the week has passed, or if its date no longer has a week with the talk that the organizer saw when they pressed the button. An open week that has taken another open week's date counts as the same one.
 - Reordering never moves a past talk. The organizer corrects a past week by itself, as when a talk didn't take place.
 - Members can still correct their past absences, and speakers what their past talks covered.
 - A talk with no week teaches nobody, and has no ranking yet. Such talks are listed in the order that they were proposed.
