@@ -37,7 +37,7 @@ aside.sections h2 { font-size: 1.2rem }
 
 .byline { display: inline-flex; align-items: center; gap: .5rem; color: var(--foreground) }
 .chips { display: flex; flex-wrap: wrap; gap: .35rem; margin: 0; padding: 0; list-style: none }
-.chips .badge { white-space: normal; overflow-wrap: anywhere }
+.chips .badge { max-width: 100%; white-space: normal; overflow-wrap: anywhere }
 
 .week-grid { max-height: 72vh }
 .week-grid :is(th, td):nth-child(n + 3) { padding-inline: .25rem; text-align: center }

@@ -1,8 +1,11 @@
 import test_tabs { css }
 import server/scenarios
+import ../share/outline { IdeaName, Outline }
 import ./main { play }
 import ./recap_time
 import ./sample_term { sample_term }
+import ./schedule { arrange_as }
+import ./talks
 
 with scenarios, test_tabs
 
@@ -35,6 +38,29 @@ test "a speaker can set a length, rule out an idea and take their suggestion on 
     expect tab.texts(css("#suggestion .length")) == ["4 min", "5 min"]
     tab.click(css("#suggestion .primary"))
     expect tab.texts(css(".recapped h3")) == ["Prime ideal", "Exact sequence"]
+  })
+}
+
+const long_names: [IdeaName] = [
+  "Teorema de descomposición primaria de Lasker-Noether para módulos finitos",
+  IdeaName("W".repeat(80)),
+]
+
+test "a long name wraps under Explains, on a desktop and on a phone" {
+  set_time_limit(2m)
+  play(() => {
+    term = sample_term()
+    name = long_names[each(0..2)]
+    id = term.eze.send(Server.talks.propose(Outline { title: "Lasker", explains: [name] }))
+    arrange_as(term.olga, [none, none, id, none])
+    tab = term.eze.open_tab("/talks/{id}")
+    for width in [1280, 360] {
+      tab.resize(width, 740)
+      expect tab.texts(css("#explains li")) == [name]
+      for part in ["html", "#explains", "#explains li"] {
+        expect not tab.overflows_horizontally(css(part))
+      }
+    }
   })
 }
 
