@@ -23,7 +23,7 @@ export mutation set_away(user: User, edit db: State, date: Date, is_away: Bool) 
   claim identical(db, State { ..old db, attendance: db.attendance })
 
   member = access.insider(user)
-  if not db.weeks.has(date) { fail calls.not_found("That week has been removed.") }
+  if not db.weeks.has(date) { fail calls.not_found("That week has been removed or moved.") }
   var attendance = access.attendance(db, member, member.id)
   attendance.is_away[date] = is_away
   db.attendance.put(member.id, Private(member.id, attendance))

@@ -76,7 +76,7 @@ test "a removed week takes no marks, and has its old ones when it's added again"
     ann.send(Server.absences.set_away(march(11), true))
     admin.send(Server.schedule.remove_week(Seen.of(slots_of(admin)[1])))
     expect ann.send(Server.absences.set_away(march(11), false)) fails e
-      and e.message == "That week has been removed."
+      and e.message == "That week has been removed or moved."
     admin.send(Server.schedule.add_weeks(march(11), 1))
     expect away(admin) == ["", "ann", ""]
   })

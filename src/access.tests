@@ -42,6 +42,11 @@ fn set_up_for_search(name: Str) -> Customer {
   admin.send(Server.schedule.add_weeks(past.date, 1))
   admin.send(Server.schedule.correct(Seen.of(past), talk_id))
   admin.send(Server.schedule.correct(Seen.of(Slot { ..past, talk_id }), none))
+
+  coming = Slot { date: march(25), talk_id: none }
+  admin.send(Server.schedule.add_weeks(coming.date, 1))
+  admin.send(Server.schedule.change_date(Seen.of(coming), march(26)))
+  admin.send(Server.schedule.remove_week(Seen.of(Slot { ..coming, date: march(26) })))
   set_up_users(name)
 }
 
@@ -119,7 +124,9 @@ fn set_up_users(name: Str) -> Customer {
   member.send(Server.recap_time.set_ruled_out(id, "field", true))
   member.send(Server.recap_time.take_suggestion(id, ["module"]))
 
-  // Saving the order as it stands works every time, so the test can replay it as anyone.
+  // Saving the order or a date as it stands works every time, so the test can replay it as anyone.
+  open = Slot { date: march(11), talk_id: none }
+  admin.send(Server.schedule.change_date(Seen.of(open), open.date))
   arrange_as(admin, ordering.current(admin.send(Server.overview.plan())))
   Customer {
     people: [member],

@@ -41,6 +41,7 @@ type Action =
   | set_away(who: Who, week: Pick, is_away: Bool)
   | add_weeks(first: Pick)
   | remove_week(week: Pick)
+  | change_date(week: Pick, to: Pick)
   | arrange(talks: [Pick?; 4])
   | correct(week: Pick, talk: Pick?)
   | let_cy_in(is_in: Bool)
@@ -106,8 +107,8 @@ fn ideas(typed: [Typed]) -> List<Idea> { Map.of(typed, it => (it.idea, true)).ke
 
 // Gives the model after the action, or none if it should be refused.
 fn Model.after(take self, who: Who, action: Action, new_id: Str) -> Model? {
-  is_organizers =
-    action is :add_weeks(_) | :remove_week(_) | :arrange(_) | :correct(_, _) | :let_cy_in(_)
+  is_organizers = action is :add_weeks(_) | :remove_week(_) | :change_date(_, _)
+    or action is :arrange(_) | :correct(_, _) | :let_cy_in(_)
   if not @members.has(who) or (is_organizers and who is not :admin) { return none }
   if action.talk() is some(at) and @talks.get(at)?.speaker != who { return none }
 
@@ -145,6 +146,11 @@ fn Model.after(take self, who: Who, action: Action, new_id: Str) -> Model? {
     }
     :add_weeks(first) => { _ = @weeks.get_or_insert(day_of(first), none) }
     :remove_week(week) => { _ = try @weeks.swap_remove(day_of(week)) }
+    :change_date(week, to) => {
+      talk_id = try @weeks.swap_remove(day_of(week))
+      if min(day_of(week), day_of(to)) < @today or @weeks.has(day_of(to)) { return none }
+      @weeks[day_of(to)] = talk_id
+    }
     :arrange(picks) => {
       for i, day in @coming() { @weeks[day] = picks[i].map(talk => @id(talk)) }
     }
@@ -200,6 +206,8 @@ fn send(client: TestClient, model: Model, action: Action, cy_id: Text) -> Text {
     :add_weeks(first) => client.send(Server.schedule.add_weeks(march(day_of(first)), 1))
     :remove_week(week) =>
       client.send(Server.schedule.remove_week(Seen.of(model.slot(day_of(week)))))
+    :change_date(week, to) =>
+      client.send(Server.schedule.change_date(Seen.of(model.slot(day_of(week))), march(day_of(to))))
     :arrange(picks) => {
       seen = model.coming().map(day => model.slot(day))
       order = picks[..seen.size].map(pick => pick.map(talk => model.id(talk)))

@@ -35,6 +35,7 @@ pub type Call =
   | set_away(Date, Bool)
   | add_weeks(Date, WeekCount)
   | remove_week(Seen<Slot>)
+  | change_date(Seen<Slot>, Date)
   | arrange(Seen<List<Slot>>, List<Slot>)
   | correct(Seen<Slot>, Text?)
   | describe(Edit<About>)
@@ -82,8 +83,8 @@ fn reply_from(own_row: Person?, user: User, call: Call) -> Reply {
   match call {
     :me => return :profile(Profile { name: name_in(own_row), role: roles.with_rank(user.role) })
     :rename(change) => return :text(change.over(name_in(own_row)))
-    :add_weeks(_, _) | :remove_week(_) | :arrange(_, _) | :correct(_, _) | :describe(_) =>
-      access.check_organizer(user)
+    :add_weeks(_, _) | :remove_week(_) | :change_date(_, _) => access.check_organizer(user)
+    :arrange(_, _) | :correct(_, _) | :describe(_) => access.check_organizer(user)
     else => { _ = access.insider(user) }
   }
 
@@ -118,6 +119,7 @@ fn reply_to(user: User, edit db: State, edit tx: Tx, now: Now, call: Call) -> Re
     :set_away(date, is_away) => absences.set_away(user, edit db, date, is_away)
     :add_weeks(first, count) => schedule.add_weeks(user, edit db, now, first, count)
     :remove_week(seen) => schedule.remove_week(user, edit db, seen)
+    :change_date(seen, date) => schedule.change_date(user, edit db, now, seen, date)
     :arrange(seen, slots) => schedule.arrange(user, edit db, now, seen, slots)
     :correct(seen, talk_id) => schedule.correct(user, edit db, now, seen, talk_id)
   }

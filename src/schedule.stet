@@ -5,6 +5,7 @@ import server/backend { Now, User }
 import ../share/plan { Slot }
 import ./access
 import ./calendar
+import ./roles { Role }
 import ./state { State, Week }
 
 pub type WeekCount = Int where 1 <= it <= 52, "Add from 1 to 52 weeks at a time."
@@ -43,6 +44,64 @@ export mutation remove_week(user: User, edit db: State, seen: Seen<Slot>) {
   access.check_organizer(user)
   seen.check_unchanged(slot_on(db, seen.value.date))
   db.weeks.remove(seen.value.date)
+}
+
+// Puts a coming week on another day, with its talk. What members said about either date stays with
+// that date, since only they can say whether they're away.
+export mutation change_date(user: User, edit db: State, now: Now, seen: Seen<Slot>, date: Date) {
+  spec was = seen.value.date
+  claim succeeds
+    == (user.role >= Role.organizer.rank()
+      and is_saved(old db, seen.value)
+      and was >= calendar.today(now)
+      and (date == was or is_vacant(old db, calendar.today(now), date)))
+
+  claim if succeeds {
+    db.weeks.row(date) == (old db).weeks.row(was) and (date == was or db.weeks.row(was) is none)
+  }
+
+  // No other week is lost, replaced or moved, and nothing but the weeks changes.
+  claim db.weeks.size() == (old db).weeks.size()
+  claim every day: Date {
+    if day != was and (old db).weeks.row(day) is not none {
+      db.weeks.row(day) == (old db).weeks.row(day)
+    }
+  }
+
+  claim every day: Date {
+    if day < calendar.today(now) { db.weeks.row(day) == (old db).weeks.row(day) }
+  }
+
+  claim identical(db, State { ..old db, weeks: db.weeks })
+  claim if fails or date == was { identical(db, old db) }
+
+  access.check_organizer(user)
+  (today, slot) = (calendar.today(now), slot_on(db, seen.value.date))
+  seen.check_unchanged(
+    slot,
+    message: "That week's talk has changed since you began. Cancel, and look at it again.",
+  )
+  if slot.date < today { fail calls.invalid("That week has already passed.") }
+  if date == slot.date { return }
+  if date < today {
+    fail calls.invalid("That date has already passed.", field: "date")
+  }
+
+  if today.plus_months(24) is some(last) and date > last {
+    fail calls.invalid("Choose a date within two years of today.", field: "date")
+  }
+
+  if db.weeks.has(date) {
+    fail calls.invalid("That date already has a week.", field: "date")
+  }
+
+  db.weeks.remove(slot.date)
+  db.weeks.insert(date, Week { talk_id: slot.talk_id })
+}
+
+// Whether a date has no week, and is from today to two years ahead.
+spec fn is_vacant(db: State, today: Date, date: Date) -> Bool {
+  db.weeks.row(date) is none and date >= today and date <= (today.plus_months(24) else date)
 }
 
 // Gives each coming week its talk. `seen` is those weeks as they were when the organizer began, so
@@ -169,7 +228,7 @@ export mutation correct(user: User, edit db: State, now: Now, seen: Seen<Slot>, 
 }
 
 fn slot_on(db: State, date: Date) -> Slot {
-  week = db.weeks.get(date) else fail calls.not_found("That week has been removed.")
+  week = db.weeks.get(date) else fail calls.not_found("That week has been removed or moved.")
   Slot { date, talk_id: week.talk_id }
 }
 

@@ -338,6 +338,8 @@
   "text: That changed just as you pressed it, so nothing was done. Please check it and press again.": "Eso cambió justo cuando lo apretaste, así que no se hizo nada. Revisalo y apretá de nuevo.",
   "text: That code is wrong or has expired.": "Ese código es incorrecto o venció.",
   "text: That could be two numbers. Write {whole} or {decimal}.": "Eso puede leerse de dos maneras. Escribí {whole} o {decimal}.",
+  "text: That date already has a week.": "Esa fecha ya tiene una semana.",
+  "text: That date has already passed.": "Esa fecha ya pasó.",
   "text: That didn't get through, and wasn't saved. Please try again.": "No llegó y no se guardó. Probá de nuevo.",
   "text: That didn't go through, because this has changed since you saw it. Please check it and try again.": "No se hizo, porque esto cambió desde que lo viste. Revisalo y probá de nuevo.",
   "text: That email address already has an account. If it's yours, sign in.": "Ese correo ya tiene una cuenta. Si es tuya, ingresá.",
@@ -356,8 +358,9 @@
   "text: That wasn't saved, because the server can't be reached. Please try again.": "No se guardó, porque no hay conexión con el servidor. Probá de nuevo.",
   "text: That wasn't saved, because this has changed since you opened it. Please check it and try again.": "No se guardó, porque esto cambió desde que lo abriste. Revisalo y probá de nuevo.",
   "text: That week has already passed.": "Esa semana ya pasó.",
-  "text: That week has been removed.": "Esa semana se quitó.",
+  "text: That week has been removed or moved.": "Esa semana se quitó o cambió de fecha.",
   "text: That week hasn't passed yet.": "Esa semana todavía no pasó.",
+  "text: That week's talk has changed since you began. Cancel, and look at it again.": "La charla de esa semana cambió desde que empezaste. Cancelá y volvé a mirarla.",
   "text: The change that this page was checking on was saved after all.": "El cambio que se estaba verificando sí se guardó.",
   "text: The form that you sent before this page loaded was saved.": "Se guardó el formulario que enviaste antes de que se cargara esta página.",
   "text: The form was busy, so it didn't take what you typed: “{text}”": "El formulario estaba ocupado y no tomó lo que escribiste: “{text}”",
