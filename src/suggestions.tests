@@ -20,18 +20,18 @@ const noetherian_rings = 3
 const nullstellensatz = 4
 const no_time = "None, since this talk has no minutes left."
 
-fn open_talk(term: Term, member: TestClient, talk: Int) -> BrowserTab {
+pub fn open_talk(term: Term, member: TestClient, talk: Int) -> BrowserTab {
   member.open_tab("/talks/{term.talk_ids[talk]}")
 }
 
-fn expect_suggested(tab: BrowserTab, ideas: [Text], minutes: Int, here: Int, later: Int) {
+pub fn expect_suggested(tab: BrowserTab, ideas: [Text], minutes: Int, here: Int, later: Int) {
   expect tab.texts(css("#suggestion strong")) == ideas
   expect tab.texts(css("#suggestion .total")) == [
     "In {minutes} minutes, this closes {here.with_noun("gap", "gaps")} here and {later} in later talks.",
   ]
 }
 
-fn expect_gaps(term: Term, now: Int, promised: Int) {
+pub fn expect_gaps(term: Term, now: Int, promised: Int) {
   tab = term.beto.open_tab("/")
   expect tab.texts(css(".outlook > *"))
     == ["{now} gaps now", "{promised} if all suggestions are taken"]

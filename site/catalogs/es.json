@@ -216,15 +216,20 @@
   "site/src/week_badges.Say.to_recap: {count, plural, one {# idea needs} other {# ideas need}} a recap": "{count, plural, one {# idea} other {# ideas}} para repasar",
   "site/src/week_badges.Say.unexplained: {count, plural, one {# idea} other {# ideas}} unexplained": "{count, plural, one {# idea} other {# ideas}} sin explicar",
   "site/src/week_grid.Say.older: Show older weeks": "Mostrar semanas anteriores",
+  "site/src/weeks_screen.Say.absences_stay: Away on {date}: {names}. Absences stay with their date, so anyone who will miss the new one has to mark it.": "Con falta el {date}: {names}. Las faltas quedan en su fecha, así que quien no pueda ir en la nueva tiene que marcarlo.",
   "site/src/weeks_screen.Say.add: Add": "Agregar",
+  "site/src/weeks_screen.Say.change_date: Change date": "Cambiar fecha",
+  "site/src/weeks_screen.Say.change_date_of: Change date of {date}": "Cambiar fecha del {date}",
   "site/src/weeks_screen.Say.correct: Correct": "Corregir",
   "site/src/weeks_screen.Say.correct_hint: To choose a talk that has another week, take it off the calendar first.": "Para elegir una charla que tiene otra fecha, primero sacala del calendario.",
   "site/src/weeks_screen.Say.correct_week: Correct {date}": "Corregir el {date}",
   "site/src/weeks_screen.Say.count: Number of weeks": "Cantidad de semanas",
   "site/src/weeks_screen.Say.first: First date": "Primera fecha",
-  "site/src/weeks_screen.Say.lead: The dates on which the seminar meets. Remove one for a holiday or a strike.": "Las fechas en que se reúne el seminario. Quitá una si hay feriado o paro.",
+  "site/src/weeks_screen.Say.lead: The dates on which the seminar meets. For a holiday or a strike, change a week’s date or remove it.": "Las fechas en que se reúne el seminario. Si hay feriado o paro, cambiá la fecha de esa semana o quitala.",
   "site/src/weeks_screen.Say.meets: Time and place": "Horario y lugar",
+  "site/src/weeks_screen.Say.moved: That week is now on {date}.": "Esa semana pasó al {date}.",
   "site/src/weeks_screen.Say.name: Name": "Nombre",
+  "site/src/weeks_screen.Say.new_date: New date": "Fecha nueva",
   "site/src/weeks_screen.Say.no_weeks: Add the term’s weeks to begin. If it has already started, add the past ones too.": "Para empezar, agregá las semanas del cuatrimestre. Si ya arrancó, agregá también las pasadas.",
   "site/src/weeks_screen.Say.not_organizer: Only an organizer can set the weeks.": "Solo quien organiza puede fijar las semanas.",
   "site/src/weeks_screen.Say.remove: Remove": "Quitar",
@@ -232,6 +237,7 @@
   "site/src/weeks_screen.Say.remove_week: Remove {date}": "Quitar el {date}",
   "site/src/weeks_screen.Say.save: Save": "Guardar",
   "site/src/weeks_screen.Say.save_correction: Save correction": "Guardar la corrección",
+  "site/src/weeks_screen.Say.save_date: Save date": "Guardar la fecha",
   "site/src/weeks_screen.Say.saved: The seminar’s details have been saved.": "Se guardaron los datos del seminario.",
   "site/src/weeks_screen.Say.seminar: The seminar": "El seminario",
   "site/src/weeks_screen.Say.talk_will_wait: “{title}” will go back to waiting for a week.": "“{title}” va a volver a esperar fecha.",

@@ -1,5 +1,5 @@
-// The organizer adds and removes weeks here, corrects the past ones, and names the seminar.
-import calls
+// The organizer adds, moves and removes weeks here, corrects the past ones, and names the seminar.
+import calls { Seen }
 import editing { Draft }
 import icons { Icon }
 import locale
@@ -13,10 +13,14 @@ import ../../src/overview
 import ../../src/schedule
 import ../../src/seminar
 import ./layout { Field, Shell }
-import ./parts { DateTile, short_date }
+import ./parts { DateTile, names, short_date }
 
 view WeeksScreen() at "/weeks" in Shell {
   live plan = await Server.overview.plan()
+
+  // The week as it was when its button was pressed. Its row can't hold this, since that goes if
+  // someone else moves or removes the week, and the organizer has to be told.
+  var moving: Week? = none
 
   <title>{say(:title)}</title>
   <main class="flow">
@@ -29,7 +33,9 @@ view WeeksScreen() at "/weeks" in Shell {
           <p class="empty">{say(:no_weeks)}</p>
         } else {
           <ul class="list calendar">
-            for week in @plan.weeks { <WeekRow plan={@plan} week={week}/> }
+            for week in @plan.weeks {
+              <WeekRow plan={@plan} week={week} on.move={@moving = week}/>
+            }
           </ul>
         }
         <aside class="stack">
@@ -37,11 +43,14 @@ view WeeksScreen() at "/weeks" in Shell {
           <AboutForm saved={@plan.about}/>
         </aside>
       </div>
+      if @moving is some(week) {
+        <ChangeDateDialog plan={@plan} week={week} on.close={@moving = none}/>
+      }
     }
   </main>
 }
 
-view WeekRow(plan: Plan, week: Week) {
+view WeekRow(plan: Plan, week: Week, on.move) {
   live decision = calls.deciding_on(week.slot())
   live date = short_date(week.date)
   var is_correcting = false
@@ -78,6 +87,10 @@ view WeekRow(plan: Plan, week: Week) {
       <button class="small" aria-label={say(:correct_week(@date))} on.click={@is_correcting = true}>
         {say(:correct)}
       </button>
+    } else {
+      <button class="small" aria-label={say(:change_date_of(@date))} on.click={on.move()}>
+        {say(:change_date)}
+      </button>
     }
     <button
       class="ghost icon"
@@ -101,6 +114,39 @@ view WeekRow(plan: Plan, week: Week) {
       </dialog.Dialog>
     }
   </li>
+}
+
+view ChangeDateDialog(plan: Plan, week: Week, on.close) {
+  live old_date = short_date(week.date)
+  live away = plan.members.filter(member => week.away.has(member.id))
+
+  fn change(date: Date) {
+    // allow(unchecked-edit): `week` is as it was when its button was pressed, and isn't refreshed.
+    await Server.schedule.change_date(Seen.of(week.slot()), date)
+    if date != week.date {
+      toasts.show(say(:moved(locale.date(date, :full))), kind: :success)
+    }
+
+    await on.close()
+  }
+
+  <dialog.Dialog aria-label={say(:change_date_of(@old_date))} on.close={on.close()}>
+    // allow(unchecked-edit): `change` sends the week as it was seen.
+    <form key={week.date} on.submit={await change(form)}>
+      <hgroup>
+        <h2>{say(:change_date_of(@old_date))}</h2>
+        <p>{week.talk?.title else say(:no_talk)}</p>
+      </hgroup>
+      <Field label={say(:new_date)} name="date" type="date" value="{week.date}" required/>
+      if not @away.is_empty() {
+        <p class="alert">{say(:absences_stay(@old_date, names(@away)))}</p>
+      }
+      <footer>
+        <button type="button" on.click={on.close()}>{say(:cancel)}</button>
+        <button class="primary">{say(:save_date)}</button>
+      </footer>
+    </form>
+  </dialog.Dialog>
 }
 
 view TalkChoice(given: Talk?, waiting: List<Talk>) {
@@ -150,31 +196,37 @@ view AboutForm(saved: About) {
   </form>
 }
 
-table Say                     | text: Literal? {
-  title                       | `Weeks`
-  lead                        | `The dates on which the seminar meets. Remove one for a holiday or a strike.`
-  not_organizer               | `Only an organizer can set the weeks.`
-  no_weeks                    | `Add the term’s weeks to begin. If it has already started, add the past ones too.`
-  no_talk                     | `No talk`
-  remove                      | `Remove`
-  remove_week(date: Text)     | `Remove {date}`
-  remove_question(date: Text) | `Remove the week of {date}?`
-  talk_will_wait(title: Text) | `“{title}” will go back to waiting for a week.`
-  correct                     | `Correct`
-  correct_week(date: Text)    | `Correct {date}`
-  which_talk                  | `Which talk was given?`
-  correct_hint                | `To choose a talk that has another week, take it off the calendar first.`
-  save_correction             | `Save correction`
-  cancel                      | `Cancel`
-  add_weeks                   | `Add weeks`
-  first                       | `First date`
-  count                       | `Number of weeks`
-  add                         | `Add`
-  seminar                     | `The seminar`
-  name                        | `Name`
-  meets                       | `Time and place`
-  save                        | `Save`
-  saved                       | `The seminar’s details have been saved.`
+table Say                                | text: Literal? {
+  title                                  | `Weeks`
+  lead                                   | `The dates on which the seminar meets. For a holiday or a strike, change a week’s date or remove it.`
+  not_organizer                          | `Only an organizer can set the weeks.`
+  no_weeks                               | `Add the term’s weeks to begin. If it has already started, add the past ones too.`
+  no_talk                                | `No talk`
+  remove                                 | `Remove`
+  remove_week(date: Text)                | `Remove {date}`
+  remove_question(date: Text)            | `Remove the week of {date}?`
+  talk_will_wait(title: Text)            | `“{title}” will go back to waiting for a week.`
+  correct                                | `Correct`
+  correct_week(date: Text)               | `Correct {date}`
+  which_talk                             | `Which talk was given?`
+  correct_hint                           | `To choose a talk that has another week, take it off the calendar first.`
+  save_correction                        | `Save correction`
+  change_date                            | `Change date`
+  change_date_of(date: Text)             | `Change date of {date}`
+  new_date                               | `New date`
+  absences_stay(date: Text, names: Text) | `Away on {date}: {names}. Absences stay with their date, so anyone who will miss the new one has to mark it.`
+  save_date                              | `Save date`
+  moved(date: Text)                      | `That week is now on {date}.`
+  cancel                                 | `Cancel`
+  add_weeks                              | `Add weeks`
+  first                                  | `First date`
+  count                                  | `Number of weeks`
+  add                                    | `Add`
+  seminar                                | `The seminar`
+  name                                   | `Name`
+  meets                                  | `Time and place`
+  save                                   | `Save`
+  saved                                  | `The seminar’s details have been saved.`
 }
 
 Say is translated

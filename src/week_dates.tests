@@ -1,0 +1,170 @@
+// Changing a week's date, on the term in sample_term.tests. Every figure was worked out by hand.
+import calls { Seen }
+import test_tabs { BrowserTab, css }
+import server/scenarios { kill, start }
+import ../share/plan { Plan }
+import ./main { play }
+import ./overview
+import ./recap_time
+import ./sample_term { Term, sample_term }
+import ./schedule { march, slots_of }
+import ./suggestions { expect_gaps, expect_suggested, open_talk }
+import ./talk_time { time_used }
+import ./talks
+
+with scenarios, test_tabs
+
+const noetherian_rings = 3
+const nullstellensatz = 4
+
+fn change(tab: BrowserTab, week: Str, date: Str) {
+  tab.click("Change date of {week}")
+  save(tab, date)
+}
+
+// These targets are the same in either language.
+fn save(tab: BrowserTab, date: Str) {
+  tab.type(css("dialog [name=date]"), date)
+  tab.click(css("dialog .primary"))
+}
+
+fn is_asking(tab: BrowserTab) -> Bool { tab.count(css("dialog form")) > 0 }
+fn days(tab: BrowserTab) -> Text { tab.texts(css(".calendar time b")).join(" ") }
+fn coming_titles(tab: BrowserTab) -> List<Text> { tab.texts(css(".calendar .title"))[2..] }
+fn plan_of(term: Term) -> Plan { term.olga.send(Server.overview.plan()) }
+
+test "a week takes its talk to the new date, and is still there after a restart" {
+  play(() => {
+    term = sample_term()
+    olga = term.olga.open_tab("/weeks")
+    change(olga, "Apr 8", "2027-04-09")
+    expect olga.is_visible("That week is now on Friday, April 9, 2027.") and not is_asking(olga)
+    if each(false, true) {
+      kill()
+      start([])
+      olga.reload()
+    }
+
+    expect days(olga) == "4 11 18 25 1 9"
+    ana = open_talk(term, term.ana, nullstellensatz)
+    expect ana.texts(css(".when, #room h2")) == ["Friday, April 9, 2027", "5 listeners"]
+    expect_gaps(term, 24, 11)
+    expect term.caro.open_tab("/").texts(css("#catch-up li", showing: "Quotient ring"))
+      == ["Quotient ring Needed on Apr 9 · Rings and ideals"]
+  })
+}
+
+test "a talk keeps its minutes, recaps, lengths and rulings on the new date" {
+  play(() => {
+    term = sample_term()
+    id = term.talk_ids[nullstellensatz]
+    term.ana.send(Server.recap_time.set_minutes(id, 15))
+    term.ana.send(Server.talks.set_recap(id, "Quotient ring", true))
+    term.ana.send(Server.recap_time.set_length(id, "Quotient ring", 8))
+    term.ana.send(Server.recap_time.set_ruled_out(id, "Noetherian ring", true))
+    expect_gaps(term, 21, 12)
+
+    change(term.olga.open_tab("/weeks"), "Apr 8", "2027-04-15")
+    ana = open_talk(term, term.ana, nullstellensatz)
+    expect ana.texts(css(".when")) == ["Thursday, April 15, 2027"]
+    expect time_used(ana) == ["8 of 15 minutes used"]
+    ana.click("Lengths and rulings")
+    expect ana.is_checked("Rule out Noetherian ring")
+    expect_gaps(term, 21, 12)
+  })
+}
+
+test "flags and suggestions follow a week that passes others, and come back with it" {
+  play(() => {
+    term = sample_term()
+    (olga, at_first) = (term.olga.open_tab("/weeks"), plan_of(term))
+    change(olga, "Apr 8", "2027-03-23")
+    expect coming_titles(olga)
+      == ["Localization", "The Nullstellensatz", "Noetherian rings", "No talk"]
+    ana = open_talk(term, term.ana, nullstellensatz)
+    expect ana.texts(css("#unexplained h3")) == ["Noetherian ring", "Radical"]
+    expect_suggested(ana, ["Prime ideal", "Quotient ring"], 10, 4, 1)
+    dani = open_talk(term, term.dani, noetherian_rings)
+    expect_suggested(dani, ["Ideal", "Local ring"], 10, 3, 0)
+    expect_gaps(term, 28, 15)
+
+    change(olga, "Mar 23", "2027-04-08")
+    expect plan_of(term) == at_first
+    expect_gaps(term, 24, 11)
+  })
+}
+
+test "an open week stays open, a week's own date changes nothing, and today is allowed" {
+  play(() => {
+    term = sample_term()
+    olga = term.olga.open_tab("/weeks")
+    change(olga, "Apr 1", "2027-04-15")
+    expect days(olga) == "4 11 18 25 8 15" and coming_titles(olga)[3] == "No talk"
+
+    before = plan_of(term)
+    change(olga, "Apr 8", "2027-04-08")
+    expect plan_of(term) == before and not is_asking(olga)
+    expect not olga.screen().contains("is now on Thursday, April 8")
+
+    change(olga, "Apr 8", "2027-03-15")
+    expect days(olga) == "4 11 15 18 25 15" and olga.is_visible("Change date of Mar 15")
+    expect term.beto.open_tab("/").texts(css("#coming h3"))[0] == "The Nullstellensatz"
+    expect_gaps(term, 28, 14)
+  })
+}
+
+test "a date that won't do is refused with its reason, in either language" {
+  play(() => {
+    term = sample_term()
+    (language, button) = each((0, "Change date of Apr 8"), (1, "Cambiar fecha del 8 abr"))
+    (olga, before) = (term.olga.open_tab("/weeks?lang={["en", "es"][language]}"), plan_of(term))
+    olga.click(button)
+    for (date, reasons) in [
+      ("2027-04-01", ["That date already has a week.", "Esa fecha ya tiene una semana."]),
+      ("2027-03-14", ["That date has already passed.", "Esa fecha ya pasó."]),
+      ("2027-03-25", ["That date already has a week.", "Esa fecha ya tiene una semana."]),
+      (
+        "2030-04-08",
+        ["Choose a date within two years of today.", "Elegí una fecha a menos de dos años de hoy."],
+      ),
+    ] {
+      save(olga, date)
+      expect olga.texts(css("dialog .field-error")) == [reasons[language]]
+      expect plan_of(term) == before
+    }
+
+    save(olga, "2027-04-09")
+    expect days(olga) == "4 11 18 25 1 9"
+  })
+}
+
+test "a past week's date can't be changed, and a speaker can't change their own" {
+  play(() => {
+    term = sample_term()
+    (olga, before, slots) = (term.olga.open_tab("/weeks"), plan_of(term), slots_of(term.olga))
+    expect olga.texts(css(".calendar button.small"))
+      == ["Correct", "Correct", "Change date", "Change date", "Change date", "Change date"]
+    expect term.olga.send(Server.schedule.change_date(Seen.of(slots[1]), march(16))) fails e
+      and e.message == "That week has already passed."
+    expect term.ana.send(Server.schedule.change_date(Seen.of(slots[5]), march(16))) fails e
+      and e.message == "Only an organizer can do that."
+    expect plan_of(term) == before
+  })
+}
+
+test "a change that's given up saves nothing, and its date isn't offered for another week" {
+  play(() => {
+    olga = sample_term().olga.open_tab("/weeks")
+    olga.click("Change date of Apr 8")
+    olga.type("New date", "2027-04-09")
+    match each(0..3) {
+      0 => olga.click("Cancel")
+      1 => olga.press("escape")
+      else => olga.reload()
+    }
+
+    expect days(olga) == "4 11 18 25 1 8" and not is_asking(olga)
+    olga.click("Change date of Apr 1")
+    expect olga.value("New date") == "2027-04-01"
+  })
+}
