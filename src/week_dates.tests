@@ -1,21 +1,24 @@
 // Changing a week's date, on the term in sample_term.tests. Every figure was worked out by hand.
 import calls { Seen }
 import test_tabs { BrowserTab, css }
-import server/scenarios { kill, start }
+import server/scenarios { kill, start, wait }
 import ../share/plan { Plan }
+import ./absences
 import ./main { play }
 import ./overview
 import ./recap_time
 import ./sample_term { Term, sample_term }
-import ./schedule { march, slots_of }
+import ./schedule { arrange_as, march, slots_of }
 import ./suggestions { expect_gaps, expect_suggested, open_talk }
 import ./talk_time { time_used }
 import ./talks
 
 with scenarios, test_tabs
 
+const localization = 2
 const noetherian_rings = 3
 const nullstellensatz = 4
+const primary_decomposition = 5
 
 fn change(tab: BrowserTab, week: Str, date: Str) {
   tab.click("Change date of {week}")
@@ -166,5 +169,90 @@ test "a change that's given up saves nothing, and its date isn't offered for ano
     expect days(olga) == "4 11 18 25 1 8" and not is_asking(olga)
     olga.click("Change date of Apr 1")
     expect olga.value("New date") == "2027-04-01"
+  })
+}
+
+test "a week that was given another talk after the button was pressed stays where it is" {
+  play(() => {
+    term = sample_term()
+    (language, button, reason) = each(
+      ("en", "Change date of Apr 1", "That week's talk has changed since you began."),
+      ("es", "Cambiar fecha del 1 abr", "La charla de esa semana cambió desde que empezaste."),
+    )
+
+    olga = term.olga.open_tab("/weeks?lang={language}")
+    olga.click(button)
+    arrange_as(term.olga, [2, 3, primary_decomposition, 4].map(at => some(copy term.talk_ids[at])))
+    wait(5s)  // The list behind the question has now caught up.
+    expect coming_titles(olga)[2] == "Primary decomposition"
+    for _ in 0..2 {
+      save(olga, "2027-04-02")
+      expect olga.screen().contains(reason) and days(olga) == "4 11 18 25 1 8"
+    }
+
+    olga.press("escape")
+    olga.click(button)
+    save(olga, "2027-04-02")
+    expect days(olga) == "4 11 18 25 2 8" and coming_titles(olga)[2] == "Primary decomposition"
+  })
+}
+
+test "the organizer is told if the week was removed, moved or passed after the button was pressed" {
+  play(() => {
+    term = sample_term()
+    (olga, seen) = (term.olga.open_tab("/weeks"), Seen.of(slots_of(term.olga)[2]))
+    olga.click("Change date of Mar 18")
+    var reason = "That week has been removed or moved."
+    match each(0..3) {
+      0 => term.olga.send(Server.schedule.remove_week(seen))
+      1 => term.olga.send(Server.schedule.change_date(seen, march(19)))
+      else => {
+        olga.hide()
+        wait(96h)
+        olga.show()
+        reason = "That week has already passed."
+      }
+    }
+
+    wait(5s)
+    before = plan_of(term)
+    save(olga, "2027-03-22")
+    expect olga.is_visible(reason) and plan_of(term) == before
+  })
+}
+
+test "a date is changed once, with no error, if the reply is lost" {
+  play(() => {
+    olga = sample_term().olga.open_tab("/weeks")
+    olga.set_network(:lost_reply(1), only: "/_calls/schedule/change_date")
+    change(olga, "Apr 8", "2027-04-09")
+    wait(5s)
+    expect days(olga) == "4 11 18 25 1 9" and not is_asking(olga)
+  })
+}
+
+test "absences stay with their date, and the organizer is shown whose those are" {
+  play(() => {
+    term = sample_term()
+    term.caro.send(Server.absences.set_away(march(18), true))
+    (olga, at_first) = (term.olga.open_tab("/weeks"), plan_of(term))
+    caro = open_talk(term, term.caro, localization)
+    expect caro.screen().contains("This talk is off")
+
+    olga.click("Change date of Apr 8")
+    expect olga.count(css("dialog .alert")) == 0
+    olga.click("Cancel")
+    olga.click("Change date of Mar 18")
+    expect olga.screen().contains("Away on Mar 18: Caro Ibáñez and Eze Medina. Absences stay")
+    save(olga, "2027-03-19")
+    wait(5s)
+    expect caro.texts(css(".when, #room h2")) == ["Friday, March 19, 2027", "5 listeners"]
+    expect not caro.screen().contains("This talk is off")
+
+    change(olga, "Apr 8", "2027-03-18")
+    expect open_talk(term, term.ana, nullstellensatz).is_visible("Away: Caro Ibáñez and Eze Medina")
+    change(olga, "Mar 18", "2027-04-08")
+    change(olga, "Mar 19", "2027-03-18")
+    expect plan_of(term) == at_first
   })
 }
