@@ -1,6 +1,6 @@
 import test_tabs { css }
 import server/scenarios
-import ../share/outline { IdeaName, Outline }
+import ../share/outline { IdeaName, Outline, Title }
 import ./main { play }
 import ./recap_time
 import ./sample_term { sample_term }
@@ -38,6 +38,26 @@ test "a speaker can set a length, rule out an idea and take their suggestion on 
     expect tab.texts(css("#suggestion .length")) == ["4 min", "5 min"]
     tab.click(css("#suggestion .primary"))
     expect tab.texts(css(".recapped h3")) == ["Prime ideal", "Exact sequence"]
+  })
+}
+
+test "an organizer can change a week's date on a phone, and no week's details are cut off" {
+  set_time_limit(2m)
+  play(() => {
+    term = sample_term()
+    id = term.eze.send(Server.talks.propose(Outline { title: Title("W".repeat(120)) }))
+    arrange_as(term.olga, [term.talk_ids[2], term.talk_ids[3], term.talk_ids[4], id])
+    tab = term.olga.open_tab("/weeks?lang={each("en", "es")}")
+    tab.resize(360, 740)
+    tab.click(css(".calendar li:last-child .small"))
+    expect not tab.overflows_horizontally(css("dialog[open]"))
+
+    tab.type(css("dialog [name=date]"), "2027-04-09")
+    tab.click(css("dialog .primary"))
+    expect tab.texts(css(".calendar time b")) == ["4", "11", "18", "25", "1", "9"]
+    for part in ["html", ".calendar li:last-child .title", ".calendar li:last-child div > small"] {
+      expect not tab.overflows_horizontally(css(part))
+    }
   })
 }
 
