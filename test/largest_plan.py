@@ -89,6 +89,17 @@ def fill():
     return ids
 
 
+def move_to_the_end_and_back(weeks):
+    first, talk_id = weeks[0]["date"], weeks[0]["talk"]["id"]
+    last = str(datetime.date.fromisoformat(weeks[-1]["date"]) + datetime.timedelta(days=1))
+    began = time.monotonic()
+    call("schedule/change_date", seen={"date": first, "talk_id": talk_id}, date=last)
+    print(f"Changing a date took {time.monotonic() - began:.3f} s.")
+    assert call("overview/plan")["weeks"] == weeks[1:] + [{**weeks[0], "date": last}]
+    call("schedule/change_date", seen={"date": last, "talk_id": talk_id}, date=first)
+    assert call("overview/plan")["weeks"] == weeks
+
+
 def flood():
     """Proposes the largest talks until one is refused, or there are far more than a plan can hold."""
     for n in range(4000):
@@ -134,6 +145,7 @@ try:
     began = time.monotonic()
     assert [week["talk"] for week in call("overview/plan")["weeks"]] == talks[:WEEKS]
     print(f"After the flood it took {time.monotonic() - began:.3f} s.")
+    move_to_the_end_and_back(plan["weeks"])
 finally:
     server.terminate()
     server.wait()
