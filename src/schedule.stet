@@ -60,6 +60,10 @@ export mutation change_date(user: User, edit db: State, now: Now, seen: Seen<Slo
     db.weeks.row(date) == (old db).weeks.row(was) and (date == was or db.weeks.row(was) is none)
   }
 
+  claim every day: Date {
+    day == was or day == date or db.weeks.row(day) == (old db).weeks.row(day)
+  }
+
   // No other week is lost, replaced or moved, and nothing but the weeks changes.
   claim db.weeks.size() == (old db).weeks.size()
   claim every day: Date {
@@ -72,6 +76,7 @@ export mutation change_date(user: User, edit db: State, now: Now, seen: Seen<Slo
     if day < calendar.today(now) { db.weeks.row(day) == (old db).weeks.row(day) }
   }
 
+  claim db.weeks.row(date) == (old db).weeks.row(date) or is_sound(db, date)
   claim identical(db, State { ..old db, weeks: db.weeks })
   claim if fails or date == was { identical(db, old db) }
 
@@ -95,6 +100,8 @@ export mutation change_date(user: User, edit db: State, now: Now, seen: Seen<Slo
     fail calls.invalid("That date already has a week.", field: "date")
   }
 
+  // The proof of the store's rules starts from any rows, even those that they'd never have allowed.
+  if slot.talk_id is some(id) and not db.talks.has(id) { panic("a week's talk exists") }
   db.weeks.remove(slot.date)
   db.weeks.insert(date, Week { talk_id: slot.talk_id })
 }
