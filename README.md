@@ -1,12 +1,13 @@
 # What Needs a Recap
 
-A plan for a seminar whose members take turns presenting one long subject. Speakers list the ideas that their talks explain and assume, and everyone marks the weeks that they're away. Each speaker then gets their assumed ideas, ranked by how many listeners won't have heard them, and sees what a recap would do for the later talks. They say how many minutes they have for recaps, and are suggested the set that makes the most of those. The organizer drags the talks into order, and sees what an order would cost before saving it. Each member gets a list of what to catch up on, to follow the others' talks and to give their own.
+A plan for a seminar whose members take turns presenting one long subject. Speakers list the ideas that their talks explain and assume, and everyone marks the weeks that they're away. Each speaker then gets their assumed ideas, ranked by how many listeners won't have heard them, and sees what a recap would do for the later talks. They say how many minutes they have for recaps, and are suggested the set that makes the most of those. The organizer drags the talks into order, and sees what an order would cost before saving it. When a holiday or a strike falls on a coming week, they change its date, and its talk goes with it. Each member gets a list of what to catch up on, to follow the others' talks and to give their own.
 
 The page is in Spanish or English, as the browser asks. [NOTES.md](NOTES.md) has the rules and the open questions.
 
 ## What it can't know
 - A talk is *off*, and teaches nobody, when its speaker has marked themselves away in its week, or when its week is coming and they're no longer a member. If a leaver's talk is still on the calendar when its date passes, it counts as given until the organizer corrects that week.
 - The weeks before someone is first let in or invited count as missed. Being disabled or sent back to wait changes no week, so whoever returns has to tick the weeks that they missed.
+- Whether someone who is away on one date will be on another. So when a week's date is changed, absences stay with the old date, and whoever will miss the new one has to tick it.
 - A suggestion counts on the earlier ones being taken, and is the best for its own talk first. Another choice in an early talk might leave the whole term fewer gaps.
 - Capitals don't make a different idea, so SL(n) and sl(n) have to be named apart, as in "SL(n) group" and "sl(n) algebra".
 
@@ -38,6 +39,7 @@ For each call that saves something in the plan:
 - Setting a talk's minutes, or an idea's length or ruling, changes just that, and drops no recap.
 - Taking a suggestion adds just those of the ideas sent that the talk lacked, each once, or else changes nothing. It's refused if one is explained there or ruled out, or if the talk would be over its time. Looking up an idea's length and ruling, and adding up the minutes, are only tested.
 - Saving an order gives each coming week just the talk that was sent, and changes no week before today. Correcting or removing a week changes no other, and adding weeks adds only open ones and changes none that's there. Which dates are added, and what day it is, are only tested.
+- Changing a week's date puts that week, with its talk, on the new date and leaves none on the old. There are as many weeks as before, every other keeps its date and its talk, and no talk or absence changes. It's accepted exactly when an organizer asks, the week hasn't passed and has the talk that was sent, and the date is its own or else has no week and is from today to two years ahead. A refusal changes nothing, and nor does choosing its own date. What day it is, which reason is given, and that the page sends the week as it was when the button was pressed, are only tested.
 - When a role is given, someone who has been let in keeps their first day, and anyone else who is let in gets today's. Handing that step the account and the day is only tested, and so is recognizing someone who was sent back to wait before these days were saved.
 
 For the plan that's gathered from the saved rows (src/overview.stet), given the accounts and the day:
