@@ -20,46 +20,57 @@ It's written in Stet, and its tests and `stet run --watch` need Node 22.15 or la
 That account is the first organizer. Sign in, put your name in your account, add the weeks, and invite people or let them in as they join. `stet run` prints the mail that it would send. The server also starts with no settings, but then nobody can let anyone in. Organizers can demote or disable each other.
 
 ## What's proved
-The proofs take Stet's store and libraries on trust, and say nothing of a call that panics. Wherever they say "the same idea", they mean the same `idea_names.key`, which is only tested.
+The proofs take Stet's store and libraries on trust, and say nothing of a call that panics. They cover the server and the functions that work out the figures. What a screen sends or shows is only tested.
+
+The rules below rest on these steps, which are also only tested:
+- Telling whether two names are the same idea.
+- Telling what day it is, and which weeks are the coming ones for a suggestion or a preview.
+- Copying a talk's lengths and rulings into the plan, and looking one up.
+- Working out how many minutes a talk has used, and how many it has left.
 
 For every change that the server can save (src/state.stet):
-- Only its speaker writes, changes or deletes a talk, including its recaps, minutes, lengths and rulings, and only a member changes what they've said about their own absences.
+- Only its speaker writes, changes or deletes a talk, including its recaps, minutes, lengths and rulings.
+- Only a member changes what they've said about their own absences.
 - Only an organizer changes the weeks, their talks or the seminar's name.
 - Someone who is waiting to be let in changes no talk and no absence.
-- The day that someone was first let in is only saved by an organizer, and then never changes.
-- A change to the weeks or the order changes no talk and no absence, even the organizer's own.
+- Only an organizer saves the day that someone was first let in. It then never changes, unless the person is removed, as when their invitation is withdrawn.
+- A change to the weeks or the order changes no talk, and nothing that a member has said about a date.
 - A week's talk exists, and a talk that has a week isn't deleted.
-- Nobody adds a talk while 100 of theirs wait for a week. Counting them is only tested, and so is that this keeps one member from making the plan too large to open.
-- No change makes a talk both explain and assume an idea, or both explain and recap it. A talk that already did when this release began may stay so.
+- Nobody adds a talk while 100 of theirs wait for a week. Counting them is only tested, and so is that this keeps the plan small enough to open.
+- No change makes a talk both explain and assume an idea, or both explain and recap it. An older talk that already does may stay so.
 
-For each call that saves something in the plan:
+For each call that saves something in the plan, the proofs say what it does if it's accepted. That a valid call is accepted is only tested, unless the rule says when it is.
 - Marking a week saves that one answer and keeps all the others. It's accepted from any member, for any week that exists.
-- Adding or removing a recap changes just that idea in that talk. Its speaker can always remove one, and can add one that has a name, fits and isn't explained there.
-- Proposing, revising or deleting a talk changes no other. What was typed is saved, and a revision keeps the minutes, the lengths, the rulings and each recap that it doesn't now explain. Tidying the typed lists and dropping their repeats is only tested.
+- Adding or removing a recap changes just that idea in that talk. Its speaker's request to remove one is always accepted. So is one to add an idea that has a valid name and isn't explained there, up to 40 recaps.
+- Proposing, revising or deleting a talk changes no other. What the form sent is saved. A revision keeps the minutes, the lengths, the rulings and each recap that the talk doesn't now explain. Tidying the lists of ideas and dropping their repeats is only tested.
 - Setting a talk's minutes, or an idea's length or ruling, changes just that, and drops no recap.
-- Taking a suggestion adds just those of the ideas sent that the talk lacked, each once, or else changes nothing. It's refused if one is explained there or ruled out, or if the talk would be over its time. Looking up an idea's length and ruling, and adding up the minutes, are only tested.
-- Saving an order gives each coming week just the talk that was sent, and changes no week before today. Correcting or removing a week changes no other, and adding weeks adds only open ones and changes none that's there. Which dates are added, and what day it is, are only tested.
-- Changing a week's date puts that week, with its talk, on the new date and leaves none on the old. There are as many weeks as before, every other keeps its date and its talk, and no talk or absence changes. It's accepted exactly when an organizer asks, the week hasn't passed and has the talk that was sent, and the date is its own or else has no week and is from today to two years ahead. A refusal changes nothing, and nor does choosing its own date. What day it is, which reason is given, and that the page sends the week as it was when the button was pressed, are only tested.
-- When a role is given, someone who has been let in keeps their first day, and anyone else who is let in gets today's. Handing that step the account and the day is only tested, and so is recognizing someone who was sent back to wait before these days were saved.
+- Taking a suggestion adds each idea that was sent and that the talk doesn't recap yet, or else changes nothing. It's refused if one is explained there or ruled out, or if the talk would be over its time.
+- Saving an order gives each coming week just the talk that was sent, and changes no week before today.
+- Correcting or removing a week changes no other. Adding weeks adds only open ones, and changes none that's there. Which dates are added is only tested.
+- Changing a week's date puts that week, with its talk, on the new date and leaves none on the old. There are as many weeks as before, and every other keeps its date and its talk. Absences stay on their dates, so they don't move with the week.
+- A change of date is accepted exactly when an organizer asks, the week hasn't passed and has the talk that was sent, and the date is allowed. That's its own date, or one from today to two years ahead that has no week. A refusal changes nothing, and nor does choosing its own date. Which reason is given is only tested.
+- When a role is given, anyone who is already a member, or has a saved day of being let in, keeps their first day. That a newcomer's is the day that they're let in is only tested, and so is finding the right account.
 
 For the plan that's gathered from the saved rows (src/overview.stet), given the accounts and the day:
 - Its members are just those who have been let in, aren't disabled and have a saved name.
 - It has just the saved weeks, in order, each with its own talk. The talks that wait are just those with no week.
-- A member is away in just the weeks that they've said so, or else that came before their first day and don't have a talk of theirs.
+- A member is away in a week if they've said so. If they've said nothing, they're away in just the weeks before their first day, other than those with a talk of theirs.
 - A talk is off exactly when its speaker has said that they're away that week, even if they've left since, or its week is coming and they aren't a member.
-- Each talk lists the ideas that were saved, each just once in a list, and has its saved minutes, lengths and rulings. Two names are spelled alike exactly when they're the same idea.
+- Each talk has its saved minutes and ideas, with no idea twice in a list. An idea is spelled one way throughout the plan.
 
-For the functions that decide, given a plan (share/):
+For the functions that work out the figures, given a plan (share/):
 - The listeners counted as not having heard an idea are exactly those who attend no earlier talk that explains or recaps it and isn't off.
-- Each assumed idea is either flagged, exactly when no earlier talk that isn't off explains it, or else ranked, with the most missed first and ties in the speaker's order. The talks that a flag is put down to are just the earlier ones that explain the idea and are off.
-- A recap's effect is worked out for every later talk that assumes the idea. It reaches exactly those of that talk's listeners who are there for it and wouldn't otherwise have heard the idea, and nobody if its own talk is off.
-- Each coming talk that isn't off gets one suggestion. It has only ideas that qualify, and never takes the talk over its time. Looking up a length, and adding up the talk's own recaps, are only tested.
-- No other qualifying set that fits closes more of that talk's gaps, or as many and more later ones, or as many of both in fewer minutes, counting the earlier suggestions as taken. The gaps that it goes by are just the term's, and those that it takes a recap to close are just those that adding it would. That each is counted once, the last tie-break and the order of a set are only tested.
-- A catch-up list has just the ideas that were explained earlier, and that the member won't have heard before a coming talk that needs them. That's a talk that they listen to, which assumes the idea with no recap, or their own, which assumes or recaps it and isn't off. Each is listed once, for the first such talk, and points to an earlier one that explains it and that they miss. What an off talk explains or recaps counts for nothing here.
-- Moving a talk keeps the others in order. Adding one puts it in once, and no other loses its week unless none is open, when the last does.
-- A preview keeps the past and the absences, gives each coming week the order's talk, and leaves every other talk waiting.
+- An assumed idea is flagged exactly when no earlier talk that isn't off explains it. The talks that are named as the reason are just the earlier ones that explain it and are off.
+- Every other assumed idea is ranked, with the most missed first and ties in the speaker's order.
+- A recap's effect is worked out for every later talk that assumes the idea. It reaches exactly those of that talk's listeners who are there for the recap and wouldn't otherwise have heard the idea. An off talk's recap reaches nobody.
+- Each coming talk that isn't off gets one suggestion, which may be empty. It has only ideas that qualify (see NOTES.md), and fits the minutes that the talk has left.
+- No other set that qualifies and fits is better, counting the earlier suggestions as taken. Better means closing more of that talk's gaps, then more later ones, and then taking fewer minutes. A gap is one listener meeting one idea that they haven't heard, with no recap, and a recap is credited with just those that adding it would close. That each is counted once, the last tie-break and the order of a set are only tested.
+- A catch-up list has just the ideas that were explained earlier, and that the member won't have heard before a coming talk in which they need them. As a listener, they need what a talk assumes with no recap. As a speaker, they need what their own talk assumes or recaps, unless it's off. What an off talk explains or recaps counts for nothing here.
+- A catch-up list has each idea once, for the first talk that needs it, and points to an earlier talk that explains it and that the member misses.
+- Moving a talk keeps the others in order. Adding one puts it in once. No other talk loses its week to it, except that the last does if no week is open.
+- A preview of an order keeps the past and the absences, gives each coming week the order's talk, and leaves every other talk waiting.
 
-Someone who is waiting to be let in is refused the plan before it's read. Their reply to each call that's listed in src/privacy.stet, even a refusal, depends on nothing that's saved but their own name. That leaves out signing in, passwords, the organizer's calls about people, and timing.
+Someone who is waiting to be let in is refused the plan. No reply that they get to a call listed in src/privacy.stet, even a refusal, tells them anything that's saved but their own name. That leaves out signing in, passwords, the organizer's calls about people, and how long a reply takes.
 
 ## What's checked as it runs
 The store refuses any change that gives a talk two weeks, or in which anyone but an organizer gives a role. Neither is proved.
