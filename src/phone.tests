@@ -1,6 +1,8 @@
+import calls { Edit }
 import test_tabs { css }
 import server/scenarios
 import ../share/outline { IdeaName, Outline, Title }
+import ./account
 import ./main { play }
 import ./recap_time
 import ./sample_term { sample_term }
@@ -80,6 +82,23 @@ test "a long name wraps under Explains, on a desktop and on a phone" {
       for part in ["html", "#explains", "#explains li"] {
         expect not tab.overflows_horizontally(css(part))
       }
+    }
+  })
+}
+
+test "no screen cuts off a long name or title in a list" {
+  set_time_limit(2m)
+  play(() => {
+    term = sample_term()
+    name = "Ezequiel Maximiliano Medina de los Santos y Fernández de Córdoba"
+    _ = term.eze.send(Server.account.rename(Edit.of("Eze Medina", name)))
+    ids = [0, 1].map(_ => term.eze.send(Server.talks.propose(Outline { title: Title(long_names[1]) })))
+    arrange_as(term.olga, [term.talk_ids[2], term.talk_ids[3], term.talk_ids[4], ids[0]])
+    (tab, width) = (term.olga.open_tab("/"), each(1280, 360))
+    tab.resize(width, 740)
+    for path in ["/", "/order", "/weeks", "/people"] {
+      tab.visit(path)
+      expect not tab.overflows_horizontally(css("html, main li :is(div, a, small, strong)"))
     }
   })
 }
