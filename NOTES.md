@@ -67,6 +67,7 @@ What's suggested:
 - A talk lists at most 40 ideas of each kind, and a speaker can't propose another while 100 of theirs wait for a week. Weeks are added from a date within two years of today.
 - An error calls a field by its label on the screen, or doesn't name it.
 - What's entered in a talk's form stays on that device, for that account, until it's saved or cancelled.
+- The People screen shows every name and address whole, from 360 pixels up. A word or an address breaks only if it's too long for a line of its own.
 - Someone who is invited counts as a listener at once, and keeps their role if they're invited again.
 - A withdrawn invitation is forgotten. Someone who is invited again afterward is a newcomer, and missed the weeks before the new invitation.
 - Someone who is disabled, or sent back to wait, stops counting. Their talks stay, and a coming one is off, whichever week it's moved to.

@@ -39,6 +39,9 @@ aside.sections h2 { font-size: 1.2rem }
 .chips { display: flex; flex-wrap: wrap; gap: .35rem; margin: 0; padding: 0; list-style: none }
 .chips .badge { max-width: 100%; white-space: normal; overflow-wrap: anywhere }
 
+/* The look would cut each of a row's lines short, which can hide what tells two rows apart. */
+.list > li > div, .list > li > div > * { white-space: normal; overflow-wrap: anywhere }
+
 .week-grid { max-height: 72vh }
 .week-grid :is(th, td):nth-child(n + 3) { padding-inline: .25rem; text-align: center }
 .week-grid :is(th, td):nth-child(n + 3):last-child { padding-inline-start: 1rem; text-align: start }

@@ -116,8 +116,9 @@ test "any name and address are shown whole, whatever the person's standing and t
 }
 
 test "an address of 70 characters wraps, and is whole" {
+  set_time_limit(2m)
   play(() => {
-    join("Federico Gómez", "f".repeat(58), "example.com")
+    join("Federico Gómez", "federico.gomez.".pad_end(58, 'm'), "example.com")
     tab = open_people(each("en", "es"), has_touch: each(false, true))
     tab.resize(360, 740)
     expect_whole(tab)

@@ -16,7 +16,6 @@
 .next-talk small, .count, .note { color: var(--muted-foreground) }
 .next-talk ul { display: grid; gap: .3rem; padding: 0; list-style: none }
 .next-talk li { display: flex; align-items: center; gap: .75rem }
-#catch-up small { white-space: normal }
 #catch-up > button { justify-self: start }
 .idea { flex: 1 0 35%; font-weight: 600; overflow-wrap: anywhere }
 .count { flex: none; font-variant-numeric: tabular-nums }
