@@ -1,11 +1,13 @@
 // The tables of attendance and of ideas, read back against the term in sample_term.tests.
-import test_tabs { BrowserTab, css }
+import test_tabs { BrowserTab, css, in_row }
 import server/scenarios { wait }
+import ../share/outline { IdeaName }
 import ./absences
 import ./account { signed_in }
 import ./main { play }
 import ./sample_term { sample_term }
-import ./schedule { march }
+import ./schedule { arrange_as, march }
+import ./suggestions { expect_gaps }
 import ./talks
 
 with scenarios, test_tabs
@@ -55,6 +57,64 @@ test "the map shows how many have missed each idea in each week that assumes it"
     tab.type("Find an idea", "prime")
     wait(5s)
     expect rows(tab) == ["Prime ideal|2||||1||1"] and tab.count(css("tbody .recapped")) == 1
+  })
+}
+
+const flagged = "Assumed, but not explained yet"
+
+// What a screen reader is told of an idea on one of the sample term's six dates.
+fn marks_at(tab: BrowserTab, idea: Str, week: Int) -> List<Text> {
+  links = "td:nth-child({week + 3}) a"
+  List.filled_by(
+    tab.count(in_row(idea, css(links))),
+    at => tab.name_of(in_row(idea, css("{links}:nth-child({at + 1})"))),
+  )
+}
+
+test "a recap doesn't clear the map's flag, and is shown beside it" {
+  play(() => {
+    term = sample_term()
+    for idea in ["Universal property", "Module"] {
+      term.caro.send(Server.talks.set_recap(term.talk_ids[2], IdeaName(idea), true))
+    }
+
+    tab = term.olga.open_tab("/ideas")
+    expect marks_at(tab, "Universal property", 2) == [flagged, "Recapped"]
+    expect marks_at(tab, "Module", 2) == ["Recapped"]
+    expect rows(tab).has("Universal property|0||||||") and rows(tab).has("Module|0||||0||")
+    expect marks_at(tab, "Radical", 5) == [flagged] and tab.count(css("tbody .flagged")) == 2
+    expect_gaps(term, 19, 8)
+  })
+}
+
+test "an idea that a talk which is off recaps is still flagged on the map" {
+  play(() => {
+    term = sample_term()
+    term.caro.send(Server.talks.set_recap(term.talk_ids[2], "Universal property", true))
+    term.caro.send(Server.absences.set_away(march(18), true))
+    tab = term.olga.open_tab("/ideas")
+    expect marks_at(tab, "Universal property", 2) == [flagged, "Not heard, since the talk is off"]
+    expect marks_at(tab, "Local ring", 3) == [flagged] and marks_at(tab, "Radical", 5) == [flagged]
+    expect tab.count(css("tbody .flagged")) == 3
+    expect_gaps(term, 23, 12)
+  })
+}
+
+test "a recapped idea is flagged on the map once its talk comes before the one that explains it" {
+  play(() => {
+    term = sample_term()
+    ids = term.talk_ids
+    term.ana.send(Server.talks.set_recap(ids[4], "Noetherian ring", true))
+    tab = term.olga.open_tab("/ideas")
+    expect marks_at(tab, "Noetherian ring", 5) == ["Recapped"]
+
+    arrange_as(term.olga, [ids[2], ids[4], none, ids[3]])
+    wait(5s)
+    expect marks_at(tab, "Noetherian ring", 3) == [flagged, "Recapped"]
+    expect marks_at(tab, "Radical", 3) == [flagged]
+    expect marks_at(tab, "Universal property", 2) == [flagged]
+    expect tab.count(css("tbody .flagged")) == 3
+    expect_gaps(term, 22, 11)
   })
 }
 
