@@ -3,7 +3,8 @@ import fields
 import icons { Icon }
 import messages
 import extra/data_table { Column }
-import ../../share/briefing { Need }
+import ../../share/briefing
+import ../../share/marks { Mark }
 import ../../share/plan { Plan, Week }
 import ../../src/overview
 import ./layout { Shell }
@@ -69,60 +70,58 @@ fn idea_rows(plan: Plan) -> List<IdeaRow> {
 view Mention(plan: Plan, week: Week, idea: Str) {
   talk = week.talk else return
 
-  if (week.explains(idea) or week.recaps(idea)) and plan.is_off(week) {
-    <a class="mark off" href="/talks/{talk.id}" aria-label={say(:off)} data-tip={talk.title}>
-      <Icon name={icons.ban}/>
-    </a>
-  } else if week.explains(idea) {
+  for place, mark in marks.marks(plan, week, idea) key place {
+    reason = if mark is :flagged { off_talks.flag_reason(plan, week, idea) } else { none }
     <a
-      class="mark explained"
+      class={class_of(mark)}
       href="/talks/{talk.id}"
-      aria-label={say(:explained)}
-      data-tip={talk.title}
+      aria-label={label_of(mark)}
+      data-tip="{talk.title}{reason.map(it => " · {it}") else ""}"
     >
-      <Icon name={icons.presentation}/>
+      <Symbol mark={mark}/>
     </a>
-  } else if week.recaps(idea) {
-    <a
-      class="mark recapped"
-      href="/talks/{talk.id}"
-      aria-label={say(:recapped)}
-      data-tip={talk.title}
-    >
-      <Icon name={icons.rotate_ccw}/>
-    </a>
-  } else if week.assumes(idea) {
-    reason = off_talks.flag_reason(plan, week, idea).map(it => " · {it}") else ""
-    <Assumed
-      need={briefing.need(plan, week, idea)}
-      href="/talks/{talk.id}"
-      data-tip="{talk.title}{reason}"
-    />
   }
 }
 
-view Assumed(need: Need, ...a) {
-  live count = need.unheard.size
-
-  <a
-    class="mark"
-    class.missed={need.is_explained and @count > 0}
-    class.flagged={not need.is_explained}
-    aria-label={say(if need.is_explained { :missed_by(@count) } else { :flagged })}
-    ...
-  >
-    if need.is_explained { "{@count}" } else { <Icon name={icons.flag}/> }
-  </a>
-}
+const legend: [Mark] = [:explained, :recapped, :missed_by(2), :flagged, :off]
 
 view Legend() {
   <ul class="legend end">
-    <li><span class="mark explained"><Icon name={icons.presentation}/></span>{say(:explained)}</li>
-    <li><span class="mark recapped"><Icon name={icons.rotate_ccw}/></span>{say(:recapped)}</li>
-    <li><span class="mark missed">"2"</span>{say(:missed_by(2))}</li>
-    <li><span class="mark flagged"><Icon name={icons.flag}/></span>{say(:flagged)}</li>
-    <li><span class="mark off"><Icon name={icons.ban}/></span>{say(:off)}</li>
+    for place, mark in legend key place {
+      <li><span class={class_of(mark)}><Symbol mark={mark}/></span>{label_of(mark)}</li>
+    }
   </ul>
+}
+
+view Symbol(mark: Mark) {
+  match mark {
+    :flagged => <Icon name={icons.flag}/>
+    :missed_by(count) => "{count}"
+    :explained => <Icon name={icons.presentation}/>
+    :recapped => <Icon name={icons.rotate_ccw}/>
+    :off => <Icon name={icons.ban}/>
+  }
+}
+
+fn class_of(mark: Mark) -> Literal {
+  match mark {
+    :flagged => "mark flagged"
+    :missed_by(0) => "mark"
+    :missed_by(_) => "mark missed"
+    :explained => "mark explained"
+    :recapped => "mark recapped"
+    :off => "mark off"
+  }
+}
+
+fn label_of(mark: Mark) -> Text {
+  match mark {
+    :flagged => say(:flagged)
+    :missed_by(count) => say(:missed_by(count))
+    :explained => say(:explained)
+    :recapped => say(:recapped)
+    :off => say(:off)
+  }
 }
 
 table Say               | text: Literal? {
