@@ -22,6 +22,7 @@ What the plan says:
 - A speaker's own preparation isn't a gap. So they may be suggested an idea that they missed themselves, which goes on their catch-up list once they take it.
 - A speaker's assumed ideas are ranked by how many of their listeners won't have heard them, most first.
 - An assumed idea that no earlier talk explains, other than one that's off, is flagged, and listed apart from the ranking. A recap teaches those who hear it, but doesn't clear the flag.
+- The Ideas grid flags just what the talks' own pages flag. A flagged cell still shows that the idea is recapped there, or that the talk is off.
 - A recap helps only later talks, and only those of their listeners who were there for it. It never leaves anyone worse off.
 - An off talk's recap closes only that talk's own gaps. It takes nothing off a catch-up list.
 - A newcomer missed the weeks before the day that they were first let in or invited, unless they spoke then or untick them. Those who were let in before that day was recorded count from the day that their account was made. If they were waiting again by then, that takes a saved talk or absence, or an open invitation, to show that they'd been in.

@@ -7,9 +7,8 @@ pub type Mark = flagged | missed_by(count: Int) | explained | recapped | off
 
 pub fn marks(plan: Plan, week: Week, idea: Str) -> List<Mark> {
   // The grid flags just what the talk's own page does.
-  claim result.has(:flagged) == any need in briefing.brief(plan, week).unexplained {
-    need.idea == idea
-  }
+  claim result.has(:flagged)
+    == any need in briefing.brief(plan, week).unexplained { need.idea == idea }
 
   // A flag hides nothing that the talk does with the idea, and an off talk never seems to teach it.
   claim result.has(:off) == (plan.is_off(week) and (week.explains(idea) or week.recaps(idea)))
@@ -17,10 +16,15 @@ pub fn marks(plan: Plan, week: Week, idea: Str) -> List<Mark> {
   claim result.has(:recapped)
     == (not plan.is_off(week) and week.recaps(idea) and not week.explains(idea))
 
-  if (week.explains(idea) or week.recaps(idea)) and plan.is_off(week) { return [:off] }
-  if week.explains(idea) { return [:explained] }
-  if week.recaps(idea) { return [:recapped] }
-  if not week.assumes(idea) { return [] }
+  taught = teaching(plan, week, idea)
+  if not week.assumes(idea) { return taught }
   need = briefing.need(plan, week, idea)
-  if need.is_explained { [:missed_by(need.unheard.size)] } else { [:flagged] }
+  if not need.is_explained { return [Mark.flagged] + taught }
+  if taught.is_empty() { [:missed_by(need.unheard.size)] } else { taught }
+}
+
+fn teaching(plan: Plan, week: Week, idea: Str) -> List<Mark> {
+  if not week.explains(idea) and not week.recaps(idea) { return [] }
+  if plan.is_off(week) { return [:off] }
+  if week.explains(idea) { [:explained] } else { [:recapped] }
 }

@@ -118,15 +118,17 @@ test "a recapped idea is flagged on the map once its talk comes before the one t
   })
 }
 
-test "every week on the map is as wide as the others, and an off week's label fits" {
+test "every week on the map is as wide as the others, and its label and marks fit" {
   play(() => {
     term = sample_term()
+    term.caro.send(Server.talks.set_recap(term.talk_ids[2], "Universal property", true))
     term.caro.send(Server.absences.set_away(march(18), true))
     term.ana.send(Server.absences.set_away(march(25).plus_days(14) else never, true))
     tab = term.ana.open_tab("/ideas?lang={each("en", "es")}")
     tab.resize(each(1280, 360), 740)
     widths = tab.bounding_boxes(css("thead th"))[2..].map(it => it.width)
     expect widths.size == 6 and widths.all(width => (width - widths[0]).abs() <= 1.0)
+    expect not tab.overflows_horizontally(css("tbody td"))
     for column in 3..=8 {
       cell = "thead th:nth-child({column})"
       expect not tab.overflows_horizontally(css(cell))

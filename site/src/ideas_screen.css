@@ -16,6 +16,7 @@
   vertical-align: middle;
 }
 
+.mark + .mark { margin-inline-start: .2rem }
 .mark :global(svg) { width: .9rem; height: .9rem }
 .explained, .recapped { border-color: var(--primary); border-radius: .35rem; color: var(--primary-text) }
 .explained { background: var(--primary); color: var(--primary-foreground) }
