@@ -1,16 +1,22 @@
 // Every figure here was worked out by hand from the term in sample_term.tests.
+import test_server { NetworkMode }
 import test_tabs { BrowserTab, css }
 import server/scenarios { TestClient, becomes_true, wait }
 import ./main { play }
 import ./overview
 import ./people { id_of }
-import ./sample_term { sample_term }
+import ./sample_term { Term, sample_term }
 import ./schedule { arrange_as }
+import ./suggestions { expect_gaps }
 
 with scenarios, test_tabs
 
 fn saved_titles(member: TestClient) -> List<Text> {
   member.send(Server.overview.plan()).coming_weeks().map(week => week.talk?.title else "-")
+}
+
+fn shown_titles(tab: BrowserTab) -> List<Text> {
+  tab.texts(css("#ordered :is(strong, .what.muted)")).map(it => it.replace("Open week", "-"))
 }
 
 // Lifts a card by its handle, and carries it with the keys.
@@ -71,6 +77,52 @@ test "a trial is dropped, with a notice, if the weeks change under it" {
     arrange_as(term.olga, [none, term.talk_ids[2], none, none])
     expect becomes_true(5s, () => tab.count(css(".alert")) == 1)
     expect tab.texts(css("#ordered strong")) == ["Localization"] and tab.is_disabled("Save order")
+  })
+}
+
+fn save_slowly(term: Term, network: NetworkMode) -> BrowserTab {
+  tab = term.olga.open_tab("/order")
+  tab.click("Give “Primary decomposition” the first open week")
+  tab.set_network(network)
+  tab.click("Save order")
+  tab
+}
+
+test "a change that's made while a save is on its way stays, to be saved or discarded" {
+  set_time_limit(3m)
+  play(() => {
+    term = sample_term()
+    tab = save_slowly(term, each(:late_request(3s), :late_reply(3s)))
+    match each(0..3) {
+      0 => tab.click("Take “Localization” off the calendar")
+      1 => tab.drag("Move Localization", to: css("#waiting ul"))
+      else => carry(tab, "Localization", ["right"])
+    }
+
+    wait(5s)
+    expect tab.texts(css("#waiting strong")) == ["Localization"] and tab.count(css(".alert")) == 0
+    expect tab.is_visible("17 gaps in this order") and tab.is_visible("21 in the saved one")
+    expect_gaps(term, 21, 6)
+
+    is_kept = each(true, false)
+    tab.click(if is_kept { "Save order" } else { "Discard" })
+    rest: List<Text> = ["Noetherian rings", "Primary decomposition", "The Nullstellensatz"]
+    expect saved_titles(term.ana) == [Text(if is_kept { "-" } else { "Localization" })] + rest
+    expect shown_titles(tab) == saved_titles(term.ana) and tab.is_disabled("Save order")
+    if is_kept { expect_gaps(term, 17, 4) }
+  })
+}
+
+test "a change that's made during a save is dropped, with a notice, if others change the weeks" {
+  play(() => {
+    term = sample_term()
+    tab = save_slowly(term, each(:late_request(3s), :late_reply(3s)))
+    tab.click("Take “Localization” off the calendar")
+    wait(each(0s, 5s))
+    arrange_as(term.olga, [none, term.talk_ids[2], none, none])
+    wait(5s)
+    expect tab.has_text(css(".alert"), "so it wasn’t kept") and tab.is_disabled("Save order")
+    expect shown_titles(tab) == ["-", "Localization", "-", "-"]
   })
 }
 
