@@ -126,6 +126,64 @@ test "a change that's made during a save is dropped, with a notice, if others ch
   })
 }
 
+type Place = Int where 0 <= it < 4
+type Pause = Int where 0 <= it <= 3_000  // in milliseconds
+type Step = take_off(Place) | give_week(Place) | carry_down(Place) | discard | pause(Pause)
+type Delay = late_request | late_reply | lost_reply
+data Save { before: [Step; 2], delay: Delay, meanwhile: [Step; 4] }
+
+// Gives the order that should then be shown. `kept` is the last one that Save was pressed for.
+fn take_steps(tab: BrowserTab, steps: [Step], kept: [Text]) -> List<Text> {
+  for step in steps {
+    (shown, waiting) = (shown_titles(tab), tab.texts(css("#waiting strong")))
+    expect tab.is_enabled("Discard") == (shown != kept)
+    match step {
+      :take_off(at) if shown[at] != "-" => tab.click("Take “{shown[at]}” off the calendar")
+      :give_week(at) if shown.has("-") and at < waiting.size => {
+        tab.click("Give “{waiting[at]}” the first open week")
+      }
+      :carry_down(at) if shown[at] != "-" => carry(tab, shown[at], ["down"])
+      :discard if shown != kept => {
+        tab.click("Discard")
+        expect shown_titles(tab) == kept
+      }
+      :pause(time) => {
+        wait(Duration.from_ms(time))
+        expect shown_titles(tab) == shown
+      }
+      else => {}
+    }
+  }
+
+  shown_titles(tab)
+}
+
+test "only the organizer's own steps change the order on her screen, however slow a save is" (
+  saves: [Save; 3],
+) {
+  set_time_limit(3m)
+  play(() => {
+    term = sample_term()
+    tab = term.olga.open_tab("/order")
+    tab.click("Give “Primary decomposition” the first open week")
+    for save in saves {
+      sent = take_steps(tab, save.before, saved_titles(term.ana))
+      if sent == saved_titles(term.ana) { continue }
+      tab.set_network(match save.delay {
+        :late_request => :late_request(3s)
+        :late_reply => :late_reply(3s)
+        :lost_reply => :lost_reply(1)
+      })
+
+      tab.click("Save order")
+      wanted = take_steps(tab, save.meanwhile, sent)
+      wait(5s)
+      expect shown_titles(tab) == wanted and saved_titles(term.ana) == sent
+      expect tab.is_enabled("Save order") == (wanted != sent) and tab.count(css(".alert")) == 0
+    }
+  })
+}
+
 test "a member has no way to order the talks" {
   play(() => {
     tab = sample_term().ana.open_tab("/order")
