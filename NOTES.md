@@ -47,6 +47,7 @@ What's suggested:
 - An absence belongs to a date, so it stays put when the talks are reordered or a week's date is changed, and comes back if that date has a week again.
 - A coming week, open or not, can be changed to any date that has no week, from today through the same day two years on. From February 29, that's the 28th. Choosing the date that it has changes nothing and isn't an error, however far ahead that is.
 - A change of date is refused if the week has passed, or if its date no longer has a week with the talk that the organizer saw when they pressed the button. An open week that has taken another open week's date counts as the same one.
+- A change to the order that's made while a save is on its way stays as an unsaved order. Discard goes back to the order that was last saved or sent, and an order that can't be saved stays. If someone else changes the weeks, an unsaved order is dropped with a notice.
 - Reordering never moves a past talk. The organizer corrects a past week by itself, as when a talk didn't take place.
 - Members can still correct their past absences, and speakers what their past talks covered.
 - A talk with no week teaches nobody, and has no ranking yet. Such talks are listed in the order that they were proposed.

@@ -99,9 +99,10 @@ test "a change that's made while a save is on its way stays, to be saved or disc
       else => carry(tab, "Localization", ["right"])
     }
 
-    wait(5s)
-    expect tab.texts(css("#waiting strong")) == ["Localization"] and tab.count(css(".alert")) == 0
+    always(() => tab.texts(css("#waiting strong")) == ["Localization"], () => wait(5s))
+    expect tab.count(css(".alert")) == 0
     expect tab.is_visible("17 gaps in this order") and tab.is_visible("21 in the saved one")
+    expect tab.is_visible("The order has been saved. What you’ve changed since isn’t saved yet.")
     expect_gaps(term, 21, 6)
 
     is_kept = each(true, false)
@@ -123,6 +124,22 @@ test "a change that's made during a save is dropped, with a notice, if others ch
     wait(5s)
     expect tab.has_text(css(".alert"), "so it wasn’t kept") and tab.is_disabled("Save order")
     expect shown_titles(tab) == ["-", "Localization", "-", "-"]
+  })
+}
+
+test "an order that can't be saved stays, with any change that was made meanwhile" {
+  play(() => {
+    term = sample_term()
+    tab = save_slowly(term, :offline)
+    if each(true, false) { tab.click("Take “Localization” off the calendar") }
+    wanted = shown_titles(tab)
+    always(() => shown_titles(tab) == wanted and tab.count(css(".alert")) == 0, () => wait(1m))
+    expect wanted[2] == "Primary decomposition" and saved_titles(term.ana)[2] == "-"
+
+    tab.set_network(:ok)
+    wait(10s)
+    tab.click("Save order")
+    expect saved_titles(term.ana) == wanted and tab.is_visible("The order has been saved.")
   })
 }
 

@@ -82,6 +82,7 @@
   "site/src/order_screen.Say.save: Save order": "Guardar el orden",
   "site/src/order_screen.Say.saved: The order has been saved.": "Se guardó el orden.",
   "site/src/order_screen.Say.saved_gaps: {count} in the saved one": "{count} con el guardado",
+  "site/src/order_screen.Say.saved_in_part: The order has been saved. What you’ve changed since isn’t saved yet.": "Se guardó el orden. Lo que cambiaste después todavía no está guardado.",
   "site/src/order_screen.Say.title: Order the talks": "Ordenar las charlas",
   "site/src/people_screen.Say.demote: Make member": "Quitar de la organización",
   "site/src/people_screen.Say.disable: Disable": "Dar de baja",

@@ -37,28 +37,50 @@ view OrderScreen() at "/order" in Shell {
 view OrderEditor(saved: Plan) {
   var trial: Trial? = none
   live saved_slots = ordering.coming_slots(saved)
-  live shown = if @trial is some(trial) and trial.seen == @saved_slots {
-    ordering.preview(saved, trial.order)
+
+  // A trial begins from the order that's on its way, if there is one, and so outlasts that save.
+  live sending = Server.schedule.arrange.pending.last()?.args
+  live base = if @sending is some(sending) and sending.seen.value == @saved_slots {
+    ordering.preview(saved, sending.slots.map(slot => slot.talk_id))
   } else {
     saved
   }
 
+  live base_slots = ordering.coming_slots(@base)
+  live shown = if @trial is some(trial) and trial.seen == @base_slots {
+    ordering.preview(saved, trial.order)
+  } else {
+    @base
+  }
+
   live gaps = briefing.coming_gaps(@shown)
-  live is_changed = ordering.coming_slots(@shown) != @saved_slots
+  live is_changed = ordering.coming_slots(@shown) != @base_slots
+  live is_unsaved = ordering.coming_slots(@shown) != @saved_slots
   live is_overtaken =
-    @trial is some(trial) and trial.seen != @saved_slots and trial.order != ordering.current(saved)
+    @trial is some(trial) and trial.seen != @base_slots and trial.order != ordering.current(@base)
 
   task warn_of_leaving {
-    run while @is_changed
+    run while @is_changed or @is_unsaved
 
     await router.ask_before_leaving(say(:leave))
   }
 
   fn save() {
-    // allow(unchecked-edit): If the saved weeks change, the trial is dropped and can't be saved.
-    await Server.schedule.arrange(Seen.of(@saved_slots), ordering.coming_slots(@shown))
+    (sent, slots) = (@trial else return, ordering.coming_slots(@shown))
     @trial = none
-    toasts.show(say(:saved), kind: :success)
+
+    // allow(unchecked-edit): If the saved weeks change, the trial is dropped and can't be saved.
+    await Server.schedule.arrange(Seen.of(sent.seen), slots) catch error {
+      // The order is a trial again, with any changes that were made to it meanwhile.
+      if @trial is none or @trial?.seen == slots {
+        @trial = Trial { ..sent, order: @trial?.order else sent.order }
+      }
+
+      fail error
+    }
+
+    has_more = @trial is some(trial) and trial.order != sent.order
+    toasts.show(say(if has_more { :saved_in_part } else { :saved }), kind: :success)
   }
 
   if @is_overtaken {
@@ -68,7 +90,7 @@ view OrderEditor(saved: Plan) {
     <div role="status">
       <strong>{say(:gaps(@gaps))}</strong>
       <Promised gaps={@gaps} suggested={suggestions.suggest(@shown)}/>
-      if @is_changed {
+      if @is_unsaved {
         <span class="badge">{say(:saved_gaps(briefing.coming_gaps(saved)))}</span>
       }
       <small>{say(:gap_hint)}</small>
@@ -76,7 +98,7 @@ view OrderEditor(saved: Plan) {
     <button disabled={not @is_changed} on.click={@trial = none}>{say(:discard)}</button>
     <button class="primary" disabled={not @is_changed} on.click={await save()}>{say(:save)}</button>
   </div>
-  <OrderBoard plan={@shown} on.change={@trial = Trial { seen: @saved_slots, order: value }}/>
+  <OrderBoard plan={@shown} on.change={@trial = Trial { seen: @base_slots, order: value }}/>
 }
 
 table Say                | text: Literal? {
@@ -91,6 +113,7 @@ table Say                | text: Literal? {
   discard                | `Discard`
   save                   | `Save order`
   saved                  | `The order has been saved.`
+  saved_in_part          | `The order has been saved. What you’ve changed since isn’t saved yet.`
   leave                  | `This order isn’t saved. Leave anyway?`
   overtaken              | `The weeks changed while you were trying an order, so it wasn’t kept. This is how they stand now.`
 }
