@@ -105,6 +105,35 @@ test "a click puts a name back in the field, where it's corrected, kept or clear
   })
 }
 
+fn press_keys(tab: BrowserTab, text: Str) {
+  for letter in text.chars {
+    tab.press(if letter == ' ' { "space" } else { "{letter}" })
+  }
+}
+
+test "a name keeps its comma or semicolon while it's corrected, and a new one ends it" {
+  play(() => {
+    term = sample_term()
+    name = "Anillos{each(",", ";")} ideales y modulo"
+    tab = term.caro.open_tab("/talks/{term.talk_ids[2]}/edit")
+    enter(tab, "\"{name}\"", is_pasted: false)
+    tab.click("Save")
+
+    tab.click("Edit")
+    tab.click(css(".chip", showing: name))
+    tab.press("s")
+    tab.click("Save")
+    expect tab.texts(css("#explains li")) == ["Local ring", "{name}s"]
+
+    tab.click("Edit")
+    tab.click(css(".chip", showing: name))
+    tab.press("backspace")
+    press_keys(tab, "s{each(",", ";")} Haz")
+    tab.click("Save")
+    expect tab.texts(css("#explains li")) == ["Local ring", "{name}s", "Haz"]
+  })
+}
+
 test "the keys reach each name, to correct or remove it" {
   play(() => {
     tab = open_with_three()
