@@ -1,11 +1,13 @@
 // How what's typed or pasted in a list of ideas becomes names.
 import test_tabs { BrowserTab, css }
 import server/scenarios
-import ../share/idea_entry { Shape, list_like }
+import ../share/idea_entry { Separator, Shape, list_like }
+import ../share/outline { IdeaName, Outline }
 import ./account { signed_in }
 import ./main { play }
 import ./overview
 import ./sample_term { sample_term }
+import ./talks
 
 with scenarios, test_tabs
 
@@ -131,6 +133,47 @@ test "a name keeps its comma or semicolon while it's corrected, and a new one en
     press_keys(tab, "s{each(",", ";")} Haz")
     tab.click("Save")
     expect tab.texts(css("#explains li")) == ["Local ring", "{name}s", "Haz"]
+  })
+}
+
+// None of these ends a name, though a bracket or a quote can uncover a comma that was inside it.
+table Harmless | text: Str {
+  letter       | "x"
+  accented     | "ñ"
+  space        | " "
+  opening      | "("
+  closing      | ")"
+  quote        | "\""
+}
+
+type Key = left | right | home | backspace | delete
+type Correction = press(Key) | type(Harmless) | paste(Harmless)
+data Word { before: Harmless, separator: Separator }
+
+test "correcting any name leaves one name, so long as no comma or semicolon is added" (
+  words: [Word; 3],
+  corrections: [Correction; 8],
+) {
+  set_time_limit(2m)
+  play(() => {
+    admin = signed_in("admin")
+    name = IdeaName(words.map(it => "a{it.before.text}{it.separator.text}").join("") + "z")
+    id = admin.send(Server.talks.propose(Outline { title: "Rings", explains: ["1", name, "3"] }))
+    tab = admin.open_tab("/talks/{id}/edit")
+    tab.click(css(".chip", showing: "z"))
+    for correction in corrections {
+      match correction {
+        :press(key) => tab.press(key.name)
+        :type(it) => press_keys(tab, it.text)
+        :paste(it) => tab.paste(field, it.text)
+      }
+
+      expect listed(tab) == ["1", "3"]
+    }
+
+    corrected = idea_entry.name(tab.value(field))
+    tab.click("Save")
+    expect tab.texts(css("#explains li")) == ["1", corrected, "3"].filter(it => not it.is_blank())
   })
 }
 
