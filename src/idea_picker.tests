@@ -136,6 +136,43 @@ test "a name keeps its comma or semicolon while it's corrected, and a new one en
   })
 }
 
+test "only a comma that's added to a name ends it, wherever it's typed or pasted" {
+  play(() => {
+    tab = signed_in("admin").open_tab("/propose")
+    enter(tab, `"ñu é, b"`, is_pasted: false)
+    tab.press("backspace")
+    (lefts, added, names): (Int, Text, List<Text>) = each(
+      (0, ",c", ["ñu é, b", "c"]),
+      (0, "(c, d)", ["ñu é, b(c, d)"]),
+      (4, ",x", ["ñu", "xé, b"]),
+    )
+
+    for _ in 0..lefts { tab.press("left") }
+    if each(true, false) {
+      tab.paste(field, added)
+    } else {
+      press_keys(tab, added[..1])
+      if lefts > 0 { tab.press("home") }
+      press_keys(tab, added[1..])
+    }
+
+    tab.press("tab")
+    expect listed(tab) == names
+  })
+}
+
+test "a name's comma that's deleted by mistake comes back with an undo, and ends nothing" {
+  play(() => {
+    tab = open_with_three()
+    tab.click(css(".chip", showing: "a, b"))
+    for _ in 0..3 { tab.press("backspace") }
+    tab.press("ctrl+z")
+    expect tab.value(field) == "a, b"
+    press_keys(tab, "c,")
+    expect listed(tab) == ["one", "a, bc", "three"]
+  })
+}
+
 // None of these ends a name, though a bracket or a quote can uncover a comma that was inside it.
 table Harmless | text: Str {
   letter       | "x"

@@ -4,7 +4,7 @@ import editing { Draft }
 import messages
 import widgets/combobox { Combobox }
 import widgets/list_keys
-import ../../share/idea_entry
+import ../../share/idea_entry { Typed }
 import ../../share/idea_names
 import ../../share/outline { IdeaList }
 
@@ -15,12 +15,13 @@ const press_endings: [Str] = ["mouseup", "dragend", "keydown", "blur"]
 pub view IdeaField(
   id: HtmlName,
   edit ideas: Draft<IdeaList>,
-  edit typed: Text,
+  edit typed: Typed,
   options: List<Text>,
   row: view(Text),
 ) {
   var correcting: Text? = none  // This name is back in the field, and stays listed meanwhile.
   var is_pressed = false
+  var is_undoing = false
   var news = ""
   live names: List<Text> = @ideas.map(idea => idea.text())
 
@@ -40,7 +41,7 @@ pub view IdeaField(
   }
 
   // The new names take the place of the one that's being corrected, or else go last.
-  fn add(entered: [Text], rest: Str = "") {
+  fn add(entered: [Text], rest: Typed = Typed {}) {
     new = entered.filter(name => not name.is_blank())
     if not new.is_empty() {
       @news = say(:added(new.join(", ")))
@@ -58,7 +59,7 @@ pub view IdeaField(
     @typed = rest
   }
 
-  fn end_name() { add([idea_entry.name(@typed)]) }
+  fn end_name() { add([idea_entry.name(@typed.text)]) }
 
   // A new chip can move the button that's being pressed, and the click would then miss it.
   fn leave() {
@@ -67,14 +68,22 @@ pub view IdeaField(
   }
 
   fn take_typing(text: Str) {
-    entry = idea_entry.split(text)
-    if entry.ended.is_empty() { @typed = text } else { add(entry.ended, rest: entry.rest) }
+    // An undo only brings back what the name had.
+    is_restored = @is_undoing and @correcting is not none
+    now = if is_restored { idea_entry.reopened(text) } else { @typed.changed_to(text) }
+    entry = idea_entry.split(now.text, kept: now.kept)
+    if entry.ended.is_empty() {
+      @typed = now
+    } else {
+      add(entry.ended, rest: now.replaced(0, text.size - entry.rest.size, ""))
+    }
   }
 
   // The field would drop the line breaks. A pasted list is complete, so its last name is ended too.
   fn take_paste(paste: TextEvent) {
-    (from, to) = paste.selection else (@typed.size, @typed.size)
-    entry = idea_entry.split(@typed[..from] + paste.text + @typed[to..])
+    (from, to) = paste.selection else (@typed.text.size, @typed.text.size)
+    now = @typed.replaced(from, to, paste.text)
+    entry = idea_entry.split(now.text, kept: now.kept)
     if entry.ended.is_empty() { return }
     paste.prevent_default()
     add(entry.ended + [idea_entry.name(entry.rest)])
@@ -83,7 +92,7 @@ pub view IdeaField(
   fn correct(name: Str) {
     @correcting = name
     @news = say(:editing(name))
-    @typed = name
+    @typed = idea_entry.reopened(name)
     Window.focus(id)
   }
 
@@ -100,12 +109,12 @@ pub view IdeaField(
 
   // This only hears the keys that the list of options doesn't use.
   fn press_in_field(key: KeyEvent) {
-    is_idle = @typed.is_empty() and @correcting is none
+    is_idle = @typed.text.is_empty() and @correcting is none
     match key.key {
       "Enter" if not is_idle => end_name()
       "Escape" if @correcting is not none => {
         @correcting = none
-        @typed = ""
+        @typed = Typed {}
       }
       "Backspace" if is_idle and not key.repeat => correct(@names.last() else return)
       "ArrowLeft" if is_idle and not @names.is_empty() => focus_on(@names.size - 1)
@@ -158,11 +167,12 @@ pub view IdeaField(
     <Combobox
       id={id}
       form-part={edit @ideas}
-      text={@typed}
+      text={@typed.text}
       options={options.filter(option => option == @correcting or not @names.has(option))}
-      mode={if idea_entry.name(@typed).is_blank() { :suggest } else { :auto_highlight }}
+      mode={if idea_entry.name(@typed.text).is_blank() { :suggest } else { :auto_highlight }}
       no_options=""
       row={row}
+      on.beforeinput={@is_undoing = event.input_type is "historyUndo" | "historyRedo"}
       on.input={take_typing(value)}
       on.pick={add([value])}
       on.paste={take_paste(event)}

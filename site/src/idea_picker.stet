@@ -3,7 +3,7 @@ import editing { Draft }
 import messages
 import page
 import text_search
-import ../../share/idea_entry
+import ../../share/idea_entry { Typed }
 import ../../share/idea_names
 import ../../share/outline { IdeaList }
 import ../../share/plan { Plan }
@@ -14,10 +14,10 @@ const max_suggestions = 30
 
 pub view IdeaPicker(label: Str, hint: Str, plan: Plan, edit ideas: Draft<IdeaList>) {
   var id = page.uuid()
-  var typed = ""
+  var typed = Typed {}
   live chosen: List<Text> = @ideas.map(idea => idea.text())
   live known = plan.ideas()
-  live name = idea_entry.name(@typed)
+  live name = idea_entry.name(@typed.text)
   live offered = if idea_names.is_among(@name, @chosen) { [] } else { suggestions(@known, @name) }
 
   <div class="picker">
