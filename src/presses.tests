@@ -1,20 +1,44 @@
 // A click takes time, and a reply can come while the button is down.
 import test_tabs { BrowserTab, css }
 import server/scenarios { wait }
+import ../share/minutes { Length, Minutes }
+import ./account { joined }
 import ./main { play }
+import ./overview
 import ./sample_term { Term, sample_term }
 import ./suggestions { expect_gaps, open_talk }
-import ./talk_time { time_used }
+import ./talk_time { enter, time_used }
 
 with scenarios, test_tabs
 
 const noetherian_rings = 3
 
-fn click_slowly(tab: BrowserTab, target: Str) {
+type Device = mouse | finger | space_bar
+
+fn press(tab: BrowserTab, target: Str, device: Device) {
   tab.hover(target)
-  tab.pointer_down()
+  match device {
+    :mouse => tab.pointer_down()
+    :finger => tab.finger_down(target, 6.0, 6.0)
+    :space_bar => {
+      tab.focus(target)
+      tab.key_down("space")
+    }
+  }
+}
+
+fn release(tab: BrowserTab, device: Device) {
+  match device {
+    :mouse => tab.pointer_up()
+    :finger => tab.finger_up()
+    :space_bar => tab.key_up("space")
+  }
+}
+
+fn click_slowly(tab: BrowserTab, target: Str, device: Device = :mouse) {
+  press(tab, target, device)
   wait(120ms)
-  tab.pointer_up()
+  release(tab, device)
   wait(2s)
 }
 
@@ -54,5 +78,135 @@ test "a click that saves fewer minutes is told that the suggestion no longer fit
     click_slowly(tab, "Add these recaps")
     expect tab.screen().contains("Nothing was added, since your talk would be 5 min over its time.")
     expect time_used(tab) == ["0 of 5 minutes used"] and tab.count(css(".recapped")) == 0
+  })
+}
+
+// Dani's suggestion has the first two.
+table Idea | text: Str {
+  ideal    | "Ideal"
+  prime    | "Prime ideal"
+  local    | "Local ring"
+  quotient | "Quotient ring"
+}
+
+type Entry = minutes(Minutes) | length(Idea, Length)
+type Button = recap(Idea) | rule_out | take_suggestion
+type ReplyTime = Int where 1 <= it <= 200  // in milliseconds
+
+test "a number and the press that follows it both count, whenever the number's reply comes" (
+  entry: Entry,
+  is_entered: Bool,
+  button: Button,
+  device: Device,
+  reply: ReplyTime,
+  is_phone: Bool,
+) {
+  set_time_limit(2m)
+  play(() => {
+    term = sample_term()
+    tab = open_talk(term, term.dani, noetherian_rings)
+    if is_phone { tab.resize(390, 740) }
+    tab.click("Lengths and rulings")
+    (field, number): (Text, Int) = match entry {
+      :minutes(minutes) => ("Minutes available", minutes)
+      :length(idea, length) => ("Minutes for {idea.text}", length)
+    }
+
+    tab.set_network(:late_reply(Duration.from_ms(reply)))
+    if is_entered { enter(tab, field, "{number}") } else { tab.type(field, "{number}") }
+    target: Text = match button {
+      :recap(idea) => "Recap {idea.text}"
+      :rule_out => "Don’t suggest Ideal"
+      :take_suggestion => "Add these recaps"
+    }
+
+    press(tab, target, device)
+    always(() => tab.value(field) == "{number}", () => wait(120ms))
+    release(tab, device)
+    wait(2s)
+
+    talk = term.dani.send(Server.overview.plan()).weeks[noetherian_rings].talk else never
+    match entry {
+      :minutes(minutes) => expect talk.minutes == minutes
+      :length(idea, length) => expect talk.length_of(idea.text) == length
+    }
+
+    over = talk.length_of("Ideal") + talk.length_of("Prime ideal") - Int(talk.minutes)
+    match button {
+      :recap(idea) => expect talk.recaps == [idea.text]
+      :rule_out => expect talk.recaps.is_empty() and talk.rules_out("Ideal")
+      :take_suggestion if over <= 0 => expect talk.recaps == ["Ideal", "Prime ideal"]
+      :take_suggestion =>
+        expect talk.recaps.is_empty() and tab.screen().contains("{over} min over its time")
+    }
+  })
+}
+
+test "a number that's refused is explained, and the click that left it still counts" {
+  play(() => {
+    term = sample_term()
+    tab = open_talk(term, term.dani, noetherian_rings)
+    tab.type("Minutes available", "31")
+    click_slowly(tab, "Recap Prime ideal", device: each(:mouse, :finger))
+    expect time_used(tab) == ["5 of 10 minutes used"]
+    expect tab.screen().contains("Allow from 0 to 30 whole minutes for recaps.")
+  })
+}
+
+// Clicks `first`, and has its reply come while `second` is held down.
+fn click_both(tab: BrowserTab, first: Str, second: Str) {
+  tab.resize(390, 2000)
+  tab.set_network(:late_reply(1s))
+  tab.click(first)
+  wait(900ms)
+  tab.hover(second)
+  tab.pointer_down()
+  (place, ticks) = (tab.bounding_box(second), tab.count(css(":checked")))
+  wait(300ms)
+  expect tab.bounding_box(second) == place and tab.count(css(":checked")) == ticks
+  tab.pointer_up()
+  wait(2s)
+}
+
+test "on every screen, a control stays under the pointer when an earlier click's reply comes" {
+  set_time_limit(3m)
+  play(() => {
+    term = sample_term()
+    match each(0..6) {
+      0 => {
+        tab = term.caro.open_tab("/")
+        click_both(tab, "Away on Mar 18", "Away on Apr 8")
+        expect tab.is_checked("Away on Mar 18") and tab.is_checked("Away on Apr 8")
+      }
+      1 => {
+        tab = term.beto.open_tab("/attendance")
+        for _ in 0..2 { tab.click("Absences") }
+        click_both(tab, "Away on Mar 4", "Away on Mar 11")
+        expect tab.is_checked("Away on Mar 4") and tab.is_checked("Away on Mar 11")
+      }
+      2 => {
+        tab = open_talk(term, term.dani, noetherian_rings)
+        click_both(tab, "Recap Ideal", "Recap Local ring")
+        expect tab.texts(css(".recapped h3")) == ["Ideal", "Local ring"]
+      }
+      3 => {
+        _ = (joined("fede"), joined("gabi"))
+        tab = term.olga.open_tab("/people")
+        click_both(tab, "Let in: fede@example.com", "Let in: gabi@example.com")
+        expect term.olga.send(Server.overview.plan()).members.size == 8
+      }
+      4 => {
+        tab = term.olga.open_tab("/weeks")
+        tab.click("Remove Mar 18")
+        click_both(tab, "Remove", "Change date of Apr 1")
+        expect tab.texts(css("dialog h2")) == ["Change date of Apr 1"]
+      }
+      else => {
+        tab = term.olga.open_tab("/order")
+        tab.click("Give “Primary decomposition” the first open week")
+        click_both(tab, "Save order", "Take “Localization” off the calendar")
+        expect tab.texts(css("#waiting strong")) == ["Localization"]
+      }
+    }
   })
 }
