@@ -63,11 +63,12 @@ What's suggested:
 - Lengths and rulings belong to one talk, and outlast removing a recap and editing or moving the talk. A talk keeps them for up to 100 ideas. An idea that's back at 5 minutes and isn't ruled out doesn't count toward those.
 - A ruling only keeps an idea out of that talk's suggestions. It's still ranked or offered, and can be recapped by hand.
 - Adding a recap by hand, or changing the minutes or a length, may take a talk over its time. Members see by how much, and nothing is dropped.
-- Taking a suggestion adds just the recaps that were shown, and one that's there already counts once. If the talk would then be over its time, or one of them is explained there or ruled out, none is added, and the speaker is told why.
+- Taking a suggestion adds just the recaps that were shown when its button went down, and one that's there already counts once. If the talk would then be over its time, or one of them is explained there or ruled out, none is added, and the speaker is told why.
 - The later gaps that a suggestion closes include those of a talk that's off, as the term's total does.
 - A member's catch-up list has the ideas that were explained earlier and that they won't have heard, if a coming talk that they listen to assumes them with no recap, or if their own assumes or recaps them and isn't off. Each is listed once, for its earliest date.
 - Of the later talks that a recap would help, the nearest three are shown, and the rest on request. Any that recaps the idea already is marked.
 - A talk lists at most 40 ideas of each kind, and a speaker can't propose another while 100 of theirs wait for a week. Weeks are added from a date within two years of today.
+- While the mouse, a finger or the space bar holds a control down, the screen waits to show what the server sends, so the click acts on what was shown when it began. The Order screen doesn't wait to show a change to the weeks.
 - An error calls a field by its label on the screen, or doesn't name it.
 - What's entered in a talk's form stays on that device, for that account, until it's saved or cancelled.
 - The People screen shows every name and address whole, from 360 pixels up. A word or an address breaks only if it's too long for a line of its own.

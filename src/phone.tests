@@ -92,7 +92,10 @@ test "no screen cuts off a long name or title in a list" {
     term = sample_term()
     name = "Ezequiel Maximiliano Medina de los Santos y Fernández de Córdoba"
     _ = term.eze.send(Server.account.rename(Edit.of("Eze Medina", name)))
-    ids = [0, 1].map(_ => term.eze.send(Server.talks.propose(Outline { title: Title(long_names[1]) })))
+    ids = [0, 1].map(_ => term.eze.send(Server.talks.propose(Outline {
+      title: Title(long_names[1]),
+    })))
+
     arrange_as(term.olga, [term.talk_ids[2], term.talk_ids[3], term.talk_ids[4], ids[0]])
     (tab, width) = (term.olga.open_tab("/"), each(1280, 360))
     tab.resize(width, 740)

@@ -2,10 +2,12 @@
 import test_tabs { BrowserTab, css }
 import server/scenarios { wait }
 import ../share/minutes { Length, Minutes }
+import ./absences
 import ./account { joined }
 import ./main { play }
 import ./overview
 import ./sample_term { Term, sample_term }
+import ./schedule { march }
 import ./suggestions { expect_gaps, open_talk }
 import ./talk_time { enter, time_used }
 
@@ -208,5 +210,24 @@ test "on every screen, a control stays under the pointer when an earlier click's
         expect tab.texts(css("#waiting strong")) == ["Localization"]
       }
     }
+  })
+}
+
+test "someone else's change waits for a press to end, even one that ends with no click" {
+  play(() => {
+    term = sample_term()
+    (tab, button) = (term.olga.open_tab("/order"), "Take “The Nullstellensatz” off the calendar")
+    tab.resize(390, 2000)
+    press(tab, button, :mouse)
+    term.caro.send(Server.absences.set_away(march(18), true))
+    wait(2s)
+    expect tab.is_visible("24 gaps in this order")
+
+    // Moving away drags the talk instead.
+    is_clicked = each(true, false)
+    if not is_clicked { tab.point_at(css("h1"), 5.0, 5.0) }
+    tab.pointer_up()
+    expect tab.is_visible("27 in the saved one")
+    expect tab.texts(css("#waiting strong")).has("The Nullstellensatz") == is_clicked
   })
 }

@@ -6,6 +6,7 @@ import ../../share/plan { Plan, Week }
 import ../../src/overview
 import ./away_box { AwayBox }
 import ./layout { Shell }
+import ./presses
 import ./week_grid { OlderWeeksSwitch }
 
 data MemberRow { id: Text, name: Text, weeks_away: Int }
@@ -13,7 +14,9 @@ data MemberRow { id: Text, name: Text, weeks_away: Int }
 MemberRow is fields.Fields
 
 view AttendanceScreen(edit older: Bool = false) at "/attendance" in Shell {
-  live plan = await Server.overview.plan()
+  live latest = await Server.overview.plan()
+  live steady = presses.steady(@latest)
+  live plan = @steady.value
   live columns = [
     data_table.column("name", say(:member), width: 144, cell_class: "wrap"),
     data_table.column("weeks_away", say(:weeks_away), width: 108),

@@ -3,10 +3,12 @@ import messages
 import ../../share/plan { Week }
 import ../../src/absences
 import ./parts { short_date }
+import ./presses
 
 // The tick shows at once, and goes back if it can't be saved.
 pub view AwayBox(week: Week, my_id: Str) {
-  live is_away = Server.absences.set_away.pending_for(week.date)?.is_away else week.away.has(my_id)
+  live sent = presses.unsettled(Server.absences.set_away.pending_for(week.date)?.is_away)
+  live is_away = @sent.value else week.away.has(my_id)
 
   <input
     type="checkbox"

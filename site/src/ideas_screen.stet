@@ -9,6 +9,7 @@ import ../../share/plan { Plan, Week }
 import ../../src/overview
 import ./layout { Shell }
 import ./off_talks
+import ./presses
 import ./week_grid { OlderWeeksSwitch }
 
 // `gaps` counts only the coming weeks'.
@@ -17,7 +18,9 @@ data IdeaRow { idea: Text, gaps: Int }
 IdeaRow is fields.Fields
 
 view IdeasScreen(edit older: Bool = false) at "/ideas" in Shell {
-  live plan = await Server.overview.plan()
+  live latest = await Server.overview.plan()
+  live steady = presses.steady(@latest)
+  live plan = @steady.value
   live rows = idea_rows(@plan)
   live columns = [
     data_table.column("idea", say(:idea), width: 144, cell_class: "wrap"),

@@ -11,13 +11,19 @@ import ../../src/overview
 import ../../src/schedule
 import ./layout { Shell }
 import ./order_board { OrderBoard }
+import ./presses
 import ./suggested { Promised }
 
 // An order that isn't saved yet, and the weeks that it began from.
 data Trial { seen: List<Slot>, order: Order }
 
 view OrderScreen() at "/order" in Shell {
-  live plan = await Server.overview.plan()
+  live latest = await Server.overview.plan()
+  live steady = presses.steady(@latest)
+
+  // A change to the weeks isn't held back, since a move has to begin from them as they are.
+  live has_same_weeks = ordering.coming_slots(@steady.value) == ordering.coming_slots(@latest)
+  live plan = if @has_same_weeks { @steady.value } else { @latest }
 
   <title>{say(:title)}</title>
   <main class="flow">
@@ -56,6 +62,10 @@ view OrderEditor(saved: Plan) {
   live gaps = briefing.coming_gaps(@shown)
   live is_changed = ordering.coming_slots(@shown) != @base_slots
   live is_unsaved = ordering.coming_slots(@shown) != @saved_slots
+
+  // On a phone, the talks move up when this goes.
+  live saved_gaps =
+    presses.steady(if @is_unsaved { some(briefing.coming_gaps(saved)) } else { none })
   live is_overtaken =
     @trial is some(trial) and trial.seen != @base_slots and trial.order != ordering.current(@base)
 
@@ -90,8 +100,8 @@ view OrderEditor(saved: Plan) {
     <div role="status">
       <strong>{say(:gaps(@gaps))}</strong>
       <Promised gaps={@gaps} suggested={suggestions.suggest(@shown)}/>
-      if @is_unsaved {
-        <span class="badge">{say(:saved_gaps(briefing.coming_gaps(saved)))}</span>
+      if @saved_gaps.value is some(count) {
+        <span class="badge">{say(:saved_gaps(count))}</span>
       }
       <small>{say(:gap_hint)}</small>
     </div>

@@ -4,9 +4,12 @@ import messages
 import widgets/toasts
 import ../../src/people { Person }
 import ./layout { Field, Shell }
+import ./presses
 
 view PeopleScreen() at "/people" in Shell {
-  live everyone = await Server.people.list()
+  live latest = await Server.people.list()
+  live steady = presses.steady(@latest)
+  live everyone = @steady.value
   live waiting = @everyone.filter(is_waiting)
 
   <title>{say(:title)}</title>

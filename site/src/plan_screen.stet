@@ -11,12 +11,15 @@ import ./for_you { CatchUp, NextTalk }
 import ./layout { Shell }
 import ./off_talks { OffBadge }
 import ./parts { DateTile }
+import ./presses
 import ./suggested { Promised, SuggestionLine }
 import ./talk_time { MinutesUsed }
 import ./week_badges { WeekBadges }
 
 view PlanScreen() at "/" in Shell {
-  live plan = await Server.overview.plan()
+  live latest = await Server.overview.plan()
+  live steady = presses.steady(@latest)
+  live plan = @steady.value
   live coming = @plan.coming_weeks()
   live past = @plan.past_weeks().reversed()
   live gaps = briefing.coming_gaps(@plan)

@@ -11,12 +11,15 @@ import ../../src/overview
 import ./layout { Shell }
 import ./off_talks { OffAlert }
 import ./parts { Byline, IdeaChips, names }
+import ./presses
 import ./recap_list { RecapList }
 import ./suggested { SuggestionCard }
 import ./talk_time { TalkTime }
 
 view TalkScreen(id: Text) at "/talks/{id}" in Shell {
-  live plan = await Server.overview.plan()
+  live latest = await Server.overview.plan()
+  live steady = presses.steady(@latest)
+  live plan = @steady.value
 
   <main class="flow">
     if @plan.talks().first_where(talk => talk.id == id) is some(talk) {

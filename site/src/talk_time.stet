@@ -8,6 +8,7 @@ import extra/data_table
 import ../../share/minutes { Length, Minutes }
 import ../../share/plan { Plan, Talk, without_repeats }
 import ../../src/recap_time
+import ./presses
 
 pub view MinutesUsed(talk: Talk) {
   live left = talk.minutes_left()
@@ -35,7 +36,8 @@ pub view TalkTime(plan: Plan, talk: Talk) {
 // Each field is saved as it changes. It shows its new value at once, and goes back if that fails.
 view TimeFields(plan: Plan, talk: Talk) {
   var is_open = false
-  live minutes = Server.recap_time.set_minutes.pending_for(talk.id)?.minutes else talk.minutes
+  live sent = presses.unsettled(Server.recap_time.set_minutes.pending_for(talk.id)?.minutes)
+  live minutes = @sent.value else talk.minutes
 
   <div class="row time-fields">
     <label>
@@ -112,8 +114,9 @@ view PreferenceTable(plan: Plan, talk: Talk) {
 
 view LengthField(talk: Talk, idea: Str) {
   live pending = Server.recap_time.set_length.pending.map(call => call.args)
-  live length = @pending.last_where(it => it.id == talk.id and it.idea == idea)?.length
-    else talk.length_of(idea)
+  live sent =
+    presses.unsettled(@pending.last_where(it => it.id == talk.id and it.idea == idea)?.length)
+  live length = @sent.value else talk.length_of(idea)
 
   <input
     inputmode="numeric"
@@ -125,8 +128,9 @@ view LengthField(talk: Talk, idea: Str) {
 
 view RulingBox(talk: Talk, idea: Str) {
   live pending = Server.recap_time.set_ruled_out.pending.map(call => call.args)
-  live is_ruled_out = @pending.last_where(it => it.id == talk.id and it.idea == idea)?.is_ruled_out
-    else talk.rules_out(idea)
+  live sent =
+    presses.unsettled(@pending.last_where(it => it.id == talk.id and it.idea == idea)?.is_ruled_out)
+  live is_ruled_out = @sent.value else talk.rules_out(idea)
 
   <input
     type="checkbox"

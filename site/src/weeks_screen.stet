@@ -14,9 +14,12 @@ import ../../src/schedule
 import ../../src/seminar
 import ./layout { Field, Shell }
 import ./parts { DateTile, names, short_date }
+import ./presses
 
 view WeeksScreen() at "/weeks" in Shell {
-  live plan = await Server.overview.plan()
+  live latest = await Server.overview.plan()
+  live steady = presses.steady(@latest)
+  live plan = @steady.value
 
   // The week as it was when its button was pressed. Its row can't hold this, since that goes if
   // someone else moves or removes the week, and the organizer has to be told.
@@ -39,8 +42,8 @@ view WeeksScreen() at "/weeks" in Shell {
           </ul>
         }
         <aside class="stack">
-          <AddWeeksForm next={@plan.weeks.last()?.date.plus_days(7) else @plan.today}/>
-          <AboutForm saved={@plan.about}/>
+          <AddWeeksForm next={@latest.weeks.last()?.date.plus_days(7) else @latest.today}/>
+          <AboutForm saved={@latest.about}/>
         </aside>
       </div>
       if @moving is some(week) {

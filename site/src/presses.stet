@@ -1,0 +1,64 @@
+// A click is lost if its control moves between the press and the release, and does something else
+// if the control changes. So a screen holds back what the server sends while something is pressed.
+import browser
+
+// Some presses, such as one that opens a menu, are never heard to be released.
+const pointer_endings: List<Text> = ["pointerup", "pointercancel", "contextmenu", "blur"]
+const key_endings: List<Text> = ["keyup", "blur"]
+
+// A finger's click may come a little after it's lifted.
+const tap_delay = 300ms
+
+live is_pressed = wait_for_click.running
+
+// These listen on the way down, since a sortable row stops its presses from bubbling.
+task follow_presses {
+  window.on_pointerdown(event => {
+    wait_for_click(pointer_endings, if event.pointer_type == "mouse" { 0ms } else { tap_delay })
+  }, capture: true)
+
+  window.on_keydown(event => {
+    is_on_button = event.target?.as<HTMLButtonElement>() is not none
+    if event.key == " " and is_on_button { wait_for_click(key_endings, 0ms) }
+  }, capture: true)
+
+  await until false
+}
+
+// The press lasts through its click, so that the handler sees what was shown. A drag has no click.
+action wait_for_click(endings: List<Text>, delay: Duration) {
+  restart if running
+
+  await race(
+    () => await Window.wait_for(["click"]),
+    () => {
+      await Window.wait_for(endings)
+      await sleep(delay)
+    },
+  )
+}
+
+// Follows `latest`, except during a press.
+pub helper steady<T: Owned + Copy>(latest: T) {
+  var held: T? = none
+  pub live value = @held else latest
+
+  task hold {
+    restart on @is_pressed
+
+    @held = if @is_pressed { some(latest) } else { none }
+  }
+}
+
+// Follows a value that's being saved. If its reply comes during a press, the value stays until the
+// screen has that reply too.
+pub helper unsettled<T: Owned + Copy + Key>(pending: T?) {
+  var last: T? = none
+  pub live value = pending else @last
+
+  task follow {
+    restart on pending, @is_pressed
+
+    if pending is not none or not @is_pressed { @last = pending }
+  }
+}
