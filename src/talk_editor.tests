@@ -127,6 +127,24 @@ test "all that's entered in a talk's form is kept until it's saved" {
   })
 }
 
+test "a name that's still being typed is kept through a reload, and through Back and Forward" {
+  play(() => {
+    tab = signed_in("admin").open_tab("/")
+    tab.click("Propose a talk")
+    tab.type("Title", "Tensor products")
+    tab.type("Ideas it explains", "Producto tensorial")
+    if each(true, false) {
+      tab.reload()
+    } else {
+      tab.back()
+      tab.forward()
+    }
+
+    tab.click("Propose")
+    expect tab.texts(css("#explains li")) == ["Producto tensorial"]
+  })
+}
+
 test "cancelling a talk's form discards what was entered" {
   play(() => {
     term = sample_term()
