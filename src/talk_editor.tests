@@ -145,6 +145,56 @@ test "a name that's still being typed is kept through a reload, and through Back
   })
 }
 
+type Field = title | summary | explains | assumes
+type Trip = reload | back_and_forward | link_and_back
+
+test "whichever field a speaker was in, a trip away loses nothing that Save would have saved" (
+  fields: [Field; 3],
+  is_correcting: Bool,
+  trip: Trip,
+) {
+  play(() => {
+    admin = signed_in("admin")
+    before = Outline { title: "Rings", explains: ["Unit"], assumes: ["Group"] }
+    ids = [0, 1].map(_ => admin.send(Server.talks.propose(before)))
+    for number, id in ids {
+      tab = admin.open_tab("/talks/{id}")
+      tab.click("Edit")
+      for at, field in fields {
+        label = match field {
+          :title => "Title"
+          :summary => "Summary and references"
+          :explains => "Ideas it explains"
+          :assumes => "Ideas it assumes"
+        }
+
+        if is_correcting and field is :explains | :assumes { tab.press_in(label, "backspace") }
+        tab.type(label, "Text {at}")
+      }
+
+      if number == 1 { go_away_and_return(tab, trip) }
+      tab.click("Save")
+    }
+
+    saved = ids.map(id => admin.send(Server.talks.outline_of(id)))
+    expect saved[1] == saved[0] and saved[0] != before
+  })
+}
+
+fn go_away_and_return(tab: BrowserTab, trip: Trip) {
+  match trip {
+    :reload => tab.reload()
+    :back_and_forward => {
+      tab.back()
+      tab.forward()
+    }
+    :link_and_back => {
+      tab.click("Ideas")
+      tab.back()
+    }
+  }
+}
+
 test "cancelling a talk's form discards what was entered" {
   play(() => {
     term = sample_term()
