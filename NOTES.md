@@ -55,7 +55,7 @@ What's suggested:
 - Removing a week sends its talk back to wait for another.
 - A talk that's off keeps its week, its lists, and its own ranking and gaps. It's marked on the plan, the Ideas grid and its own page, even once it's past, and is named wherever it's the only reason why an idea is flagged. It counts again as soon as the cause is gone.
 - Two names are the same idea if they differ only in capitals, accents or spacing. That includes a space that's left out, as in "GL(n,k)". The accents are those of à, á, ä, ő and ç. Any other mark, such as a bar, a tilde or a hat, makes another idea, so "k̄" isn't "k", and "Čech" isn't "Cech".
-- In a list of ideas, typed or pasted, a comma or a semicolon ends a name unless it's inside round brackets, square brackets, braces or double quotes. Any closing bracket closes the latest open one, and a bracket in quotes counts for nothing. A tab ends a name unless it's in quotes. Enter, a line break or leaving the field always does. With no name typed, Enter only adds a suggestion that the speaker has moved to.
+- In a list of ideas, typed or pasted, a comma or a semicolon ends a name unless it's inside round brackets, square brackets, braces or double quotes. Any closing bracket closes the latest open one, and a bracket in quotes counts for nothing. A tab ends a name unless it's in quotes. Enter, a line break or leaving the field or the page always does. With no name typed, Enter only adds a suggestion that the speaker has moved to.
 - While a name is corrected, the commas and semicolons that it had stay part of it, even if the brackets round them are deleted. One that's typed or pasted follows the rule above.
 - A talk can't both explain and assume an idea, or both explain and recap it. It may recap one that it doesn't assume, and is offered the three that would help later talks most.
 - Ideas that tie in the ranking stay in the speaker's order. A talk's own recap doesn't change its ranking.

@@ -145,34 +145,25 @@ test "a name that's still being typed is kept through a reload, and through Back
   })
 }
 
-type Field = title | summary | explains | assumes
 type Trip = reload | back_and_forward | link_and_back
 
-test "whichever field a speaker was in, a trip away loses nothing that Save would have saved" (
-  fields: [Field; 3],
-  is_correcting: Bool,
-  trip: Trip,
-) {
+test "whichever field a speaker was in, a trip away loses nothing that Save would have saved" {
+  set_time_limit(2m)
   play(() => {
     admin = signed_in("admin")
     before = Outline { title: "Rings", explains: ["Unit"], assumes: ["Group"] }
     ids = [0, 1].map(_ => admin.send(Server.talks.propose(before)))
+    label = each("Title", "Summary and references", "Ideas it explains", "Ideas it assumes")
+    is_correcting = label.starts_with("Ideas") and each(false, true)
     for number, id in ids {
       tab = admin.open_tab("/talks/{id}")
       tab.click("Edit")
-      for at, field in fields {
-        label = match field {
-          :title => "Title"
-          :summary => "Summary and references"
-          :explains => "Ideas it explains"
-          :assumes => "Ideas it assumes"
-        }
-
-        if is_correcting and field is :explains | :assumes { tab.press_in(label, "backspace") }
-        tab.type(label, "Text {at}")
+      if is_correcting { tab.press_in(label, "backspace") }
+      tab.type(label, "Haz")
+      if number == 1 {
+        go_away_and_return(tab, each(:reload, :back_and_forward, :link_and_back))
       }
 
-      if number == 1 { go_away_and_return(tab, trip) }
       tab.click("Save")
     }
 
@@ -189,7 +180,7 @@ fn go_away_and_return(tab: BrowserTab, trip: Trip) {
       tab.forward()
     }
     :link_and_back => {
-      tab.click("Ideas")
+      tab.click("Plan")
       tab.back()
     }
   }

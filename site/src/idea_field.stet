@@ -34,6 +34,14 @@ pub view IdeaField(
     }
   }
 
+  // The form's draft only keeps a name that has been ended, and a reload or Back causes no blur.
+  task end_name_on_leaving {
+    loop {
+      await Window.wait_for(["beforeunload", "pagehide", "popstate"])
+      end_name()
+    }
+  }
+
   // What doesn't fit goes in the draft too, where it stops the form and can be corrected.
   fn choose(chosen: [Text]) {
     @ideas.set([])
