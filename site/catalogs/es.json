@@ -28,6 +28,7 @@
   "site/src/for_you.Say.unexplained: Nobody has explained: {ideas}": "Nadie explicó: {ideas}",
   "site/src/for_you.Say.your_next_talk: Your next talk · {date}": "Tu próxima charla · {date}",
   "site/src/idea_field.Say.added: Added: {names}": "Se agregó: {names}",
+  "site/src/idea_field.Say.busy: The form was busy, so it didn’t take what you pasted.": "El formulario estaba ocupado y no tomó lo que pegaste.",
   "site/src/idea_field.Say.editing: Editing: {name}": "Editando: {name}",
   "site/src/idea_field.Say.remove: Remove: {name}": "Quitar: {name}",
   "site/src/idea_field.Say.removed: Removed: {name}": "Se quitó: {name}",

@@ -4,6 +4,7 @@ import editing { Draft }
 import messages
 import widgets/combobox { Combobox }
 import widgets/list_keys
+import widgets/toasts
 import ../../share/idea_entry { Typed }
 import ../../share/idea_names
 import ../../share/outline { IdeaList }
@@ -94,7 +95,13 @@ pub view IdeaField(
     entry = idea_entry.split(now.text, kept: now.kept)
     if entry.ended.is_empty() { return }
     paste.prevent_default()
-    add(entry.ended + [idea_entry.name(entry.rest)])
+
+    // A form that's being saved holds back keys but not a paste, and its reply closes it.
+    if Window.find("form[aria-busy=true] #{id}", "id").is_empty() {
+      add(entry.ended + [idea_entry.name(entry.rest)])
+    } else {
+      toasts.show(say(:busy), kind: :warning)
+    }
   }
 
   fn correct(name: Str) {
@@ -195,6 +202,7 @@ table Say             | text: Literal? {
   added(names: Text)  | `Added: {names}`
   removed(name: Text) | `Removed: {name}`
   editing(name: Text) | `Editing: {name}`
+  busy                | `The form was busy, so it didn’t take what you pasted.`
 }
 
 Say is translated
