@@ -2,7 +2,7 @@
 
 A plan for a seminar whose members take turns presenting one long subject. Speakers list the ideas that their talks explain and assume, and everyone marks the weeks that they're away. Each speaker then gets their assumed ideas, ranked by how many listeners won't have heard them, and sees what a recap would do for the later talks. They say how many minutes they have for recaps, and are suggested the set that makes the most of those. The organizer drags the talks into order, and sees what an order would cost before saving it. When a holiday or a strike falls on a coming week, they change its date, and its talk goes with it. Each member gets a list of what to catch up on, to follow the others' talks and to give their own.
 
-The page is in Spanish or English, as the browser asks. [NOTES.md](NOTES.md) has the rules and the open questions.
+The page is in Spanish or English, as the browser asks. [NOTES.md](NOTES.md) has the rules.
 
 ## What it can't know
 - A talk is *off*, and teaches nobody, when its speaker has marked themselves away in its week, or when its week is coming and they're no longer a member. If a leaver's talk is still on the calendar when its date passes, it counts as given until the organizer corrects that week.
@@ -62,6 +62,7 @@ For the functions that work out the figures, given a plan (share/):
 - The listeners counted as not having heard an idea are exactly those who attend no earlier talk that explains or recaps it and isn't off.
 - An assumed idea is flagged exactly when no earlier talk that isn't off explains it. The talks that are named as the reason are just the earlier ones that explain it and are off.
 - Every other assumed idea is ranked, with the most missed first and ties in the speaker's order.
+- The marks for a cell of the Ideas grid have a flag exactly when the idea is flagged for that talk's page. Flag or no flag, they say if the talk explains or recaps the idea, or would but is off. The count of listeners in a cell is only tested.
 - A recap's effect is worked out for every later talk that assumes the idea. It reaches exactly those of that talk's listeners who are there for the recap and wouldn't otherwise have heard the idea. An off talk's recap reaches nobody.
 - Each coming talk that isn't off gets one suggestion, which may be empty. It has only ideas that qualify (see NOTES.md), and fits the minutes that the talk has left.
 - No other set that qualifies and fits is better, counting the earlier suggestions as taken. Better means closing more of that talk's gaps, then more later ones, and then taking fewer minutes. A gap is one listener meeting one idea that they haven't heard, with no recap, and a recap is credited with just those that adding it would close. That each is counted once, the last tie-break and the order of a set are only tested.
@@ -80,8 +81,9 @@ The store refuses any change that gives a talk two weeks, or in which anyone but
 - That taking the suggestions in date order leaves exactly the gaps that were promised. share/suggestions.tests does so on made-up terms, and compares each suggestion with trying every set.
 - That an untaken suggestion teaches nobody. None is saved, and nothing that works out a ranking, a gap or a catch-up list is given one.
 - That no series of changes to an account moves the weeks that its member missed. src/first_day.tests draws them. The compiler does check that only one function gives a role.
-- Where a typed or pasted name ends, which names are the same idea, what day it is, the names that the plan shows for speakers and the seminar, and the lines that hand the accounts and the day to the proved code.
+- Where a typed, pasted or corrected name ends, which names are the same idea, what day it is, the names that the plan shows for speakers and the seminar, and the lines that hand the accounts and the day to the proved code.
 - All that the screens draw, and the recaps offered for others' sake. Page tests compare these with a term that was worked out by hand. They also check that a talk's form loses nothing that's entered, that its errors in Spanish have no English field names, and that the keyboard reaches the tooltips.
+- That the People screen shows names and addresses whole, that an order which is changed during a save is kept, and that a reply doesn't lose a click. src/people_screen.tests, order_screen.tests and presses.tests draw the names, the steps and the timings. Layout and touch are only tried in Chromium.
 - That visitors see nothing, that only organizers see email addresses or disable people, and that no request gets a 500. The compiler does check that only one function opens the saved absences, and that the app never gives itself leave to change an account without a staff caller.
 - Stale screens, people acting at once, lost replies, crashes and restarts.
 - A full year, of 52 weeks, 25 members and 80 talks with 40 ideas in each list. src/full_year.tests checks its figures, suggestions and screens, and test/largest_plan.py runs it through the built server. slow/every_length.sh, which the gate leaves out, adds 100 lengths to each talk.
@@ -91,7 +93,7 @@ The Spanish hasn't been read by a native speaker.
 ## Reading the code
 - share/ has the reasoning, as plain functions that run in the page. Begin with hearing.stet, briefing.stet and recaps.stet. suggestions.stet goes through the term, and packing.stet chooses each talk's set.
 - src/ is the server. state.stet has the data and its rules, and access.stet says who may see and do what. Its .tests files also hold the page's tests.
-- site/src/ has a file for each screen, with its words in a table at the end. site/catalogs/es.json translates them, and `stet build` lists any that are missing.
+- site/src/ has a file for each screen, with its words in a table at the end. site/catalogs/es.json translates them, and `stet build` lists any that are missing. presses.stet holds a screen still while a control is pressed.
 
 Of Stet's parts, the page uses the look, data_table, sortable, Combobox, drafts, dialog, toasts, tooltips, avatar and icons. The lists of weeks, people, a talk's ranked ideas and its suggestion aren't data tables, since they have one meaningful order and no columns to compare. MultiSelect was left because it ends a name at every comma, even in Tor(M, N). Tabs were left because each screen needs its own address.
 
