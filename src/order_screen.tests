@@ -1,6 +1,6 @@
 // Every figure here was worked out by hand from the term in sample_term.tests.
 import test_server { NetworkMode }
-import test_tabs { BrowserTab, css }
+import test_tabs { BrowserTab, css, role }
 import server/scenarios { TestClient, becomes_true, wait }
 import ./main { play }
 import ./overview
@@ -155,9 +155,10 @@ fn take_steps(tab: BrowserTab, steps: [Step], kept: [Text]) -> List<Text> {
     (shown, waiting) = (shown_titles(tab), tab.texts(css("#waiting strong")))
     expect tab.is_enabled("Discard") == (shown != kept)
     match step {
-      :take_off(at) if shown[at] != "-" => tab.click("Take “{shown[at]}” off the calendar")
+      :take_off(at) if shown[at] != "-" =>
+        tab.click(role(:button, "Take “{shown[at]}” off the calendar"))
       :give_week(at) if shown.has("-") and at < waiting.size => {
-        tab.click("Give “{waiting[at]}” the first open week")
+        tab.click(role(:button, "Give “{waiting[at]}” the first open week"))
       }
       :carry_down(at) if shown[at] != "-" => carry(tab, shown[at], ["down"])
       :discard if shown != kept => {

@@ -114,7 +114,10 @@ test "a number and the press that follows it both count, whenever the number's r
       :length(idea, length) => ("Minutes for {idea.text}", length)
     }
 
-    tab.set_network(:late_reply(Duration.from_ms(reply)))
+    // The reply's time counts from the press. Before that, a test's Enter takes 50 ms, and so does
+    // moving the focus to the button.
+    lead = 50 * [is_entered, device is :space_bar].count(it => it)
+    tab.set_network(:late_reply(Duration.from_ms(lead + reply)))
     if is_entered { enter(tab, field, "{number}") } else { tab.type(field, "{number}") }
     target: Text = match button {
       :recap(idea) => "Recap {idea.text}"
