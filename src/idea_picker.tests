@@ -2,6 +2,7 @@
 import test_tabs { BrowserTab, css }
 import server/scenarios
 import ../share/idea_entry { Separator, Shape, list_like }
+import ../share/idea_names
 import ../share/outline { IdeaName, Outline }
 import ./account { signed_in }
 import ./main { play }
@@ -208,7 +209,7 @@ test "correcting any name leaves one name, so long as no comma or semicolon is a
       expect listed(tab) == ["1", "3"]
     }
 
-    corrected = idea_entry.name(tab.value(field))
+    corrected = idea_names.tidy(idea_entry.name(tab.value(field)))
     tab.click("Save")
     expect tab.texts(css("#explains li")) == ["1", corrected, "3"].filter(it => not it.is_blank())
   })
