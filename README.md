@@ -11,6 +11,13 @@ The page is in Spanish or English, as the browser asks. [NOTES.md](NOTES.md) has
 - A suggestion counts on the earlier ones being taken, and is the best for its own talk first. Another choice in an early talk might leave the whole term fewer gaps.
 - Capitals don't make a different idea, so SL(n) and sl(n) have to be named apart, as in "SL(n) group" and "sl(n) algebra".
 
+## Known faults
+- ħ, Ø, ł and đ are taken for h, O, l and d, which can hide a flag.
+- A name such as `"Going up" y "going down"` loses its outer quotes.
+- Two refusals are in English on the Spanish page. One is for a member who opens People, and the other is for withdrawing an invitation that was just accepted.
+- A press can still miss if a refusal's notice brings a scrollbar, or if the weeks change under the Order screen.
+- A talk that its speaker deletes drops out of an unsaved order with no notice.
+
 ## Starting it
 It's written in Stet, and its tests and `stet run --watch` need Node 22.15 or later. `stet test --scripts` needs Python 3 too.
 
@@ -98,7 +105,7 @@ The Spanish hasn't been read by a native speaker.
 Of Stet's parts, the page uses the look, data_table, sortable, Combobox, drafts, dialog, toasts, tooltips, avatar and icons. The lists of weeks, people, a talk's ranked ideas and its suggestion aren't data tables, since they have one meaningful order and no columns to compare. MultiSelect was left because it ends a name at every comma, even in Tor(M, N). Tabs were left because each screen needs its own address.
 
 ## Putting it online
-Stet's pages are experimental, and `stet doc KNOWN.pages` lists their known bugs.
+Stet's pages are experimental.
 
 For a hosting service, run `stet release --verify --target x86_64-linux-gnu` and then `stet deploy docker`, which adds a Dockerfile and out/backup. Ship everything in out/, and give it these settings. `stet doc DEPLOY BACKUPS` has the rest.
 - HOST=0.0.0.0 serves other machines, and PORT is 8080 by default. HOSTS lists the names that people call it by, separated by commas, such as notes.example.com or a router's nas.lan or nas.fritz.box. The server refuses any other, apart from an address or a local name such as localhost.
