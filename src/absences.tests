@@ -1,11 +1,12 @@
 import calls { Seen }
 import tasks
 import server/scenarios { TestClient, kill, start, wait }
-import ./account { joined, signed_in }
+import ./helpers/accounts { invited, joined, signed_in }
+import ./helpers/dates { march, slots_of }
 import ./main { play }
 import ./overview
-import ./people { invited }
-import ./schedule { march, slots_of }
+import ./people
+import ./schedule
 
 with scenarios
 

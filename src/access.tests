@@ -6,14 +6,15 @@ import server/two_worlds
 import ../share/ordering
 import ../share/outline { Outline }
 import ../share/plan { Slot }
-import ./account { joined, signed_in }
-import ./main { play }
-import ./people { invited }
-import ./overview
-import ./schedule { arrange_as, march }
-import ./recap_time
-import ./talks
 import ./absences
+import ./helpers/accounts { invited, joined, signed_in }
+import ./helpers/dates { arrange_as, march }
+import ./main { play }
+import ./overview
+import ./people
+import ./recap_time
+import ./schedule
+import ./talks
 
 // This fails if a member can change what's another's or use what's only for organizers, or if
 // someone who is waiting can use anything but their own account. It finds each export by itself.

@@ -4,13 +4,15 @@ import test_tabs { css }
 import time { Date }
 import server/scenarios { wait }
 import ./absences
-import ./account { joined, signed_in }
+import ./account
+import ./helpers/accounts { id_of, joined, signed_in }
+import ./helpers/dates { march }
 import ./main { play }
 import ./overview
-import ./people { id_of }
+import ./people
 import ./roles { Role }
 import ./sample_term { Term, sample_term }
-import ./schedule { march }
+import ./schedule
 
 with scenarios, test_tabs
 

@@ -12,12 +12,12 @@ import ../share/minutes { Length, Minutes }
 import ../share/outline { IdeaList, IdeaName, Outline, Title }
 import ../share/suggestions
 import ./absences
-import ./account { signed_in }
+import ./helpers/accounts { invited, signed_in }
+import ./helpers/dates { arrange_as, march }
 import ./main { play }
 import ./overview
-import ./people { invited }
 import ./recap_time
-import ./schedule { arrange_as, march }
+import ./schedule
 import ./talks
 
 const weeks = 52

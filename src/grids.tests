@@ -3,19 +3,15 @@ import test_tabs { BrowserTab, css, in_row }
 import server/scenarios { wait }
 import ../share/outline { IdeaName }
 import ./absences
-import ./account { signed_in }
+import ./helpers/accounts { signed_in }
+import ./helpers/dates { arrange_as, march }
+import ./helpers/screens { expect_gaps, rows }
 import ./main { play }
 import ./sample_term { sample_term }
-import ./schedule { arrange_as, march }
-import ./suggestions { expect_gaps }
+import ./schedule
 import ./talks
 
 with scenarios, test_tabs
-
-// Gives each row of the table, with a bar between its cells.
-pub fn rows(tab: BrowserTab) -> List<Text> {
-  tab.texts(css("tbody td, tbody th")).chunks(tab.count(css("thead th"))).map(row => row.join("|"))
-}
 
 test "everyone's absences are shown, and only the reader's own can be ticked" {
   play(() => {

@@ -4,7 +4,7 @@ import server/scenarios
 import ../share/idea_entry { Separator, Shape, list_like }
 import ../share/idea_names
 import ../share/outline { IdeaName, Outline }
-import ./account { signed_in }
+import ./helpers/accounts { signed_in }
 import ./main { play }
 import ./overview
 import ./sample_term { sample_term }

@@ -5,14 +5,13 @@ import server/scenarios { TestClient, wait }
 import ../share/briefing
 import ../share/outline { Outline }
 import ./absences
-import ./grids { rows }
+import ./helpers/accounts { id_of }
+import ./helpers/dates { arrange_as, march }
+import ./helpers/screens { carry, counts, rows }
 import ./main { play }
-import ./order_screen { carry }
 import ./overview
-import ./people { id_of }
+import ./people
 import ./sample_term { Term, sample_term }
-import ./schedule { arrange_as, march }
-import ./talk_screen { counts }
 import ./talks
 
 with scenarios, test_tabs

@@ -2,12 +2,13 @@
 import test_server { NetworkMode }
 import test_tabs { BrowserTab, css, role }
 import server/scenarios { TestClient, becomes_true, wait }
+import ./helpers/accounts { id_of }
+import ./helpers/dates { arrange_as }
+import ./helpers/screens { carry, expect_gaps }
 import ./main { play }
 import ./overview
-import ./people { id_of }
+import ./people
 import ./sample_term { Term, sample_term }
-import ./schedule { arrange_as }
-import ./suggestions { expect_gaps }
 
 with scenarios, test_tabs
 
@@ -17,13 +18,6 @@ fn saved_titles(member: TestClient) -> List<Text> {
 
 fn shown_titles(tab: BrowserTab) -> List<Text> {
   tab.texts(css("#ordered :is(strong, .what.muted)")).map(it => it.replace("Open week", "-"))
-}
-
-// Lifts a card by its handle, and carries it with the keys.
-pub fn carry(tab: BrowserTab, title: Str, keys: [Str]) {
-  tab.press_in("Move {title}", "space")
-  for key in keys { tab.press(key) }
-  tab.press("space")
 }
 
 test "the organizer sees what a swap would cost, and nobody else does until it's saved" {

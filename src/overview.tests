@@ -8,11 +8,12 @@ import ../share/ordering
 import ../share/outline { IdeaList, IdeaName, Outline }
 import ../share/plan { Slot }
 import ../share/suggestions
-import ./account { signed_in }
+import ./helpers/accounts { id_of, invited, joined, signed_in }
+import ./helpers/dates { march }
 import ./main { play }
-import ./people { id_of, invited }
+import ./people
 import ./recap_time
-import ./schedule { march }
+import ./schedule
 import ./talks
 
 // Admin organizes. Cy's account is made at once, and waits until the second week to be let in.
@@ -326,7 +327,7 @@ test "the server agrees with a plain model of the seminar" (steps: Steps, later_
       by(:bo, :set_away(:bo, 0, true)),
     ])
 
-    clients.push(account.joined("cy"))
+    clients.push(joined("cy"))
     wait(168h)
     model.today = 8
     cy_id = id_of(clients[0], "cy")

@@ -1,29 +1,14 @@
 import tasks
-import test_tabs { open_tab }
+import test_tabs
 import server/private_rows { Private }
-import server/scenarios { TestClient, anonymous, becomes_true, checkpoint }
-import ./account { joined, mailed_code, signed_in }
+import server/scenarios { anonymous, becomes_true, checkpoint }
+import ./helpers/accounts { id_of, invited, joined, mailed_code, signed_in }
+import ./helpers/dates { march }
 import ./main { play }
+import ./overview
 import ./people
 import ./reset
 import ./roles { Role }
-import ./overview
-import ./schedule { march }
-
-// Returns someone whom the first organizer has invited, and their account's id.
-pub fn invited(name: Str, role: Role = :member) -> (TestClient, Text) {
-  (admin, since) = (signed_in("admin"), checkpoint())
-  admin.send(Server.people.invite(name, "{name}@example.com"))
-  anonymous().send(Server.reset.set_password(mailed_code(name, since), "a-password"))
-  id = id_of(admin, name)
-  admin.send(Server.people.set_role(id, role))
-  (signed_in(name), id)
-}
-
-pub fn id_of(staff: TestClient, name: Str) -> Text {
-  everyone = staff.send(Server.people.list())
-  copy (everyone.first_where(it => it.email == "{name}@example.com") else panic("not listed")).id
-}
 
 test "an organizer invites someone, promotes them, demotes them, and disables them"
     with scenarios, test_tabs {

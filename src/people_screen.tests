@@ -1,10 +1,10 @@
 // The organizer goes by a name and an address, so the People screen has to show both whole.
-import calls { Edit }
 import test_tabs { BrowserTab, css, open_blank_tab }
 import server/scenarios { TestClient, anonymous, checkpoint }
-import ./account { UserName, mailed_code, sign_in_by_form, signed_in }
+import ./account { UserName }
+import ./helpers/accounts { id_of, mailed_code, sign_in_by_form, signed_in }
 import ./main { play }
-import ./people { id_of }
+import ./people
 import ./sample_term { sample_term }
 
 with scenarios, test_tabs

@@ -3,10 +3,10 @@ import test_tabs { css }
 import server/scenarios
 import ../share/outline { IdeaName, Outline, Title }
 import ./account
+import ./helpers/dates { arrange_as }
 import ./main { play }
 import ./recap_time
 import ./sample_term { sample_term }
-import ./schedule { arrange_as }
 import ./talks
 
 with scenarios, test_tabs

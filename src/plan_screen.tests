@@ -6,11 +6,12 @@ import server/scenarios { becomes_true, wait }
 import ../share/outline { IdeaList, Outline }
 import ../share/plan { Slot }
 import ./absences
-import ./account { signed_in }
+import ./helpers/accounts { id_of, invited, signed_in }
+import ./helpers/dates { arrange_as, march }
 import ./main { play }
-import ./people { id_of, invited }
+import ./people
 import ./sample_term { sample_term }
-import ./schedule { arrange_as, march }
+import ./schedule
 import ./talks
 
 with scenarios, test_tabs

@@ -3,13 +3,12 @@ import test_tabs { BrowserTab, css }
 import server/scenarios { wait }
 import ../share/minutes { Length, Minutes }
 import ./absences
-import ./account { joined }
+import ./helpers/accounts { joined }
+import ./helpers/dates { march }
+import ./helpers/screens { enter, expect_gaps, open_talk, time_used }
 import ./main { play }
 import ./overview
 import ./sample_term { Term, sample_term }
-import ./schedule { march }
-import ./suggestions { expect_gaps, open_talk }
-import ./talk_time { enter, time_used }
 
 with scenarios, test_tabs
 

@@ -3,11 +3,11 @@ import tasks
 import server/scenarios { TestClient, kill, start }
 import ../share/outline { Outline }
 import ../share/plan
-import ./account { signed_in }
+import ./helpers/accounts { invited, signed_in }
+import ./helpers/dates { arrange_as, march }
 import ./main { play }
 import ./overview
-import ./people { invited }
-import ./schedule { arrange_as, march }
+import ./schedule
 
 with scenarios
 

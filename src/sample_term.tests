@@ -14,10 +14,12 @@ import server/scenarios { TestClient, anonymous, checkpoint, wait }
 import ../share/about { About }
 import ../share/outline { IdeaList, IdeaName, Outline, Title }
 import ./absences
-import ./account { UserName, mailed_code, signed_in }
+import ./account { UserName }
+import ./helpers/accounts { mailed_code, signed_in }
+import ./helpers/dates { arrange_as, march }
 import ./people
 import ./reset
-import ./schedule { arrange_as, march }
+import ./schedule
 import ./seminar
 import ./talks
 

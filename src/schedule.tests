@@ -3,29 +3,13 @@ import tasks
 import server/scenarios { TestClient, wait }
 import ../share/ordering
 import ../share/outline { Outline }
-import ./account { signed_in }
+import ./helpers/accounts { invited, signed_in }
+import ./helpers/dates { arrange_as, filled, march, slots_of }
 import ./main { play }
 import ./overview
-import ./people { invited }
 import ./talks
 
 with scenarios
-
-pub fn march(day: Int) -> Date { Date.of(2027, 3, day) else panic("March has that day") }
-
-pub fn slots_of(member: TestClient) -> List<Slot> {
-  member.send(Server.overview.plan()).weeks.map(week => week.slot())
-}
-
-// Puts these talks in the coming weeks, in order.
-pub fn arrange_as(organizer: TestClient, talk_ids: [Text?]) {
-  seen = organizer.send(Server.overview.plan()).coming_weeks().map(week => week.slot())
-  organizer.send(Server.schedule.arrange(Seen.of(seen), filled(seen, talk_ids)))
-}
-
-fn filled(slots: [Slot], talk_ids: [Text?]) -> List<Slot> {
-  List.filled_by(slots.size, i => Slot { date: slots[i].date, talk_id: talk_ids[i] })
-}
 
 fn titles(member: TestClient) -> List<Text> {
   member.send(Server.overview.plan()).weeks

@@ -2,12 +2,12 @@ import calls { Edit }
 import test_tabs { css, open_blank_tab }
 import server/scenarios { wait }
 import ../share/outline { Outline }
-import ./account { signed_in }
+import ./helpers/accounts { signed_in }
+import ./helpers/screens { enter }
 import ./main { play }
 import ./overview
 import ./recap_time
 import ./sample_term { sample_term }
-import ./talk_time { enter }
 import ./talks
 
 with scenarios, test_tabs

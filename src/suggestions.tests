@@ -1,16 +1,16 @@
 // The suggestions for the term in sample_term.tests. Every figure was worked out by hand.
 import calls { Edit }
-import test_tabs { BrowserTab, css }
-import server/scenarios { TestClient, wait }
+import test_tabs { css }
+import server/scenarios { wait }
 import ../share/outline { Outline }
 import ./absences
+import ./helpers/dates { march }
+import ./helpers/screens {
+  carry, counts, enter, expect_gaps, expect_suggested, open_talk, time_used,
+}
 import ./main { play }
-import ./order_screen { carry }
 import ./recap_time
-import ./sample_term { Term, sample_term }
-import ./schedule { march }
-import ./talk_screen { counts }
-import ./talk_time { enter, time_used }
+import ./sample_term { sample_term }
 import ./talks
 
 with scenarios, test_tabs
@@ -19,24 +19,6 @@ const localization = 2
 const noetherian_rings = 3
 const nullstellensatz = 4
 const no_time = "None, since this talk has no minutes left."
-
-pub fn open_talk(term: Term, member: TestClient, talk: Int) -> BrowserTab {
-  member.open_tab("/talks/{term.talk_ids[talk]}")
-}
-
-pub fn expect_suggested(tab: BrowserTab, ideas: [Text], minutes: Int, here: Int, later: Int) {
-  expect tab.texts(css("#suggestion strong")) == ideas
-  expect tab.texts(css("#suggestion .total")) == [
-    "In {minutes} minutes, this closes {here.with_noun("gap", "gaps")} here and {later} in later talks.",
-  ]
-}
-
-pub fn expect_gaps(term: Term, now: Int, promised: Int) {
-  tab = term.beto.open_tab("/")
-  expect tab.texts(css(".outlook > *"))
-    == ["{now} gaps now", "{promised} if all suggestions are taken"]
-  tab.close()
-}
 
 test "the plan shows each talk's suggestion, and the gaps with and without them" {
   play(() => {

@@ -2,7 +2,7 @@ import calls { Edit }
 import test_tabs { BrowserTab, css }
 import server/scenarios { wait }
 import ../share/outline { Outline }
-import ./account { signed_in }
+import ./helpers/accounts { signed_in }
 import ./main { play }
 import ./overview
 import ./sample_term { sample_term }

@@ -1,19 +1,16 @@
 // Every figure here was worked out by hand from the term in sample_term.tests.
-import test_tabs { BrowserTab, css }
+import test_tabs { css }
 import server/scenarios { becomes_true, wait }
 import ../share/outline { Outline, Title }
 import ./absences
+import ./helpers/dates { arrange_as, march }
+import ./helpers/screens { counts }
 import ./main { play }
 import ./sample_term { sample_term }
-import ./schedule { arrange_as, march }
+import ./schedule
 import ./talks
 
 with scenarios, test_tabs
-
-pub fn counts(tab: BrowserTab, section: Str) -> List<Text> {
-  (ideas, found) = (tab.texts(css("#{section} h3")), tab.texts(css("#{section} .count")))
-  List.filled_by(ideas.size, i => "{ideas[i]}: {found[i]}")
-}
 
 test "a speaker sees their assumed ideas ranked, with who missed each" {
   play(() => {

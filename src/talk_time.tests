@@ -1,19 +1,13 @@
 // The fields for a talk's minutes, lengths and rulings, on the term in sample_term.tests.
-import test_tabs { BrowserTab, css }
+import test_tabs { css }
 import server/scenarios { wait }
+import ./helpers/screens { enter, time_used }
 import ./main { play }
 import ./overview
 import ./recap_time
 import ./sample_term { sample_term }
 
 with scenarios, test_tabs
-
-pub fn enter(tab: BrowserTab, label: Str, number: Str) {
-  tab.type(label, number)
-  tab.press("enter")
-}
-
-pub fn time_used(tab: BrowserTab) -> List<Text> { tab.texts(css("#time :is(.used, .over)")) }
 
 test "every member sees a talk's minutes, and by how much it's over" {
   play(() => {

@@ -1,11 +1,11 @@
 import test_tabs { css }
 import server/scenarios { TestClient, kill, start }
 import ../share/plan
-import ./account { signed_in }
+import ./helpers/accounts { invited, signed_in }
+import ./helpers/dates { arrange_as, march }
 import ./main { play }
-import ./people { invited }
 import ./overview
-import ./schedule { arrange_as, march }
+import ./schedule
 
 with scenarios
 

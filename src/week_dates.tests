@@ -4,13 +4,13 @@ import test_tabs { BrowserTab, css }
 import server/scenarios { kill, start, wait }
 import ../share/plan { Plan }
 import ./absences
+import ./helpers/dates { arrange_as, march, slots_of }
+import ./helpers/screens { expect_gaps, expect_suggested, open_talk, time_used }
 import ./main { play }
 import ./overview
 import ./recap_time
 import ./sample_term { Term, sample_term }
-import ./schedule { arrange_as, march, slots_of }
-import ./suggestions { expect_gaps, expect_suggested, open_talk }
-import ./talk_time { time_used }
+import ./schedule
 import ./talks
 
 with scenarios, test_tabs

@@ -2,7 +2,7 @@ import calls { Edit }
 import test_tabs { css }
 import server/scenarios
 import ../share/about { About }
-import ./account { signed_in }
+import ./helpers/accounts { signed_in }
 import ./main { play }
 import ./sample_term { sample_term }
 import ./seminar
