@@ -7,6 +7,7 @@ import ./absences
 import ./account
 import ./helpers/accounts { id_of, joined, signed_in }
 import ./helpers/dates { march }
+import ./helpers/screens { open_talk }
 import ./main { play }
 import ./overview
 import ./people
@@ -18,7 +19,7 @@ with scenarios, test_tabs
 
 // What "Noetherian rings" says of Local ring, which is explained on Mar 18.
 fn local_ring(term: Term) -> List<Text> {
-  tab = term.dani.open_tab("/talks/{term.talk_ids[3]}")
+  tab = open_talk(term.dani, term.noetherian_rings)
   shown = tab.texts(css("[data-idea='Local ring'] :is(.count, .who)"))
   tab.close()  // An open tab would go on asking for changes through the days that follow.
   shown

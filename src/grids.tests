@@ -49,7 +49,7 @@ test "the map shows how many have missed each idea in each week that assumes it"
     ]
     expect tab.count(css("tbody .explained")) == 8 and tab.count(css("tbody .flagged")) == 2
 
-    term.caro.send(Server.talks.set_recap(term.talk_ids[2], "Prime ideal", true))
+    term.caro.send(Server.talks.set_recap(term.localization, "Prime ideal", true))
     tab.type("Find an idea", "prime")
     wait(5s)
     expect rows(tab) == ["Prime ideal|2||||1||1"] and tab.count(css("tbody .recapped")) == 1
@@ -58,9 +58,10 @@ test "the map shows how many have missed each idea in each week that assumes it"
 
 const flagged = "Assumed, but not explained yet"
 
-// What a screen reader is told of an idea on one of the sample term's six dates.
-fn marks_at(tab: BrowserTab, idea: Str, week: Int) -> List<Text> {
-  links = "td:nth-child({week + 3}) a"
+// What a screen reader is told of an idea on a date.
+fn marks_at(tab: BrowserTab, idea: Str, date: Str) -> List<Text> {
+  column = tab.texts(css("thead th")).find_where(it => it.starts_with(date)) else never
+  links = "td:nth-child({column + 1}) a"
   List.filled_by(
     tab.count(in_row(idea, css(links))),
     at => tab.name_of(in_row(idea, css("{links}:nth-child({at + 1})"))),
@@ -71,14 +72,14 @@ test "a recap doesn't clear the map's flag, and is shown beside it" {
   play(() => {
     term = sample_term()
     for idea in ["Universal property", "Module"] {
-      term.caro.send(Server.talks.set_recap(term.talk_ids[2], IdeaName(idea), true))
+      term.caro.send(Server.talks.set_recap(term.localization, IdeaName(idea), true))
     }
 
     tab = term.olga.open_tab("/ideas")
-    expect marks_at(tab, "Universal property", 2) == [flagged, "Recapped"]
-    expect marks_at(tab, "Module", 2) == ["Recapped"]
+    expect marks_at(tab, "Universal property", "Mar 18") == [flagged, "Recapped"]
+    expect marks_at(tab, "Module", "Mar 18") == ["Recapped"]
     expect rows(tab).has("Universal property|0||||||") and rows(tab).has("Module|0||||0||")
-    expect marks_at(tab, "Radical", 5) == [flagged] and tab.count(css("tbody .flagged")) == 2
+    expect marks_at(tab, "Radical", "Apr 8") == [flagged] and tab.count(css("tbody .flagged")) == 2
     expect_gaps(term, 19, 8)
   })
 }
@@ -86,11 +87,13 @@ test "a recap doesn't clear the map's flag, and is shown beside it" {
 test "an idea that a talk which is off recaps is still flagged on the map" {
   play(() => {
     term = sample_term()
-    term.caro.send(Server.talks.set_recap(term.talk_ids[2], "Universal property", true))
+    term.caro.send(Server.talks.set_recap(term.localization, "Universal property", true))
     term.caro.send(Server.absences.set_away(march(18), true))
     tab = term.olga.open_tab("/ideas")
-    expect marks_at(tab, "Universal property", 2) == [flagged, "Not heard, since the talk is off"]
-    expect marks_at(tab, "Local ring", 3) == [flagged] and marks_at(tab, "Radical", 5) == [flagged]
+    expect marks_at(tab, "Universal property", "Mar 18")
+      == [flagged, "Not heard, since the talk is off"]
+    expect marks_at(tab, "Local ring", "Mar 25") == [flagged]
+      and marks_at(tab, "Radical", "Apr 8") == [flagged]
     expect tab.count(css("tbody .flagged")) == 3
     expect_gaps(term, 23, 12)
   })
@@ -99,16 +102,15 @@ test "an idea that a talk which is off recaps is still flagged on the map" {
 test "a recapped idea is flagged on the map once its talk comes before the one that explains it" {
   play(() => {
     term = sample_term()
-    ids = term.talk_ids
-    term.ana.send(Server.talks.set_recap(ids[4], "Noetherian ring", true))
+    term.ana.send(Server.talks.set_recap(term.nullstellensatz, "Noetherian ring", true))
     tab = term.olga.open_tab("/ideas")
-    expect marks_at(tab, "Noetherian ring", 5) == ["Recapped"]
+    expect marks_at(tab, "Noetherian ring", "Apr 8") == ["Recapped"]
 
-    arrange_as(term.olga, [ids[2], ids[4], none, ids[3]])
+    arrange_as(term.olga, [term.localization, term.nullstellensatz, none, term.noetherian_rings])
     wait(5s)
-    expect marks_at(tab, "Noetherian ring", 3) == [flagged, "Recapped"]
-    expect marks_at(tab, "Radical", 3) == [flagged]
-    expect marks_at(tab, "Universal property", 2) == [flagged]
+    expect marks_at(tab, "Noetherian ring", "Mar 25") == [flagged, "Recapped"]
+    expect marks_at(tab, "Radical", "Mar 25") == [flagged]
+    expect marks_at(tab, "Universal property", "Mar 18") == [flagged]
     expect tab.count(css("tbody .flagged")) == 3
     expect_gaps(term, 22, 11)
   })
@@ -117,7 +119,7 @@ test "a recapped idea is flagged on the map once its talk comes before the one t
 test "every week on the map is as wide as the others, and its label and marks fit" {
   play(() => {
     term = sample_term()
-    term.caro.send(Server.talks.set_recap(term.talk_ids[2], "Universal property", true))
+    term.caro.send(Server.talks.set_recap(term.localization, "Universal property", true))
     term.caro.send(Server.absences.set_away(march(18), true))
     term.ana.send(Server.absences.set_away(march(25).plus_days(14) else never, true))
     tab = term.ana.open_tab("/ideas?lang={each("en", "es")}")

@@ -118,7 +118,7 @@ test "a name keeps its comma or semicolon while it's corrected, and a new one en
   play(() => {
     term = sample_term()
     name = "Anillos{each(",", ";")} ideales y modulo"
-    tab = term.caro.open_tab("/talks/{term.talk_ids[2]}/edit")
+    tab = term.caro.open_tab("/talks/{term.localization}/edit")
     enter(tab, "\"{name}\"", is_pasted: false)
     tab.click("Save")
 

@@ -13,7 +13,7 @@ test "the keyboard can reach every tooltip, on every screen" {
   play(() => {
     term = sample_term()
     (speaker, organizer) = (term.caro.open_tab("/"), term.olga.open_tab("/"))
-    talk = "/talks/{term.talk_ids[2]}"
+    talk = "/talks/{term.localization}"
     expect_reachable(speaker, ["/", "/ideas", "/attendance", "/account", talk, "{talk}/edit"])
     expect_reachable(organizer, ["/order", "/weeks", "/people"])
   })

@@ -1,13 +1,13 @@
 // Talks that can't be given. Every figure here was worked out by hand from the term in
 // sample_term.tests.
-import test_tabs { BrowserTab, css }
+import test_tabs { css }
 import server/scenarios { TestClient, wait }
 import ../share/briefing
 import ../share/outline { Outline }
 import ./absences
 import ./helpers/accounts { id_of }
 import ./helpers/dates { arrange_as, march }
-import ./helpers/screens { carry, counts, rows }
+import ./helpers/screens { carry, counts, open_talk, rows }
 import ./main { play }
 import ./overview
 import ./people
@@ -16,14 +16,7 @@ import ./talks
 
 with scenarios, test_tabs
 
-const localization = 2
-const noetherian_rings = 3
-const nullstellensatz = 4
 const localization_is_off = "“Localization” is off, and no other earlier talk explains it"
-
-fn open_talk(term: Term, talk: Int) -> BrowserTab {
-  term.olga.open_tab("/talks/{term.talk_ids[talk]}")
-}
 
 fn gaps(term: Term) -> Int { briefing.coming_gaps(term.olga.send(Server.overview.plan())) }
 
@@ -38,7 +31,7 @@ fn disable(term: Term, name: Str, is_disabled: Bool = true) {
 test "a talk explains nothing while its speaker is away that week" {
   play(() => {
     term = sample_term()
-    (tab, eze) = (open_talk(term, noetherian_rings), term.eze.open_tab("/"))
+    (tab, eze) = (open_talk(term.olga, term.noetherian_rings), term.eze.open_tab("/"))
     before = (tab.screen(), eze.screen())
 
     tick(term.caro, 18)
@@ -71,7 +64,7 @@ test "a talk counts again in an order that moves it to a week when its speaker i
     expect tab.is_visible("24 gaps in this order") and tab.is_visible("27 in the saved one")
 
     tab.click("Save order")
-    tab.visit("/talks/{term.talk_ids[noetherian_rings]}")
+    tab.visit("/talks/{term.noetherian_rings}")
     expect counts(tab, "ranked").has("Local ring: 1 of 5 won’t have heard it")
     expect tab.texts(css("[data-idea='Local ring'] .who")) == ["Beto Quiroga"]
   })
@@ -80,8 +73,9 @@ test "a talk counts again in an order that moves it to a week when its speaker i
 test "a recap in a talk that's off is still listed, but helps no later talk" {
   play(() => {
     term = sample_term()
-    term.caro.send(Server.talks.set_recap(term.talk_ids[localization], "Prime ideal", true))
-    (own, later) = (open_talk(term, localization), open_talk(term, nullstellensatz))
+    term.caro.send(Server.talks.set_recap(term.localization, "Prime ideal", true))
+    (own, later) =
+      (open_talk(term.olga, term.localization), open_talk(term.olga, term.nullstellensatz))
     expect counts(later, "ranked").has("Prime ideal: 1 of 5 won’t have heard it")
     own_ranking = counts(own, "ranked")
 
@@ -99,11 +93,11 @@ test "a leaver's coming talk explains nothing until they return, or its date pas
   play(() => {
     term = sample_term()
     disable(term, "dani")
-    expect counts(open_talk(term, nullstellensatz), "unexplained")
+    expect counts(open_talk(term.olga, term.nullstellensatz), "unexplained")
       == ["Noetherian ring: 4 of 4 won’t have heard it", "Radical: 4 of 4 won’t have heard it"]
 
     if each(true, false) { disable(term, "dani", is_disabled: false) } else { wait(264h) }
-    expect open_talk(term, nullstellensatz).texts(css("#unexplained h3")) == ["Radical"]
+    expect open_talk(term.olga, term.nullstellensatz).texts(css("#unexplained h3")) == ["Radical"]
   })
 }
 
@@ -111,7 +105,8 @@ test "a leaver's past talk still counts" {
   play(() => {
     term = sample_term()
     disable(term, "beto")
-    expect counts(open_talk(term, localization), "ranked").has("Module: 1 of 3 won’t have heard it")
+    expect counts(open_talk(term.olga, term.localization), "ranked")
+      .has("Module: 1 of 3 won’t have heard it")
   })
 }
 
@@ -120,11 +115,11 @@ test "a past talk that its speaker missed explains nothing, even once they've le
     term = sample_term()
     ideas = ["Module", "Exact sequence", "Universal property"]
     tick(term.beto, 11)
-    expect counts(open_talk(term, localization), "unexplained")
+    expect counts(open_talk(term.olga, term.localization), "unexplained")
       == ideas.map(idea => "{idea}: 4 of 4 won’t have heard it")
 
     disable(term, "beto")
-    expect counts(open_talk(term, localization), "unexplained")
+    expect counts(open_talk(term.olga, term.localization), "unexplained")
       == ideas.map(idea => "{idea}: 3 of 3 won’t have heard it")
   })
 }
@@ -144,7 +139,7 @@ test "a talk is marked as off on the plan, the grid and its own page, even once 
       "This talk is off, since Beto Quiroga is marked as away that week. Later talks can’t count on what it explains or recaps.",
     ]
 
-    tab.visit("/talks/{term.talk_ids[noetherian_rings]}")
+    tab.visit("/talks/{term.noetherian_rings}")
     expect tab.has_text(css(".alert"), "This talk is off, since Dani Rossi is no longer a member.")
     tab.visit("/ideas")
     expect tab.texts(css("thead th"))[2..]
@@ -155,14 +150,14 @@ test "a talk is marked as off on the plan, the grid and its own page, even once 
 test "the grid counts nothing that an off talk explains or recaps, but keeps its own gaps" {
   play(() => {
     term = sample_term()
-    term.caro.send(Server.talks.set_recap(term.talk_ids[localization], "Prime ideal", true))
+    term.caro.send(Server.talks.set_recap(term.localization, "Prime ideal", true))
     tick(term.caro, 18)
     tab = term.ana.open_tab("/ideas")
     expect rows(tab)[1] == "Prime ideal|5||||2||3" and rows(tab)[3] == "Module|1|||1|0||"
     expect rows(tab)[6] == "Local ring|4||||||"
     expect [".explained", ".recapped", ".off", ".flagged"].map(it => tab.count(css("tbody {it}")))
       == [7, 0, 2, 3]
-    expect tab.attribute(css(".flagged[href$='{term.talk_ids[noetherian_rings]}']"), "data-tip")
+    expect tab.attribute(css(".flagged[href$='{term.noetherian_rings}']"), "data-tip")
       == "Noetherian rings · {localization_is_off}"
   })
 }
@@ -187,7 +182,7 @@ test "a flag is only put down to the talks that are off if they come earlier, an
     term = sample_term()
     again =
       term.eze.send(Server.talks.propose(Outline { title: "Germs", explains: ["Local ring"] }))
-    (local, noetherian) = (term.talk_ids[localization], term.talk_ids[noetherian_rings])
+    (local, noetherian) = (term.localization, term.noetherian_rings)
     tick(term.caro, 25)
     (order, origin): (List<Text?>, Text) = each(
       (
@@ -200,7 +195,8 @@ test "a flag is only put down to the talks that are off if they come earlier, an
     )
 
     arrange_as(term.olga, order)
-    expect open_talk(term, noetherian_rings).texts(css("[data-idea='Local ring'] .origin"))
+    expect open_talk(term.olga, term.noetherian_rings)
+        .texts(css("[data-idea='Local ring'] .origin"))
       == [origin]
   })
 }
@@ -209,13 +205,8 @@ test "a flagged idea that only a later talk explains says if that talk is off" {
   play(() => {
     term = sample_term()
     tick(term.caro, 25)
-    arrange_as(term.olga, [
-      term.talk_ids[noetherian_rings],
-      term.talk_ids[localization],
-      none,
-      none,
-    ])
-    expect open_talk(term, noetherian_rings).texts(css("#unexplained .origin"))
+    arrange_as(term.olga, [term.noetherian_rings, term.localization, none, none])
+    expect open_talk(term.olga, term.noetherian_rings).texts(css("#unexplained .origin"))
       == ["Explained in “Localization”, which comes later and is off"]
   })
 }

@@ -68,7 +68,7 @@ test "a trial is dropped, with a notice, if the weeks change under it" {
     term = sample_term()
     tab = term.olga.open_tab("/order")
     tab.click("Take “Localization” off the calendar")
-    arrange_as(term.olga, [none, term.talk_ids[2], none, none])
+    arrange_as(term.olga, [none, term.localization, none, none])
     expect becomes_true(5s, () => tab.count(css(".alert")) == 1)
     expect tab.texts(css("#ordered strong")) == ["Localization"] and tab.is_disabled("Save order")
   })
@@ -114,7 +114,7 @@ test "a change that's made during a save is dropped, with a notice, if others ch
     tab = save_slowly(term, each(:late_request(3s), :late_reply(3s)))
     tab.click("Take “Localization” off the calendar")
     wait(each(0s, 5s))
-    arrange_as(term.olga, [none, term.talk_ids[2], none, none])
+    arrange_as(term.olga, [none, term.localization, none, none])
     wait(5s)
     expect tab.has_text(css(".alert"), "so it wasn’t kept") and tab.is_disabled("Save order")
     expect shown_titles(tab) == ["-", "Localization", "-", "-"]

@@ -18,7 +18,7 @@ test "every screen fits a phone, in either language" {
     language = each("en", "es")
     (speaker, organizer) =
       (term.caro.open_tab("/?lang={language}"), term.olga.open_tab("/?lang={language}"))
-    talk = "/talks/{term.talk_ids[2]}"
+    talk = "/talks/{term.localization}"
     expect_to_fit(speaker, ["/", "/ideas", "/attendance", "/account", talk, "{talk}/edit"])
     expect_to_fit(organizer, ["/order", "/weeks", "/people"])
   })
@@ -28,8 +28,8 @@ test "a speaker can set a length, rule out an idea and take their suggestion on 
   set_time_limit(2m)
   play(() => {
     term = sample_term()
-    term.caro.send(Server.recap_time.set_ruled_out(term.talk_ids[2], "x".repeat(80), true))
-    tab = term.caro.open_tab("/talks/{term.talk_ids[2]}?lang={each("en", "es")}")
+    term.caro.send(Server.recap_time.set_ruled_out(term.localization, "x".repeat(80), true))
+    tab = term.caro.open_tab("/talks/{term.localization}?lang={each("en", "es")}")
     tab.resize(360, 740)
     tab.click(css(".time-fields button"))
     expect not tab.overflows_horizontally(css("html"))
@@ -48,7 +48,7 @@ test "an organizer can change a week's date on a phone, and no week's details ar
   play(() => {
     term = sample_term()
     id = term.eze.send(Server.talks.propose(Outline { title: Title("W".repeat(120)) }))
-    arrange_as(term.olga, [term.talk_ids[2], term.talk_ids[3], term.talk_ids[4], id])
+    arrange_as(term.olga, [term.localization, term.noetherian_rings, term.nullstellensatz, id])
     tab = term.olga.open_tab("/weeks?lang={each("en", "es")}")
     tab.resize(360, 740)
     tab.click(css(".calendar li:last-child .small"))
@@ -96,7 +96,7 @@ test "no screen cuts off a long name or title in a list" {
       title: Title(long_names[1]),
     })))
 
-    arrange_as(term.olga, [term.talk_ids[2], term.talk_ids[3], term.talk_ids[4], ids[0]])
+    arrange_as(term.olga, [term.localization, term.noetherian_rings, term.nullstellensatz, ids[0]])
     (tab, width) = (term.olga.open_tab("/"), each(1280, 360))
     tab.resize(width, 740)
     for path in ["/", "/order", "/weeks", "/people"] {

@@ -53,7 +53,7 @@ test "a speaker's next talk follows the others' absences and their own recaps" {
 
     term.olga.open_tab("/").click("Away on Mar 25")
     term.dani.open_tab("/").click("Away on Apr 8")
-    term.ana.send(Server.talks.set_recap(term.talk_ids[4], "Prime ideal", true))
+    term.ana.send(Server.talks.set_recap(term.nullstellensatz, "Prime ideal", true))
     expect becomes_true(
       5s,
       () => ana.texts(css(".next-talk .idea")) == ["Noetherian ring", "Quotient ring"],
@@ -75,7 +75,7 @@ test "a listener is told what to read, until a recap or a correction makes it ne
       "Needed on Mar 25 · Rings and ideals", "Needed on Apr 8 · Rings and ideals",
     ]
 
-    term.dani.send(Server.talks.set_recap(term.talk_ids[3], "Local ring", true))
+    term.dani.send(Server.talks.set_recap(term.noetherian_rings, "Local ring", true))
     expect becomes_true(5s, () => tab.count(css("#catch-up li")) == 3)
     wait(1s)
     tab.click("Away on Mar 4")
@@ -94,7 +94,7 @@ test "a speaker is told to read what they'll have to teach" {
     ]
 
     for idea in ["Prime ideal", "Quotient ring"] {
-      term.caro.send(Server.talks.set_recap(term.talk_ids[2], idea, true))
+      term.caro.send(Server.talks.set_recap(term.localization, idea, true))
     }
 
     wait(5s)
@@ -104,7 +104,7 @@ test "a speaker is told to read what they'll have to teach" {
       "Ideal", "Needed on Mar 25 · Rings and ideals",
     ]
 
-    tab.visit("/talks/{term.talk_ids[2]}")
+    tab.visit("/talks/{term.localization}")
     expect tab.texts(css("#room p"))[0]
       == "Ana Ferreyra, Beto Quiroga, Dani Rossi, and Olga Villamayor"
   })
@@ -115,11 +115,16 @@ test "long lists begin with what's most pressing" {
     term = sample_term()
     term.olga.send(Server.absences.set_away(march(11), true))
     for day in [4, 11, 18, 25] { term.eze.send(Server.absences.set_away(march(day), true)) }
-    arrange_as(term.olga, [term.talk_ids[2], term.talk_ids[3], term.talk_ids[5], term.talk_ids[4]])
-    first = term.ana.send(Server.talks.outline_of(term.talk_ids[4]))
+    arrange_as(term.olga, [
+      term.localization,
+      term.noetherian_rings,
+      term.primary_decomposition,
+      term.nullstellensatz,
+    ])
+    first = term.ana.send(Server.talks.outline_of(term.nullstellensatz))
     assumes =
       IdeaList.of(first.assumes + ["Ideal", "Module", "Local ring", "Exact sequence"]) else never
-    _ = term.ana.send(Server.talks.revise(term.talk_ids[4], Edit.of(first, Outline {
+    _ = term.ana.send(Server.talks.revise(term.nullstellensatz, Edit.of(first, Outline {
       ..first,
       assumes,
     })))

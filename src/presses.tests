@@ -12,8 +12,6 @@ import ./sample_term { Term, sample_term }
 
 with scenarios, test_tabs
 
-const noetherian_rings = 3
-
 type Device = mouse | finger | space_bar
 
 fn press(tab: BrowserTab, target: Str, device: Device) {
@@ -44,7 +42,7 @@ fn click_slowly(tab: BrowserTab, target: Str, device: Device = :mouse) {
 }
 
 fn type_minutes(term: Term, minutes: Str) -> BrowserTab {
-  tab = open_talk(term, term.dani, noetherian_rings)
+  tab = open_talk(term.dani, term.noetherian_rings)
   tab.type("Minutes available", minutes)
   tab.set_network(:late_reply(each(30ms, 400ms)))
   tab
@@ -105,7 +103,7 @@ test "a number and the press that follows it both count, whenever the number's r
   set_time_limit(2m)
   play(() => {
     term = sample_term()
-    tab = open_talk(term, term.dani, noetherian_rings)
+    tab = open_talk(term.dani, term.noetherian_rings)
     if is_phone { tab.resize(390, 740) }
     tab.click("Lengths and rulings")
     (field, number): (Text, Int) = match entry {
@@ -129,7 +127,7 @@ test "a number and the press that follows it both count, whenever the number's r
     release(tab, device)
     wait(2s)
 
-    talk = term.dani.send(Server.overview.plan()).weeks[noetherian_rings].talk else never
+    talk = term.dani.send(Server.overview.plan()).week_of(term.noetherian_rings)?.talk else never
     match entry {
       :minutes(minutes) => expect talk.minutes == minutes
       :length(idea, length) => expect talk.length_of(idea.text) == length
@@ -149,7 +147,7 @@ test "a number and the press that follows it both count, whenever the number's r
 test "a number that's refused is explained, and the click that left it still counts" {
   play(() => {
     term = sample_term()
-    tab = open_talk(term, term.dani, noetherian_rings)
+    tab = open_talk(term.dani, term.noetherian_rings)
     tab.type("Minutes available", "31")
     click_slowly(tab, "Recap Prime ideal", device: each(:mouse, :finger))
     expect time_used(tab) == ["5 of 10 minutes used"]
@@ -189,7 +187,7 @@ test "on every screen, a control stays under the pointer when an earlier click's
         expect tab.is_checked("Away on Mar 4") and tab.is_checked("Away on Mar 11")
       }
       2 => {
-        tab = open_talk(term, term.dani, noetherian_rings)
+        tab = open_talk(term.dani, term.noetherian_rings)
         click_both(tab, "Recap Ideal", "Recap Local ring")
         expect tab.texts(css(".recapped h3")) == ["Ideal", "Local ring"]
       }

@@ -30,7 +30,14 @@ pub data Term {
   caro: TestClient,
   dani: TestClient,
   eze: TestClient,
-  talk_ids: List<Text>,  // in the order above
+
+  // The talks' ids.
+  rings_and_ideals: Text,
+  modules: Text,
+  localization: Text,
+  noetherian_rings: Text,
+  nullstellensatz: Text,
+  primary_decomposition: Text,
 }
 
 pub fn sample_term() -> Term {
@@ -39,35 +46,55 @@ pub fn sample_term() -> Term {
   (ana, beto) = (enroll(olga, "ana", "Ana Ferreyra"), enroll(olga, "beto", "Beto Quiroga"))
   (caro, dani) = (enroll(olga, "caro", "Caro Ibáñez"), enroll(olga, "dani", "Dani Rossi"))
   eze = enroll(olga, "eze", "Eze Medina")
-  ids: List<Text> = [
-    propose(ana, "Rings and ideals", "Ideal, Prime ideal, Quotient ring", ""),
-    propose(beto, "Modules", "Module, Exact sequence", "ideal"),
-    propose(
-      caro,
-      "Localization",
-      "Local ring",
-      "Module, Prime ideal, Exact sequence, Universal property",
-    ),
-    propose(dani, "Noetherian rings", "Noetherian ring", "Module, Prime ideal, Local ring, Ideal"),
-    propose(
-      ana,
-      "The Nullstellensatz",
-      "Affine variety",
-      "Noetherian ring, prime ideal, Quotient ring, Radical",
-    ),
-    propose(eze, "Primary decomposition", "Radical", "Prime ideal"),
-  ]
+
+  rings_and_ideals = propose(ana, "Rings and ideals", "Ideal, Prime ideal, Quotient ring", "")
+  modules = propose(beto, "Modules", "Module, Exact sequence", "ideal")
+  localization = propose(
+    caro,
+    "Localization",
+    "Local ring",
+    "Module, Prime ideal, Exact sequence, Universal property",
+  )
+  noetherian_rings =
+    propose(dani, "Noetherian rings", "Noetherian ring", "Module, Prime ideal, Local ring, Ideal")
+  nullstellensatz = propose(
+    ana,
+    "The Nullstellensatz",
+    "Affine variety",
+    "Noetherian ring, prime ideal, Quotient ring, Radical",
+  )
+  primary_decomposition = propose(eze, "Primary decomposition", "Radical", "Prime ideal")
 
   about = About { name: "Commutative algebra", meets: "Thursdays at 14:00, Pabellón I" }
   _ = olga.send(Server.seminar.describe(Edit.of(About {}, about)))
   olga.send(Server.schedule.add_weeks(march(4), 6))
-  arrange_as(olga, [ids[0], ids[1], ids[2], ids[3], none, ids[4]])
+  arrange_as(olga, [
+    rings_and_ideals,
+    modules,
+    localization,
+    noetherian_rings,
+    none,
+    nullstellensatz,
+  ])
   away(caro, [4])
   away(dani, [4, 11])
   away(eze, [4, 18])
   away(beto, [25])
   wait(336h)
-  Term { olga, ana, beto, caro, dani, eze, talk_ids: ids }
+  Term {
+    olga,
+    ana,
+    beto,
+    caro,
+    dani,
+    eze,
+    rings_and_ideals,
+    modules,
+    localization,
+    noetherian_rings,
+    nullstellensatz,
+    primary_decomposition,
+  }
 }
 
 fn enroll(organizer: TestClient, login: Str, name: UserName) -> TestClient {

@@ -26,10 +26,10 @@ test "a browser in Argentina gets the page in Spanish, and can switch" {
 test "counts and the server's refusals are in Spanish too" {
   play(() => {
     term = sample_term()
-    tab = term.dani.open_tab("/talks/{term.talk_ids[3]}?lang=es")
+    tab = term.dani.open_tab("/talks/{term.noetherian_rings}?lang=es")
     expect tab.texts(css("#ranked .count"))[1..]
       == ["2 de 4 no la van a haber visto", "1 de 4 no la va a haber visto", "Nadie se la perdió"]
-    tab.visit("/talks/{term.talk_ids[2]}/edit")
+    tab.visit("/talks/{term.localization}/edit")
     expect tab.is_visible("Solo quien da una charla puede cambiarla.")
   })
 }
@@ -42,14 +42,14 @@ test "a talk's time and its suggestion are in Spanish, and so are their refusals
       == ["24 lagunas ahora", "11 si se aceptan todas las sugerencias"]
     expect tab.texts(css(".suggested"))[0] == "Se sugiere: Prime ideal y Module"
 
-    tab.visit("/talks/{term.talk_ids[3]}")
+    tab.visit("/talks/{term.noetherian_rings}")
     expect tab.is_visible("En 10 minutos, cierra 3 lagunas acá y 1 en charlas posteriores.")
     enter(tab, "Minutos disponibles", "31")
     expect tab.screen().contains("Reservá de 0 a 30 minutos enteros para repasos.")
 
     tab.set_network(:late_request(5s))
     tab.click("Agregar estos repasos")
-    term.dani.send(Server.recap_time.set_ruled_out(term.talk_ids[3], "ideal", true))
+    term.dani.send(Server.recap_time.set_ruled_out(term.noetherian_rings, "ideal", true))
     tab.set_network(:ok)
     wait(20s)
     expect tab.screen().contains("No se agregó nada, porque descartaste “Ideal”.")

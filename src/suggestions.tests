@@ -15,9 +15,6 @@ import ./talks
 
 with scenarios, test_tabs
 
-const localization = 2
-const noetherian_rings = 3
-const nullstellensatz = 4
 const no_time = "None, since this talk has no minutes left."
 
 test "the plan shows each talk's suggestion, and the gaps with and without them" {
@@ -31,7 +28,7 @@ test "the plan shows each talk's suggestion, and the gaps with and without them"
       "Suggested: Quotient ring and Noetherian ring",
     ]
 
-    term.caro.send(Server.recap_time.set_minutes(term.talk_ids[localization], 0))
+    term.caro.send(Server.recap_time.set_minutes(term.localization, 0))
     term.dani.send(Server.absences.set_away(march(25), true))
     wait(5s)
     expect tab.texts(css(".suggested"))
@@ -42,13 +39,13 @@ test "the plan shows each talk's suggestion, and the gaps with and without them"
 test "each coming talk is suggested what fits, as though the earlier suggestions were taken" {
   play(() => {
     term = sample_term()
-    expect_suggested(open_talk(term, term.caro, localization), ["Prime ideal", "Module"], 10, 2, 3)
-    ana = open_talk(term, term.ana, nullstellensatz)
+    expect_suggested(open_talk(term.caro, term.localization), ["Prime ideal", "Module"], 10, 2, 3)
+    ana = open_talk(term.ana, term.nullstellensatz)
     expect_suggested(ana, ["Quotient ring", "Noetherian ring"], 10, 4, 0)
     expect ana.texts(css(".suggested-earlier"))
       == ["A recap of it is suggested for “Localization” and “Noetherian rings”"]
 
-    dani = open_talk(term, term.dani, noetherian_rings)
+    dani = open_talk(term.dani, term.noetherian_rings)
     expect_suggested(dani, ["Ideal", "Prime ideal"], 10, 3, 1)
     expect counts(dani, "ranked")[0] == "Prime ideal: 2 of 4 won’t have heard it"
     for idea in ["Prime ideal", "Module"] {
@@ -57,8 +54,8 @@ test "each coming talk is suggested what fits, as though the earlier suggestions
     }
 
     expect dani.count(css(".suggested-earlier")) == 2
-    for talk in [1, 5] {
-      expect open_talk(term, term.eze, talk).count(css("#suggestion")) == 0
+    for talk in [term.modules, term.primary_decomposition] {
+      expect open_talk(term.eze, talk).count(css("#suggestion")) == 0
     }
   })
 }
@@ -66,16 +63,16 @@ test "each coming talk is suggested what fits, as though the earlier suggestions
 test "each speaker takes their own suggestion with one click, and nobody else can" {
   play(() => {
     term = sample_term()
-    olga = open_talk(term, term.olga, localization)
+    olga = open_talk(term.olga, term.localization)
     expect_suggested(olga, ["Prime ideal", "Module"], 10, 2, 3)
     expect olga.count(css("#suggestion button, #time input")) == 0
 
     for (speaker, talk, gaps) in [
-      (term.caro, localization, 19),
-      (term.dani, noetherian_rings, 15),
-      (term.ana, nullstellensatz, 11),
+      (term.caro, term.localization, 19),
+      (term.dani, term.noetherian_rings, 15),
+      (term.ana, term.nullstellensatz, 11),
     ] {
-      tab = open_talk(term, speaker, talk)
+      tab = open_talk(speaker, talk)
       shown = tab.texts(css("#suggestion strong"))
       tab.click("Add these recaps")
       expect tab.texts(css(".recapped h3")).sorted() == shown.sorted()
@@ -88,7 +85,7 @@ test "each speaker takes their own suggestion with one click, and nobody else ca
 test "a suggestion is taken once if the reply is lost" {
   play(() => {
     term = sample_term()
-    tab = open_talk(term, term.caro, localization)
+    tab = open_talk(term.caro, term.localization)
     tab.set_network(:lost_reply(1))
     tab.click("Add these recaps")
     wait(45s)
@@ -100,11 +97,11 @@ test "a suggestion is taken once if the reply is lost" {
 test "a longer recap changes what fits, in that talk alone" {
   play(() => {
     term = sample_term()
-    caro = open_talk(term, term.caro, localization)
+    caro = open_talk(term.caro, term.localization)
     caro.click("Lengths and rulings")
     enter(caro, "Minutes for Prime ideal", "8")
     expect_suggested(caro, ["Module", "Exact sequence"], 10, 2, 0)
-    dani = open_talk(term, term.dani, noetherian_rings)
+    dani = open_talk(term.dani, term.noetherian_rings)
     expect_suggested(dani, ["Ideal", "Prime ideal"], 10, 4, 3)
 
     enter(caro, "Minutes available", "13")
@@ -122,7 +119,7 @@ test "a longer recap changes what fits, in that talk alone" {
 test "a shorter recap wins a tie, and spare minutes go to the later talks" {
   play(() => {
     term = sample_term()
-    caro = open_talk(term, term.caro, localization)
+    caro = open_talk(term.caro, term.localization)
     caro.click("Lengths and rulings")
     enter(caro, "Minutes for Exact sequence", "4")
     expect_suggested(caro, ["Prime ideal", "Exact sequence"], 9, 2, 3)
@@ -136,7 +133,7 @@ test "an idea that's ruled out stays so however it's spelled, until it's ruled b
   play(() => {
     term = sample_term()
     (dani, ana) =
-      (open_talk(term, term.dani, noetherian_rings), open_talk(term, term.ana, nullstellensatz))
+      (open_talk(term.dani, term.noetherian_rings), open_talk(term.ana, term.nullstellensatz))
     ranking = counts(dani, "ranked")
     dani.click("Don’t suggest Prime ideal")
     wait(5s)
@@ -145,7 +142,7 @@ test "an idea that's ruled out stays so however it's spelled, until it's ruled b
     expect counts(dani, "ranked") == ranking
     expect_gaps(term, 24, 12)
 
-    id = term.talk_ids[noetherian_rings]
+    id = term.noetherian_rings
     saved = term.dani.send(Server.talks.outline_of(id))
     respelled = Outline { ..saved, assumes: ["Module", "prime  IDEAL", "Local ring", "Ideal"] }
     _ = term.dani.send(Server.talks.revise(id, Edit.of(saved, respelled)))
@@ -164,11 +161,11 @@ test "an idea that's ruled out stays so however it's spelled, until it's ruled b
 test "a suggestion on a stale screen is refused once the talk is over its time" {
   play(() => {
     term = sample_term()
-    tab = open_talk(term, term.caro, localization)
+    tab = open_talk(term.caro, term.localization)
     tab.set_network(:late_request(5s))
     tab.click("Add these recaps")
     for idea in ["Module", "Exact sequence", "Universal property"] {
-      term.caro.send(Server.talks.set_recap(term.talk_ids[localization], idea, true))
+      term.caro.send(Server.talks.set_recap(term.localization, idea, true))
     }
 
     tab.set_network(:ok)
@@ -185,8 +182,8 @@ test "a talk that's off has no suggestion, and the later ones don't count on it"
   play(() => {
     term = sample_term()
     term.caro.send(Server.absences.set_away(march(18), true))
-    expect open_talk(term, term.caro, localization).count(css("#suggestion")) == 0
-    dani = open_talk(term, term.dani, noetherian_rings)
+    expect open_talk(term.caro, term.localization).count(css("#suggestion")) == 0
+    dani = open_talk(term.dani, term.noetherian_rings)
     expect_suggested(dani, ["Ideal", "Prime ideal"], 10, 4, 3)
     expect dani.count(css(".suggested-earlier, #suggestion small")) == 0
     expect_gaps(term, 27, 16)
@@ -207,9 +204,9 @@ test "an order's preview promises what the suggestions do once it's saved" {
 
     tab.click("Save order")
     expect_gaps(term, 24, 10)
-    expect_suggested(open_talk(term, term.caro, localization), ["Prime ideal", "Module"], 10, 3, 5)
-    dani = open_talk(term, term.dani, noetherian_rings)
+    expect_suggested(open_talk(term.caro, term.localization), ["Prime ideal", "Module"], 10, 3, 5)
+    dani = open_talk(term.dani, term.noetherian_rings)
     expect_suggested(dani, ["Ideal", "Local ring"], 10, 3, 0)
-    expect_suggested(open_talk(term, term.ana, nullstellensatz), ["Quotient ring"], 5, 3, 0)
+    expect_suggested(open_talk(term.ana, term.nullstellensatz), ["Quotient ring"], 5, 3, 0)
   })
 }

@@ -3,6 +3,7 @@ import test_tabs { BrowserTab, css }
 import server/scenarios { wait }
 import ../share/outline { Outline }
 import ./helpers/accounts { signed_in }
+import ./helpers/screens { open_talk }
 import ./main { play }
 import ./overview
 import ./sample_term { sample_term }
@@ -38,7 +39,7 @@ test "a member proposes a talk, with new ideas and one that's in use" {
 test "a speaker's mistakes are explained, and what they typed stays" {
   play(() => {
     term = sample_term()
-    tab = term.caro.open_tab("/talks/{term.talk_ids[2]}")
+    tab = open_talk(term.caro, term.localization)
     tab.click("Edit")
     add_idea(tab, "Ideas it explains", "x".repeat(81))
     expect tab.has_text(css(".field-error"), "each of up to 80 characters")
@@ -57,7 +58,7 @@ test "a speaker's mistakes are explained, and what they typed stays" {
 test "an edit from another device is kept beside this one's" {
   play(() => {
     term = sample_term()
-    id = term.talk_ids[2]
+    id = term.localization
     tab = term.caro.open_tab("/talks/{id}/edit")
     add_idea(tab, "Ideas it explains", "Fraction")
     seen = term.caro.send(Server.talks.outline_of(id))
@@ -77,14 +78,14 @@ test "an edit from another device is kept beside this one's" {
 test "only its speaker can open a talk's editor, and delete it while it has no week" {
   play(() => {
     term = sample_term()
-    other = term.ana.open_tab("/talks/{term.talk_ids[5]}")
+    other = open_talk(term.ana, term.primary_decomposition)
     expect not other.is_visible("Edit")
-    other.visit("/talks/{term.talk_ids[5]}/edit")
+    other.visit("/talks/{term.primary_decomposition}/edit")
     expect other.is_visible("Only its speaker can change a talk.")
-    other.visit("/talks/{term.talk_ids[4]}/edit")
+    other.visit("/talks/{term.nullstellensatz}/edit")
     expect other.is_visible("Save") and not other.is_visible("Delete this talk")
 
-    tab = term.eze.open_tab("/talks/{term.talk_ids[5]}/edit")
+    tab = term.eze.open_tab("/talks/{term.primary_decomposition}/edit")
     tab.click("Delete this talk")
     tab.click("Delete")
     expect tab.address() == "/" and term.eze.send(Server.overview.plan()).unscheduled.is_empty()
@@ -189,7 +190,7 @@ fn go_away_and_return(tab: BrowserTab, trip: Trip) {
 test "cancelling a talk's form discards what was entered" {
   play(() => {
     term = sample_term()
-    path = each("/propose", "/talks/{term.talk_ids[2]}/edit")
+    path = each("/propose", "/talks/{term.localization}/edit")
     tab = term.caro.open_tab(path)
     before = tab.texts(css(".chip"))
     add_idea(tab, "Ideas it explains", "Fraction")

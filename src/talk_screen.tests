@@ -4,7 +4,7 @@ import server/scenarios { becomes_true, wait }
 import ../share/outline { Outline, Title }
 import ./absences
 import ./helpers/dates { arrange_as, march }
-import ./helpers/screens { counts }
+import ./helpers/screens { counts, open_talk }
 import ./main { play }
 import ./sample_term { sample_term }
 import ./schedule
@@ -15,7 +15,7 @@ with scenarios, test_tabs
 test "a speaker sees their assumed ideas ranked, with who missed each" {
   play(() => {
     term = sample_term()
-    tab = term.dani.open_tab("/talks/{term.talk_ids[3]}")
+    tab = open_talk(term.dani, term.noetherian_rings)
     expect counts(tab, "ranked") == [
       "Prime ideal: 2 of 4 won’t have heard it",
       "Ideal: 2 of 4 won’t have heard it",
@@ -37,8 +37,8 @@ test "a speaker sees their assumed ideas ranked, with who missed each" {
 test "a recap does for the later speakers what it was shown to, and can be taken back" {
   play(() => {
     term = sample_term()
-    caro = term.caro.open_tab("/talks/{term.talk_ids[2]}")
-    ana = term.ana.open_tab("/talks/{term.talk_ids[4]}")
+    caro = open_talk(term.caro, term.localization)
+    ana = open_talk(term.ana, term.nullstellensatz)
     expect caro.texts(css("#ranked .later a")) == ["Noetherian rings", "The Nullstellensatz"]
     foretold: List<Text> = ["2 → 1 won’t have heard it", "3 → 1 won’t have heard it"]
     expect caro.texts(css("#ranked .change")) == foretold
@@ -72,15 +72,21 @@ test "a recap does for the later speakers what it was shown to, and can be taken
 test "a recap lists the nearest three talks that it helps, and marks one that has its own" {
   play(() => {
     term = sample_term()
-    ids = term.talk_ids
     extra = [1, 2].map(n => term.beto.send(Server.talks.propose(Outline {
       title: Title.of("Spectra {n}") else never,
       assumes: ["Prime ideal"],
     })))
 
     term.olga.send(Server.schedule.add_weeks(march(18), 6))
-    arrange_as(term.olga, [ids[2], ids[3], ids[5], ids[4], extra[0], extra[1]])
-    tab = term.caro.open_tab("/talks/{ids[2]}")
+    arrange_as(term.olga, [
+      term.localization,
+      term.noetherian_rings,
+      term.primary_decomposition,
+      term.nullstellensatz,
+      extra[0],
+      extra[1],
+    ])
+    tab = open_talk(term.caro, term.localization)
     (links, button) = (css("[data-idea='Prime ideal'] .later a"), css(".later button"))
     nearest: List<Text> = ["Noetherian rings", "Primary decomposition", "The Nullstellensatz"]
     expect tab.is_visible("A recap here would also help 5 later talks")
@@ -91,7 +97,7 @@ test "a recap lists the nearest three talks that it helps, and marks one that ha
     expect tab.texts(links) == nearest
 
     // Everyone hears this recap, so the talks after it have nothing left to gain.
-    term.ana.send(Server.talks.set_recap(ids[4], "prime ideal", true))
+    term.ana.send(Server.talks.set_recap(term.nullstellensatz, "prime ideal", true))
     wait(5s)
     expect tab.texts(links) == nearest and tab.count(button) == 0
     expect tab.texts(css(".later li:has(.badge) :is(a, .badge)"))
@@ -102,17 +108,26 @@ test "a recap lists the nearest three talks that it helps, and marks one that ha
 test "an idea that nobody has explained is flagged apart, with the reason" {
   play(() => {
     term = sample_term()
-    ids = term.talk_ids
-    caro = term.caro.open_tab("/talks/{ids[2]}")
+    caro = open_talk(term.caro, term.localization)
     expect counts(caro, "unexplained") == ["Universal property: 4 of 4 won’t have heard it"]
     expect caro.texts(css("#unexplained .origin")) == ["No talk explains it"]
 
-    ana = term.ana.open_tab("/talks/{ids[4]}")
+    ana = open_talk(term.ana, term.nullstellensatz)
     expect ana.texts(css("#unexplained .origin"))
       == ["Explained in “Primary decomposition”, which has no week yet"]
-    arrange_as(term.olga, [ids[2], ids[3], ids[4], ids[5]])
+    arrange_as(term.olga, [
+      term.localization,
+      term.noetherian_rings,
+      term.nullstellensatz,
+      term.primary_decomposition,
+    ])
     expect becomes_true(5s, () => ana.is_visible("Not explained until Apr 8"))
-    arrange_as(term.olga, [ids[2], ids[3], ids[5], ids[4]])
+    arrange_as(term.olga, [
+      term.localization,
+      term.noetherian_rings,
+      term.primary_decomposition,
+      term.nullstellensatz,
+    ])
     expect becomes_true(5s, () => counts(ana, "ranked").has("Radical: Nobody has missed it"))
   })
 }
@@ -120,8 +135,8 @@ test "an idea that nobody has explained is flagged apart, with the reason" {
 test "others can read a talk's list, but are offered no recap buttons" {
   play(() => {
     term = sample_term()
-    term.caro.send(Server.talks.set_recap(term.talk_ids[2], "module", true))
-    tab = term.olga.open_tab("/talks/{term.talk_ids[2]}")
+    term.caro.send(Server.talks.set_recap(term.localization, "module", true))
+    tab = open_talk(term.olga, term.localization)
     expect tab.count(css(".need")) == 6 and tab.count(css(".need button")) == 0
     expect tab.texts(css(".recapped h3")) == ["Module"]
   })
@@ -131,11 +146,11 @@ test "a talk says when its speaker is away, it has no week, it's been given, or 
   play(() => {
     term = sample_term()
     term.caro.send(Server.absences.set_away(march(18), true))
-    tab = term.olga.open_tab("/talks/{term.talk_ids[2]}")
+    tab = open_talk(term.olga, term.localization)
     expect tab.has_text(css(".alert"), "Caro Ibáñez is marked as away that week")
-    tab.visit("/talks/{term.talk_ids[5]}")
+    tab.visit("/talks/{term.primary_decomposition}")
     expect tab.is_visible("No week yet") and tab.count(css(".need")) == 0
-    tab.visit("/talks/{term.talk_ids[0]}")
+    tab.visit("/talks/{term.rings_and_ideals}")
     expect tab.has_text(css(".alert"), "This talk has been given.")
     tab.visit("/talks/nothing")
     expect tab.is_visible("That talk has been deleted.")
@@ -145,7 +160,7 @@ test "a talk says when its speaker is away, it has no week, it's been given, or 
 test "a recap is added once if its reply is lost" {
   play(() => {
     term = sample_term()
-    tab = term.caro.open_tab("/talks/{term.talk_ids[2]}")
+    tab = open_talk(term.caro, term.localization)
     tab.set_network(:lost_reply(1))
     tab.click("Recap Module")
     wait(45s)
@@ -168,7 +183,7 @@ test "hearing about k doesn't count as having heard about its closure" {
 test "whom a recap reaches can be found out without a mouse" {
   play(() => {
     term = sample_term()
-    tab = term.caro.open_tab("/talks/{term.talk_ids[2]}")
+    tab = open_talk(term.caro, term.localization)
     tab.press_in(css("#ranked .later li:last-child a"), "tab")
     expect tab.is_focused(css("#ranked .later li:last-child .change"))
     expect becomes_true(2s, () => tab.is_visible("The recap reaches Caro Ibáñez and Dani Rossi"))

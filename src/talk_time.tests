@@ -1,7 +1,7 @@
 // The fields for a talk's minutes, lengths and rulings, on the term in sample_term.tests.
 import test_tabs { css }
 import server/scenarios { wait }
-import ./helpers/screens { enter, time_used }
+import ./helpers/screens { enter, open_talk, time_used }
 import ./main { play }
 import ./overview
 import ./recap_time
@@ -12,7 +12,7 @@ with scenarios, test_tabs
 test "every member sees a talk's minutes, and by how much it's over" {
   play(() => {
     term = sample_term()
-    path = "/talks/{term.talk_ids[2]}"
+    path = "/talks/{term.localization}"
     (caro, olga) = (term.caro.open_tab(path), term.olga.open_tab(path))
     expect time_used(caro) == ["0 of 10 minutes used"]
 
@@ -42,7 +42,7 @@ test "a number that's out of range is refused, with the reason" {
   play(() => {
     term = sample_term()
     before = term.caro.send(Server.overview.plan())
-    tab = term.caro.open_tab("/talks/{term.talk_ids[2]}")
+    tab = open_talk(term.caro, term.localization)
     tab.click("Lengths and rulings")
     (label, typed, reason) = each(
       ("Minutes available", "31", "Allow from 0 to 30 whole minutes for recaps."),
@@ -60,8 +60,8 @@ test "a number that's out of range is refused, with the reason" {
 test "each idea that could be suggested, or that has a length or a ruling, can be set" {
   play(() => {
     term = sample_term()
-    term.caro.send(Server.recap_time.set_length(term.talk_ids[2], "Sheaf", 9))
-    tab = term.caro.open_tab("/talks/{term.talk_ids[2]}")
+    term.caro.send(Server.recap_time.set_length(term.localization, "Sheaf", 9))
+    tab = open_talk(term.caro, term.localization)
     tab.click("Lengths and rulings")
     expect tab.texts(css("#time .idea")) == [
       "Module", "Prime ideal", "Exact sequence", "Universal property", "Ideal", "Quotient ring",
@@ -72,7 +72,7 @@ test "each idea that could be suggested, or that has a length or a ruling, can b
     wait(1s)
     expect tab.texts(css("#time .idea")) == ["Quotient ring"]
 
-    eze = term.eze.open_tab("/talks/{term.talk_ids[5]}")  // This talk has no week.
+    eze = open_talk(term.eze, term.primary_decomposition)  // This talk has no week.
     enter(eze, "Minutes available", "30")
     eze.click("Lengths and rulings")
     expect eze.texts(css("#time .idea")) == ["Prime ideal"]
@@ -83,7 +83,7 @@ test "each idea that could be suggested, or that has a length or a ruling, can b
 test "a length and a ruling show at once, and go back if they can't be saved" {
   play(() => {
     term = sample_term()
-    tab = term.caro.open_tab("/talks/{term.talk_ids[2]}")
+    tab = open_talk(term.caro, term.localization)
     tab.click("Lengths and rulings")
     tab.set_network(:offline)
     enter(tab, "Minutes for Module", "8")

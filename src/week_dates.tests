@@ -15,11 +15,6 @@ import ./talks
 
 with scenarios, test_tabs
 
-const localization = 2
-const noetherian_rings = 3
-const nullstellensatz = 4
-const primary_decomposition = 5
-
 fn change(tab: BrowserTab, week: Str, date: Str) {
   tab.click("Change date of {week}")
   save(tab, date)
@@ -49,7 +44,7 @@ test "a week takes its talk to the new date, and is still there after a restart"
     }
 
     expect days(olga) == "4 11 18 25 1 9"
-    ana = open_talk(term, term.ana, nullstellensatz)
+    ana = open_talk(term.ana, term.nullstellensatz)
     expect ana.texts(css(".when, #room h2")) == ["Friday, April 9, 2027", "5 listeners"]
     expect_gaps(term, 24, 11)
     expect term.caro.open_tab("/").texts(css("#catch-up li", showing: "Quotient ring"))
@@ -60,7 +55,7 @@ test "a week takes its talk to the new date, and is still there after a restart"
 test "a talk keeps its minutes, recaps, lengths and rulings on the new date" {
   play(() => {
     term = sample_term()
-    id = term.talk_ids[nullstellensatz]
+    id = term.nullstellensatz
     term.ana.send(Server.recap_time.set_minutes(id, 15))
     term.ana.send(Server.talks.set_recap(id, "Quotient ring", true))
     term.ana.send(Server.recap_time.set_length(id, "Quotient ring", 8))
@@ -68,7 +63,7 @@ test "a talk keeps its minutes, recaps, lengths and rulings on the new date" {
     expect_gaps(term, 21, 12)
 
     change(term.olga.open_tab("/weeks"), "Apr 8", "2027-04-15")
-    ana = open_talk(term, term.ana, nullstellensatz)
+    ana = open_talk(term.ana, term.nullstellensatz)
     expect ana.texts(css(".when")) == ["Thursday, April 15, 2027"]
     expect time_used(ana) == ["8 of 15 minutes used"]
     ana.click("Lengths and rulings")
@@ -84,10 +79,10 @@ test "flags and suggestions follow a week that passes others, and come back with
     change(olga, "Apr 8", "2027-03-23")
     expect coming_titles(olga)
       == ["Localization", "The Nullstellensatz", "Noetherian rings", "No talk"]
-    ana = open_talk(term, term.ana, nullstellensatz)
+    ana = open_talk(term.ana, term.nullstellensatz)
     expect ana.texts(css("#unexplained h3")) == ["Noetherian ring", "Radical"]
     expect_suggested(ana, ["Prime ideal", "Quotient ring"], 10, 4, 1)
-    dani = open_talk(term, term.dani, noetherian_rings)
+    dani = open_talk(term.dani, term.noetherian_rings)
     expect_suggested(dani, ["Ideal", "Local ring"], 10, 3, 0)
     expect_gaps(term, 28, 15)
 
@@ -182,7 +177,12 @@ test "a week that was given another talk after the button was pressed stays wher
 
     olga = term.olga.open_tab("/weeks?lang={language}")
     olga.click(button)
-    arrange_as(term.olga, [2, 3, primary_decomposition, 4].map(at => some(copy term.talk_ids[at])))
+    arrange_as(term.olga, [
+      term.localization,
+      term.noetherian_rings,
+      term.primary_decomposition,
+      term.nullstellensatz,
+    ])
     wait(5s)  // The list behind the question has now caught up.
     expect coming_titles(olga)[2] == "Primary decomposition"
     for _ in 0..2 {
@@ -236,7 +236,7 @@ test "absences stay with their date, and the organizer is shown whose those are"
     term = sample_term()
     term.caro.send(Server.absences.set_away(march(18), true))
     (olga, at_first) = (term.olga.open_tab("/weeks"), plan_of(term))
-    caro = open_talk(term, term.caro, localization)
+    caro = open_talk(term.caro, term.localization)
     expect caro.screen().contains("This talk is off")
 
     olga.click("Change date of Apr 8")
@@ -250,7 +250,7 @@ test "absences stay with their date, and the organizer is shown whose those are"
     expect not caro.screen().contains("This talk is off")
 
     change(olga, "Apr 8", "2027-03-18")
-    expect open_talk(term, term.ana, nullstellensatz).is_visible("Away: Caro Ibáñez and Eze Medina")
+    expect open_talk(term.ana, term.nullstellensatz).is_visible("Away: Caro Ibáñez and Eze Medina")
     change(olga, "Mar 18", "2027-04-08")
     change(olga, "Mar 19", "2027-03-18")
     expect plan_of(term) == at_first

@@ -3,6 +3,7 @@ import test_tabs { css }
 import server/scenarios
 import ../share/about { About }
 import ./helpers/accounts { signed_in }
+import ./helpers/screens { open_talk }
 import ./main { play }
 import ./sample_term { sample_term }
 import ./seminar
@@ -39,7 +40,7 @@ test "a talk that didn't take place teaches nobody once it's corrected" {
     tab.click("Correct Mar 11")
     tab.type("Which talk was given?", "No talk")
     tab.click("Save correction")
-    caro = term.caro.open_tab("/talks/{term.talk_ids[2]}")
+    caro = open_talk(term.caro, term.localization)
     expect caro.texts(css("#unexplained h3")) == ["Module", "Exact sequence", "Universal property"]
 
     tab.click("Correct Mar 11")

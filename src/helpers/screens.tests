@@ -3,9 +3,7 @@ import test_tabs { BrowserTab, css }
 import server/scenarios { TestClient }
 import ../sample_term { Term }
 
-pub fn open_talk(term: Term, member: TestClient, talk: Int) -> BrowserTab {
-  member.open_tab("/talks/{term.talk_ids[talk]}")
-}
+pub fn open_talk(member: TestClient, id: Str) -> BrowserTab { member.open_tab("/talks/{id}") }
 
 pub fn enter(tab: BrowserTab, label: Str, number: Str) {
   tab.type(label, number)
