@@ -20,9 +20,9 @@ test "signing in takes the right password, which its owner can change" with scen
 test "nobody joins without the code that was mailed to their address" with scenarios {
   play(() => {
     since = checkpoint()
-    _ = post_join("ann", none)
+    _ = post_join("ann", "ann@example.com", none)
     code = mailed_code("ann", since)
-    expect post_join("bo", code).contains("That code is wrong")
+    expect post_join("bo", "bo@example.com", code).contains("That code is wrong")
     expect anonymous().send(Server.account.sign_in("bo@example.com", "a-password")) fails _
   })
 }

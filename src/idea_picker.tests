@@ -18,7 +18,8 @@ fn listed(tab: BrowserTab) -> List<Text> {
   tab.texts(css(".chip")).map(chip => Text(chip.strip_suffix(" ×") else chip))
 }
 
-fn enter(tab: BrowserTab, text: Str, is_pasted: Bool) {
+// Enter is only pressed to end the last name, since in an empty field it would send the form.
+fn list_names(tab: BrowserTab, text: Str, is_pasted: Bool) {
   if is_pasted { tab.paste(field, text) } else { tab.type(field, text) }
   if tab.value(field) != "" { tab.press("enter") }
 }
@@ -28,7 +29,7 @@ test "a comma or a semicolon inside brackets is saved as part of the name" {
     beto = sample_term().beto
     tab = beto.open_tab("/propose")
     tab.type("Title", "Derived functors")
-    enter(tab, "Tor(M, N), k[x, y]; H(G; Hom(A, B)), Ideal", is_pasted: each(false, true))
+    list_names(tab, "Tor(M, N), k[x, y]; H(G; Hom(A, B)), Ideal", is_pasted: each(false, true))
     tab.click("Propose")
     expect beto.send(Server.overview.plan()).unscheduled.last()?.explains
       == ["Tor(M, N)", "k[x, y]", "H(G; Hom(A, B))", "Ideal"]
@@ -42,7 +43,7 @@ test "Enter, a line break or leaving the field ends a name, even with a bracket 
     if ending is "enter" | "tab" {
       tab.type(field, "Ext(A, B")
       tab.press(ending)
-      enter(tab, "a), b", is_pasted: false)
+      list_names(tab, "a), b", is_pasted: false)
     } else {
       tab.paste(field, "Ext(A, B{ending}a), b")
     }
@@ -58,7 +59,7 @@ test "a list of names comes out as it was meant, whether it's typed or pasted" (
   play(() => {
     tab = signed_in("admin").open_tab("/propose")
     (names, text) = list_like(shapes)
-    enter(tab, text, is_pasted)
+    list_names(tab, text, is_pasted)
     expect listed(tab) == names
   })
 }
@@ -84,7 +85,7 @@ test "a paste goes where the caret is, and waits to be entered if it ends no nam
 
 fn open_with_three() -> BrowserTab {
   tab = signed_in("admin").open_tab("/propose")
-  enter(tab, `one, "a, b", three`, is_pasted: false)
+  list_names(tab, `one, "a, b", three`, is_pasted: false)
   tab
 }
 
@@ -119,7 +120,7 @@ test "a name keeps its comma or semicolon while it's corrected, and a new one en
     term = sample_term()
     name = "Anillos{each(",", ";")} ideales y modulo"
     tab = term.caro.open_tab("/talks/{term.localization}/edit")
-    enter(tab, "\"{name}\"", is_pasted: false)
+    list_names(tab, "\"{name}\"", is_pasted: false)
     tab.click("Save")
 
     tab.click("Edit")
@@ -140,7 +141,7 @@ test "a name keeps its comma or semicolon while it's corrected, and a new one en
 test "only a comma that's added to a name ends it, wherever it's typed or pasted" {
   play(() => {
     tab = signed_in("admin").open_tab("/propose")
-    enter(tab, `"ñu é, b"`, is_pasted: false)
+    list_names(tab, `"ñu é, b"`, is_pasted: false)
     tab.press("backspace")
     (lefts, added, names): (Int, Text, List<Text>) = each(
       (0, ",c", ["ñu é, b", "c"]),
@@ -236,7 +237,7 @@ test "Enter takes a name that's listed already without sending the form, and the
   play(() => {
     tab = open_with_three()
     tab.type("Title", "Counting")
-    enter(tab, "ONE", is_pasted: false)
+    list_names(tab, "ONE", is_pasted: false)
     expect listed(tab) == ["one", "a, b", "three"] and tab.address() == "/propose"
     tab.press("enter")
     expect tab.texts(css("h1")) == ["Counting"]
@@ -256,7 +257,7 @@ test "a name that's still being typed is saved by a click or a tap on the form's
 test "with no name in the field, Enter only adds a suggestion that the speaker has moved to" {
   play(() => {
     tab = sample_term().beto.open_tab("/propose")
-    enter(tab, "Flat", is_pasted: false)
+    list_names(tab, "Flat", is_pasted: false)
     match each(0..5) {
       0 => tab.click(field)
       1 => tab.type(field, "Flat,")

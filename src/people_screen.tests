@@ -1,8 +1,8 @@
 // The organizer goes by a name and an address, so the People screen has to show both whole.
 import test_tabs { BrowserTab, css, open_blank_tab }
-import server/scenarios { TestClient, anonymous, checkpoint }
+import server/scenarios { TestClient }
 import ./account { UserName }
-import ./helpers/accounts { id_of, mailed_code, sign_in_by_form, signed_in }
+import ./helpers/accounts { id_of, joined, sign_in_by_form, signed_in }
 import ./main { play }
 import ./people
 import ./sample_term { sample_term }
@@ -10,13 +10,6 @@ import ./sample_term { sample_term }
 with scenarios, test_tabs
 
 const names_and_addresses = ".list > li > div, .list > li > div > *"
-
-fn join(name: UserName, login: Str, domain: Str) {
-  (email, since) = ("{login}@{domain}", checkpoint())
-  _ = anonymous().post_call(Server.account.join(name, email, "a-password", none))
-  code = mailed_code(login, since, domain: domain)
-  _ = anonymous().post_call(Server.account.join(name, email, "a-password", code))
-}
 
 fn open_people(language: Str, has_touch: Bool) -> BrowserTab {
   tab = open_blank_tab()
@@ -39,8 +32,8 @@ test "on a phone, the organizer can tell two people of one name apart, and let i
   set_time_limit(3m)
   play(() => {
     olga = sample_term().olga
-    join("Federico Gómez", "federico.gomez", "dm.example.com")
-    join("Federico Gómez", "federico.gomez", "example.net")
+    _ = joined("federico.gomez", name: "Federico Gómez", domain: "dm.example.com")
+    _ = joined("federico.gomez", name: "Federico Gómez", domain: "example.net")
     olga.send(Server.people.invite("Gabi Suárez", "gabi@example.com"))
     olga.send(Server.people.set_role(id_of(olga, "ana"), :organizer))
     olga.send(Server.people.set_disabled(id_of(olga, "eze"), true))
@@ -74,7 +67,7 @@ fn add(admin: TestClient, number: Int, someone: Someone) {
     return
   }
 
-  join(name, login, "example.com")
+  _ = joined(login, name: name)
   id = id_of(admin, login)
   match someone.standing {
     :member => admin.send(Server.people.set_role(id, :member))
@@ -118,7 +111,7 @@ test "any name and address are shown whole, whatever the person's standing and t
 test "an address of 70 characters wraps, and is whole" {
   set_time_limit(2m)
   play(() => {
-    join("Federico Gómez", "federico.gomez.".pad_end(58, 'm'), "example.com")
+    _ = joined("federico.gomez.".pad_end(58, 'm'), name: "Federico Gómez")
     tab = open_people(each("en", "es"), has_touch: each(false, true))
     tab.resize(360, 740)
     expect_whole(tab)

@@ -10,15 +10,13 @@
 //
 // Eze's "Primary decomposition" has no week. Olga is the organizer, and is never away.
 import calls { Edit }
-import server/scenarios { TestClient, anonymous, checkpoint, wait }
+import server/scenarios { TestClient, wait }
 import ../share/about { About }
 import ../share/outline { IdeaList, IdeaName, Outline, Title }
 import ./absences
-import ./account { UserName }
-import ./helpers/accounts { mailed_code, signed_in }
+import ./account
+import ./helpers/accounts { invited, signed_in }
 import ./helpers/dates { arrange_as, march }
-import ./people
-import ./reset
 import ./schedule
 import ./seminar
 import ./talks
@@ -41,11 +39,13 @@ pub data Term {
 }
 
 pub fn sample_term() -> Term {
+  (ana, _) = invited("ana", name: "Ana Ferreyra")
+  (beto, _) = invited("beto", name: "Beto Quiroga")
+  (caro, _) = invited("caro", name: "Caro Ibáñez")
+  (dani, _) = invited("dani", name: "Dani Rossi")
+  (eze, _) = invited("eze", name: "Eze Medina")
   olga = signed_in("admin")
   _ = olga.send(Server.account.rename(Edit.of("Organizer", "Olga Villamayor")))
-  (ana, beto) = (enroll(olga, "ana", "Ana Ferreyra"), enroll(olga, "beto", "Beto Quiroga"))
-  (caro, dani) = (enroll(olga, "caro", "Caro Ibáñez"), enroll(olga, "dani", "Dani Rossi"))
-  eze = enroll(olga, "eze", "Eze Medina")
 
   rings_and_ideals = propose(ana, "Rings and ideals", "Ideal, Prime ideal, Quotient ring", "")
   modules = propose(beto, "Modules", "Module, Exact sequence", "ideal")
@@ -95,13 +95,6 @@ pub fn sample_term() -> Term {
     nullstellensatz,
     primary_decomposition,
   }
-}
-
-fn enroll(organizer: TestClient, login: Str, name: UserName) -> TestClient {
-  since = checkpoint()
-  organizer.send(Server.people.invite(name, "{login}@example.com"))
-  anonymous().send(Server.reset.set_password(mailed_code(login, since), "a-password"))
-  signed_in(login)
 }
 
 fn propose(speaker: TestClient, title: Title, explains: Str, assumes: Str) -> Text {

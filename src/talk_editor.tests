@@ -3,7 +3,7 @@ import test_tabs { BrowserTab, css }
 import server/scenarios { wait }
 import ../share/outline { Outline }
 import ./helpers/accounts { signed_in }
-import ./helpers/screens { open_talk }
+import ./helpers/screens { enter, open_talk }
 import ./main { play }
 import ./overview
 import ./sample_term { sample_term }
@@ -11,18 +11,13 @@ import ./talks
 
 with scenarios, test_tabs
 
-fn add_idea(tab: BrowserTab, field: Str, idea: Str) {
-  tab.type(field, idea)
-  tab.press("enter")
-}
-
 test "a member proposes a talk, with new ideas and one that's in use" {
   play(() => {
     term = sample_term()
     tab = term.beto.open_tab("/propose")
     tab.type("Title", "Tensor products")
-    add_idea(tab, "Ideas it explains", "Ring")  // Enter doesn't take "Local ring" for it.
-    add_idea(tab, "Ideas it explains", `"Tor(M, N)"`)
+    enter(tab, "Ideas it explains", "Ring")  // Enter doesn't take "Local ring" for it.
+    enter(tab, "Ideas it explains", `"Tor(M, N)"`)
     tab.type("Ideas it assumes", "exa")
     expect tab.texts(css("[role=option]")) == ["exa new idea", "Exact sequence explained on Mar 11"]
     tab.click(css("[role=option]:last-child"))
@@ -41,10 +36,10 @@ test "a speaker's mistakes are explained, and what they typed stays" {
     term = sample_term()
     tab = open_talk(term.caro, term.localization)
     tab.click("Edit")
-    add_idea(tab, "Ideas it explains", "x".repeat(81))
+    enter(tab, "Ideas it explains", "x".repeat(81))
     expect tab.has_text(css(".field-error"), "each of up to 80 characters")
     tab.click("Remove: {"x".repeat(81)}")
-    add_idea(tab, "Ideas it explains", "module")
+    enter(tab, "Ideas it explains", "module")
     tab.click("Save")
     expect tab.is_visible("A talk can't both explain and assume “Module”.")
 
@@ -60,7 +55,7 @@ test "an edit from another device is kept beside this one's" {
     term = sample_term()
     id = term.localization
     tab = term.caro.open_tab("/talks/{id}/edit")
-    add_idea(tab, "Ideas it explains", "Fraction")
+    enter(tab, "Ideas it explains", "Fraction")
     seen = term.caro.send(Server.talks.outline_of(id))
     _ = term.caro.send(Server.talks.revise(id, Edit.of(seen, Outline {
       ..seen,
@@ -92,16 +87,23 @@ test "only its speaker can open a talk's editor, and delete it while it has no w
   })
 }
 
-fn look_away(tab: BrowserTab) {
-  match each(0..3) {
-    0 => tab.reload()
-    1 => {
-      tab.click("Ideas")
+// The last two leave by a link in the navigation.
+type Trip = reload | back_and_forward | link_and_back(Text) | link_and_address(Text)
+
+fn go_away_and_return(tab: BrowserTab, trip: Trip) {
+  match trip {
+    :reload => tab.reload()
+    :back_and_forward => {
+      tab.back()
+      tab.forward()
+    }
+    :link_and_back(link) => {
+      tab.click(link)
       tab.back()
     }
-    else => {
+    :link_and_address(link) => {
       address = tab.address()
-      tab.click("Plan")
+      tab.click(link)
       tab.visit(address)
     }
   }
@@ -115,10 +117,10 @@ test "all that's entered in a talk's form is kept until it's saved" {
     (path, button) = each(("/propose", "Propose"), ("/talks/{blank}/edit", "Save"))
     tab = term.caro.open_tab(path)
     tab.type("Title", rings.title)
-    add_idea(tab, "Ideas it explains", "Unit")
-    add_idea(tab, "Ideas it assumes", "Group")
+    enter(tab, "Ideas it explains", "Unit")
+    enter(tab, "Ideas it assumes", "Group")
     tab.type("Summary and references", rings.summary)
-    look_away(tab)
+    go_away_and_return(tab, each(:reload, :link_and_back("Ideas"), :link_and_address("Plan")))
     tab.click(button)
 
     saved = term.caro.send(Server.overview.plan()).unscheduled.last() else panic("one waits")
@@ -134,19 +136,11 @@ test "a name that's still being typed is kept through a reload, and through Back
     tab.click("Propose a talk")
     tab.type("Title", "Tensor products")
     tab.type("Ideas it explains", "Producto tensorial")
-    if each(true, false) {
-      tab.reload()
-    } else {
-      tab.back()
-      tab.forward()
-    }
-
+    go_away_and_return(tab, each(:reload, :back_and_forward))
     tab.click("Propose")
     expect tab.texts(css("#explains li")) == ["Producto tensorial"]
   })
 }
-
-type Trip = reload | back_and_forward | link_and_back
 
 test "whichever field a speaker was in, a trip away loses nothing that Save would have saved" {
   set_time_limit(2m)
@@ -162,7 +156,7 @@ test "whichever field a speaker was in, a trip away loses nothing that Save woul
       if is_correcting { tab.press_in(label, "backspace") }
       tab.type(label, "Haz")
       if number == 1 {
-        go_away_and_return(tab, each(:reload, :back_and_forward, :link_and_back))
+        go_away_and_return(tab, each(:reload, :back_and_forward, :link_and_back("Plan")))
       }
 
       tab.click("Save")
@@ -173,27 +167,13 @@ test "whichever field a speaker was in, a trip away loses nothing that Save woul
   })
 }
 
-fn go_away_and_return(tab: BrowserTab, trip: Trip) {
-  match trip {
-    :reload => tab.reload()
-    :back_and_forward => {
-      tab.back()
-      tab.forward()
-    }
-    :link_and_back => {
-      tab.click("Plan")
-      tab.back()
-    }
-  }
-}
-
 test "cancelling a talk's form discards what was entered" {
   play(() => {
     term = sample_term()
     path = each("/propose", "/talks/{term.localization}/edit")
     tab = term.caro.open_tab(path)
     before = tab.texts(css(".chip"))
-    add_idea(tab, "Ideas it explains", "Fraction")
+    enter(tab, "Ideas it explains", "Fraction")
     tab.click("Cancel")
     tab.visit(path)
     expect tab.texts(css(".chip")) == before

@@ -5,8 +5,8 @@ import ../sample_term { Term }
 
 pub fn open_talk(member: TestClient, id: Str) -> BrowserTab { member.open_tab("/talks/{id}") }
 
-pub fn enter(tab: BrowserTab, label: Str, number: Str) {
-  tab.type(label, number)
+pub fn enter(tab: BrowserTab, label: Str, text: Str) {
+  tab.type(label, text)
   tab.press("enter")
 }
 
