@@ -155,7 +155,7 @@ test "a number that's refused is explained, and the click that left it still cou
   })
 }
 
-// Clicks `first`, and has its reply come while `second` is held down.
+// Clicks `first`, and has its reply come while `second` is held down, which mustn't move.
 fn click_both(tab: BrowserTab, first: Str, second: Str) {
   tab.resize(390, 2000)
   tab.set_network(:late_reply(1s))
@@ -170,46 +170,67 @@ fn click_both(tab: BrowserTab, first: Str, second: Str) {
   wait(2s)
 }
 
-test "on every screen, a control stays under the pointer when an earlier click's reply comes" {
+test "on the plan, a box stays under the pointer when an earlier tick is saved" {
   set_time_limit(3m)
   play(() => {
     term = sample_term()
-    match each(0..6) {
-      0 => {
-        tab = term.caro.open_tab("/")
-        click_both(tab, "Away on Mar 18", "Away on Apr 8")
-        expect tab.is_checked("Away on Mar 18") and tab.is_checked("Away on Apr 8")
-      }
-      1 => {
-        tab = term.beto.open_tab("/attendance")
-        for _ in 0..2 { tab.click("Absences") }
-        click_both(tab, "Away on Mar 4", "Away on Mar 11")
-        expect tab.is_checked("Away on Mar 4") and tab.is_checked("Away on Mar 11")
-      }
-      2 => {
-        tab = open_talk(term.dani, term.noetherian_rings)
-        click_both(tab, "Recap Ideal", "Recap Local ring")
-        expect tab.texts(css(".recapped h3")) == ["Ideal", "Local ring"]
-      }
-      3 => {
-        _ = (joined("fede"), joined("gabi"))
-        tab = term.olga.open_tab("/people")
-        click_both(tab, "Let in: fede@example.com", "Let in: gabi@example.com")
-        expect term.olga.send(Server.overview.plan()).members.size == 8
-      }
-      4 => {
-        tab = term.olga.open_tab("/weeks")
-        tab.click("Remove Mar 18")
-        click_both(tab, "Remove", "Change date of Apr 1")
-        expect tab.texts(css("dialog h2")) == ["Change date of Apr 1"]
-      }
-      else => {
-        tab = term.olga.open_tab("/order")
-        tab.click("Give “Primary decomposition” the first open week")
-        click_both(tab, "Save order", "Take “Localization” off the calendar")
-        expect tab.texts(css("#waiting strong")) == ["Localization"]
-      }
-    }
+    tab = term.caro.open_tab("/")
+    click_both(tab, "Away on Mar 18", "Away on Apr 8")
+    expect tab.is_checked("Away on Mar 18") and tab.is_checked("Away on Apr 8")
+  })
+}
+
+test "on Attendance, a box stays under the pointer when an earlier tick would move its row" {
+  set_time_limit(3m)
+  play(() => {
+    term = sample_term()
+    tab = term.beto.open_tab("/attendance")
+    for _ in 0..2 { tab.click("Absences") }
+    click_both(tab, "Away on Mar 4", "Away on Mar 11")
+    expect tab.is_checked("Away on Mar 4") and tab.is_checked("Away on Mar 11")
+  })
+}
+
+test "on a talk's page, a button stays under the pointer when an earlier recap is added" {
+  set_time_limit(3m)
+  play(() => {
+    term = sample_term()
+    tab = open_talk(term.dani, term.noetherian_rings)
+    click_both(tab, "Recap Ideal", "Recap Local ring")
+    expect tab.texts(css(".recapped h3")) == ["Ideal", "Local ring"]
+  })
+}
+
+test "on People, a button stays under the pointer when someone above it is let in" {
+  set_time_limit(3m)
+  play(() => {
+    term = sample_term()
+    _ = (joined("fede"), joined("gabi"))
+    tab = term.olga.open_tab("/people")
+    click_both(tab, "Let in: fede@example.com", "Let in: gabi@example.com")
+    expect term.olga.send(Server.overview.plan()).members.size == 8
+  })
+}
+
+test "on Weeks, a button stays under the pointer when a week above it is removed" {
+  set_time_limit(3m)
+  play(() => {
+    term = sample_term()
+    tab = term.olga.open_tab("/weeks")
+    tab.click("Remove Mar 18")
+    click_both(tab, "Remove", "Change date of Apr 1")
+    expect tab.texts(css("dialog h2")) == ["Change date of Apr 1"]
+  })
+}
+
+test "on Order, a button stays under the pointer when the order is saved" {
+  set_time_limit(3m)
+  play(() => {
+    term = sample_term()
+    tab = term.olga.open_tab("/order")
+    tab.click("Give “Primary decomposition” the first open week")
+    click_both(tab, "Save order", "Take “Localization” off the calendar")
+    expect tab.texts(css("#waiting strong")) == ["Localization"]
   })
 }
 
