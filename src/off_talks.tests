@@ -7,7 +7,7 @@ import ../share/outline { Outline }
 import ./absences
 import ./helpers/accounts { id_of }
 import ./helpers/dates { arrange_as, march }
-import ./helpers/screens { carry, counts, open_talk, rows }
+import ./helpers/screens { carry, counts, expect_gaps, open_talk, rows }
 import ./main { play }
 import ./overview
 import ./people
@@ -208,5 +208,48 @@ test "a flagged idea that only a later talk explains says if that talk is off" {
     arrange_as(term.olga, [term.noetherian_rings, term.localization, none, none])
     expect open_talk(term.olga, term.noetherian_rings).texts(css("#unexplained .origin"))
       == ["Explained in “Localization”, which comes later and is off"]
+  })
+}
+
+test "what only an off talk explains is neither offered, suggested, listed nor sent to be read" {
+  play(() => {
+    term = sample_term()
+    tab = open_talk(term.caro, term.localization)
+    expect tab.texts(css("#extras h3")) == ["Quotient ring", "Ideal"]
+
+    tick(term.ana, 4)
+    wait(5s)
+    expect tab.count(css("#extras")) == 0
+    expect tab.texts(css("#ranked h3")) == ["Module", "Exact sequence"]
+    expect tab.texts(css("#suggestion strong")) == ["Module", "Exact sequence"]
+    expect tab.texts(css("#unexplained h3")) == ["Prime ideal", "Universal property"]
+    tab.click("Lengths and rulings")
+    expect tab.texts(css("#time .idea"))
+      == ["Module", "Prime ideal", "Exact sequence", "Universal property"]
+
+    tab.visit("/")
+    expect tab.count(css("#catch-up li")) == 0
+    expect_gaps(term, 35, 31)
+  })
+}
+
+test "a leaver who had marked their own week has left until it passes, and then was away" {
+  play(() => {
+    term = sample_term()
+    tick(term.dani, 25)
+    disable(term, "dani")
+    (days_later, badge, reason) = each(
+      (0, "Off: speaker has left", "Dani Rossi is no longer a member"),
+      (11, "Off: speaker is away", "Dani Rossi is marked as away that week"),
+    )
+
+    wait(24h * days_later)
+    tab = term.ana.open_tab("/")
+    expect tab.texts(css(".weeks .off")) == [badge]
+    tab.visit("/talks/{term.nullstellensatz}")
+    expect tab.texts(css("#unexplained h3")) == ["Noetherian ring", "Radical"]
+    tab.visit("/talks/{term.noetherian_rings}")
+    expect tab.has_text(css(".alert"), reason)
+    expect tab.texts(css("#room :is(h2, .muted)")) == ["4 listeners", "Away: Beto Quiroga"]
   })
 }

@@ -1,14 +1,17 @@
 // Every figure here was worked out by hand from the term in sample_term.tests.
+import calls { Seen }
 import test_server { NetworkMode }
 import test_tabs { BrowserTab, css, role }
 import server/scenarios { TestClient, becomes_true, wait }
+import ./absences
 import ./helpers/accounts { id_of }
-import ./helpers/dates { arrange_as }
+import ./helpers/dates { arrange_as, march }
 import ./helpers/screens { carry, expect_gaps }
 import ./main { play }
 import ./overview
 import ./people
 import ./sample_term { Term, sample_term }
+import ./talks
 
 with scenarios, test_tabs
 
@@ -71,6 +74,53 @@ test "a trial is dropped, with a notice, if the weeks change under it" {
     arrange_as(term.olga, [none, term.localization, none, none])
     expect becomes_true(5s, () => tab.count(css(".alert")) == 1)
     expect tab.texts(css("#ordered strong")) == ["Localization"] and tab.is_disabled("Save order")
+  })
+}
+
+fn tally(tab: BrowserTab) -> List<Text> { tab.texts(css(".tally :is(strong, .promised, .badge)")) }
+
+test "a trial outlasts someone's new absence, and its figures follow that" {
+  play(() => {
+    term = sample_term()
+    tab = term.olga.open_tab("/order")
+    tab.click("Give “Primary decomposition” the first open week")
+    term.caro.send(Server.absences.set_away(march(18), true))
+    wait(5s)
+    wanted: List<Text> = [
+      "Localization",
+      "Noetherian rings",
+      "Primary decomposition",
+      "The Nullstellensatz",
+    ]
+    expect shown_titles(tab) == wanted and tab.count(css(".alert")) == 0
+    expect tab.texts(css("#ordered .what:has(.off) strong")) == ["Localization"]
+    expect tally(tab)
+      == ["24 gaps in this order", "11 if all suggestions are taken", "27 in the saved one"]
+
+    tab.click("Save order")
+    expect saved_titles(term.ana) == wanted
+  })
+}
+
+test "a talk that's deleted drops out of a trial, and the rest can be saved" {
+  play(() => {
+    term = sample_term()
+    tab = term.olga.open_tab("/order")
+    tab.click("Give “Primary decomposition” the first open week")
+    tab.click("Take “Localization” off the calendar")
+    expect tally(tab)[..2] == ["17 gaps in this order", "4 if all suggestions are taken"]
+
+    outline = term.eze.send(Server.talks.outline_of(term.primary_decomposition))
+    term.eze.send(Server.talks.delete(term.primary_decomposition, Seen.of(outline)))
+    wait(5s)
+    expect shown_titles(tab) == ["-", "Noetherian rings", "-", "The Nullstellensatz"]
+    expect tab.texts(css("#waiting strong")) == ["Localization"]
+    expect tally(tab)
+      == ["20 gaps in this order", "9 if all suggestions are taken", "24 in the saved one"]
+
+    tab.click("Save order")
+    expect term.ana.open_tab("/").texts(css(".outlook > *"))
+      == ["20 gaps now", "9 if all suggestions are taken"]
   })
 }
 

@@ -155,6 +155,27 @@ test "a number that's refused is explained, and the click that left it still cou
   })
 }
 
+const long_name = "Anillo de fracciones respecto de un conjunto multiplicativo"
+
+// As a chip, this name takes another line, and so moves the form's buttons.
+test "a slow press on Save keeps a name that's still being typed, and one on Cancel drops it" {
+  set_time_limit(2m)
+  play(() => {
+    term = sample_term()
+    tab = term.caro.open_tab("/talks/{term.localization}/edit")
+    tab.resize(360, 740)
+    tab.type("Ideas it explains", long_name)
+    (button, explained): (Text, List<Text>) =
+      each(("Save", ["Local ring", long_name]), ("Cancel", ["Local ring"]))
+    click_slowly(tab, button)
+    expect tab.texts(css("#explains li")) == explained
+
+    tab.click("Edit")
+    expect tab.screen().contains(long_name) == (button == "Save")
+    expect tab.value("Ideas it explains") == ""
+  })
+}
+
 // Clicks `first`, and has its reply come while `second` is held down, which mustn't move.
 fn click_both(tab: BrowserTab, first: Str, second: Str) {
   tab.resize(390, 2000)

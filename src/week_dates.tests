@@ -1,4 +1,4 @@
-// Changing a week's date, on the term in sample_term.tests. Every figure was worked out by hand.
+// The weeks' dates, on the term in sample_term.tests. Every figure was worked out by hand.
 import calls { Seen }
 import test_tabs { BrowserTab, css }
 import server/scenarios { kill, start, wait }
@@ -254,5 +254,45 @@ test "absences stay with their date, and the organizer is shown whose those are"
     change(olga, "Mar 18", "2027-04-08")
     change(olga, "Mar 19", "2027-03-18")
     expect plan_of(term) == at_first
+  })
+}
+
+const too_far = "Choose a date within two years of today."
+
+test "a week can be added up to 732 days from today, either way" {
+  play(() => {
+    olga = sample_term().olga.open_tab("/weeks")
+    (date, refusals, shown): (Text, List<Text>, Text) = each(
+      ("2029-03-16", [], "4 11 18 25 1 8 16"),
+      ("2025-03-13", [], "13 4 11 18 25 1 8"),
+      ("2029-03-17", [too_far], "4 11 18 25 1 8"),
+      ("2025-03-12", [too_far], "4 11 18 25 1 8"),
+    )
+
+    olga.type("First date", date)
+    olga.click("Add")
+    expect olga.texts(css(".field-error")) == refusals and days(olga) == shown
+  })
+}
+
+test "a week can be moved up to 24 months ahead, which is a day less than one can be added" {
+  play(() => {
+    olga = sample_term().olga.open_tab("/weeks")
+    (date, refusals, shown): (Text, List<Text>, Text) =
+      each(("2029-03-15", [], "4 11 18 25 1 15"), ("2029-03-16", [too_far], "4 11 18 25 1 8"))
+
+    change(olga, "Apr 8", date)
+    expect olga.texts(css(".field-error")) == refusals and days(olga) == shown
+  })
+}
+
+test "new weeks follow the last one, even if that was moved to another weekday" {
+  play(() => {
+    olga = sample_term().olga.open_tab("/weeks")
+    change(olga, "Apr 8", "2027-04-09")
+    expect olga.value("First date") == "2027-04-16"
+    olga.type("Number of weeks", "2")
+    olga.click("Add")
+    expect days(olga) == "4 11 18 25 1 9 16 23" and olga.value("First date") == "2027-04-30"
   })
 }

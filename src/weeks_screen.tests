@@ -3,10 +3,11 @@ import test_tabs { css }
 import server/scenarios
 import ../share/about { About }
 import ./helpers/accounts { signed_in }
-import ./helpers/screens { open_talk }
+import ./helpers/screens { expect_gaps, open_talk, time_used }
 import ./main { play }
 import ./sample_term { sample_term }
 import ./seminar
+import ./talks
 
 with scenarios, test_tabs
 
@@ -58,6 +59,25 @@ test "removing a week asks first, and its talk then waits for another" {
     tab.click("Remove")
     tab.click("Plan")
     expect tab.texts(css("#unscheduled a")) == ["Localization", "Primary decomposition"]
+  })
+}
+
+test "a talk whose week is removed keeps its recaps, and teaches nobody" {
+  play(() => {
+    term = sample_term()
+    term.dani.send(Server.talks.set_recap(term.noetherian_rings, "Ideal", true))
+    olga = term.olga.open_tab("/weeks")
+    olga.click("Remove Mar 25")
+    olga.click("Remove")
+
+    dani = open_talk(term.dani, term.noetherian_rings)
+    expect dani.texts(css("section:last-child", showing: "Recaps")) == ["Recaps Ideal"]
+    expect dani.texts(css("main button")) == ["Lengths and rulings"]
+    expect time_used(dani) == ["5 of 10 minutes used"]
+    ana = open_talk(term.ana, term.nullstellensatz)
+    expect ana.texts(css("#unexplained [data-idea='Noetherian ring'] .origin"))
+      == ["Explained in “Noetherian rings”, which has no week yet"]
+    expect_gaps(term, 23, 15)
   })
 }
 
