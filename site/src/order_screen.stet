@@ -1,21 +1,17 @@
 // The organizer tries out orders here, and sees what each would cost before anyone else does.
-import calls { Seen }
 import messages
 import router
 import widgets/toasts
 import ../../share/briefing
-import ../../share/ordering { Order }
-import ../../share/plan { Plan, Slot }
+import ../../share/ordering
+import ../../share/plan { Plan }
 import ../../share/suggestions
 import ../../src/overview
-import ../../src/schedule
 import ./layout { Shell }
 import ./order_board { OrderBoard }
 import ./presses
 import ./suggested { Promised }
-
-// An order that isn't saved yet, and the weeks that it began from.
-data Trial { seen: List<Slot>, order: Order }
+import ./trial_order
 
 view OrderScreen() at "/order" in Shell {
   live latest = await Server.overview.plan()
@@ -41,74 +37,48 @@ view OrderScreen() at "/order" in Shell {
 }
 
 view OrderEditor(saved: Plan) {
-  var trial: Trial? = none
-  live saved_slots = ordering.coming_slots(saved)
-
-  // A trial begins from the order that's on its way, if there is one, and so outlasts that save.
-  live sending = Server.schedule.arrange.pending.last()?.args
-  live base = if @sending is some(sending) and sending.seen.value == @saved_slots {
-    ordering.preview(saved, sending.slots.map(slot => slot.talk_id))
-  } else {
-    saved
-  }
-
-  live base_slots = ordering.coming_slots(@base)
-  live shown = if @trial is some(trial) and trial.seen == @base_slots {
-    ordering.preview(saved, trial.order)
-  } else {
-    @base
-  }
-
-  live gaps = briefing.coming_gaps(@shown)
-  live is_changed = ordering.coming_slots(@shown) != @base_slots
-  live is_unsaved = ordering.coming_slots(@shown) != @saved_slots
+  live orders = trial_order.orders(saved, on.save: confirm_save(has_more: value))
+  live gaps = briefing.coming_gaps(@orders.shown)
 
   // On a phone, the talks move up when this goes.
-  live saved_gaps =
-    presses.steady(if @is_unsaved { some(briefing.coming_gaps(saved)) } else { none })
-  live is_overtaken =
-    @trial is some(trial) and trial.seen != @base_slots and trial.order != ordering.current(@base)
+  live saved_gaps = presses.steady(
+    if @orders.differs_from_saved { some(briefing.coming_gaps(saved)) } else { none }
+  )
 
   task warn_of_leaving {
-    run while @is_changed or @is_unsaved
+    run while @orders.differs_from_sent or @orders.differs_from_saved
 
     await router.ask_before_leaving(say(:leave))
   }
 
-  fn save() {
-    (sent, slots) = (@trial else return, ordering.coming_slots(@shown))
-    @trial = none
-
-    // allow(unchecked-edit): If the saved weeks change, the trial is dropped and can't be saved.
-    await Server.schedule.arrange(Seen.of(sent.seen), slots) catch error {
-      // The order is a trial again, with any changes that were made to it meanwhile.
-      if @trial is none or @trial?.seen == slots {
-        @trial = Trial { ..sent, order: @trial?.order else sent.order }
-      }
-
-      fail error
-    }
-
-    has_more = @trial is some(trial) and trial.order != sent.order
+  fn confirm_save(has_more: Bool) {
     toasts.show(say(if has_more { :saved_in_part } else { :saved }), kind: :success)
   }
 
-  if @is_overtaken {
+  if @orders.is_overtaken {
     <p class="alert warning" role="alert">{say(:overtaken)}</p>
   }
   <div class="tally">
     <div role="status">
       <strong>{say(:gaps(@gaps))}</strong>
-      <Promised gaps={@gaps} suggested={suggestions.suggest(@shown)}/>
+      <Promised gaps={@gaps} suggested={suggestions.suggest(@orders.shown)}/>
       if @saved_gaps.value is some(count) {
         <span class="badge">{say(:saved_gaps(count))}</span>
       }
       <small>{say(:gap_hint)}</small>
     </div>
-    <button disabled={not @is_changed} on.click={@trial = none}>{say(:discard)}</button>
-    <button class="primary" disabled={not @is_changed} on.click={await save()}>{say(:save)}</button>
+    <button disabled={not @orders.differs_from_sent} on.click={@orders.discard()}>
+      {say(:discard)}
+    </button>
+    <button
+      class="primary"
+      disabled={not @orders.differs_from_sent}
+      on.click={await @orders.save()}
+    >
+      {say(:save)}
+    </button>
   </div>
-  <OrderBoard plan={@shown} on.change={@trial = Trial { seen: @base_slots, order: value }}/>
+  <OrderBoard plan={@orders.shown} on.change={@orders.try_out(value)}/>
 }
 
 table Say                | text: Literal? {
