@@ -6,7 +6,7 @@ import ../../share/plan { Plan, Week }
 import ../../src/overview
 import ./away_box { AwayBox }
 import ./layout { Shell }
-import ./presses
+import ./presses { Steady }
 import ./week_grid { OlderWeeksSwitch }
 
 data MemberRow { id: Text, name: Text, weeks_away: Int }
@@ -15,26 +15,33 @@ MemberRow is fields.Fields
 
 view AttendanceScreen(edit older: Bool = false) at "/attendance" in Shell {
   live latest = await Server.overview.plan()
-  live steady = presses.steady(@latest)
-  live plan = @steady.value
+
+  <Steady latest={@latest}>
+    view draw(plan) {
+      <AttendancePage plan={plan} older={edit @older}/>
+    }
+  </Steady>
+}
+
+view AttendancePage(plan: Plan, edit older: Bool) {
   live columns = [
     data_table.column("name", say(:member), width: 144, cell_class: "wrap"),
     data_table.column("weeks_away", say(:weeks_away), width: 108),
-  ] + week_grid.week_columns(@plan, @older)
-  live table = data_table.table(member_rows(@plan), row => row.id, @columns, is_paged: false)
+  ] + week_grid.week_columns(plan, @older)
+  live table = data_table.table(member_rows(plan), row => row.id, @columns, is_paged: false)
 
   <title>{say(:title)}</title>
   <main class="flow">
     <header>
       <hgroup><h1>{say(:title)}</h1><p>{say(:lead)}</p></hgroup>
-      <OlderWeeksSwitch plan={@plan} is_on={edit @older}/>
+      <OlderWeeksSwitch plan={plan} is_on={edit @older}/>
     </header>
     <data_table.Table table={@table} label={say(:title)} cards={false} class="pin-first week-grid">
       view cell(row, field) {
-        if week_grid.week_of_column(@plan, field) is some(week) {
-          <Presence week={week} member_id={row.id} my_id={@plan.my_id}/>
+        if week_grid.week_of_column(plan, field) is some(week) {
+          <Presence week={week} member_id={row.id} my_id={plan.my_id}/>
         } else {
-          <span class.me={row.id == @plan.my_id}>{@table.cell_text(row, field)}</span>
+          <span class.me={row.id == plan.my_id}>{@table.cell_text(row, field)}</span>
         }
       }
     </data_table.Table>

@@ -9,7 +9,7 @@ import ../../share/plan { Plan, Week }
 import ../../src/overview
 import ./layout { Shell }
 import ./off_talks
-import ./presses
+import ./presses { Steady }
 import ./week_grid { OlderWeeksSwitch }
 
 // `gaps` counts only the coming weeks'.
@@ -19,20 +19,27 @@ IdeaRow is fields.Fields
 
 view IdeasScreen(edit older: Bool = false) at "/ideas" in Shell {
   live latest = await Server.overview.plan()
-  live steady = presses.steady(@latest)
-  live plan = @steady.value
-  live rows = idea_rows(@plan)
+
+  <Steady latest={@latest}>
+    view draw(plan) {
+      <IdeasPage plan={plan} older={edit @older}/>
+    }
+  </Steady>
+}
+
+view IdeasPage(plan: Plan, edit older: Bool) {
+  live rows = idea_rows(plan)
   live columns = [
     data_table.column("idea", say(:idea), width: 144, cell_class: "wrap"),
     data_table.column("gaps", say(:gaps), width: 96, searchable: false),
-  ] + week_grid.week_columns(@plan, @older).map(column => marked_if_off(@plan, column))
+  ] + week_grid.week_columns(plan, @older).map(column => marked_if_off(plan, column))
   live table = data_table.table(@rows, row => row.idea, @columns, is_paged: false)
 
   <title>{say(:title)}</title>
   <main class="flow">
     <header>
       <hgroup><h1>{say(:title)}</h1><p>{say(:lead)}</p></hgroup>
-      <OlderWeeksSwitch plan={@plan} is_on={edit @older}/>
+      <OlderWeeksSwitch plan={plan} is_on={edit @older}/>
     </header>
     <div class="row"><data_table.Search table={@table} label={say(:search)}/><Legend/></div>
     <data_table.Table
@@ -43,8 +50,8 @@ view IdeasScreen(edit older: Bool = false) at "/ideas" in Shell {
       class="pin-first week-grid even-weeks"
     >
       view cell(row, field) {
-        if week_grid.week_of_column(@plan, field) is some(week) {
-          <Mention plan={@plan} week={week} idea={row.idea}/>
+        if week_grid.week_of_column(plan, field) is some(week) {
+          <Mention plan={plan} week={week} idea={row.idea}/>
         } else {
           {@table.cell_text(row, field)}
         }

@@ -3,36 +3,37 @@ import messages
 import router
 import widgets/toasts
 import ../../share/briefing
-import ../../share/ordering
+import ../../share/ordering { coming_slots }
 import ../../share/plan { Plan }
 import ../../share/suggestions
 import ../../src/overview
 import ./layout { Shell }
 import ./order_board { OrderBoard }
-import ./presses
+import ./presses { Steady }
 import ./suggested { Promised }
 import ./trial_order
 
 view OrderScreen() at "/order" in Shell {
   live latest = await Server.overview.plan()
-  live steady = presses.steady(@latest)
-
-  // A change to the weeks isn't held back, since a move has to begin from them as they are.
-  live has_same_weeks = ordering.coming_slots(@steady.value) == ordering.coming_slots(@latest)
-  live plan = if @has_same_weeks { @steady.value } else { @latest }
 
   <title>{say(:title)}</title>
   <main class="flow">
     <header><hgroup><h1>{say(:title)}</h1><p>{say(:lead)}</p></hgroup></header>
-    if not @plan.is_organizer {
-      <p class="alert">{say(:not_organizer)}</p>
-    } else if @plan.coming_weeks().is_empty() {
-      <div class="empty">
-        <p>{say(:no_weeks)}</p><a class="button" href="/weeks">{say(:add_weeks)}</a>
-      </div>
-    } else {
-      <OrderEditor saved={@plan}/>
-    }
+    <Steady latest={@latest}>
+      view draw(held) {
+        // A change to the weeks isn't held back, since a move has to begin from them as they are.
+        plan = if coming_slots(held) == coming_slots(@latest) { held } else { @latest }
+        if not plan.is_organizer {
+          <p class="alert">{say(:not_organizer)}</p>
+        } else if plan.coming_weeks().is_empty() {
+          <div class="empty">
+            <p>{say(:no_weeks)}</p><a class="button" href="/weeks">{say(:add_weeks)}</a>
+          </div>
+        } else {
+          <OrderEditor saved={plan}/>
+        }
+      }
+    </Steady>
   </main>
 }
 

@@ -4,21 +4,23 @@ import messages
 import widgets/toasts
 import ../../src/people { Person }
 import ./layout { Field, Shell }
-import ./presses
+import ./presses { Steady }
 
 view PeopleScreen() at "/people" in Shell {
   live latest = await Server.people.list()
-  live steady = presses.steady(@latest)
-  live everyone = @steady.value
-  live waiting = @everyone.filter(is_waiting)
 
   <title>{say(:title)}</title>
   <main class="flow">
     <header><hgroup><h1>{say(:title)}</h1><p>{say(:lead)}</p></hgroup></header>
     <div class="with-aside">
       <div class="stack sections">
-        if not @waiting.is_empty() { <PeopleList title={say(:waiting)} people={@waiting}/> }
-        <PeopleList title={say(:members)} people={@everyone.filter(it => not is_waiting(it))}/>
+        <Steady latest={@latest}>
+          view draw(everyone) {
+            waiting = everyone.filter(is_waiting)
+            if not waiting.is_empty() { <PeopleList title={say(:waiting)} people={waiting}/> }
+            <PeopleList title={say(:members)} people={everyone.filter(it => not is_waiting(it))}/>
+          }
+        </Steady>
       </div>
       <InviteForm/>
     </div>

@@ -11,31 +11,34 @@ import ./for_you { CatchUp, NextTalk }
 import ./layout { Shell }
 import ./off_talks { OffBadge }
 import ./parts { DateTile }
-import ./presses
+import ./presses { Steady }
 import ./suggested { Promised, SuggestionLine }
 import ./talk_time { MinutesUsed }
 import ./week_badges { WeekBadges }
 
 view PlanScreen() at "/" in Shell {
   live latest = await Server.overview.plan()
-  live steady = presses.steady(@latest)
-  live plan = @steady.value
-  live coming = @plan.coming_weeks()
-  live past = @plan.past_weeks().reversed()
-  live gaps = briefing.coming_gaps(@plan)
-  live suggested = suggestions.suggest(@plan)
+
+  <Steady latest={@latest} draw={PlanPage}/>
+}
+
+view PlanPage(plan: Plan) {
+  live coming = plan.coming_weeks()
+  live past = plan.past_weeks().reversed()
+  live gaps = briefing.coming_gaps(plan)
+  live suggested = suggestions.suggest(plan)
 
   <main class="flow">
     <header>
       <hgroup>
         <h1>
-          if @plan.about.name.is_blank() { {say(:title)} } else { {@plan.about.name} }
+          if plan.about.name.is_blank() { {say(:title)} } else { {plan.about.name} }
         </h1>
-        if not @plan.about.meets.is_blank() { <p>{@plan.about.meets}</p> }
+        if not plan.about.meets.is_blank() { <p>{plan.about.meets}</p> }
       </hgroup>
       <a class="button primary" href="/propose"><Icon name={icons.plus}/>{say(:propose)}</a>
     </header>
-    <NextTalk plan={@plan}/>
+    <NextTalk plan={plan}/>
     <div class="with-aside">
       <div class="stack sections">
         <section id="coming">
@@ -43,7 +46,7 @@ view PlanScreen() at "/" in Shell {
           if @coming.is_empty() {
             <div class="empty">
               <p>{say(:no_weeks)}</p>
-              if @plan.is_organizer { <a class="button" href="/weeks">{say(:add_weeks)}</a> }
+              if plan.is_organizer { <a class="button" href="/weeks">{say(:add_weeks)}</a> }
             </div>
           } else {
             <p class="outlook">
@@ -51,18 +54,18 @@ view PlanScreen() at "/" in Shell {
               <Promised gaps={@gaps} suggested={@suggested}/>
             </p>
             <small class="muted">{say(:gap_hint)}</small>
-            <WeekList plan={@plan} weeks={@coming} suggested={@suggested}/>
+            <WeekList plan={plan} weeks={@coming} suggested={@suggested}/>
           }
         </section>
         if not @past.is_empty() {
           <section id="past">
-            <h2>{say(:past)}</h2><WeekList plan={@plan} weeks={@past} suggested={[]}/>
+            <h2>{say(:past)}</h2><WeekList plan={plan} weeks={@past} suggested={[]}/>
           </section>
         }
       </div>
       <aside class="stack sections">
-        <CatchUp plan={@plan}/>
-        <Unscheduled plan={@plan}/>
+        <CatchUp plan={plan}/>
+        <Unscheduled plan={plan}/>
       </aside>
     </div>
   </main>

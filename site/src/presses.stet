@@ -38,6 +38,13 @@ action wait_for_click(endings: List<Text>, delay: Duration) {
   )
 }
 
+// Draws a screen's controls from its query's result, which stays as it is during a press.
+pub view Steady<T: Owned + Copy>(latest: T, draw: view(T)) {
+  live shown = steady(latest)
+
+  draw(@shown.value)
+}
+
 // Follows `latest`, except during a press.
 pub helper steady<T: Owned + Copy>(latest: T) {
   var held: T? = none

@@ -11,22 +11,24 @@ import ../../src/overview
 import ./layout { Shell }
 import ./off_talks { OffAlert }
 import ./parts { Byline, IdeaChips, names }
-import ./presses
+import ./presses { Steady }
 import ./recap_list { RecapList }
 import ./suggested { SuggestionCard }
 import ./talk_time { TalkTime }
 
 view TalkScreen(id: Text) at "/talks/{id}" in Shell {
   live latest = await Server.overview.plan()
-  live steady = presses.steady(@latest)
-  live plan = @steady.value
 
   <main class="flow">
-    if @plan.talks().first_where(talk => talk.id == id) is some(talk) {
-      <TalkPage plan={@plan} talk={talk}/>
-    } else {
-      <h1>{say(:deleted)}</h1>
-    }
+    <Steady latest={@latest}>
+      view draw(plan) {
+        if plan.talks().first_where(talk => talk.id == id) is some(talk) {
+          <TalkPage plan={plan} talk={talk}/>
+        } else {
+          <h1>{say(:deleted)}</h1>
+        }
+      }
+    </Steady>
   </main>
 }
 

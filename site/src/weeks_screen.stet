@@ -14,12 +14,10 @@ import ../../src/schedule
 import ../../src/seminar
 import ./layout { Field, Shell }
 import ./parts { DateTile, names, short_date }
-import ./presses
+import ./presses { Steady }
 
 view WeeksScreen() at "/weeks" in Shell {
   live latest = await Server.overview.plan()
-  live steady = presses.steady(@latest)
-  live plan = @steady.value
 
   // The week as it was when its button was pressed. Its row can't hold this, since that goes if
   // someone else moves or removes the week, and the organizer has to be told.
@@ -28,28 +26,32 @@ view WeeksScreen() at "/weeks" in Shell {
   <title>{say(:title)}</title>
   <main class="flow">
     <header><hgroup><h1>{say(:title)}</h1><p>{say(:lead)}</p></hgroup></header>
-    if not @plan.is_organizer {
-      <p class="alert">{say(:not_organizer)}</p>
-    } else {
-      <div class="with-aside">
-        if @plan.weeks.is_empty() {
-          <p class="empty">{say(:no_weeks)}</p>
+    <Steady latest={@latest}>
+      view draw(plan) {
+        if not plan.is_organizer {
+          <p class="alert">{say(:not_organizer)}</p>
         } else {
-          <ul class="list calendar">
-            for week in @plan.weeks {
-              <WeekRow plan={@plan} week={week} on.move={@moving = week}/>
+          <div class="with-aside">
+            if plan.weeks.is_empty() {
+              <p class="empty">{say(:no_weeks)}</p>
+            } else {
+              <ul class="list calendar">
+                for week in plan.weeks {
+                  <WeekRow plan={plan} week={week} on.move={@moving = week}/>
+                }
+              </ul>
             }
-          </ul>
+            <aside class="stack">
+              <AddWeeksForm next={@latest.weeks.last()?.date.plus_days(7) else @latest.today}/>
+              <AboutForm saved={@latest.about}/>
+            </aside>
+          </div>
+          if @moving is some(week) {
+            <ChangeDateDialog plan={plan} week={week} on.close={@moving = none}/>
+          }
         }
-        <aside class="stack">
-          <AddWeeksForm next={@latest.weeks.last()?.date.plus_days(7) else @latest.today}/>
-          <AboutForm saved={@latest.about}/>
-        </aside>
-      </div>
-      if @moving is some(week) {
-        <ChangeDateDialog plan={@plan} week={week} on.close={@moving = none}/>
       }
-    }
+    </Steady>
   </main>
 }
 
