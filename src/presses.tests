@@ -255,6 +255,17 @@ test "on Order, a button stays under the pointer when the order is saved" {
   })
 }
 
+test "the form that adds weeks offers the next date at once, even during a press" {
+  play(() => {
+    tab = sample_term().olga.open_tab("/weeks")
+    tab.set_network(:late_reply(1s))
+    tab.click("Add")
+    press(tab, "First date", :mouse)
+    wait(2s)
+    expect tab.value("First date") == "2027-04-22" and tab.count(css(".calendar li")) == 6
+  })
+}
+
 test "someone else's change waits for a press to end, even one that ends with no click" {
   play(() => {
     term = sample_term()

@@ -8,9 +8,7 @@ import widgets/toasts
 import ../../share/idea_entry { Typed }
 import ../../share/idea_names
 import ../../share/outline { IdeaList }
-
-// Some presses, such as one that opens a menu, are never heard to be released.
-const press_endings: [Str] = ["mouseup", "dragend", "keydown", "blur"]
+import ./presses
 
 // `typed` is the name that hasn't been ended yet, and `row` draws one of the `options` for it.
 pub view IdeaField(
@@ -21,19 +19,10 @@ pub view IdeaField(
   row: view(Text),
 ) {
   var correcting: Text? = none  // This name is back in the field, and stays listed meanwhile.
-  var is_pressed = false
   var is_undoing = false
   var news = ""
   live names: List<Text> = @ideas.map(idea => idea.text())
-
-  task follow_presses {
-    loop {
-      await Window.wait_for(["mousedown"])
-      @is_pressed = true
-      await Window.wait_for(press_endings)
-      @is_pressed = false
-    }
-  }
+  live mouse = presses.mouse_button()
 
   // The form's draft only keeps a name that has been ended, and a reload or Back causes no blur.
   task end_name_on_leaving {
@@ -72,7 +61,7 @@ pub view IdeaField(
 
   // A new chip can move the button that's being pressed, and the click would then miss it.
   fn leave() {
-    if @is_pressed { await Window.wait_for(press_endings) }
+    await @mouse.wait_until_up()
     end_name()
   }
 

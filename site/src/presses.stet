@@ -1,10 +1,16 @@
 // A click is lost if its control moves between the press and the release, and does something else
-// if the control changes. So a screen holds back what the server sends while something is pressed.
+// if the control changes. So whatever could move one waits for the press to end:
+//
+// - What the server sends waits until after the click, so that its handler sees what was shown.
+//   That's `Steady`.
+// - What a field does as it loses the focus waits only until the button comes up, which is just
+//   before the click, so that a click on Save or Cancel finds it done. That's `mouse_button`.
 import browser
 
 // Some presses, such as one that opens a menu, are never heard to be released.
 const pointer_endings: List<Text> = ["pointerup", "pointercancel", "contextmenu", "blur"]
 const key_endings: List<Text> = ["keyup", "blur"]
+const mouse_endings: [Str] = ["mouseup", "dragend", "keydown", "blur"]
 
 // A finger's click may come a little after it's lifted.
 const tap_delay = 300ms
@@ -67,5 +73,24 @@ pub helper unsettled<T: Owned + Copy + Key>(pending: T?) {
     restart on pending, @is_pressed
 
     if pending is not none or not @is_pressed { @last = pending }
+  }
+}
+
+// This follows the mouse's events and not the pointer's, since it's a mousedown that moves the
+// focus. A tap sends one too, but only once its pointerup has come.
+pub helper mouse_button() {
+  var is_down = false
+
+  task follow {
+    loop {
+      await Window.wait_for(["mousedown"])
+      @is_down = true
+      await Window.wait_for(mouse_endings)
+      @is_down = false
+    }
+  }
+
+  pub fn wait_until_up() {
+    if @is_down { await Window.wait_for(mouse_endings) }
   }
 }

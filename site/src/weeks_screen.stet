@@ -42,6 +42,9 @@ view WeeksScreen() at "/weeks" in Shell {
               </ul>
             }
             <aside class="stack">
+              // These forms aren't held back. Each starts afresh as its save is answered, so it
+              // needs what was just saved, or else "Add weeks" would offer a date that it has just
+              // added.
               <AddWeeksForm next={@latest.weeks.last()?.date.plus_days(7) else @latest.today}/>
               <AboutForm saved={@latest.about}/>
             </aside>
