@@ -22,6 +22,29 @@ test "a list that's pasted while a talk is being proposed is refused, with the r
   })
 }
 
+test "a pasted list is refused while the saved talk's page loads, but not once that's given up" {
+  set_time_limit(2m)
+  play(() => {
+    admin = signed_in("admin")
+    id = admin.send(Server.talks.propose(Outline { title: "Rings" }))
+    (path, button): (Text, Text) = each(("/propose", "Propose"), ("/talks/{id}/edit", "Save"))
+    tab = admin.open_tab(path)
+    tab.type("Title", "Tensor products")
+    tab.set_network(:late_reply(3s), only: "/_calls/overview/plan")
+    tab.click(button)
+    wait(1s)
+    goes_back = each(false, true)
+    if goes_back {
+      tab.back()
+      wait(10s)
+    }
+
+    tab.paste("Ideas it explains", "Haz, Cuerpo")
+    expect tab.is_visible(refusal) != goes_back
+    expect tab.count(css(".chip")) == if goes_back { 2 } else { 0 }
+  })
+}
+
 test "in any form, what's pasted during a save is still there afterward, or else is refused" {
   set_time_limit(2m)
   play(() => {

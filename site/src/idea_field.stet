@@ -16,6 +16,7 @@ pub view IdeaField(
   edit ideas: Draft<IdeaList>,
   edit typed: Typed,
   options: List<Text>,
+  is_busy: Bool,
   row: view(Text),
 ) {
   var correcting: Text? = none  // This name is back in the field, and stays listed meanwhile.
@@ -86,10 +87,10 @@ pub view IdeaField(
     paste.prevent_default()
 
     // A form that's being saved holds back keys but not a paste, and its reply closes it.
-    if Window.find("form[aria-busy=true] #{id}", "id").is_empty() {
-      add(entry.ended + [idea_entry.name(entry.rest)])
-    } else {
+    if is_busy {
       toasts.show(say(:busy), kind: :warning)
+    } else {
+      add(entry.ended + [idea_entry.name(entry.rest)])
     }
   }
 

@@ -12,7 +12,7 @@ import ./parts
 
 const max_suggestions = 30
 
-pub view IdeaPicker(label: Str, hint: Str, plan: Plan, edit ideas: Draft<IdeaList>) {
+pub view IdeaPicker(label: Str, hint: Str, plan: Plan, edit ideas: Draft<IdeaList>, is_busy: Bool) {
   var id = page.uuid()
   var typed = Typed {}
   live chosen: List<Text> = @ideas.map(idea => idea.text())
@@ -22,7 +22,13 @@ pub view IdeaPicker(label: Str, hint: Str, plan: Plan, edit ideas: Draft<IdeaLis
 
   <div class="picker">
     <label for="ideas-{@id}">{label}</label>
-    <IdeaField id="ideas-{@id}" ideas={edit @ideas} typed={edit @typed} options={@offered}>
+    <IdeaField
+      id="ideas-{@id}"
+      ideas={edit @ideas}
+      typed={edit @typed}
+      options={@offered}
+      is_busy={is_busy}
+    >
       view row(option) {
         <span>{option}</span>
         if plan.first_to_explain(option) is some(week) {

@@ -12,9 +12,21 @@ import ../../src/talks
 import ./idea_picker { IdeaPicker }
 import ./layout { Field, Shell }
 
+// A talk's form is busy while it's being saved, and then until the talk's page takes its place.
+helper saving(is_pending: Bool) {
+  var is_saved = false
+  pub live is_busy = is_pending or (@is_saved and router.url != router.shown_url())
+
+  pub fn finish(id: Str) {
+    @is_saved = true
+    router.push("/talks/{id}")
+  }
+}
+
 view NewTalkScreen() at "/propose" in Shell {
   live plan = await Server.overview.plan()
   var draft = Draft<Outline>.blank()
+  live save = saving(not Server.talks.propose.pending.is_empty())
 
   <title>{say(:propose)}</title>
   <main class="flow narrow">
@@ -25,10 +37,10 @@ view NewTalkScreen() at "/propose" in Shell {
       key={1}
       on.submit={
         id = await Server.talks.propose(form)
-        router.push("/talks/{id}")
+        @save.finish(id)
       }
     >
-      <OutlineFields plan={@plan} draft={edit @draft}/>
+      <OutlineFields plan={@plan} draft={edit @draft} is_busy={@save.is_busy}/>
       <drafts.Autosave name="outline"/>
       <footer>
         <button
@@ -51,6 +63,7 @@ view EditTalkScreen(id: Text) at "/talks/{id}/edit" in Shell {
   live saved = await Server.talks.outline_of(id)
   live decision = calls.deciding_on(@saved)
   var draft = Draft.of(@saved)
+  live save = saving(Server.talks.revise.pending_for(id) is not none)
 
   fn delete() {
     if await dialog.confirm(
@@ -72,10 +85,10 @@ view EditTalkScreen(id: Text) at "/talks/{id}/edit" in Shell {
       key={id}
       on.submit={
         await Server.talks.revise(id, form)
-        router.push("/talks/{id}")
+        @save.finish(id)
       }
     >
-      <OutlineFields plan={@plan} draft={edit @draft}/>
+      <OutlineFields plan={@plan} draft={edit @draft} is_busy={@save.is_busy}/>
       <drafts.Autosave name="outline"/>
       <footer>
         <button
@@ -98,19 +111,21 @@ view EditTalkScreen(id: Text) at "/talks/{id}/edit" in Shell {
   </main>
 }
 
-view OutlineFields(plan: Plan, edit draft: Draft<Outline>) {
+view OutlineFields(plan: Plan, edit draft: Draft<Outline>, is_busy: Bool) {
   <Field label={say(:title)} value={edit @draft.title} required autocomplete="off"/>
   <IdeaPicker
     label={say(:explains)}
     hint={say(:explains_hint)}
     plan={plan}
     ideas={edit @draft.explains}
+    is_busy={is_busy}
   />
   <IdeaPicker
     label={say(:assumes)}
     hint={say(:assumes_hint)}
     plan={plan}
     ideas={edit @draft.assumes}
+    is_busy={is_busy}
   />
   <div>
     <label>{say(:summary)} <textarea rows="4" value={edit @draft.summary}></textarea></label>
