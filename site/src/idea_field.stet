@@ -5,33 +5,24 @@ import messages
 import widgets/combobox { Combobox }
 import widgets/list_keys
 import widgets/toasts
-import ../../share/idea_entry { Typed }
 import ../../share/idea_names
 import ../../share/outline { IdeaList }
 import ./presses
+import ./typing
 
-// `typed` is the name that hasn't been ended yet, and `row` draws one of the `options` for it.
+// `options_for` gives what to offer for the name that's being typed, and `row` draws one of those.
 pub view IdeaField(
   id: HtmlName,
   edit ideas: Draft<IdeaList>,
-  edit typed: Typed,
-  options: List<Text>,
   is_busy: Bool,
+  options_for: fn(Str) -> List<Text>,
   row: view(Text),
 ) {
-  var correcting: Text? = none  // This name is back in the field, and stays listed meanwhile.
-  var is_undoing = false
-  var news = ""
+  var news = ""  // for a screen reader
   live names: List<Text> = @ideas.map(idea => idea.text())
+  live entry = typing.name_entry(on.end: add(value.names, value.corrected))
+  live options = options_for(@entry.name)
   live mouse = presses.mouse_button()
-
-  // The form's draft only keeps a name that has been ended, and a reload or Back causes no blur.
-  task end_name_on_leaving {
-    loop {
-      await Window.wait_for(["beforeunload", "pagehide", "popstate"])
-      end_name()
-    }
-  }
 
   // What doesn't fit goes in the draft too, where it stops the form and can be corrected.
   fn choose(chosen: [Text]) {
@@ -39,65 +30,23 @@ pub view IdeaField(
     for name in idea_names.distinct(chosen) { editing.enter(edit @ideas.add(), name) }
   }
 
-  // The new names take the place of the one that's being corrected, or else go last.
-  fn add(entered: [Text], rest: Typed = Typed {}) {
-    new = entered.filter(name => not name.is_blank())
+  fn add(take new: List<Text>, corrected: Text?) {
     if not new.is_empty() {
       @news = say(:added(new.join(", ")))
-    } else if @correcting is some(name) {
+    } else if corrected is some(name) {
       @news = say(:removed(name))
     }
 
-    if @names.find_where(name => name == @correcting) is some(at) {
+    if @names.find_where(name => name == corrected) is some(at) {
       choose(@names[..at] + new + @names[at + 1..])
     } else if not new.is_empty() {
       choose(@names + new)
     }
-
-    @correcting = none
-    @typed = rest
-  }
-
-  fn end_name() { add([idea_entry.name(@typed.text)]) }
-
-  // A new chip can move the button that's being pressed, and the click would then miss it.
-  fn leave() {
-    await @mouse.wait_until_up()
-    end_name()
-  }
-
-  fn take_typing(text: Str) {
-    // An undo only brings back what the name had.
-    is_restored = @is_undoing and @correcting is not none
-    now = if is_restored { idea_entry.reopened(text) } else { @typed.changed_to(text) }
-    entry = idea_entry.split(now.text, kept: now.kept)
-    if entry.ended.is_empty() {
-      @typed = now
-    } else {
-      add(entry.ended, rest: now.replaced(0, text.size - entry.rest.size, ""))
-    }
-  }
-
-  // The field would drop the line breaks. A pasted list is complete, so its last name is ended too.
-  fn take_paste(paste: TextEvent) {
-    (from, to) = paste.selection else (@typed.text.size, @typed.text.size)
-    now = @typed.replaced(from, to, paste.text)
-    entry = idea_entry.split(now.text, kept: now.kept)
-    if entry.ended.is_empty() { return }
-    paste.prevent_default()
-
-    // A form that's being saved holds back keys but not a paste, and its reply closes it.
-    if is_busy {
-      toasts.show(say(:busy), kind: :warning)
-    } else {
-      add(entry.ended + [idea_entry.name(entry.rest)])
-    }
   }
 
   fn correct(name: Str) {
-    @correcting = name
+    @entry.correct(name)
     @news = say(:editing(name))
-    @typed = idea_entry.reopened(name)
     Window.focus(id)
   }
 
@@ -107,6 +56,21 @@ pub view IdeaField(
     Window.focus(id)
   }
 
+  // A new chip can move the button that's being pressed, and the click would then miss it.
+  fn leave() {
+    await @mouse.wait_until_up()
+    @entry.end()
+  }
+
+  // The field would drop a list's line breaks, so it isn't given one.
+  fn take_paste(paste: TextEvent) {
+    pasted = @entry.pasted_list(paste) else return
+    paste.prevent_default()
+
+    // A busy form holds back keys but not a paste, and is about to close.
+    if is_busy { toasts.show(say(:busy), kind: :warning) } else { @entry.end_with(pasted) }
+  }
+
   // The field comes after the last chip.
   fn focus_on(place: Int) {
     Window.focus(if place < @names.size { "{id}-{place}" } else { id })
@@ -114,29 +78,12 @@ pub view IdeaField(
 
   // This only hears the keys that the list of options doesn't use.
   fn press_in_field(key: KeyEvent) {
-    is_idle = @typed.text.is_empty() and @correcting is none
     match key.key {
-      "Enter" if not is_idle => end_name()
-      "Escape" if @correcting is not none => {
-        @correcting = none
-        @typed = Typed {}
-      }
-      "Backspace" if is_idle and not key.repeat => correct(@names.last() else return)
-      "ArrowLeft" if is_idle and not @names.is_empty() => focus_on(@names.size - 1)
+      "Enter" if not @entry.is_idle => @entry.end()
+      "Escape" if @entry.correcting is not none => @entry.stop_correcting()
+      "Backspace" if @entry.is_idle and not key.repeat => correct(@names.last() else return)
+      "ArrowLeft" if @entry.is_idle and not @names.is_empty() => focus_on(@names.size - 1)
       else => return
-    }
-
-    key.prevent_default()
-  }
-
-  fn press_on_chip(key: KeyEvent, place: Size, name: Str) {
-    match key.key {
-      "Backspace" => correct(name)
-      "Delete" => remove(name)
-      else => {
-        move = list_keys.move_for(key.key, :row) else return
-        focus_on(list_keys.item_after(move, place, @names.size + 1, :stop, _ => true) else return)
-      }
     }
 
     key.prevent_default()
@@ -150,21 +97,16 @@ pub view IdeaField(
     on.keydown={if event.in_text_field { press_in_field(event) }}
   >
     for place, name in @names key name {
-      if name == @correcting { continue }
-      <span class="chip">
-        <span role="presentation" on.click={correct(name)}>{name}</span>
-        <button
-          type="button"
-          id="{id}-{place}"
-          class="chip-remove"
-          tabindex="-1"
-          aria-label={say(:remove(name))}
-          on.click={remove(name)}
-          on.keydown={press_on_chip(event, place, name)}
-        >
-          "×"
-        </button>
-      </span>
+      if name == @entry.correcting { continue }
+      <Chip
+        id="{id}-{place}"
+        name={name}
+        place={place}
+        count={@names.size}
+        on.correct={correct(name)}
+        on.remove={remove(name)}
+        on.move={focus_on(value)}
+      />
 
       // This name's error goes here. If the chip stood for it, a listed draft would quote the ×.
       <span class="sr-only" tabindex="-1" form-part={edit @ideas[place]}></span>
@@ -172,19 +114,50 @@ pub view IdeaField(
     <Combobox
       id={id}
       form-part={edit @ideas}
-      text={@typed.text}
-      options={options.filter(option => option == @correcting or not @names.has(option))}
-      mode={if idea_entry.name(@typed.text).is_blank() { :suggest } else { :auto_highlight }}
+      text={@entry.text}
+      options={@options.filter(option => option == @entry.correcting or not @names.has(option))}
+      mode={if @entry.name.is_blank() { :suggest } else { :auto_highlight }}
       no_options=""
       row={row}
-      on.beforeinput={@is_undoing = event.input_type is "historyUndo" | "historyRedo"}
-      on.input={take_typing(value)}
-      on.pick={add([value])}
+      on.beforeinput={@entry.before_input(event.input_type)}
+      on.input={@entry.take_input(value)}
+      on.pick={@entry.end_with([value])}
       on.paste={take_paste(event)}
       on.blur={await leave()}
     />
     <span class="sr-only" role="status">{@news}</span>
   </div>
+}
+
+// One of `count` names. `on.move` gives the place that a key moves to. The field's is `count`.
+view Chip(id: HtmlName, name: Str, place: Size, count: Size, on.correct, on.remove, on.move: Int) {
+  fn press(key: KeyEvent) {
+    match key.key {
+      "Backspace" => on.correct()
+      "Delete" => on.remove()
+      else => {
+        move = list_keys.move_for(key.key, :row) else return
+        on.move(list_keys.item_after(move, place, count + 1, :stop, _ => true) else return)
+      }
+    }
+
+    key.prevent_default()
+  }
+
+  <span class="chip">
+    <span role="presentation" on.click={on.correct()}>{name}</span>
+    <button
+      type="button"
+      id={id}
+      class="chip-remove"
+      tabindex="-1"
+      aria-label={say(:remove(name))}
+      on.click={on.remove()}
+      on.keydown={press(event)}
+    >
+      "×"
+    </button>
+  </span>
 }
 
 table Say             | text: Literal? {

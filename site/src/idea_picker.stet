@@ -3,31 +3,26 @@ import editing { Draft }
 import messages
 import page
 import text_search
-import ../../share/idea_entry { Typed }
 import ../../share/idea_names
 import ../../share/outline { IdeaList }
 import ../../share/plan { Plan }
 import ./idea_field { IdeaField }
 import ./parts
 
-const max_suggestions = 30
+const max_options = 30
 
 pub view IdeaPicker(label: Str, hint: Str, plan: Plan, edit ideas: Draft<IdeaList>, is_busy: Bool) {
   var id = page.uuid()
-  var typed = Typed {}
   live chosen: List<Text> = @ideas.map(idea => idea.text())
   live known = plan.ideas()
-  live name = idea_entry.name(@typed.text)
-  live offered = if idea_names.is_among(@name, @chosen) { [] } else { suggestions(@known, @name) }
 
   <div class="picker">
     <label for="ideas-{@id}">{label}</label>
     <IdeaField
       id="ideas-{@id}"
       ideas={edit @ideas}
-      typed={edit @typed}
-      options={@offered}
       is_busy={is_busy}
+      options_for={name => options_for(name, @known, @chosen)}
     >
       view row(option) {
         <span>{option}</span>
@@ -47,10 +42,11 @@ pub view IdeaPicker(label: Str, hint: Str, plan: Plan, edit ideas: Draft<IdeaLis
 
 // What was typed comes first, since Enter takes the first option, and someone who types "ring"
 // doesn't mean "local ring".
-fn suggestions(known: [Text], typed: Str) -> List<Text> {
+fn options_for(typed: Str, known: [Text], chosen: [Text]) -> List<Text> {
+  if idea_names.is_among(typed, chosen) { return [] }
   exact = known.first_where(idea => idea_names.key(idea) == idea_names.key(typed)) else typed
   similar = known.filter(idea => text_search.contains(idea, typed))
-  idea_names.distinct([exact] + similar[..min(similar.size, max_suggestions)])
+  idea_names.distinct([exact] + similar[..min(similar.size, max_options)])
 }
 
 table Say                  | text: Literal? {
