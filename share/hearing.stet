@@ -50,6 +50,7 @@ pub fn unheard(plan: Plan, week: Week, idea: Str) -> List<Member> {
       other.date >= week.date
         or other.away.has(listener.id)
         or (other.talk is some(talk) and other.away.has(talk.speaker.id))
+        or other.was_missed_by_speaker
     } {
       result.has(listener)
     }

@@ -33,9 +33,19 @@ pub fn Talk.minutes_used(self) -> Int { @recaps.sum(idea => Int(@length_of(idea)
 // This is below zero if the talk is over its time.
 pub fn Talk.minutes_left(self) -> Int { @minutes - @minutes_used() }
 
-// `away` has the ids of the members who miss it. A past week's also has its speaker's if they said
-// that they missed it, even once they've left.
-pub data Week { key date: Date, talk: Talk?, away: List<Text> = [] }
+pub data Week {
+  key date: Date,
+  talk: Talk?,
+  away: List<Text> = [],  // the ids of the members who miss it
+
+  // The week has passed, and its speaker said that they were away. `away` can't tell that once
+  // they've left, and leaving mustn't change which of their past talks count.
+  was_missed_by_speaker: Bool = false,
+}
+
+pub fn Week.is_speaker_away(self) -> Bool {
+  @talk is some(talk) and (@was_missed_by_speaker or @away.has(talk.speaker.id))
+}
 
 pub fn Week.explains(self, idea: Str) -> Bool { @talk is some(talk) and talk.explains.has(idea) }
 pub fn Week.assumes(self, idea: Str) -> Bool { @talk is some(talk) and talk.assumes.has(idea) }
@@ -71,7 +81,7 @@ pub fn Plan.coming_weeks(self) -> List<Week> { @weeks.filter(week => week.date >
 // whichever coming week it's moved to.
 pub fn Plan.is_off(self, week: Week) -> Bool {
   id = week.talk?.speaker.id else return false
-  week.away.has(id) or (week.date >= @today and not @members.any(member => member.id == id))
+  week.is_speaker_away() or (week.date >= @today and not @members.any(member => member.id == id))
 }
 
 pub fn Plan.first_to_explain(self, idea: Str) -> Week? {

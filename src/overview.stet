@@ -40,16 +40,17 @@ fn gather(db: State, reader: Insider, member_ids: [Text], today: Date) -> Plan {
   claim every week in result.weeks {
     every id: Text {
       week.away.has(id)
-        == ((member_ids.has(id) and is_away(db, id, week.date, week.talk?.speaker.id == id))
-          or (week.date < today
-            and week.talk?.speaker.id == id
-            and access.answer(db, id, week.date) == true))
+        == (member_ids.has(id) and is_away(db, id, week.date, week.talk?.speaker.id == id))
     }
+  }
+
+  claim every week in result.weeks {
+    week.was_missed_by_speaker == speaker_missed(db, week, today)
   }
 
   // Nobody is said to miss their own talk, unless they said so themselves.
   claim every week in result.weeks {
-    if week.talk is some(talk) and week.away.has(talk.speaker.id) {
+    if week.talk is some(talk) and (week.away.has(talk.speaker.id) or week.was_missed_by_speaker) {
       access.answer(db, talk.speaker.id, week.date) == true
     }
   }
@@ -77,25 +78,9 @@ fn gather(db: State, reader: Insider, member_ids: [Text], today: Date) -> Plan {
   claim every talk in result.talks() { has_no_repeats(talk) }
 
   talks = all_talks(db, reader)
-  prove every talk in talks { has_no_repeats(talk) }
-  attendees = member_ids.filter_map(id => attendee(db, reader, id))
-  members = attendees.map(it => it.member)
-  prove every n in 0..=member_ids.size {
-    member_ids[..n].filter_map(id => attendee(db, reader, id)).map(it => it.member)
-      == member_ids[..n].filter_map(id => saved_member(db, id))
-  }
-
-  prove members == member_ids.filter_map(id => saved_member(db, id))
+  attendees = all_attendees(db, reader, member_ids)
   weeks = access.weeks(db, reader).map(((date, week)) => {
-    talk = copy talks.first_where(it => it.id == week.talk_id)
-    members_away = away_on(attendees, date, talk?.speaker.id)
-    away = if date < today {
-      with_speaker(db, reader, members_away, date, talk?.speaker.id)
-    } else {
-      members_away
-    }
-
-    Week { date, talk, away }
+    shown_week(db, reader, attendees, today, date, talks.first_where(it => it.id == week.talk_id))
   })
 
   gathered = Plan {
@@ -103,13 +88,13 @@ fn gather(db: State, reader: Insider, member_ids: [Text], today: Date) -> Plan {
     today,
     my_id: reader.id,
     is_organizer: reader.is_organizer,
-    members: members.sorted_by(member => text_search.fold(member.name)),
+    members: attendees.map(it => it.member).sorted_by(member => text_search.fold(member.name)),
     weeks,
     unscheduled: talks.filter(talk => not db.has_week(talk.id)),
   }
 
+  // The plan has no other talks, so what `all_talks` claims holds for each of its own.
   prove every talk in gathered.talks() { talks.has(talk) }
-  prove every talk in gathered.talks() { has_no_repeats(talk) }
   gathered
 }
 
@@ -127,6 +112,12 @@ spec fn is_away(db: State, id: Text, date: Date, is_speaker: Bool) -> Bool {
   db.people.row(id) is some(person)
     and (access.answer(db, id, date)
       else (date < (person.let_in else person.joined) and not is_speaker))
+}
+
+spec fn speaker_missed(db: State, week: Week, today: Date) -> Bool {
+  week.date < today
+    and week.talk is some(talk)
+    and access.answer(db, talk.speaker.id, week.date) == true
 }
 
 spec fn has_its_talk(db: State, week: Week) -> Bool {
@@ -154,21 +145,66 @@ spec fn has_no_repeats(talk: Talk) -> Bool {
 
 data Attendee { member: Member, first_day: Date, attendance: Attendance }
 
+spec fn has_saved_absences(db: State, it: Attendee) -> Bool {
+  db.people.row(it.member.id) is some(person)
+    and it.first_day == (person.let_in else person.joined)
+    and every date: Date {
+      it.attendance.is_away.get(date) == access.answer(db, it.member.id, date)
+    }
+}
+
+fn all_attendees(db: State, reader: Insider, member_ids: [Text]) -> List<Attendee> {
+  claim result.map(it => it.member) == member_ids.filter_map(id => saved_member(db, id))
+  claim every id: Text {
+    is_member(db, member_ids, id) == any it in result { it.member.id == id }
+  }
+
+  claim every it in result { has_saved_absences(db, it) }
+
+  attendees = member_ids.filter_map(id => attendee(db, reader, id))
+
+  // This proves the first claim by induction, one id at a time.
+  prove every n in 0..=member_ids.size {
+    member_ids[..n].filter_map(id => attendee(db, reader, id)).map(it => it.member)
+      == member_ids[..n].filter_map(id => saved_member(db, id))
+  }
+
+  attendees
+}
+
 // This is none if their invitation was just withdrawn.
 fn attendee(db: State, reader: Insider, id: Text) -> Attendee? {
   claim result?.member == saved_member(db, id)
-  claim if result is some(it) {
-    every date: Date {
-      every is_speaker: Bool {
-        absences.is_absent(it.attendance, it.first_day, date, is_speaker)
-          == is_away(db, id, date, is_speaker)
-      }
-    }
-  }
+  claim if result is some(it) { has_saved_absences(db, it) }
 
   person = try access.person(db, reader, id)
   attendance = access.attendance(db, reader, id)
   Attendee { member: Member { id, name: person.name }, first_day: person.first_day(), attendance }
+}
+
+fn shown_week(
+  db: State,
+  reader: Insider,
+  attendees: [Attendee],
+  today: Date,
+  date: Date,
+  take talk: Talk?,
+) -> Week {
+  proved require every it in attendees { has_saved_absences(db, it) }
+
+  claim result.date == date and result.talk == old talk
+  claim result.was_missed_by_speaker == speaker_missed(db, result, today)
+  claim every id: Text {
+    result.away.has(id)
+      == (is_away(db, id, date, result.talk?.speaker.id == id)
+        and any it in attendees { it.member.id == id })
+  }
+
+  away = away_on(attendees, date, talk?.speaker.id)
+  was_missed_by_speaker = date < today
+    and talk is some(it)
+    and access.attendance(db, reader, it.speaker.id).is_away.get(date) == true
+  Week { date, talk, away, was_missed_by_speaker }
 }
 
 fn away_on(attendees: [Attendee], date: Date, speaker_id: Text?) -> List<Text> {
@@ -181,29 +217,6 @@ fn away_on(attendees: [Attendee], date: Date, speaker_id: Text?) -> List<Text> {
   attendees
     .filter(it => absences.is_absent(it.attendance, it.first_day, date, speaker_id == it.member.id))
     .map(it => it.member.id)
-}
-
-// Adds the speaker if they said that they were away, even if they've left since. Otherwise leaving
-// would change which of their past talks count.
-fn with_speaker(
-  db: State,
-  reader: Insider,
-  take away: List<Text>,
-  date: Date,
-  speaker_id: Text?,
-) -> List<Text> {
-  claim every id: Text {
-    result.has(id)
-      == ((old away).has(id) or (speaker_id == id and access.answer(db, id, date) == true))
-  }
-
-  if speaker_id is some(id)
-      and not away.has(id)
-      and access.attendance(db, reader, id).is_away.get(date) == true {
-    away.push(id)
-  }
-
-  away
 }
 
 fn all_talks(db: State, reader: Insider) -> List<Talk> {

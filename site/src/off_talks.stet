@@ -5,11 +5,9 @@ import ../../share/briefing
 import ../../share/plan { Plan, Week }
 
 pub view OffBadge(plan: Plan, week: Week) {
-  talk = week.talk else return
-
   if plan.is_off(week) {
     <span class="badge danger off">
-      {say(if week.away.has(talk.speaker.id) { :away_badge } else { :left_badge })}
+      {say(if week.is_speaker_away() { :away_badge } else { :left_badge })}
     </span>
   }
 }
@@ -18,7 +16,7 @@ pub view OffAlert(week: Week) {
   speaker = week.talk?.speaker else return
 
   <p class="alert danger">
-    {say(if week.away.has(speaker.id) { :away(speaker.name) } else { :left(speaker.name) })}
+    {say(if week.is_speaker_away() { :away(speaker.name) } else { :left(speaker.name) })}
     " {say(:counts_for_nothing)}"
   </p>
 }
