@@ -14,12 +14,11 @@ pub fn need(plan: Plan, week: Week, idea: Str) -> Need {
   claim result.is_recapped == (week.talk is some(talk) and talk.recaps.has(idea))
   claim result.is_explained == is_explained_before(plan, idea, week.date)
 
+  lessons = hearing.lessons(plan, idea, week.date)
   Need {
     idea,
-    unheard: hearing.unheard(plan, week, idea),
-    is_explained: plan.weeks.any(
-      other => other.date < week.date and other.explains(idea) and not plan.is_off(other)
-    ),
+    unheard: hearing.listeners_who_missed(plan, week, lessons),
+    is_explained: lessons.any(it => it.explains(idea)),
     is_recapped: week.recaps(idea),
   }
 }

@@ -32,11 +32,7 @@ pub fn listeners(plan: Plan, week: Week) -> List<Member> {
 
 // The weeks before `date` whose talks explain or recap the idea, and aren't off.
 pub fn lessons(plan: Plan, idea: Str, date: Date) -> List<Week> {
-  plan.weeks.filter(
-    week => week.date < date
-      and (week.explains(idea) or week.recaps(idea))
-      and not plan.is_off(week)
-  )
+  plan.given_before(date, week => week.explains(idea) or week.recaps(idea))
 }
 
 // Those of the week's listeners who won't have heard the idea when its talk begins.
@@ -61,6 +57,10 @@ pub fn unheard(plan: Plan, week: Week, idea: Str) -> List<Member> {
     missed_all(it, chances) == not has_heard(plan, it, idea, week.date)
   }
 
+  listeners_who_missed(plan, week, chances)
+}
+
+pub fn listeners_who_missed(plan: Plan, week: Week, chances: [Week]) -> List<Member> {
   listeners(plan, week).filter(it => missed_all(it, chances))
 }
 

@@ -88,6 +88,12 @@ pub fn Plan.first_to_explain(self, idea: Str) -> Week? {
   @weeks.first_where(week => week.explains(idea) and not @is_off(week))
 }
 
+// The weeks before that date that pass the test, leaving out those whose talks are off. Only these
+// can have taught anything by then.
+pub fn Plan.given_before(self, date: Date, is_wanted: fn(Week) -> Bool) -> List<Week> {
+  @weeks.filter(week => week.date < date and is_wanted(week) and not @is_off(week))
+}
+
 // What the talks before that date explain, unless they're off, in the order that they first do.
 pub fn Plan.explained_before(self, date: Date) -> List<Text> {
   claim every idea: Text { result.count_of(idea) <= 1 }
@@ -97,8 +103,7 @@ pub fn Plan.explained_before(self, date: Date) -> List<Text> {
     }
   }
 
-  given = @weeks.filter(week => week.date < date and not @is_off(week))
-  without_repeats(given.flat_map(week => week.talk?.explains else []))
+  without_repeats(@given_before(date, _ => true).flat_map(week => week.talk?.explains else []))
 }
 
 pub fn Plan.assumed_ideas(self) -> List<Text> {

@@ -53,7 +53,7 @@ fn effect(plan: Plan, week: Week, idea: Str, later: Week) -> Effect {
   }
 
   chances = hearing.lessons(plan, idea, later.date).filter(it => it.date != week.date)
-  without_recap = hearing.listeners(plan, later).filter(it => hearing.missed_all(it, chances))
+  without_recap = hearing.listeners_who_missed(plan, later, chances)
   is_off = plan.is_off(week)
   with_recap = without_recap.filter(it => is_off or week.away.has(it.id))
   Effect { later, without_recap, with_recap }
@@ -83,12 +83,8 @@ const max_offers = 3
 // the few explained earlier that later talks would gain most from. The most helpful come first.
 pub fn extras(plan: Plan, week: Week) -> List<Text> {
   talk = week.talk else return []
-  explained = plan.weeks
-    .filter(it => it.date < week.date and not plan.is_off(it))
-    .filter_map(it => it.talk)
-    .flat_map(it => it.explains)
   var worth = Map<Text, Int>()
-  for idea in explained + talk.recaps {
+  for idea in plan.explained_before(week.date) + talk.recaps {
     if week.assumes(idea) or week.explains(idea) { continue }
     helped = total_helped(effects(plan, week, idea))
     if helped > 0 or week.recaps(idea) { worth[idea] = helped }
