@@ -27,6 +27,13 @@ aside.sections h2 { font-size: 1.2rem }
   .with-aside { grid-template-columns: minmax(0, 1fr) }
 }
 
+/* A panel for what matters most on its screen. */
+.tinted {
+  border: 1px solid color-mix(in oklab, var(--primary) 25%, var(--background));
+  border-radius: var(--radius);
+  background: color-mix(in oklab, var(--primary) 8%, var(--background));
+}
+
 .date-tile { display: grid; flex: none; justify-items: center; width: 2.75rem; line-height: 1.1 }
 .date-tile small { color: var(--muted-foreground); font-size: .7rem; letter-spacing: .06em; text-transform: uppercase }
 .date-tile b { font: 600 1.5rem/1.1 var(--font-heading) }

@@ -73,7 +73,6 @@
   "site/src/order_board.Say.waiting_hint: Drag one in among the weeks.": "Arrastrá una a las semanas.",
   "site/src/order_screen.Say.add_weeks: Add weeks": "Agregar semanas",
   "site/src/order_screen.Say.discard: Discard": "Descartar",
-  "site/src/order_screen.Say.gap_hint: A gap is one listener meeting one idea that they haven’t heard, with no recap.": "Una laguna es un oyente frente a una idea que no vio, sin repaso.",
   "site/src/order_screen.Say.gaps: {count, plural, =0 {No gaps} one {# gap} other {# gaps}} in this order": "{count, plural, =0 {Sin lagunas} one {# laguna} other {# lagunas}} con este orden",
   "site/src/order_screen.Say.lead: Drag the talks to try an order. Nobody else sees it until you save.": "Arrastrá las charlas para probar un orden. Nadie más lo ve hasta que lo guardes.",
   "site/src/order_screen.Say.leave: This order isn’t saved. Leave anyway?": "Este orden no está guardado. ¿Salir igual?",
@@ -104,7 +103,6 @@
   "site/src/people_screen.Say.title: People": "Personas",
   "site/src/people_screen.Say.waiting: Waiting to be let in": "Esperan que las admitan",
   "site/src/people_screen.Say.withdraw: Withdraw": "Retirar",
-  "site/src/plan_screen.Say.gap_hint: A gap is one listener meeting one idea that they haven’t heard, with no recap.": "Una laguna es un oyente frente a una idea que no vio, sin repaso.",
   "site/src/plan_screen.Say.gaps: {count, plural, =0 {No gaps} one {# gap} other {# gaps}} now": "{count, plural, =0 {Sin lagunas} one {# laguna} other {# lagunas}} ahora",
   "site/src/plan_screen.Say.listeners: {count, plural, one {# listener} other {# listeners}}": "{count, plural, one {# oyente} other {# oyentes}}",
   "site/src/plan_screen.Say.no_talk: No talk": "Sin charla",
@@ -156,6 +154,7 @@
   "site/src/sign_in.Say.welcome: Welcome": "Te damos la bienvenida",
   "site/src/suggested.Say.counts_on_earlier: This counts on the earlier speakers taking their suggestions.": "Esto supone que las charlas anteriores aceptan sus sugerencias.",
   "site/src/suggested.Say.earlier: A recap of it is suggested for {titles}": "Se sugiere repasarla en {titles}",
+  "site/src/suggested.Say.gap_hint: A gap is one listener meeting one idea that they haven’t heard, with no recap.": "Una laguna es un oyente frente a una idea que no vio, sin repaso.",
   "site/src/suggested.Say.line: Suggested: {ideas}": "Se sugiere: {ideas}",
   "site/src/suggested.Say.minutes: {count} min": "{count} min",
   "site/src/suggested.Say.no_time: None, since this talk has no minutes left.": "Ninguno, porque a esta charla no le quedan minutos.",

@@ -4,9 +4,6 @@
   gap: 1rem 2rem;
   align-items: center;
   padding: 1.25rem 1.5rem;
-  border: 1px solid color-mix(in oklab, var(--primary) 25%, var(--background));
-  border-radius: var(--radius);
-  background: color-mix(in oklab, var(--primary) 8%, var(--background));
 }
 
 .next-talk > *, .next-talk h2 { margin: 0 }

@@ -16,7 +16,7 @@ pub view NextTalk(plan: Plan) {
   week = plan.coming_weeks().first_where(it => it.talk?.speaker.id == plan.my_id) else return
   talk = week.talk else return
 
-  <section class="next-talk">
+  <section class="next-talk tinted">
     <div>
       <small>{say(:your_next_talk(locale.date(week.date, :full)))}</small>
       <h2>{talk.title}</h2>

@@ -10,7 +10,7 @@ import ../../src/overview
 import ./layout { Shell }
 import ./order_board { OrderBoard }
 import ./presses { Steady }
-import ./suggested { Promised }
+import ./suggested { GapHint, Promised }
 import ./trial_order
 
 view OrderScreen() at "/order" in Shell {
@@ -59,14 +59,14 @@ view OrderEditor(saved: Plan) {
   if @orders.is_overtaken {
     <p class="alert warning" role="alert">{say(:overtaken)}</p>
   }
-  <div class="tally">
+  <div class="tally tinted">
     <div role="status">
       <strong>{say(:gaps(@gaps))}</strong>
       <Promised gaps={@gaps} suggested={suggestions.suggest(@orders.shown)}/>
       if @saved_gaps.value is some(count) {
         <span class="badge">{say(:saved_gaps(count))}</span>
       }
-      <small>{say(:gap_hint)}</small>
+      <GapHint/>
     </div>
     <button disabled={not @orders.differs_from_sent} on.click={@orders.discard()}>
       {say(:discard)}
@@ -89,7 +89,6 @@ table Say                | text: Literal? {
   no_weeks               | `There are no coming weeks to put talks in.`
   gaps(count: Int)       | `{count, plural, =0 {No gaps} one {# gap} other {# gaps}} in this order`
   saved_gaps(count: Int) | `{count} in the saved one`
-  gap_hint               | `A gap is one listener meeting one idea that they haven’t heard, with no recap.`
   add_weeks              | `Add weeks`
   discard                | `Discard`
   save                   | `Save order`

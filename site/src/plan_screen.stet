@@ -12,7 +12,7 @@ import ./layout { Shell }
 import ./off_talks { OffBadge }
 import ./parts { DateTile }
 import ./presses { Steady }
-import ./suggested { Promised, SuggestionLine }
+import ./suggested { GapHint, Promised, SuggestionLine }
 import ./talk_time { MinutesUsed }
 import ./week_badges { WeekBadges }
 
@@ -53,7 +53,7 @@ view PlanPage(plan: Plan) {
               <strong>{say(:gaps(@gaps))}</strong>
               <Promised gaps={@gaps} suggested={@suggested}/>
             </p>
-            <small class="muted">{say(:gap_hint)}</small>
+            <GapHint/>
             <WeekList plan={plan} weeks={@coming} suggested={@suggested}/>
           }
         </section>
@@ -138,7 +138,6 @@ table Say               | text: Literal? {
   no_weeks              | `No weeks are planned yet. The organizer adds them, and meanwhile anyone can propose a talk.`
   listeners(count: Int) | `{count, plural, one {# listener} other {# listeners}}`
   gaps(count: Int)      | `{count, plural, =0 {No gaps} one {# gap} other {# gaps}} now`
-  gap_hint              | `A gap is one listener meeting one idea that they haven’t heard, with no recap.`
   add_weeks             | `Add weeks`
   today                 | `Today`
   open_week             | `Open week`

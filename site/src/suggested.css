@@ -4,9 +4,6 @@
   align-items: center;
   gap: .6rem 1rem;
   padding: 1rem 1.125rem;
-  border: 1px solid color-mix(in oklab, var(--primary) 25%, var(--background));
-  border-radius: var(--radius);
-  background: color-mix(in oklab, var(--primary) 8%, var(--background));
 }
 
 .offer ol { display: grid; flex-basis: 100%; gap: .25rem; margin: 0; padding: 0; list-style: none }

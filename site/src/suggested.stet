@@ -1,4 +1,4 @@
-// What the screens say about the recaps that are suggested.
+// What the screens say about the recaps that are suggested, and the gaps that they close.
 import icons { Icon }
 import locale
 import messages
@@ -20,7 +20,7 @@ pub view SuggestionCard(plan: Plan, week: Week, talk: Talk, suggested: List<Sugg
         {say(if talk.minutes_left() > 0 { :none_helps } else { :no_time })}
       </p>
     } else {
-      <div class="offer">
+      <div class="offer tinted">
         <ol>
           for offer in own.choice.offers {
             <li>
@@ -93,6 +93,8 @@ pub view Promised(gaps: Int, suggested: List<Suggestion>) {
   <span class="promised">{say(:promised(gaps - suggestions.gaps_closed(suggested)))}</span>
 }
 
+pub view GapHint() { <small class="muted">{say(:gap_hint)}</small> }
+
 table Say                                    | text: Literal? {
   title                                      | `Suggested recaps`
   none_helps                                 | `None, since no other recap that qualifies and fits would close a gap.`
@@ -106,6 +108,7 @@ table Say                                    | text: Literal? {
   line(ideas: Text)                          | `Suggested: {ideas}`
   nothing                                    | `No recap is suggested`
   promised(count: Int)                       | `{count, number} if all suggestions are taken`
+  gap_hint                                   | `A gap is one listener meeting one idea that they haven’t heard, with no recap.`
 }
 
 Say is translated
