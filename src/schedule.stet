@@ -10,8 +10,15 @@ import ./state { State, Week }
 
 pub type WeekCount = Int where 1 <= it <= 52, "Add from 1 to 52 weeks at a time."
 
-// This catches a mistyped year.
-const max_days_away = 2 * 366
+// Two limits catch a mistyped year. They share a message, but they differ: weeks are added from a
+// date up to 732 days before or after today, and one is moved up to 24 months ahead, which is a day
+// or two less.
+const max_days_to_add = 2 * 366
+const max_months_to_move = 24
+
+fn too_far(field: Literal) -> calls.CallError {
+  calls.invalid("Choose a date within two years of today.", field: field)
+}
 
 // Adds `count` weeks, seven days apart. One that's there already keeps its talk.
 export mutation add_weeks(user: User, edit db: State, now: Now, first: Date, count: WeekCount) {
@@ -21,8 +28,8 @@ export mutation add_weeks(user: User, edit db: State, now: Now, first: Date, cou
   }
 
   access.check_organizer(user)
-  if (first.day_number() - calendar.today(now).day_number()).abs() > max_days_away {
-    fail calls.invalid("Choose a date within two years of today.", field: "first")
+  if (first.day_number() - calendar.today(now).day_number()).abs() > max_days_to_add {
+    fail too_far("first")
   }
 
   for number in 0..count {
@@ -50,35 +57,32 @@ export mutation remove_week(user: User, edit db: State, seen: Seen<Slot>) {
 // that date, since only they can say whether they're away.
 export mutation change_date(user: User, edit db: State, now: Now, seen: Seen<Slot>, date: Date) {
   spec was = seen.value.date
+
+  // When it's accepted.
   claim succeeds
     == (user.role >= Role.organizer.rank()
       and is_saved(old db, seen.value)
       and was >= calendar.today(now)
       and (date == was or is_vacant(old db, calendar.today(now), date)))
 
+  // The week leaves its old date for the new one, with its talk.
   claim if succeeds {
     db.weeks.row(date) == (old db).weeks.row(was) and (date == was or db.weeks.row(was) is none)
   }
 
+  // Nothing else changes, and nothing at all if it's refused or is given its own date.
   claim every day: Date {
     day == was or day == date or db.weeks.row(day) == (old db).weeks.row(day)
   }
 
-  // No other week is lost, replaced or moved, and nothing but the weeks changes.
-  claim db.weeks.size() == (old db).weeks.size()
-  claim every day: Date {
-    if day != was and (old db).weeks.row(day) is not none {
-      db.weeks.row(day) == (old db).weeks.row(day)
-    }
-  }
-
-  claim every day: Date {
-    if day < calendar.today(now) { db.weeks.row(day) == (old db).weeks.row(day) }
-  }
-
-  claim db.weeks.row(date) == (old db).weeks.row(date) or is_sound(db, date)
   claim identical(db, State { ..old db, weeks: db.weeks })
   claim if fails or date == was { identical(db, old db) }
+
+  // No week is lost, even if the rule for a vacant date were wrong.
+  claim db.weeks.size() == (old db).weeks.size()
+
+  // It never puts a talk that doesn't exist on the new date.
+  claim db.weeks.row(date) == (old db).weeks.row(date) or is_sound(db, date)
 
   access.check_organizer(user)
   (today, slot) = (calendar.today(now), slot_on(db, seen.value.date))
@@ -92,9 +96,7 @@ export mutation change_date(user: User, edit db: State, now: Now, seen: Seen<Slo
     fail calls.invalid("That date has already passed.", field: "date")
   }
 
-  if today.plus_months(24) is some(last) and date > last {
-    fail calls.invalid("Choose a date within two years of today.", field: "date")
-  }
+  if today.plus_months(max_months_to_move) is some(last) and date > last { fail too_far("date") }
 
   if db.weeks.has(date) {
     fail calls.invalid("That date already has a week.", field: "date")
