@@ -91,5 +91,5 @@ pub fn Need.gaps(self) -> Int {
   if @is_recapped { 0 } else { @unheard.size }
 }
 
-pub fn gaps_in(plan: Plan, week: Week) -> Int { needs(plan, week).sum(it => it.gaps()) }
-pub fn coming_gaps(plan: Plan) -> Int { plan.coming_weeks().sum(week => gaps_in(plan, week)) }
+pub fn gap_count(plan: Plan, week: Week) -> Int { needs(plan, week).sum(it => it.gaps()) }
+pub fn coming_gaps(plan: Plan) -> Int { plan.coming_weeks().sum(week => gap_count(plan, week)) }

@@ -24,7 +24,7 @@ test "an earlier recap teaches those who attend it, and a talk's own recap close
 
   expect summary(brief(plan, plan.weeks[1]).ranked) == ["ring: caro"]
   expect summary(brief(plan, plan.weeks[2]).ranked) == ["ring: dani"]
-  expect plan.weeks.map(it => gaps_in(plan, it)) == [0, 0, 1]
+  expect plan.weeks.map(it => gap_count(plan, it)) == [0, 0, 1]
 }
 
 test "an idea is flagged if it's explained later, only recapped, or never mentioned" {

@@ -20,6 +20,8 @@ pub data Talk {
 // What a speaker has said about recapping an idea in one talk.
 pub data Preference { idea: Text, length: Length, is_ruled_out: Bool }
 
+// These two compare names exactly, since the plan spells each idea one way (src/spellings.stet).
+// That spares the page working out keys. The saved Talk in src/state.stet has to go by key.
 pub fn Talk.length_of(self, idea: Str) -> Length {
   @preferences.first_where(it => it.idea == idea)?.length else usual_length
 }

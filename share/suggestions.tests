@@ -46,7 +46,7 @@ test "ideas come in the order of the talks that explain them, leaving out those 
   expect summary(plan).last() == "11: ring group (2 + 0)"
 }
 
-// What follows makes up terms, and compares them with a slow model of the ticket's words.
+// What follows makes up terms, and compares them with a slow model of the rules in NOTES.md.
 
 const ideas: [Text] = ["a", "b", "c", "d"]
 
@@ -147,7 +147,7 @@ fn minutes_for(talk: Talk, set: [Text]) -> Int {
 fn total_by_trial(plan: Plan, current: Week, set: [Text]) -> packing.Total {
   tried = with_recaps(plan, current.date, set)
   changed = tried.weeks.first_where(it => it.date == current.date) else never
-  here = briefing.gaps_in(plan, current) - briefing.gaps_in(tried, changed)
+  here = briefing.gap_count(plan, current) - briefing.gap_count(tried, changed)
   later = briefing.coming_gaps(plan) - briefing.coming_gaps(tried) - here
   packing.Total { minutes: minutes_for(current.talk else never, set), here, later }
 }

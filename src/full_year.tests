@@ -44,7 +44,7 @@ fn lost_count(week: Int, idea: Int) -> Int {
   List.filled_by(members, it => is_lost(it, week, idea)).count(it => it)
 }
 
-fn gaps_in(week: Int) -> Int { List.filled_by(ideas, idea => lost_count(week, idea)).sum() }
+fn gap_count(week: Int) -> Int { List.filled_by(ideas, idea => lost_count(week, idea)).sum() }
 
 fn idea_list(name: fn(Int) -> Text) -> IdeaList {
   IdeaList.of(List.filled_by(ideas, k => IdeaName.of(name(k)) else never)) else never
@@ -128,7 +128,7 @@ test "a year's speakers take their suggestions in turn, and leave the promised g
     }
 
     first = suggestions.suggest(clients[0].send(Server.overview.plan()))
-    promised = List.filled_by(weeks, gaps_in).sum() - suggestions.gaps_closed(first)
+    promised = List.filled_by(weeks, gap_count).sum() - suggestions.gaps_closed(first)
     for suggestion in first {
       n = talk_ids.find(suggestion.week.talk?.id else never) else never
       shown = IdeaList.of(suggestion.ideas().filter_map(idea => IdeaName.of(idea))) else never
@@ -150,7 +150,7 @@ test "the screens show a full year" with scenarios, test_tabs {
     expect tab.count(css("#coming h3")) == weeks
       and tab.count(css("#unscheduled a")) == talk_count - weeks
 
-    gaps = List.filled_by(weeks, gaps_in).sum()
+    gaps = List.filled_by(weeks, gap_count).sum()
     closed = suggestions.gaps_closed(suggestions.suggest(clients[0].send(Server.overview.plan())))
     promise: Text = "{(gaps - closed).with_commas()} if all suggestions are taken"
     expect tab.texts(css(".outlook > *")) == ["{gaps.with_commas()} gaps now", promise]
@@ -168,7 +168,7 @@ test "the screens show a full year" with scenarios, test_tabs {
     expect tab.texts(css(".tally strong")) == ["{gaps.with_commas()} gaps in this order"]
     tab.click("Take “Talk 51” off the calendar")
     expect tab.texts(css(".tally strong"))
-      == ["{(gaps - gaps_in(51)).with_commas()} gaps in this order"]
+      == ["{(gaps - gap_count(51)).with_commas()} gaps in this order"]
 
     tab.visit("/ideas")
     expect tab.texts(css("tbody td:first-child, tbody th:first-child"))[0] == "IDEA -1.0"

@@ -254,7 +254,7 @@ test "a name that's still being typed is saved by a click or a tap on the form's
   })
 }
 
-test "with no name in the field, Enter only adds a suggestion that the speaker has moved to" {
+test "with no name in the field, Enter only adds an option that the speaker has moved to" {
   play(() => {
     tab = sample_term().beto.open_tab("/propose")
     list_names(tab, "Flat", is_pasted: false)

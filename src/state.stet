@@ -39,6 +39,8 @@ pub data Talk {
 pub data Preference { idea: IdeaName, length: Length, is_ruled_out: Bool }
 pub type Preferences = List<Preference> where it.size <= 100
 
+// These two compare names by key, since what's saved is spelled as it was typed each time. The
+// plan's Talk in share/plan.stet has one spelling for each idea, and so compares them exactly.
 pub fn Talk.length_of(self, idea: Str) -> Length {
   key = idea_names.key(idea)
   @preferences.first_where(it => idea_names.key(it.idea) == key)?.length else usual_length

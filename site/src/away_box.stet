@@ -7,7 +7,7 @@ import ./presses
 
 // The tick shows at once, and goes back if it can't be saved.
 pub view AwayBox(week: Week, my_id: Str) {
-  live sent = presses.unsettled(Server.absences.set_away.pending_for(week.date)?.is_away)
+  live sent = presses.being_saved(Server.absences.set_away.pending_for(week.date)?.is_away)
   live is_away = @sent.value else week.away.has(my_id)
 
   <input

@@ -91,7 +91,7 @@ view WeekCard(plan: Plan, card: Card, on.take_off) {
         <strong>{talk.title}</strong>
         <small>
           {talk.speaker.name}
-          if card.week is some(week) { " · {say(:gaps(briefing.gaps_in(plan, week)))}" }
+          if card.week is some(week) { " · {say(:gaps(briefing.gap_count(plan, week)))}" }
         </small>
         if card.week is some(week) { <WeekBadges plan={plan} week={week}/> }
       </div>

@@ -63,9 +63,10 @@ pub helper steady<T: Owned + Copy>(latest: T) {
   }
 }
 
-// Follows a value that's being saved. If its reply comes during a press, the value stays until the
-// screen has that reply too.
-pub helper unsettled<T: Owned + Copy + Key>(pending: T?) {
+// Holds the value that a control has sent to be saved, or none if the query's is the one to show.
+// If the reply comes during a press, `Steady` still has the old value, so this keeps the new one
+// until the press ends.
+pub helper being_saved<T: Owned + Copy + Key>(pending: T?) {
   var last: T? = none
   pub live value = pending else @last
 

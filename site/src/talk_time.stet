@@ -36,7 +36,7 @@ pub view TalkTime(plan: Plan, talk: Talk) {
 // Each field is saved as it changes. It shows its new value at once, and goes back if that fails.
 view TimeFields(plan: Plan, talk: Talk) {
   var is_open = false
-  live sent = presses.unsettled(Server.recap_time.set_minutes.pending_for(talk.id)?.minutes)
+  live sent = presses.being_saved(Server.recap_time.set_minutes.pending_for(talk.id)?.minutes)
   live minutes = @sent.value else talk.minutes
 
   <div class="row time-fields">
@@ -115,7 +115,7 @@ view PreferenceTable(plan: Plan, talk: Talk) {
 view LengthField(talk: Talk, idea: Str) {
   live pending = Server.recap_time.set_length.pending.map(call => call.args)
   live sent =
-    presses.unsettled(@pending.last_where(it => it.id == talk.id and it.idea == idea)?.length)
+    presses.being_saved(@pending.last_where(it => it.id == talk.id and it.idea == idea)?.length)
   live length = @sent.value else talk.length_of(idea)
 
   <input
@@ -128,8 +128,9 @@ view LengthField(talk: Talk, idea: Str) {
 
 view RulingBox(talk: Talk, idea: Str) {
   live pending = Server.recap_time.set_ruled_out.pending.map(call => call.args)
-  live sent =
-    presses.unsettled(@pending.last_where(it => it.id == talk.id and it.idea == idea)?.is_ruled_out)
+  live sent = presses.being_saved(
+    @pending.last_where(it => it.id == talk.id and it.idea == idea)?.is_ruled_out
+  )
   live is_ruled_out = @sent.value else talk.rules_out(idea)
 
   <input

@@ -170,7 +170,7 @@ view TalkChoice(given: Talk?, waiting: List<Talk>) {
 }
 
 view AddWeeksForm(next: Date) {
-  // allow(unchecked-edit): The date is only a suggestion, and replaces nothing.
+  // allow(unchecked-edit): The date is only a default, and replaces nothing.
   <form
     class="card"
     on.submit={
