@@ -110,7 +110,6 @@ fn set_up_users(name: Str) -> Customer {
   (waiting, signed_out) = (joined("new-{name}"), joined("old-{name}"))
   expect signed_out.post("/_calls/sign_out", "").status() == 204
   (leaver, leaver_id) = invited("left-{name}", :organizer)
-  _ = leaver.send(Server.talks.propose(Outline { title: "Left behind" }))
   admin.send(Server.schedule.add_weeks(march(4), 2))
   member.send(Server.absences.set_away(march(4), true))
   id = member.send(Server.talks.propose(Outline {
@@ -124,6 +123,10 @@ fn set_up_users(name: Str) -> Customer {
   member.send(Server.recap_time.set_length(id, "group", 3))
   member.send(Server.recap_time.set_ruled_out(id, "field", true))
   member.send(Server.recap_time.take_suggestion(id, ["module"]))
+
+  // This talk comes last, so that the member's ideas are early in the plan. If they're much later,
+  // the test notes that it can't make take_suggestion work.
+  _ = leaver.send(Server.talks.propose(Outline { title: "Left behind" }))
 
   // Saving the order or a date as it stands works every time, so the test can replay it as anyone.
   open = Slot { date: march(11), talk_id: none }
