@@ -93,8 +93,11 @@ fn gather(db: State, reader: Insider, member_ids: [Text], today: Date) -> Plan {
     unscheduled: talks.filter(talk => not db.has_week(talk.id)),
   }
 
-  // The plan has no other talks, so what `all_talks` claims holds for each of its own.
+  // The plan has no other talks, so what `all_talks` claims holds for each of its own. The prover
+  // finds that by itself for most of those claims, but is slow to for the one about repeats.
   prove every talk in gathered.talks() { talks.has(talk) }
+  prove every talk in talks { has_no_repeats(talk) }
+  prove every talk in gathered.talks() { has_no_repeats(talk) }
   gathered
 }
 
