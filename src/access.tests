@@ -44,6 +44,11 @@ fn set_up_for_search(name: Str) -> Customer {
   admin.send(Server.schedule.correct(Seen.of(past), talk_id))
   admin.send(Server.schedule.correct(Seen.of(Slot { ..past, talk_id }), none))
 
+  // The search needs an example of an order that changes something.
+  order = ordering.current(admin.send(Server.overview.plan()))
+  arrange_as(admin, [order[0], talk_id])
+  arrange_as(admin, order)
+
   coming = Slot { date: march(25), talk_id: none }
   admin.send(Server.schedule.add_weeks(coming.date, 1))
   admin.send(Server.schedule.change_date(Seen.of(coming), march(26)))
